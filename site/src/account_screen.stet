@@ -3,13 +3,13 @@ import ../../src/account
 import ./layout { Field, Layout }
 
 view AccountScreen() at "/account" in Layout {
-  live is_staff = await Server.account.is_staff()
+  live is_owner = await Server.account.is_owner()
   var is_changed = false
 
   <title>"Your account"</title>
   <nav class="row">
     <a href="/">"Back"</a>
-    if @is_staff { <a href="/people">"People"</a> }
+    if @is_owner { <a href="/people">"People"</a> }
     <button on.click={Server.sign_out("/")}>"Sign out"</button>
   </nav>
   <h1>"Your account"</h1>
