@@ -4,6 +4,7 @@ import time
 import server/members
 import server/saved_state
 import server/store
+import ./review_rules
 import ./roles { Role }
 
 // A form shows the message that follows each `where`.
@@ -19,14 +20,33 @@ pub type Subject = Text
 
 pub data Visit { subject: Subject, day: time.Date }
 pub data Rating { stars: Stars, words: Words, given_at: Moment, edited_at: Moment? = none }
-pub data Review { customer_id: Text, visit: Visit, first: Rating }
+
+pub type Remedy = redo | replacement | refund | discount | explanation | thanks
+pub data Answer { owner_id: Text, remedy: Remedy, words: Words, given_at: Moment }
+
+pub data Review {
+  customer_id: Text,
+  visit: Visit,
+  first: Rating,
+  answer: Answer? = none,
+  second: Rating? = none,
+} where second is none or answer is not none
+
+pub data ReviewIndexes { customer: store.Index<Text>, visit: store.Index<(Text, time.Date)> }
+
+pub ReviewIndexes is store.Indexes<Text, Review> {
+  fn add_keys(edit self, _id: Text, review: Review) {
+    @customer.add(review.customer_id)
+    @visit.add_unique((review.customer_id, review.visit.day))
+  }
+}
 
 pub type State {
   // By user id. Show these to others, and not email addresses.
   pub names: store.Table<Text, UserName> = store.Table(),
 
   // By id, which puts them in the order that they were written.
-  pub reviews: store.Table<Text, Review> = store.Table(),
+  pub reviews: store.Table<Text, Review, store.InMemory, ReviewIndexes> = store.Table(),
 }
 
 pub State is store.Tables
@@ -48,16 +68,59 @@ pub State is saved_state.Stored {
   keeps_jobs = true
   staff_role = Role.owner.rank()  // The lowest rank for an export that takes `Staff`.
 
-  // This runs after every change, whichever mutation, job or sign-up made it. If a rule is broken,
-  // nothing is saved. To add a rule, copy one of these, and test it in state.tests.
+  // This runs after every change, and if a rule is broken, nothing is saved. Each `proved require`
+  // has `stet prove` show that no mutation, job or sign-up can break the rule above it.
   fn rules(before: State, after: State, edit tx: saved_state.Tx) {
-    // A new table won't compile until it's listed here. Give it a rule, or write `name: _`.
-    State { names, reviews: _ } = after
+    State { names, reviews } = after
+    is_owner = tx.role >= Role.owner.rank()
 
     only_own_name = names.all_changes(before.names, (member_id, _, _) => member_id == tx.user_id)
-    tx.guard_rule(
-      "only an owner can set someone else's name",
-      only_own_name or tx.role >= Role.owner.rank(),
+    tx.guard_rule("only an owner can set someone else's name", only_own_name or is_owner)
+
+    only_customer_rates = tx.keeps_rule(
+      "only the customer can give, change or withdraw their rating",
+      reviews.all_changes(before.reviews, (_, was, now) => {
+        review_rules.is_customers_doing(tx.user_id, was, now)
+      }),
     )
+    proved require only_customer_rates
+
+    owner_never_rates = tx.keeps_rule(
+      "an owner gives no ratings",
+      reviews.all_changes(before.reviews, (_, was, now) => {
+        not is_owner or review_rules.gives_no_rating(was, now)
+      }),
+    )
+    proved require owner_never_rates
+
+    first_is_fixed = tx.keeps_rule(
+      "the first rating is fixed once the owner has answered",
+      reviews.all_changes(before.reviews, (_, was, now) => {
+        review_rules.keeps_answered_first_word(was, now)
+      }),
+    )
+    proved require first_is_fixed
+
+    second_stays = tx.keeps_rule(
+      "a second rating isn't taken away",
+      reviews.all_changes(before.reviews, (_, was, now) => {
+        review_rules.keeps_second_rating(was, now)
+      }),
+    )
+    proved require second_stays
+
+    only_owner_answers = tx.keeps_rule(
+      "only an owner can answer, and never their own review",
+      reviews.all_changes(before.reviews, (_, was, now) => {
+        review_rules.is_answered_by_owner(tx.user_id, is_owner, was, now)
+      }),
+    )
+    proved require only_owner_answers
+
+    one_chance = tx.keeps_rule(
+      "an answer is never changed, replaced or removed",
+      reviews.all_changes(before.reviews, (_, was, now) => review_rules.keeps_answer(was, now)),
+    )
+    proved require one_chance
   }
 }

@@ -1,17 +1,98 @@
 // These tests break each rule in `State.rules` on purpose. The mutations never do, so nothing else
-// would notice if a rule were weakened or removed. The same works for a rule that you add.
+// would notice if a rule were weakened or removed.
 
-// Returns whether the rules let `user_id` make this edit.
-fn is_allowed(user_id: Str, role: Int = 0, make_edit: fn(edit State)) -> Bool {
-  before = State {}
-  var after = copy before, tx = saved_state.fake_tx(user_id, Moment.epoch(), role)
+fn rating(stars: Stars) -> Rating { Rating { stars, words: "", given_at: Moment.epoch() } }
+
+fn answer_by(owner_id: Str, remedy: Remedy = :redo) -> Answer {
+  Answer { owner_id, remedy, words: "Sorry.", given_at: Moment.epoch() }
+}
+
+fn review_by(customer_id: Str, day: Int = 9) -> Review {
+  visit = Visit { subject: "Brakes", day: time.date(Moment.epoch() + 24h * day) }
+  Review { customer_id, visit, first: rating(1) }
+}
+
+// Ann has a review at each stage. Olga is the owner, and wrote one before she was.
+fn sample_state() -> State {
+  var sample = State {}
+  answer = answer_by("olga")
+  sample.reviews.insert("waiting", review_by("ann", 1))
+  sample.reviews.insert("answered", Review { ..review_by("ann", 2), answer })
+  sample.reviews.insert("finished", Review { ..review_by("ann", 3), answer, second: rating(2) })
+  sample.reviews.insert("olga's", review_by("olga", 4))
+  sample
+}
+
+// Returns the name of the rule that refuses this edit, or none if the rules allow it.
+fn broken_rule(user_id: Str, make_edit: fn(edit State)) -> Text? {
+  before = sample_state()
+  role = if user_id == "olga" { Role.owner } else { Role.customer }
+  var after = copy before, tx = saved_state.fake_tx(user_id, Moment.epoch(), role.rank())
   make_edit(edit after)
   saved_state.run_rules(before, after, edit tx)
-  tx.broken_rule is none  // It's an Error, whose text() is the rule's message, or else its name.
+  tx.broken_rule.map(rule => Text("{rule.text()}"))
+}
+
+fn rule_against(user_id: Str, id: Str, make_edit: fn(edit Review)) -> Text? {
+  broken_rule(user_id, db => { _ = db.reviews.update(id, review => make_edit(edit review)) })
 }
 
 test "only an owner can set someone else's name" {
-  expect is_allowed("ann", current => current.names.put("ann", "Ann"))
-  expect not is_allowed("bo", current => current.names.put("ann", "Ann"))
-  expect is_allowed("bo", Role.owner.rank(), current => current.names.put("ann", "Ann"))
+  expect broken_rule(each("ann", "olga"), db => db.names.put("ann", "Ann")) is none
+  expect broken_rule("bo", db => db.names.put("ann", "Ann")) is not none
+}
+
+test "only the customer can give, change or withdraw their rating" {
+  user_id = each("ann", "bo", "olga")
+  rule: Text? = if user_id == "ann" {
+    none
+  } else {
+    "only the customer can give, change or withdraw their rating"
+  }
+
+  expect broken_rule(user_id, db => db.reviews.put("new", review_by("ann"))) == rule
+  expect broken_rule(user_id, db => db.reviews.remove("waiting")) == rule
+  expect rule_against(user_id, "waiting", review => { review.first = rating(5) }) == rule
+  expect rule_against(user_id, "answered", review => { review.second = rating(5) }) == rule
+  expect rule_against(user_id, "finished", review => { review.second = rating(5) }) == rule
+}
+
+test "a review can't be taken over or handed on" {
+  expect rule_against(each("ann", "bo"), "waiting", review => { review.customer_id = "bo" })
+    == "only the customer can give, change or withdraw their rating"
+}
+
+test "an owner gives no ratings" {
+  rule = "an owner gives no ratings"
+  expect broken_rule("olga", db => db.reviews.put("new", review_by("olga"))) == rule
+  expect rule_against("olga", "olga's", review => { review.first = rating(5) }) == rule
+}
+
+test "the first rating is fixed once the owner has answered" {
+  (id, rule) =
+    (each("answered", "finished"), "the first rating is fixed once the owner has answered")
+  expect rule_against("ann", id, review => { review.first.stars = 5 }) == rule
+  expect rule_against("ann", id, review => { review.first.words = "Fine." }) == rule
+  expect rule_against("ann", id, review => { review.visit.subject = "Gears" }) == rule
+  expect broken_rule("ann", db => db.reviews.remove(id)) == rule
+}
+
+test "a second rating isn't taken away" {
+  expect rule_against("ann", "finished", review => { review.second = none })
+    == "a second rating isn't taken away"
+}
+
+test "only an owner can answer, and never their own review" {
+  rule = "only an owner can answer, and never their own review"
+  expect rule_against("olga", "waiting", review => { review.answer = answer_by("olga") }) is none
+  expect rule_against("bo", "waiting", review => { review.answer = answer_by("bo") }) == rule
+  expect rule_against("olga", "waiting", review => { review.answer = answer_by("bo") }) == rule
+  expect rule_against("olga", "olga's", review => { review.answer = answer_by("olga") }) == rule
+}
+
+test "an answer is never changed, replaced or removed" {
+  (user_id, rule) = (each("olga", "ann"), "an answer is never changed, replaced or removed")
+  other = answer_by("olga", :refund)
+  expect rule_against(user_id, "answered", review => { review.answer = other }) == rule
+  expect rule_against(user_id, "answered", review => { review.answer = none }) == rule
 }
