@@ -12,7 +12,13 @@ pub fn name_of(db: State, user_id: Str) -> Text { db.names.get(user_id) else "" 
 
 export query my_name(user: User, db: State) -> Text { name_of(db, user.id) }
 
-export query is_owner(user: User) -> Bool { access.is_owner(user) }
+pub data Me { name: Text, is_owner: Bool }
+
+// A visitor gets none.
+export query me(user: User?, db: State) -> Me? by anyone {
+  member = try user
+  Me { name: name_of(db, member.id), is_owner: access.is_owner(member) }
+}
 
 // The page calls this twice: the first call mails a code, and the second brings it. Without that, a
 // stranger could take someone's address, and be given their records by staff who go by it. The

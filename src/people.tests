@@ -23,6 +23,7 @@ test "an owner invites a partner, makes them a customer, and disables them"
     with scenarios, test_tabs {
   play(() => {
     (office, since) = (signed_in("owner").open_tab("/account"), checkpoint())
+    office.click("Account menu")
     office.click("People")
     office.type("Their name", "ann")
     office.type("Their email", "ann@example.com")

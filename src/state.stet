@@ -11,6 +11,12 @@ import ./roles { Role }
 pub type UserName = Text
   where not it.is_blank() and it.char_count() <= 100, "Enter a name of up to 100 characters."
 
+pub type BusinessName = Text
+  where not it.is_blank() and it.char_count() <= 60, "Enter a name of up to 60 characters."
+
+pub type About = Text where it.char_count() <= 300, "Keep it to 300 characters."
+pub data Business { name: BusinessName = "Our business", about: About = "" }
+
 pub type Stars = Int where 1 <= it <= 5, "Choose from 1 to 5 stars."
 pub type Words = Text where it.char_count() <= 1_000, "Keep it to 1,000 characters."
 
@@ -42,6 +48,8 @@ pub ReviewIndexes is store.Indexes<Text, Review> {
 }
 
 pub type State {
+  pub business: Business = Business {},
+
   // By user id. Show these to others, and not email addresses.
   pub names: store.Table<Text, UserName> = store.Table(),
 
@@ -71,8 +79,13 @@ pub State is saved_state.Stored {
   // This runs after every change, and if a rule is broken, nothing is saved. Each `proved require`
   // has `stet prove` show that no mutation, job or sign-up can break the rule above it.
   fn rules(before: State, after: State, edit tx: saved_state.Tx) {
-    State { names, reviews } = after
+    State { business, names, reviews } = after
     is_owner = tx.role >= Role.owner.rank()
+
+    tx.guard_rule(
+      "only an owner can describe the business",
+      business == before.business or is_owner,
+    )
 
     only_own_name = names.all_changes(before.names, (member_id, _, _) => member_id == tx.user_id)
     tx.guard_rule("only an owner can set someone else's name", only_own_name or is_owner)

@@ -37,6 +37,11 @@ fn rule_against(user_id: Str, id: Str, make_edit: fn(edit Review)) -> Text? {
   broken_rule(user_id, db => { _ = db.reviews.update(id, review => make_edit(edit review)) })
 }
 
+test "only an owner can describe the business" {
+  expect broken_rule("olga", db => { db.business.name = "Olga's" }) is none
+  expect broken_rule("ann", db => { db.business.name = "Ann's" }) is not none
+}
+
 test "only an owner can set someone else's name" {
   expect broken_rule(each("ann", "olga"), db => db.names.put("ann", "Ann")) is none
   expect broken_rule("bo", db => db.names.put("ann", "Ann")) is not none

@@ -1,11 +1,22 @@
 // The public page.
+import ../../src/business
 import ../../src/feed
-import ./layout { Layout }
+import ./layout { Shell }
 
-view HomeScreen(after: Text = "") at "/" in Layout {
+view HomeScreen(after: Text = "") at "/" in Shell {
+  live profile = await Server.business.profile()
   live page = await Server.feed.list(after)
 
-  <h1>"Reviews"</h1>
-  if @page.stories.is_empty() { <p class="empty">"No reviews yet"</p> }
-  for story in @page.stories { <p>"{story.customer}: {story.first.words}"</p> }
+  <title>"Reviews of {@profile.name}"</title>
+  <main class="flow">
+    <header class="masthead">
+      <hgroup>
+        <p class="eyebrow">"Reviews with a second word"</p>
+        <h1>{@profile.name}</h1>
+        if not @profile.about.is_blank() { <p>{@profile.about}</p> }
+      </hgroup>
+    </header>
+    if @page.stories.is_empty() { <p class="empty">"No reviews yet"</p> }
+    for story in @page.stories { <p>"{story.customer}: {story.first.words}"</p> }
+  </main>
 }

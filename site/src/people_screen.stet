@@ -4,21 +4,23 @@ import extra/data_table
 import widgets/menus
 import ../../src/people { Person }
 import ../../src/roles { Role }
-import ./layout { Field, Layout }
+import ./layout { Field, Shell }
 
-view PeopleScreen() at "/people" in Layout {
+view PeopleScreen() at "/people" in Shell {
   live everyone = await Server.people.list()
 
   <title>"People"</title>
-  <hgroup>
-    <h1>"People"</h1>
-    <p>"Someone who is disabled can't sign in. Their reviews stay, and still count."</p>
-  </hgroup>
-  <PeopleTable everyone={@everyone}/>
-  <section>
-    <h2>"Invite someone"</h2>
-    <InvitationForm/>
-  </section>
+  <main class="flow">
+    <hgroup>
+      <h1>"People"</h1>
+      <p>"Someone who is disabled can't sign in. Their reviews stay, and still count."</p>
+    </hgroup>
+    <PeopleTable everyone={@everyone}/>
+    <section>
+      <h2>"Invite someone"</h2>
+      <InvitationForm/>
+    </section>
+  </main>
 }
 
 view PeopleTable(everyone: List<Person>) {

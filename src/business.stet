@@ -1,0 +1,16 @@
+// How the business describes itself.
+import calls { Edit }
+import server/backend { Staff }
+import ./state { About, Business, BusinessName, State }
+
+pub data Profile { name: BusinessName, about: About }
+
+fn Profile.new(saved: Business) -> Profile { Profile { name: saved.name, about: saved.about } }
+
+export query profile(db: State) -> Profile by anyone { Profile(db.business) }
+
+export mutation describe(_: Staff, edit db: State, change: Edit<Profile>) -> Profile {
+  typed = change.over(Profile(db.business))
+  db.business = Business { name: typed.name, about: typed.about }
+  typed
+}
