@@ -1,11 +1,14 @@
 // Who may see and do what. Queries and mutations get their rows from these functions, and don't
 // test the user themselves.
+import calls
 import server/backend { User }
 import server/store
 import ./roles
 import ./state { Review, State }
 
 pub fn is_owner(user: User) -> Bool { roles.with_rank(user.role) is :owner }
+
+// ## Reading reviews
 
 // Every review is public, and nobody can hide one.
 pub fn public_reviews(db: State) -> store.Iter<Text, Review> {
@@ -14,3 +17,64 @@ pub fn public_reviews(db: State) -> store.Iter<Text, Review> {
 
   db.reviews.all()
 }
+
+pub fn public_review(db: State, id: Str) -> Review {
+  db.reviews.get(id)
+    else fail calls.not_found("That review isn't here. It may have been withdrawn.")
+}
+
+// The user's own reviews and their ids, oldest first.
+pub fn own_reviews(db: State, user: User) -> List<(Text, Review)> {
+  db.reviews.all_with_key(it => it.customer, user.id).to_list()
+}
+
+// ## Changing reviews
+
+pub type Action = revise | withdraw | answer | rate_again
+
+const owners_dont_rate = "An owner can't rate their own business."
+
+pub fn check_may_write(user: User) {
+  if is_owner(user) { fail calls.forbidden(owners_dont_rate) }
+}
+
+// Returns the review if `user` may do `action` to it. Otherwise the page shows why they may not.
+pub fn review_to(action: Action, db: State, user: User, id: Str) -> Review {
+  review = public_review(db, id)
+  if refusal(action, user, review) is some(reason) { fail calls.forbidden(reason) }
+  review
+}
+
+// The page offers just these, so it never has to work out the rules for itself.
+pub fn allowed_actions(user: User?, review: Review) -> List<Action> {
+  member = user else return []
+  Action.all.filter(action => refusal(action, member, review) is none)
+}
+
+fn refusal(action: Action, user: User, review: Review) -> Str? {
+  // The rules would all hold if everything were refused, so this says exactly what's allowed.
+  spec is_theirs = review.customer_id == user.id
+  claim (result is none) == match action {
+    :revise => is_theirs and not is_owner(user) and review.answer is none
+    :withdraw => is_theirs and review.answer is none
+    :answer => is_owner(user) and not is_theirs and review.answer is none
+    :rate_again => is_theirs and not is_owner(user) and review.answer is not none
+  }
+
+  reason_against(action, review.customer_id == user.id, is_owner(user), review.answer is not none)
+}
+
+// The first row that matches wins.
+table reason_against(action: Action, by_author: Bool, by_owner: Bool, is_answered: Bool) -> Str? {
+  :answer                | _     | false | _     => "Only the owner can answer a review."
+  :answer                | true  | _     | _     => "You can't answer your own review."
+  :answer                | _     | _     | true  => "This review has already had its one answer."
+  :answer                | _     | _     | _     => none
+  _                      | false | _     | _     => "Only the customer who wrote it can do that."
+  :revise or :rate_again | _     | true  | _     => owners_dont_rate
+  :revise or :withdraw   | _     | _     | true  => first_word_is_fixed
+  :rate_again            | _     | _     | false => "You can rate again once the owner answers."
+  _                      | _     | _     | _     => none
+}
+
+const first_word_is_fixed = "The owner has answered, so your first rating is now fixed."

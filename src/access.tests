@@ -1,7 +1,8 @@
 import server/access_test { Customer }
-import server/scenarios { anonymous }
+import server/scenarios { TestClient, anonymous }
 import server/two_worlds
 import ./account { joined, signed_in }
+import ./first_word { post_review, revising, withdrawing }
 import ./main { play }
 import ./people { invited }
 
@@ -23,6 +24,7 @@ test "only an owner can tell what a customer's email address is" with scenarios 
   set_time_limit(5m)
   two_worlds.run(play, worlds => {
     (owner, (bo, _)) = (signed_in("owner"), invited("bo"))
+    try_each_write(bo)
     _ = worlds.secretly_either(
       owner: owner,
       outsiders: [bo, anonymous()],
@@ -38,6 +40,7 @@ fn set_up_users(name: Str) -> Customer {
   (user, signed_out, owner) = (joined(name), joined("old-{name}"), signed_in("owner"))
   expect signed_out.post("/_calls/sign_out", "").status() == 204
   (leaver, leaver_id) = invited("left-{name}", :owner)
+  try_each_write(user)
   Customer {
     people: [user],
     staff: [copy owner],  // They may see every user's data.
@@ -45,4 +48,10 @@ fn set_up_users(name: Str) -> Customer {
     refused: [(signed_out, "/_calls/account/my_name")],
     leavers: [(leaver, owner.new_call(Server.people.set_disabled(leaver_id, true)))],
   }
+}
+
+// The tests above can't make up arguments for these calls, so they learn them from here.
+fn try_each_write(customer: TestClient) {
+  customer.send(withdrawing(post_review(customer, 1)))
+  _ = customer.send(revising(post_review(customer, 1), 1, 1))
 }

@@ -1,18 +1,31 @@
 // The reviews, as anyone may read them.
+import server/backend { User }
 import ./access
+import ./access { Action }
 import ./account
 import ./state { Rating, Review, State, Visit }
 
-// A review as the public reads it. It has no account's id.
-pub data Story { key id: Text, customer: Text, visit: Visit, first: Rating }
+// How a review begins. Whoever answers or withdraws one passes this back as they saw it, and is
+// refused if it has changed since.
+pub data Opening { id: Text, visit: Visit, first: Rating }
 
-pub fn story_of(db: State, id: Str, review: Review) -> Story {
-  Story {
-    id,
-    customer: account.name_of(db, review.customer_id),
-    visit: review.visit,
-    first: review.first,
-  }
+pub fn Opening.new(id: Str, review: Review) -> Opening {
+  Opening { id, visit: review.visit, first: review.first }
+}
+
+// A review as the public reads it. It has no account's id.
+pub data Story { customer: Text, opening: Opening }
+
+pub fn Story.new(db: State, id: Str, review: Review) -> Story {
+  Story { customer: account.name_of(db, review.customer_id), opening: Opening(id, review) }
+}
+
+// One review, and what this reader may do with it.
+pub data StoryPage { story: Story, allowed: List<Action> }
+
+export query one(user: User?, db: State, id: Text) -> StoryPage by anyone {
+  review = access.public_review(db, id)
+  StoryPage { story: Story(db, id, review), allowed: access.allowed_actions(user, review) }
 }
 
 // `next` is what to pass as `after` for the following page, if there is one.
@@ -23,6 +36,6 @@ const page_size = 10
 // Gives the newest reviews first.
 export query list(db: State, after: Text) -> FeedPage by anyone {
   newest_first = access.public_reviews(db).reversed()
-  page = newest_first.page(after, page_size, (id, review) => story_of(db, id, review))
+  page = newest_first.page(after, page_size, (id, review) => Story(db, id, review))
   FeedPage { stories: page.items, next: page.next }
 }

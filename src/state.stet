@@ -19,6 +19,7 @@ pub data Business { name: BusinessName = "Our business", about: About = "" }
 
 pub type Stars = Int where 1 <= it <= 5, "Choose from 1 to 5 stars."
 pub type Words = Text where it.char_count() <= 1_000, "Keep it to 1,000 characters."
+pub type SomeWords = Words where not it.is_blank(), "Write a few words."
 
 pub type Subject = Text
   where not it.is_blank() and it.char_count() <= 80,

@@ -17,6 +17,8 @@ view HomeScreen(after: Text = "") at "/" in Shell {
       </hgroup>
     </header>
     if @page.stories.is_empty() { <p class="empty">"No reviews yet"</p> }
-    for story in @page.stories { <p>"{story.customer}: {story.first.words}"</p> }
+    for story in @page.stories key story.opening.id {
+      <p>"{story.customer}: {story.opening.first.words}"</p>
+    }
   </main>
 }

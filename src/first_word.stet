@@ -1,0 +1,84 @@
+// A customer writes a review, and may change or withdraw it until the owner answers.
+import calls { Edit, Seen }
+import time
+import server/backend { Tx, User }
+import ./access
+import ./feed { Opening }
+import ./state { Rating, Review, SomeWords, Stars, State, Subject, Visit }
+
+pub data FirstWord { subject: Subject, day: time.Date, stars: Stars, words: SomeWords }
+
+fn FirstWord.new(review: Review) -> FirstWord {
+  Review { visit, first, .. } = review
+  FirstWord { subject: visit.subject, day: visit.day, stars: first.stars, words: first.words }
+}
+
+fn FirstWord.visit(self) -> Visit { Visit { subject: @subject, day: @day } }
+
+// Returns the new review's id.
+export mutation write(user: User, edit db: State, edit tx: Tx, typed: FirstWord) -> Text {
+  access.check_may_write(user)
+  check_pace(db, user, tx.now)
+  check_day(db, user, typed.day, tx.now)
+
+  id = tx.new_id()
+  first = Rating { stars: typed.stars, words: typed.words, given_at: tx.now }
+  db.reviews.insert(id, Review { customer_id: user.id, visit: typed.visit(), first })
+  id
+}
+
+export mutation revise(
+  user: User,
+  edit db: State,
+  edit tx: Tx,
+  id: Text,
+  change: Edit<FirstWord>,
+) -> FirstWord {
+  review = access.review_to(:revise, db, user, id)
+  typed = change.over(FirstWord(review))
+  if typed == FirstWord(review) { return typed }
+  if typed.day != review.visit.day { check_day(db, user, typed.day, tx.now) }
+
+  first = Rating { ..review.first, stars: typed.stars, words: typed.words, edited_at: tx.now }
+  db.reviews.put(id, Review { ..review, visit: typed.visit(), first })
+  typed
+}
+
+export mutation withdraw(user: User, edit db: State, seen: Seen<Opening>) {
+  id = seen.value.id
+  review = access.review_to(:withdraw, db, user, id)
+  seen.check_unchanged(Opening(id, review))
+  db.reviews.remove(id)
+}
+
+// Without these limits, one account could bury the averages under a year of made-up visits.
+const most_recent_reviews = 5
+const recent_days = 30
+
+fn check_pace(db: State, user: User, now: Moment) {
+  since = now - 24h * recent_days
+  recent = access.own_reviews(db, user).count(((_, review)) => review.first.given_at > since)
+  if recent >= most_recent_reviews {
+    fail calls.invalid(
+      "You can write {most_recent_reviews} reviews in {recent_days} days. Please come back later."
+    )
+  }
+}
+
+// The server doesn't know the customer's time zone, and the earliest is this far ahead of UTC.
+const furthest_ahead = 14h
+const a_year = 24h * 365
+
+fn check_day(db: State, user: User, day: time.Date, now: Moment) {
+  if day > time.date(now + furthest_ahead) {
+    fail calls.invalid("That day hasn't come yet.", field: "day")
+  }
+
+  if day < time.date(now - a_year) {
+    fail calls.invalid("Choose a visit from the past year.", field: "day")
+  }
+
+  if access.own_reviews(db, user).any(((_, review)) => review.visit.day == day) {
+    fail calls.invalid("You've already reviewed your visit on that day.", field: "day")
+  }
+}

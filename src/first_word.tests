@@ -1,0 +1,116 @@
+import calls { ExportCall }
+import server/scenarios { TestClient, anonymous, wait }
+import ./account { joined, signed_in }
+import ./feed { newest_stories, story }
+import ./main { play }
+
+with scenarios
+
+// A scene begins on 2027-03-01, just after 09:00 UTC.
+pub fn first_word(stars: Stars, day: Str = "2027-02-27") -> FirstWord {
+  date = time.Date.parse(day) else panic("that isn't a date")
+  FirstWord { subject: "Brakes", day: date, stars, words: "They squeak." }
+}
+
+pub fn post_review(customer: TestClient, stars: Stars, day: Str = "2027-02-27") -> Text {
+  customer.send(Server.first_word.write(first_word(stars, day)))
+}
+
+pub fn revising(id: Str, from: Stars, to: Stars) -> ExportCall<FirstWord> {
+  Server.first_word.revise(id, Edit.of(first_word(from), first_word(to)))
+}
+
+pub fn withdrawing(id: Str) -> ExportCall<()> {
+  Server.first_word.withdraw(Seen.of(story(id).opening))
+}
+
+test "a customer writes, changes and withdraws a review" {
+  play(() => {
+    ann = joined("ann")
+    id = post_review(ann, 2)
+    _ = ann.send(revising(id, 2, 2))
+    expect story(id).customer == "ann" and story(id).opening.first.edited_at is none
+
+    _ = ann.send(revising(id, 2, 3))
+    expect story(id).opening.first.stars == 3 and story(id).opening.first.edited_at is not none
+
+    ann.send(withdrawing(id))
+    expect newest_stories().is_empty()
+    expect story(id) fails e and e.message.contains("may have been withdrawn")
+  })
+}
+
+test "nobody else can change or withdraw a review, not even the owner" {
+  play(() => {
+    id = post_review(joined("ann"), 1)
+    for other in [joined("bo"), signed_in("owner")] {
+      why = "Only the customer who wrote it can do that."
+      expect other.send(revising(id, 1, 5)) fails e and e.message == why
+      expect other.send(withdrawing(id)) fails e and e.message == why
+    }
+
+    expect anonymous().send(revising(id, 1, 5)) fails e and e.kind is :signed_out
+    expect story(id).opening.first.stars == 1
+  })
+}
+
+test "neither a visitor nor the owner can write a review" {
+  play(() => {
+    expect post_review(anonymous(), 5) fails e and e.kind is :signed_out
+    expect post_review(signed_in("owner"), 5) fails e
+      and e.message == "An owner can't rate their own business."
+  })
+}
+
+test "a screen that's out of date can't undo or withdraw a newer version" {
+  play(() => {
+    ann = joined("ann")
+    id = post_review(ann, 1)
+    late_withdrawal = withdrawing(id)
+    _ = ann.send(revising(id, 1, 3))
+    expect ann.send(revising(id, 1, 2)) fails e and e.code == "changed_elsewhere"
+    expect ann.send(late_withdrawal) fails e and e.code == "changed_elsewhere"
+  })
+}
+
+test "a visit has to be from the past year, wherever the customer is" {
+  play(() => {
+    ann = joined("ann")
+    for day in ["2027-03-02", "9999-12-31"] {
+      expect post_review(ann, 3, day) fails e and e.message == "That day hasn't come yet."
+    }
+
+    expect post_review(ann, 3, "2026-02-28") fails e and e.message.contains("past year")
+    _ = post_review(ann, 3, "2026-03-01")
+
+    wait(2h)  // It's now March 2 in Auckland.
+    _ = post_review(ann, 3, "2027-03-02")
+  })
+}
+
+test "a customer has one review for each day that they visited" {
+  play(() => {
+    (ann, why) = (joined("ann"), "You've already reviewed your visit on that day.")
+    (_, _) = (post_review(ann, 1), post_review(joined("bo"), 1))
+    expect post_review(ann, 1) fails e and e.message == why
+
+    other = post_review(ann, 1, "2027-02-01")
+    moving = Server.first_word.revise(other, Edit.of(first_word(1, "2027-02-01"), first_word(1)))
+    expect ann.send(moving) fails e and e.message == why
+  })
+}
+
+test "a customer can write five reviews in 30 days, and can still change an old one" {
+  play(() => {
+    ann = joined("ann")
+    oldest = post_review(ann, 1, "2026-03-01")
+    for day in 1..=4 { _ = post_review(ann, 1, "2027-02-0{day}") }
+    wait(24h * 29)
+    expect post_review(signed_in("ann"), 1) fails e and e.message.contains("5 reviews in 30 days")
+
+    wait(25h)
+    _ = post_review(signed_in("ann"), 1)
+    change = Edit.of(first_word(1, "2026-03-01"), first_word(2, "2026-03-01"))
+    expect signed_in("ann").send(Server.first_word.revise(oldest, change)).stars == 2
+  })
+}
