@@ -2,9 +2,11 @@ import server/access_test { Customer }
 import server/scenarios { TestClient, anonymous }
 import server/two_worlds
 import ./account { joined, signed_in }
+import ./answers { answering }
 import ./first_word { post_review, revising, withdrawing }
 import ./main { play }
 import ./people { invited }
+import ./second_word { rating_again, revising_second }
 
 // This fails if a customer can see or change what's another's, or use what's only for owners. It
 // finds each export by itself, so the list is of those that are meant to be shared.
@@ -24,7 +26,7 @@ test "only an owner can tell what a customer's email address is" with scenarios 
   set_time_limit(5m)
   two_worlds.run(play, worlds => {
     (owner, (bo, _)) = (signed_in("owner"), invited("bo"))
-    try_each_write(bo)
+    try_each_write(bo, owner)
     _ = worlds.secretly_either(
       owner: owner,
       outsiders: [bo, anonymous()],
@@ -40,18 +42,22 @@ fn set_up_users(name: Str) -> Customer {
   (user, signed_out, owner) = (joined(name), joined("old-{name}"), signed_in("owner"))
   expect signed_out.post("/_calls/sign_out", "").status() == 204
   (leaver, leaver_id) = invited("left-{name}", :owner)
-  try_each_write(user)
+  try_each_write(user, owner)
   Customer {
     people: [user],
     staff: [copy owner],  // They may see every user's data.
-    staff_only: ["/_calls/people/*", "/_calls/business/describe"],
+    staff_only: ["/_calls/people/*", "/_calls/business/describe", "/_calls/answers/*"],
     refused: [(signed_out, "/_calls/account/my_name")],
     leavers: [(leaver, owner.new_call(Server.people.set_disabled(leaver_id, true)))],
   }
 }
 
 // The tests above can't make up arguments for these calls, so they learn them from here.
-fn try_each_write(customer: TestClient) {
+fn try_each_write(customer: TestClient, owner: TestClient) {
   customer.send(withdrawing(post_review(customer, 1)))
-  _ = customer.send(revising(post_review(customer, 1), 1, 1))
+  id = post_review(customer, 1)
+  _ = customer.send(revising(id, 1, 1))
+  owner.send(answering(id))
+  customer.send(rating_again(id, 4))
+  _ = customer.send(revising_second(id, 4, 4))
 }

@@ -3,7 +3,7 @@ import server/backend { User }
 import ./access
 import ./access { Action }
 import ./account
-import ./state { Rating, Review, State, Visit }
+import ./state { Answer, Rating, Remedy, Review, State, Visit }
 
 // How a review begins. Whoever answers or withdraws one passes this back as they saw it, and is
 // refused if it has changed since.
@@ -13,11 +13,22 @@ pub fn Opening.new(id: Str, review: Review) -> Opening {
   Opening { id, visit: review.visit, first: review.first }
 }
 
-// A review as the public reads it. It has no account's id.
-pub data Story { customer: Text, opening: Opening }
+pub data Reply { remedy: Remedy, words: Text, given_at: Moment }
+
+fn Reply.new(answer: Answer) -> Reply {
+  Reply { remedy: answer.remedy, words: answer.words, given_at: answer.given_at }
+}
+
+// A review's three parts, as the public reads them. It has no account's id.
+pub data Story { customer: Text, opening: Opening, answer: Reply?, second: Rating? }
 
 pub fn Story.new(db: State, id: Str, review: Review) -> Story {
-  Story { customer: account.name_of(db, review.customer_id), opening: Opening(id, review) }
+  Story {
+    customer: account.name_of(db, review.customer_id),
+    opening: Opening(id, review),
+    answer: review.answer.map(answer => Reply(answer)),
+    second: review.second,
+  }
 }
 
 // One review, and what this reader may do with it.

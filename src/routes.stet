@@ -3,11 +3,13 @@ import server/backend
 import server/http
 import ./account
 import ./account_mail
+import ./answers
 import ./business
 import ./feed
 import ./first_word
 import ./people
 import ./reset
+import ./second_word
 import ./state { database }
 
 // To keep one user from filling the server, add `calls_per_tenant` (`stet doc OVERLOAD`).
@@ -20,11 +22,13 @@ pub fn config() -> http.Config {
 // A file's add_routes serves its queries and mutations.
 pub fn add(edit router: backend.Router) {
   account.add_routes(edit router)
+  answers.add_routes(edit router)
   business.add_routes(edit router)
   feed.add_routes(edit router)
   first_word.add_routes(edit router)
   people.add_routes(edit router)
   reset.add_routes(edit router)
+  second_word.add_routes(edit router)
   backend.add_sign_out(edit router, database)
   router.background(() => account_mail.send_codes(database))
   router.background(() => account_mail.send_links(database))

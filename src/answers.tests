@@ -1,0 +1,81 @@
+import calls { ExportCall }
+import server/scenarios { anonymous }
+import ./account { joined, signed_in }
+import ./feed { story }
+import ./first_word { post_review, revising, withdrawing }
+import ./main { play }
+import ./people { invited }
+import ./second_word { rating_again }
+
+with scenarios
+
+pub fn answering(id: Str, remedy: Remedy = :redo) -> ExportCall<()> {
+  Server.answers.send(Seen.of(story(id).opening), remedy, "Bring it back.")
+}
+
+test "only the owner can answer" {
+  play(() => {
+    ann = joined("ann")
+    id = post_review(ann, 1)
+    for customer in [ann, joined("bo")] {
+      expect customer.send(answering(id)) fails e
+        and e.message == "Only the owner can answer a review."
+    }
+
+    expect anonymous().send(answering(id)) fails e and e.kind is :signed_out
+    signed_in("owner").send(answering(id))
+    expect story(id).answer?.words == "Bring it back."
+  })
+}
+
+test "the business gets one answer, however many owners it has" {
+  play(() => {
+    (id, owner) = (post_review(joined("ann"), 1), signed_in("owner"))
+    owner.send(answering(id))
+    for either in [owner, invited("pat", :owner).0] {
+      expect either.send(answering(id, :refund)) fails e
+        and e.message == "This review has already had its one answer."
+    }
+
+    expect story(id).answer?.remedy == :redo
+  })
+}
+
+test "an answer fixes the first rating" {
+  play(() => {
+    ann = joined("ann")
+    id = post_review(ann, 1)
+    signed_in("owner").send(answering(id))
+
+    why = "The owner has answered, so your first rating is now fixed."
+    expect ann.send(revising(id, 1, 5)) fails e and e.message == why
+    expect ann.send(withdrawing(id)) fails e and e.message == why
+  })
+}
+
+test "an answer is refused if the review has changed or gone since the owner saw it" {
+  play(() => {
+    (ann, owner) = (joined("ann"), signed_in("owner"))
+    id = post_review(ann, 5)
+    late_thanks = answering(id, :thanks)
+    _ = ann.send(revising(id, 5, 1))
+    expect owner.send(late_thanks) fails e and e.code == "changed_elsewhere"
+
+    ann.send(withdrawing(id))
+    expect owner.send(late_thanks) fails e and e.message.contains("may have been withdrawn")
+  })
+}
+
+test "a customer who becomes an owner can't win themselves back" {
+  play(() => {
+    ((ann, ann_id), owner) = (invited("ann"), signed_in("owner"))
+    id = post_review(ann, 1)
+    owner.send(Server.people.set_role(ann_id, :owner))
+    expect ann.send(answering(id)) fails e and e.message == "You can't answer your own review."
+
+    why = "An owner can't rate their own business."
+    expect ann.send(revising(id, 1, 5)) fails e and e.message == why
+    owner.send(answering(id))
+    expect ann.send(rating_again(id, 5)) fails e and e.message == why
+  })
+}

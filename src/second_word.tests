@@ -1,0 +1,72 @@
+import calls { ExportCall }
+import server/scenarios { anonymous }
+import ./account { joined, signed_in }
+import ./answers { answering }
+import ./feed { story }
+import ./first_word { post_review }
+import ./main { play }
+import ./state { Remedy }
+
+with scenarios
+
+fn second_word(stars: Stars) -> SecondWord { SecondWord { stars, words: "I went back." } }
+
+pub fn rating_again(id: Str, stars: Stars) -> ExportCall<()> {
+  Server.second_word.give(id, second_word(stars))
+}
+
+pub fn revising_second(id: Str, from: Stars, to: Stars) -> ExportCall<SecondWord> {
+  Server.second_word.revise(id, Edit.of(second_word(from), second_word(to)))
+}
+
+test "a second rating waits for an answer of any kind, and leaves the first alone" {
+  play(() => {
+    ann = joined("ann")
+    id = post_review(ann, 2)
+    expect ann.send(rating_again(id, 5)) fails e
+      and e.message == "You can rate again once the owner answers."
+
+    signed_in("owner").send(answering(id, each(Remedy.redo, :explanation, :thanks)))
+    expect ann.send(revising_second(id, 2, 5)) fails e
+      and e.message == "You haven't given a second rating yet."
+
+    ann.send(rating_again(id, 5))
+    expect story(id).opening.first.stars == 2 and story(id).second?.stars == 5
+  })
+}
+
+test "only the customer can give or change a second rating" {
+  play(() => {
+    (ann, others) = (joined("ann"), [joined("bo"), signed_in("owner")])
+    id = post_review(ann, 1)
+    others[1].send(answering(id))
+
+    why = "Only the customer who wrote it can do that."
+    for other in others {
+      expect other.send(rating_again(id, 5)) fails e and e.message == why
+    }
+
+    expect anonymous().send(rating_again(id, 5)) fails e and e.kind is :signed_out
+
+    ann.send(rating_again(id, 2))
+    for other in others {
+      expect other.send(revising_second(id, 2, 5)) fails e and e.message == why
+    }
+  })
+}
+
+test "a second rating can be changed, but not from a screen that hasn't seen it" {
+  play(() => {
+    ann = joined("ann")
+    id = post_review(ann, 2)
+    signed_in("owner").send(answering(id))
+    ann.send(rating_again(id, 5))
+    _ = ann.send(revising_second(id, 5, 5))
+    expect story(id).second?.edited_at is none
+
+    _ = ann.send(revising_second(id, 5, 1))
+    expect ann.send(rating_again(id, 4)) fails e and e.message.contains("already given")
+    expect ann.send(revising_second(id, 5, 4)) fails e and e.code == "changed_elsewhere"
+    expect story(id).second?.stars == 1 and story(id).second?.edited_at is not none
+  })
+}
