@@ -6,9 +6,11 @@
   --font-heading: "Iowan Old Style", "Palatino Linotype", Palatino, Georgia, serif;
   --font-size: 15px;
   --radius: 10px;
+  --star: light-dark(#d98a0b, #f2b544);
+  --unlit-star: light-dark(#e0dbd2, #4a463f);
 }
 
-h1 { font-size: 2rem }
+h1 { font-size: 2rem; overflow-wrap: anywhere }
 h2 { font-size: 1.4rem }
 
 .eyebrow {

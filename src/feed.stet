@@ -3,6 +3,7 @@ import server/backend { User }
 import ./access
 import ./access { Action }
 import ./account
+import ./recovery { Recovery, recovery_of }
 import ./state { Answer, Rating, Remedy, Review, State, Visit }
 
 // How a review begins. Whoever answers or withdraws one passes this back as they saw it, and is
@@ -20,7 +21,13 @@ fn Reply.new(answer: Answer) -> Reply {
 }
 
 // A review's three parts, as the public reads them. It has no account's id.
-pub data Story { customer: Text, opening: Opening, answer: Reply?, second: Rating? }
+pub data Story {
+  customer: Text,
+  opening: Opening,
+  answer: Reply?,
+  second: Rating?,
+  recovery: Recovery?,
+}
 
 pub fn Story.new(db: State, id: Str, review: Review) -> Story {
   Story {
@@ -28,6 +35,7 @@ pub fn Story.new(db: State, id: Str, review: Review) -> Story {
     opening: Opening(id, review),
     answer: review.answer.map(answer => Reply(answer)),
     second: review.second,
+    recovery: recovery_of(review),
   }
 }
 

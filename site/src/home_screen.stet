@@ -2,6 +2,7 @@
 import ../../src/business
 import ../../src/feed
 import ./layout { Shell }
+import ./story_card { StoryCard }
 
 view HomeScreen(after: Text = "") at "/" in Shell {
   live profile = await Server.business.profile()
@@ -18,7 +19,7 @@ view HomeScreen(after: Text = "") at "/" in Shell {
     </header>
     if @page.stories.is_empty() { <p class="empty">"No reviews yet"</p> }
     for story in @page.stories key story.opening.id {
-      <p>"{story.customer}: {story.opening.first.words}"</p>
+      <StoryCard story={story}/>
     }
   </main>
 }

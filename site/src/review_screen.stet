@@ -1,0 +1,15 @@
+// One review, and whatever its reader may do with it.
+import ../../src/feed
+import ./layout { Shell }
+import ./story_card { StoryCard }
+
+view ReviewScreen(id: Text) at "/reviews/{id}" in Shell {
+  live page = await Server.feed.one(id)
+  live story = @page.story
+
+  <title>"{@story.customer}'s review: {@story.opening.visit.subject}"</title>
+  <main class="flow">
+    <h1>"{@story.customer}'s review"</h1>
+    <StoryCard story={@story}/>
+  </main>
+}

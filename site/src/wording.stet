@@ -1,0 +1,27 @@
+// What the page calls things.
+import ../../src/recovery { Recovery }
+import ../../src/state { Remedy }
+
+pub table remedy_name(remedy: Remedy) -> Str {
+  :redo        => "Redo the job"
+  :replacement => "Replacement"
+  :refund      => "Refund"
+  :discount    => "Money off next time"
+  :explanation => "Explanation only"
+  :thanks      => "Thank-you"
+}
+
+pub table recovery_name(recovery: Recovery) -> Str {
+  :won_back          => "Won back"
+  :awaiting_customer => "Yet to rate again"
+  :awaiting_owner    => "Waiting for the owner"
+  :not_won_back      => "Not won back"
+}
+
+pub table stars_name(stars: Int) -> Str {
+  1    => "Awful"
+  2    => "Poor"
+  3    => "All right"
+  4    => "Good"
+  else => "Excellent"
+}
