@@ -27,6 +27,10 @@ h2 { font-size: 1.4rem }
 
 /* Forms */
 .field-row { display: grid; grid-template-columns: repeat(auto-fit, minmax(13rem, 1fr)); gap: 1rem; align-items: start }
+form.card { max-width: none }
+form.card > :is(p, h2, hgroup) { margin: 0 }
+.prompt { display: flex; flex-wrap: wrap; align-items: center; gap: 0.75rem }
+.prompt > p { flex: 1 1 16rem; max-width: none; margin: 0 }
 textarea { min-height: 6.5rem }
 
 /* Signing in */

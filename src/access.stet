@@ -34,7 +34,7 @@ pub type Action = revise | withdraw | answer | rate_again
 
 const owners_dont_rate = "An owner can't rate their own business."
 
-pub fn check_may_write(user: User) {
+pub fn check_may_rate(user: User) {
   if is_owner(user) { fail calls.forbidden(owners_dont_rate) }
 }
 

@@ -1,7 +1,7 @@
 // A customer writes a review, and may change or withdraw it until the owner answers.
 import calls { Edit, Seen }
 import time
-import server/backend { Tx, User }
+import server/backend { Now, Tx, User }
 import ./access
 import ./feed { Opening }
 import ./state { Rating, Review, SomeWords, Stars, State, Subject, Visit }
@@ -15,10 +15,15 @@ fn FirstWord.new(review: Review) -> FirstWord {
 
 fn FirstWord.visit(self) -> Visit { Visit { subject: @subject, day: @day } }
 
+// Says why the user can't write a review just now, so that they're told before they type one.
+export query obstacle(user: User, db: State, now: Now) -> Text? {
+  check_may_write(db, user, now) catch refusal { return refusal.message }
+  none
+}
+
 // Returns the new review's id.
 export mutation write(user: User, edit db: State, edit tx: Tx, typed: FirstWord) -> Text {
-  access.check_may_write(user)
-  check_pace(db, user, tx.now)
+  check_may_write(db, user, tx.now)
   check_day(db, user, typed.day, tx.now)
 
   id = tx.new_id()
@@ -55,7 +60,8 @@ export mutation withdraw(user: User, edit db: State, seen: Seen<Opening>) {
 const most_recent_reviews = 5
 const recent_days = 30
 
-fn check_pace(db: State, user: User, now: Moment) {
+fn check_may_write(db: State, user: User, now: Moment) {
+  access.check_may_rate(user)
   since = now - 24h * recent_days
   recent = access.own_reviews(db, user).count(((_, review)) => review.first.given_at > since)
   if recent >= most_recent_reviews {

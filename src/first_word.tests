@@ -1,6 +1,7 @@
 import calls { ExportCall }
+import test_tabs { BrowserTab, css, open_tab }
 import server/scenarios { TestClient, anonymous, wait }
-import ./account { joined, signed_in }
+import ./account { join_by_form, joined, signed_in }
 import ./feed { newest_stories, story }
 import ./main { play }
 
@@ -112,5 +113,63 @@ test "a customer can write five reviews in 30 days, and can still change an old 
     _ = post_review(signed_in("ann"), 1)
     change = Edit.of(first_word(1, "2026-03-01"), first_word(2, "2026-03-01"))
     expect signed_in("ann").send(Server.first_word.revise(oldest, change)).stars == 2
+  })
+}
+
+// ## Through the page
+
+pub fn fill_in_review(tab: BrowserTab) {
+  tab.click("2 stars")
+  tab.type("What did you come for?", "Brakes")
+  tab.type("What happened?", "They squeak.")
+}
+
+test "a visitor joins, writes a review, changes it and withdraws it" with test_tabs {
+  play(() => {
+    tab = open_tab("/")
+    tab.click("Write a review")
+    join_by_form(tab, "ann")
+    fill_in_review(tab)
+    tab.click("Publish review")
+    expect tab.is_visible("ann · visited Mar 1, 2027") and tab.texts(css(".gist")) == ["Poor"]
+
+    tab.click("Change review")
+    expect tab.is_checked("2 stars") and tab.value("What happened?") == "They squeak."
+    tab.click("4 stars")
+    tab.click("Save changes")
+    expect tab.texts(css(".gist")) == ["Good"] and tab.has_text(css(".first"), "edited")
+
+    tab.click("Withdraw")
+    tab.click("Withdraw it")
+    expect tab.is_visible("Your review has been withdrawn.") and tab.is_visible("No reviews yet")
+  })
+}
+
+test "a mistake in a review is explained, and what was typed stays" with test_tabs {
+  play(() => {
+    tab = joined("ann").open_tab("/write")
+    fill_in_review(tab)
+    tab.type("What happened?", " ")
+    tab.click("Publish review")
+    expect tab.is_visible("Write a few words.")
+
+    tab.type("What happened?", "x".repeat(1_001))
+    tab.click("Publish review")
+    expect tab.is_visible("Keep it to 1,000 characters.")
+
+    tab.type("What happened?", "They squeak.")
+    tab.type("Day of your visit", "2027-04-01")
+    tab.click("Publish review")
+    expect tab.is_visible("That day hasn't come yet.") and tab.is_checked("2 stars")
+    expect newest_stories().is_empty()
+  })
+}
+
+test "the owner isn't offered the form for a review" with test_tabs {
+  play(() => {
+    tab = signed_in("owner").open_tab("/")
+    expect not tab.is_visible("Write a review")
+    tab.visit("/write")
+    expect tab.is_visible("An owner can't rate their own business.") and tab.count(css("form")) == 0
   })
 }

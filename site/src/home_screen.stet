@@ -1,10 +1,13 @@
 // The public page.
+import icons { Icon }
+import ../../src/account
 import ../../src/business
 import ../../src/feed
 import ./layout { Shell }
 import ./story_card { StoryCard }
 
 view HomeScreen(after: Text = "") at "/" in Shell {
+  live me = await Server.account.me()
   live profile = await Server.business.profile()
   live page = await Server.feed.list(after)
 
@@ -16,6 +19,9 @@ view HomeScreen(after: Text = "") at "/" in Shell {
         <h1>{@profile.name}</h1>
         if not @profile.about.is_blank() { <p>{@profile.about}</p> }
       </hgroup>
+      if @me?.is_owner != true {
+        <a class="button primary" href="/write"><Icon name={icons.pen_line}/>"Write a review"</a>
+      }
     </header>
     if @page.stories.is_empty() { <p class="empty">"No reviews yet"</p> }
     for story in @page.stories key story.opening.id {

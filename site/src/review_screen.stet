@@ -1,5 +1,6 @@
 // One review, and whatever its reader may do with it.
 import ../../src/feed
+import ./first_word_forms { FirstWordPanel }
 import ./layout { Shell }
 import ./story_card { StoryCard }
 
@@ -11,5 +12,8 @@ view ReviewScreen(id: Text) at "/reviews/{id}" in Shell {
   <main class="flow">
     <h1>"{@story.customer}'s review"</h1>
     <StoryCard story={@story}/>
+    if @page.allowed.has(:withdraw) {
+      <FirstWordPanel opening={@story.opening} may_revise={@page.allowed.has(:revise)}/>
+    }
   </main>
 }

@@ -1,4 +1,5 @@
 .story { container-type: inline-size; overflow: hidden; border: 1px solid var(--border); border-radius: calc(var(--radius) * 1.4); background: var(--card) }
+header, .parts, .part > * { margin: 0 }
 
 header { display: flex; flex-wrap: wrap; align-items: center; gap: 0.5rem 0.75rem; padding: 0.9rem 1.25rem; border-bottom: 1px solid var(--border) }
 hgroup { display: grid; flex: 1 1 11rem; gap: 0; min-width: 0; overflow-wrap: anywhere }
