@@ -1,5 +1,6 @@
 import calls { ExportCall }
-import server/scenarios { anonymous }
+import test_tabs { BrowserTab, css }
+import server/scenarios { TestClient, anonymous }
 import ./account { joined, signed_in }
 import ./feed { story }
 import ./first_word { post_review, revising, withdrawing }
@@ -77,5 +78,46 @@ test "a customer who becomes an owner can't win themselves back" {
     expect ann.send(revising(id, 1, 5)) fails e and e.message == why
     owner.send(answering(id))
     expect ann.send(rating_again(id, 5)) fails e and e.message == why
+  })
+}
+
+// ## Through the page
+
+pub fn fill_in_answer(office: BrowserTab) {
+  office.click("Refund")
+  office.type("Your words", "It's on us.")
+}
+
+test "the owner is asked before their one answer is published" with test_tabs {
+  play(() => {
+    id = post_review(joined("ann"), 1)
+    office = signed_in("owner").open_tab("/reviews/{id}")
+    fill_in_answer(office)
+    office.click("Publish answer")
+    office.click("Keep writing")
+    expect story(id).answer is none and office.value("Your words") == "It's on us."
+
+    office.click("Publish answer")
+    office.click("Publish it")
+    expect office.texts(css(".answer p")) == ["Refund", "It's on us."]
+    expect office.is_visible("Your answer is published.")
+  })
+}
+
+fn buttons(reader: TestClient, id: Str) -> List<Text> {
+  reader.open_tab("/reviews/{id}").texts(css("main button"))
+}
+
+test "each reader is offered just what the server allows them" with test_tabs {
+  play(() => {
+    (ann, bo, owner) = (joined("ann"), joined("bo"), signed_in("owner"))
+    id = post_review(ann, 1)
+    expect buttons(ann, id) == ["Change review", "Withdraw"]
+    expect buttons(owner, id) == ["Publish answer"]
+    expect buttons(bo, id).is_empty() and buttons(anonymous(), id).is_empty()
+
+    owner.send(answering(id))
+    expect buttons(ann, id) == ["Publish second word"]
+    expect buttons(bo, id).is_empty() and buttons(owner, id).is_empty()
   })
 }

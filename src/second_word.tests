@@ -1,4 +1,5 @@
 import calls { ExportCall }
+import test_tabs { css }
 import server/scenarios { anonymous }
 import ./account { joined, signed_in }
 import ./answers { answering }
@@ -68,5 +69,25 @@ test "a second rating can be changed, but not from a screen that hasn't seen it"
     expect ann.send(rating_again(id, 4)) fails e and e.message.contains("already given")
     expect ann.send(revising_second(id, 5, 4)) fails e and e.code == "changed_elsewhere"
     expect story(id).second?.stars == 1 and story(id).second?.edited_at is not none
+  })
+}
+
+test "a customer gives a second rating with no words, and changes it later" with test_tabs {
+  play(() => {
+    ann = joined("ann")
+    id = post_review(ann, 2)
+    signed_in("owner").send(answering(id))
+    tab = ann.open_tab("/reviews/{id}")
+    tab.click("4 stars")
+    tab.click("Publish second word")
+    expect tab.texts(css(".gist")) == ["Poor", "Redo the job", "Good"]
+      and tab.is_visible("Won back")
+
+    tab.click("Change second rating")
+    tab.click("1 star")
+    tab.type("What happened next? (optional)", "It broke again.")
+    tab.click("Save changes")
+    expect tab.texts(css(".second p")) == ["Awful", "It broke again."]
+    expect tab.is_visible("Not won back")
   })
 }

@@ -1,7 +1,9 @@
 // One review, and whatever its reader may do with it.
 import ../../src/feed
+import ./answer_form { AnswerForm }
 import ./first_word_forms { FirstWordPanel }
 import ./layout { Shell }
+import ./second_word_forms { SecondWordPanel }
 import ./story_card { StoryCard }
 
 view ReviewScreen(id: Text) at "/reviews/{id}" in Shell {
@@ -15,5 +17,9 @@ view ReviewScreen(id: Text) at "/reviews/{id}" in Shell {
     if @page.allowed.has(:withdraw) {
       <FirstWordPanel opening={@story.opening} may_revise={@page.allowed.has(:revise)}/>
     }
+    if @page.allowed.has(:answer) {
+      <AnswerForm customer={@story.customer} opening={@story.opening}/>
+    }
+    if @page.allowed.has(:rate_again) { <SecondWordPanel id={id} given={@story.second}/> }
   </main>
 }
