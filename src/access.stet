@@ -18,6 +18,13 @@ pub fn public_reviews(db: State) -> store.Iter<Text, Review> {
   db.reviews.all()
 }
 
+// The figures are worked out from these, so none may be left out or come twice.
+pub fn every_review(db: State) -> List<Review> {
+  claim result == db.reviews.entries().map(entry => entry.1)
+
+  db.reviews.all().values()
+}
+
 pub fn public_review(db: State, id: Str) -> Review {
   db.reviews.get(id)
     else fail calls.not_found("That review isn't here. It may have been withdrawn.")

@@ -17,6 +17,7 @@ test "each route keeps users apart" with scenarios {
     :shared("/_calls/reset/*"),
     :shared("/_calls/business/profile"),
     :shared("/_calls/feed/*"),
+    :shared("/_calls/scoreboard/figures"),
   ])
 }
 

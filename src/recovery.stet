@@ -21,3 +21,27 @@ pub fn recovery_of(review: Review) -> Recovery? {
   second = review.second else return :awaiting_customer
   if second.stars >= least_happy_stars { :won_back } else { :not_won_back }
 }
+
+// Where each unhappy customer stands, by their id. That's the worst of their unhappy reviews.
+pub fn unhappy_customers(reviews: [Review]) -> Map<Text, Recovery> {
+  claim every id: Text {
+    result.has(id) == any it in reviews { it.customer_id == id and it.first.stars <= 2 }
+  }
+
+  claim every id, standing in result {
+    (standing == :won_back) == every it in reviews {
+      if it.customer_id == id and it.first.stars <= 2 {
+        it.second is some(last) and last.stars >= 4
+      }
+    }
+  }
+
+  var customers = Map<Text, Recovery>()
+  for review in reviews {
+    recovery = recovery_of(review) else continue
+    so_far = customers.get(review.customer_id) else Recovery.won_back
+    customers[review.customer_id] = if Int(recovery) < Int(so_far) { recovery } else { so_far }
+  }
+
+  customers
+}

@@ -9,6 +9,7 @@ import ./feed
 import ./first_word
 import ./people
 import ./reset
+import ./scoreboard
 import ./second_word
 import ./state { database }
 
@@ -28,6 +29,7 @@ pub fn add(edit router: backend.Router) {
   first_word.add_routes(edit router)
   people.add_routes(edit router)
   reset.add_routes(edit router)
+  scoreboard.add_routes(edit router)
   second_word.add_routes(edit router)
   backend.add_sign_out(edit router, database)
   router.background(() => account_mail.send_codes(database))

@@ -3,12 +3,15 @@ import icons { Icon }
 import ../../src/account
 import ../../src/business
 import ../../src/feed
+import ../../src/scoreboard
 import ./layout { Shell }
+import ./scores { Scores }
 import ./story_card { StoryCard }
 
 view HomeScreen(after: Text = "") at "/" in Shell {
   live me = await Server.account.me()
   live profile = await Server.business.profile()
+  live board = await Server.scoreboard.figures()
   live page = await Server.feed.list(after)
 
   <title>"Reviews of {@profile.name}"</title>
@@ -23,6 +26,7 @@ view HomeScreen(after: Text = "") at "/" in Shell {
         <a class="button primary" href="/write"><Icon name={icons.pen_line}/>"Write a review"</a>
       }
     </header>
+    <Scores board={@board}/>
     if @page.stories.is_empty() { <p class="empty">"No reviews yet"</p> }
     for story in @page.stories key story.opening.id {
       <StoryCard story={story}/>

@@ -25,3 +25,6 @@ pub table stars_name(stars: Int) -> Str {
   4    => "Good"
   else => "Excellent"
 }
+
+// Writes 37 tenths as 3.7.
+pub fn decimal(tenths: Int) -> Text { "{tenths / 10}.{tenths % 10}" }

@@ -1,0 +1,76 @@
+// The three figures at the top of the page.
+import ../../src/scoreboard { Scoreboard, Standing, Tenths }
+import ./stars { StarRow }
+import ./wording
+
+pub view Scores(board: Scoreboard) {
+  <div class="scores">
+    <div class="score">
+      <h2 class="eyebrow">"First impressions"</h2>
+      <Average tenths={board.first_average}/>
+      <p class="muted">
+        "The average of {board.review_count.with_noun("review", "reviews")}, before the owner had a say."
+      </p>
+    </div>
+    <div class="score">
+      <h2 class="eyebrow">"Final verdicts"</h2>
+      <Average tenths={board.final_average}>
+        if board.first_average is some(first) and board.final_average is some(final) {
+          <Movement tenths={final - first}/>
+        }
+      </Average>
+      <p class="muted">"The same reviews, using the second rating where there is one."</p>
+    </div>
+    <div class="score">
+      <h2 class="eyebrow">"Won back"</h2>
+      if board.unhappy == 0 {
+        <p class="figure">"–"</p>
+        <p class="muted">"No customer has begun with 1 or 2 stars."</p>
+      } else {
+        <p class="headline">
+          <span class="figure">"{board.won_back} of {board.unhappy}"</span>
+          if board.unhappy == 1 { "unhappy customer" } else { "unhappy customers" }
+        </p>
+        <Standings standings={board.standings}/>
+      }
+    </div>
+  </div>
+}
+
+view Average(tenths: Tenths?, children: view()) {
+  <p class="headline">
+    if tenths is some(average) {
+      <span class="figure">{wording.decimal(average)}</span>
+      <StarRow tenths={average} aria-label="out of 5 stars"/>
+    } else {
+      <span class="figure">"–"</span>
+    }
+    children()
+  </p>
+}
+
+view Movement(tenths: Int) {
+  if tenths > 0 {
+    <span class="badge success">"Up {wording.decimal(tenths)}"</span>
+  }
+  if tenths < 0 {
+    <span class="badge danger">"Down {wording.decimal(-tenths)}"</span>
+  }
+}
+
+view Standings(standings: List<Standing>) {
+  live occupied = standings.filter(standing => standing.customers > 0)
+
+  <div class="shares" aria-hidden="true">
+    for standing in @occupied {
+      <span class="{standing.recovery.name}" style.flex-grow="{standing.customers}"></span>
+    }
+  </div>
+  <ul class="legend">
+    for standing in @occupied {
+      <li class="{standing.recovery.name}">
+        "{standing.customers} {wording.recovery_name(standing.recovery).lower_ascii()}"
+      </li>
+    }
+  </ul>
+}

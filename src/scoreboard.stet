@@ -1,0 +1,67 @@
+// The figures at the top of the page. They're worked out from the reviews each time, so there's no
+// saved total that could drift.
+import ./access
+import ./recovery { Recovery, unhappy_customers }
+import ./state { Review, Stars, State }
+
+// An average in tenths of a star, so 37 is 3.7 stars.
+pub type Tenths = Int
+
+pub data Standing { key recovery: Recovery, customers: Int }
+
+// The averages are none while there are no reviews.
+pub data Scoreboard {
+  review_count: Int,
+  first_average: Tenths?,
+  final_average: Tenths?,
+  unhappy: Int,
+  won_back: Int,
+  standings: List<Standing>,
+}
+
+export query figures(db: State) -> Scoreboard by anyone { scoreboard_of(access.every_review(db)) }
+
+fn scoreboard_of(reviews: [Review]) -> Scoreboard {
+  claim result.review_count == reviews.size
+  claim is_average(result.first_average, reviews.sum(it => it.first.stars), reviews.size)
+  claim is_average(
+    result.final_average,
+    reviews.sum(it => if it.second is some(second) { second.stars } else { it.first.stars }),
+    reviews.size,
+  )
+  claim result.unhappy == unhappy_customers(reviews).size
+  claim result.won_back == unhappy_customers(reviews).values().count(it => it == :won_back)
+
+  // Answering earns the business nothing. Only a customer's second rating can lift the average.
+  claim if every it in reviews { it.second is none } {
+    result.final_average == result.first_average and result.won_back == 0
+  }
+
+  claim result.won_back <= result.unhappy
+
+  customers = unhappy_customers(reviews).values()
+  Scoreboard {
+    review_count: reviews.size,
+    first_average: average(reviews.sum(review => review.first.stars), reviews.size),
+    final_average: average(reviews.sum(review => final_stars(review)), reviews.size),
+    unhappy: customers.size,
+    won_back: customers.count(it => it is :won_back),
+    standings: Recovery.all.reversed()
+      .map(recovery => Standing { recovery, customers: customers.count(it => it == recovery) }),
+  }
+}
+
+pub fn final_stars(review: Review) -> Stars { review.second?.stars else review.first.stars }
+
+fn average(total: Int, count: Size) -> Tenths? {
+  claim if total >= 0 { is_average(result, total, count) }
+
+  if count == 0 { return none }
+  (total * 20 + count) / (count * 2)
+}
+
+// Whether `tenths` is the nearest tenth to total / count, with a half rounded up.
+spec fn is_average(tenths: Tenths?, total: Int, count: Int) -> Bool {
+  shown = tenths else return count == 0
+  (shown * 2 - 1) * count <= total * 20 < (shown * 2 + 1) * count
+}
