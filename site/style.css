@@ -24,6 +24,10 @@ h2 { font-size: 1.4rem }
 .brand { min-width: 0; font-family: var(--font-heading); font-size: 1.15rem }
 .brand span, .account-menu .wide-only { max-width: min(16rem, 55vw); overflow: hidden; text-overflow: ellipsis; white-space: nowrap }
 .masthead h1 { font-size: clamp(2.1rem, 5vw, 3.2rem); line-height: 1.1 }
+.masthead p { overflow-wrap: anywhere }
+.list-controls { display: flex; flex-wrap: wrap; align-items: end; gap: 0.75rem 1.5rem; margin-top: 2rem }
+.list-controls [role=tablist] { flex: 99 1 20rem }
+.list-controls input { flex: 1 1 16rem; width: auto }
 
 /* Forms */
 .field-row { display: grid; grid-template-columns: repeat(auto-fit, minmax(13rem, 1fr)); gap: 1rem; align-items: start }

@@ -1,4 +1,6 @@
 // The reviews, as anyone may read them.
+import calls
+import text_search
 import server/backend { User }
 import ./access
 import ./access { Action }
@@ -52,9 +54,44 @@ pub data FeedPage { stories: List<Story>, next: Text? }
 
 const page_size = 10
 
+// A review is still open if it's unhappy, and has no second rating yet.
+pub type Filter = everything | won_back | not_won_back | still_open
+
+table Filter.admits(self, recovery: Recovery?) -> Bool {
+  :everything   | _                        => true
+  :won_back     | some(:won_back)          => true
+  :not_won_back | some(:not_won_back)      => true
+  :still_open   | some(:awaiting_owner)    => true
+  :still_open   | some(:awaiting_customer) => true
+  _             | _                        => false
+}
+
+// Anyone can search, so this limits the work that they can ask for.
+const longest_search = 100
+
 // Gives the newest reviews first.
-export query list(db: State, after: Text) -> FeedPage by anyone {
-  newest_first = access.public_reviews(db).reversed()
-  page = newest_first.page(after, page_size, (id, review) => Story(db, id, review))
+export query list(db: State, filter: Filter, search: Text, after: Text) -> FeedPage by anyone {
+  if search.char_count() > longest_search { fail calls.invalid("That search is too long.") }
+
+  terms = text_search.fold(search)
+  page = access.public_reviews(db).reversed().page<Story>(after, page_size, (id, review) => {
+    if not filter.admits(recovery_of(review)) { return none }
+    story = Story(db, id, review)
+    if story.mentions_all(terms) { some(story) } else { none }
+  })
+
   FeedPage { stories: page.items, next: page.next }
+}
+
+// `terms` are folded, with spaces between them.
+fn Story.mentions_all(self, terms: Str) -> Bool {
+  parts: List<Text> = [
+    @customer,
+    @opening.visit.subject,
+    @opening.first.words,
+    @answer?.words else "",
+    @second?.words else "",
+  ]
+  text = text_search.fold(parts.join(" "))
+  terms.words().all(term => text.contains(term))
 }

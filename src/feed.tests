@@ -1,4 +1,4 @@
-import test_tabs { css, open_tab }
+import test_tabs { BrowserTab, css, open_tab }
 import server/scenarios { anonymous }
 import ./bike_shop { open_bike_shop }
 import ./main { play }
@@ -7,7 +7,9 @@ with scenarios
 
 pub fn story(id: Str) -> Story { anonymous().send(Server.feed.one(id)).story }
 
-pub fn newest_stories() -> List<Story> { anonymous().send(Server.feed.list("")).stories }
+pub fn newest_stories() -> List<Story> {
+  anonymous().send(Server.feed.list(:everything, "", "")).stories
+}
 
 test "a visitor to a new site is told that there are no reviews" with test_tabs {
   play(() => { expect open_tab("/").is_visible("No reviews yet") })
@@ -44,5 +46,43 @@ test "each unhappy review says where it stands, and no other does" with test_tab
       "Won back",               // Hannah
       "Won back",               // Tom
     ]
+  })
+}
+
+fn subjects(tab: BrowserTab) -> List<Text> { tab.texts(css(".story h3")) }
+
+test "the reviews come newest first, and the second page starts where the first ends"
+    with test_tabs {
+  play(() => {
+    open_bike_shop()
+    tab = open_tab("/")
+    expect subjects(tab).size == 10 and subjects(tab)[0] == "New tires"
+    expect subjects(tab)[9] == "Brake service"
+    tab.click("Older reviews")
+    expect subjects(tab) == ["Child's seat", "Puncture"] and not tab.is_visible("Older reviews")
+
+    tab.click("Still open")  // A new filter starts from the first page.
+    expect subjects(tab) == ["Battery check", "Gear adjustment"]
+  })
+}
+
+test "a visitor filters and searches the reviews, and the figures stay whole" with test_tabs {
+  play(() => {
+    open_bike_shop()
+    tab = open_tab("/")
+    tab.click("Not won back")
+    expect subjects(tab) == ["Wheel truing", "Bar tape"]
+    tab.click("Won back")
+    expect subjects(tab) == ["New tires", "Mudguards", "Annual tune-up", "Brake service"]
+
+    tab.type("Search reviews", "TIRE")
+    tab.reload()
+    expect subjects(tab) == ["New tires", "Mudguards"]
+    expect tab.texts(css(".figure")) == ["2.5", "3.7", "3 of 7"]
+
+    tab.type("Search reviews", "tom  sorry coin")  // These are from three parts of one review.
+    expect subjects(tab) == ["Brake service"]
+    tab.type("Search reviews", "unicycle")
+    expect tab.is_visible("No reviews match.")
   })
 }

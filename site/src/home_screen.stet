@@ -1,35 +1,64 @@
 // The public page.
 import icons { Icon }
 import ../../src/account
-import ../../src/business
-import ../../src/feed
+import ../../src/business { Profile }
+import ../../src/feed { Filter }
 import ../../src/scoreboard
 import ./layout { Shell }
+import ./review_list { ListControls, ReviewList }
 import ./scores { Scores }
-import ./story_card { StoryCard }
 
-view HomeScreen(after: Text = "") at "/" in Shell {
+view HomeScreen(
+  edit show: Filter = :everything,
+  edit search: Text = "",
+  edit after: Text = "",
+) at "/" in Shell {
   live me = await Server.account.me()
   live profile = await Server.business.profile()
   live board = await Server.scoreboard.figures()
-  live page = await Server.feed.list(after)
+  live page = await Server.feed.list(@show, @search, @after)
 
   <title>"Reviews of {@profile.name}"</title>
   <main class="flow">
-    <header class="masthead">
-      <hgroup>
-        <p class="eyebrow">"Reviews with a second word"</p>
-        <h1>{@profile.name}</h1>
-        if not @profile.about.is_blank() { <p>{@profile.about}</p> }
-      </hgroup>
-      if @me?.is_owner != true {
-        <a class="button primary" href="/write"><Icon name={icons.pen_line}/>"Write a review"</a>
-      }
-    </header>
+    <Masthead profile={@profile} is_owner={@me?.is_owner == true}/>
     <Scores board={@board}/>
-    if @page.stories.is_empty() { <p class="empty">"No reviews yet"</p> }
-    for story in @page.stories key story.opening.id {
-      <StoryCard story={story}/>
+    if @board.review_count == 0 {
+      <div class="empty">
+        <Icon name={icons.messages_square}/>
+        <h2>"No reviews yet"</h2>
+        <p>
+          "A customer rates a visit, the owner answers once, and the customer has the last word."
+        </p>
+      </div>
+    } else {
+      <ListControls
+        filter={@show}
+        search={@search}
+        on.filter={
+          @show = value
+          @after = ""
+        }
+        on.search={
+          @search = value
+          @after = ""
+        }
+      />
+      <ReviewList page={@page} filter={@show} search={@search} is_first_page={@after.is_empty()}/>
     }
   </main>
+}
+
+view Masthead(profile: Profile, is_owner: Bool) {
+  <header class="masthead">
+    <hgroup>
+      <p class="eyebrow">"Reviews with a second word"</p>
+      <h1>{profile.name}</h1>
+      if not profile.about.is_blank() { <p>{profile.about}</p> }
+    </hgroup>
+    if is_owner {
+      <a class="button" href="/business"><Icon name={icons.store}/>"Describe your business"</a>
+    } else {
+      <a class="button primary" href="/write"><Icon name={icons.pen_line}/>"Write a review"</a>
+    }
+  </header>
 }
