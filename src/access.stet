@@ -35,11 +35,14 @@ pub fn own_reviews(db: State, user: User) -> List<(Text, Review)> {
   db.reviews.all_with_key(it => it.customer, user.id).to_list()
 }
 
+pub fn reviews_to_answer(db: State, user: User) -> List<(Text, Review)> {
+  if not is_owner(user) { fail calls.forbidden(only_owners_answer) }
+  db.reviews.all().to_list().filter(((_, review)) => may(:answer, user, review))
+}
+
 // ## Changing reviews
 
 pub type Action = revise | withdraw | answer | rate_again
-
-const owners_dont_rate = "An owner can't rate their own business."
 
 pub fn check_may_rate(user: User) {
   if is_owner(user) { fail calls.forbidden(owners_dont_rate) }
@@ -55,7 +58,11 @@ pub fn review_to(action: Action, db: State, user: User, id: Str) -> Review {
 // The page offers just these, so it never has to work out the rules for itself.
 pub fn allowed_actions(user: User?, review: Review) -> List<Action> {
   member = user else return []
-  Action.all.filter(action => refusal(action, member, review) is none)
+  Action.all.filter(action => may(action, member, review))
+}
+
+pub fn may(action: Action, user: User, review: Review) -> Bool {
+  refusal(action, user, review) is none
 }
 
 fn refusal(action: Action, user: User, review: Review) -> Str? {
@@ -73,7 +80,7 @@ fn refusal(action: Action, user: User, review: Review) -> Str? {
 
 // The first row that matches wins.
 table reason_against(action: Action, by_author: Bool, by_owner: Bool, is_answered: Bool) -> Str? {
-  :answer                | _     | false | _     => "Only the owner can answer a review."
+  :answer                | _     | false | _     => only_owners_answer
   :answer                | true  | _     | _     => "You can't answer your own review."
   :answer                | _     | _     | true  => "This review has already had its one answer."
   :answer                | _     | _     | _     => none
@@ -84,4 +91,6 @@ table reason_against(action: Action, by_author: Bool, by_owner: Bool, is_answere
   _                      | _     | _     | _     => none
 }
 
+const only_owners_answer = "Only the owner can answer a review."
+const owners_dont_rate = "An owner can't rate their own business."
 const first_word_is_fixed = "The owner has answered, so your first rating is now fixed."

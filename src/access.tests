@@ -47,7 +47,10 @@ fn set_up_users(name: Str) -> Customer {
   Customer {
     people: [user],
     staff: [copy owner],  // They may see every user's data.
-    staff_only: ["/_calls/people/*", "/_calls/business/describe", "/_calls/answers/*"],
+    staff_only: [
+      "/_calls/people/*", "/_calls/business/describe", "/_calls/answers/*",
+      "/_calls/turns/to_answer",
+    ],
     refused: [(signed_out, "/_calls/account/my_name")],
     leavers: [(leaver, owner.new_call(Server.people.set_disabled(leaver_id, true)))],
   }

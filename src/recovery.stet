@@ -1,11 +1,13 @@
 // What it means to be unhappy, and to be won back.
-import ./state { Review }
+import ./state { Rating, Review }
 
 // Where an unhappy review stands, from the worst to the best.
 pub type Recovery = not_won_back | awaiting_owner | awaiting_customer | won_back
 
 const most_unhappy_stars = 2
 const least_happy_stars = 4
+
+pub fn is_happy(rating: Rating) -> Bool { rating.stars >= least_happy_stars }
 
 // Returns none if the review didn't begin unhappily.
 pub fn recovery_of(review: Review) -> Recovery? {
@@ -19,7 +21,7 @@ pub fn recovery_of(review: Review) -> Recovery? {
   if review.first.stars > most_unhappy_stars { return none }
   if review.answer is none { return :awaiting_owner }
   second = review.second else return :awaiting_customer
-  if second.stars >= least_happy_stars { :won_back } else { :not_won_back }
+  if is_happy(second) { :won_back } else { :not_won_back }
 }
 
 // Where each unhappy customer stands, by their id. That's the worst of their unhappy reviews.

@@ -6,10 +6,12 @@ import ./account_screen
 import ./business_screen
 import ./home_screen
 import ./layout { Layout }
+import ./my_reviews_screen
 import ./people_screen
 import ./reset_screens
 import ./review_screen
 import ./sign_in { SignInForm }
+import ./to_answer_screen
 import ./write_screen
 
 // The page's settings, which an ordinary app leaves as they are.

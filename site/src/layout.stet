@@ -7,6 +7,7 @@ import widgets/menus
 import widgets/toasts
 import ../../src/account { Me }
 import ../../src/business
+import ../../src/turns
 import ./sign_in { SignInAgain }
 
 // Goes around every screen, including the error page. So it can't await a query.
@@ -27,6 +28,7 @@ pub view Layout(children: view()) {
 pub view Shell(children: view()) in Layout {
   live me = await Server.account.me()
   live profile = await Server.business.profile()
+  live waiting = await Server.turns.count()
 
   task live { await Server.follow_changes() }
 
@@ -38,6 +40,15 @@ pub view Shell(children: view()) in Layout {
       </a>
       <nav>
         <NavLink href="/" section=""><Icon name={icons.star}/>"Reviews"</NavLink>
+        if @me?.is_owner == true {
+          <NavLink href="/to-answer" section="to-answer" count={@waiting}>
+            <Icon name={icons.inbox}/>"To answer"
+          </NavLink>
+        } else {
+          <NavLink href="/my-reviews" section="my-reviews" count={@waiting}>
+            <Icon name={icons.user_pen}/>"Your reviews"
+          </NavLink>
+        }
       </nav>
       <div class="row">
         if @me is some(me) {
@@ -52,11 +63,12 @@ pub view Shell(children: view()) in Layout {
 }
 
 // `section` is the first segment of the paths at which this link is the current one.
-view NavLink(section: Str, children: view(), ...a) {
+view NavLink(section: Str, count: Int = 0, children: view(), ...a) {
   live is_current = (router.segments().first() else "") == section
 
   <a aria-current={if @is_current { "page" }} ...>
     children()
+    if count > 0 { <span class="badge warning">"{count}"</span> }
   </a>
 }
 

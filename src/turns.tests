@@ -1,0 +1,54 @@
+import test_tabs { css }
+import server/scenarios
+import ./account { joined, signed_in }
+import ./answers { fill_in_answer }
+import ./bike_shop { open_bike_shop }
+import ./main { play }
+
+with scenarios, test_tabs
+
+test "the owner works through the unanswered reviews, the unhappiest first" {
+  play(() => {
+    open_bike_shop()
+    office = signed_in("owner").open_tab("/to-answer")
+    expect office.texts(css(".row-link")) == ["Battery check", "Child's seat", "Bike fitting"]
+    expect office.texts(css("nav .badge")) == ["3"]
+
+    office.click("Battery check")
+    fill_in_answer(office)
+    office.click("Publish answer")
+    office.click("Publish it")
+    office.back()
+    expect office.texts(css(".row-link")) == ["Child's seat", "Bike fitting"]
+    expect office.texts(css("nav .badge")) == ["2"]
+  })
+}
+
+test "a customer sees their own reviews, and is reminded only when it's their turn" {
+  play(() => {
+    open_bike_shop()
+    tom = signed_in("Tom").open_tab("/my-reviews")
+    expect tom.texts(css(".story h3")) == ["Mudguards", "Brake service"]
+    for name in ["Tom", "Priya", "Ruth"] {
+      tab = signed_in(name).open_tab("/my-reviews")
+      expect tab.count(css("nav .badge")) == 0 and not tab.is_visible("Give your second word")
+    }
+
+    yusuf = signed_in("Yusuf").open_tab("/my-reviews")
+    expect yusuf.texts(css("nav .badge")) == ["1"]
+    yusuf.click("Give your second word")
+    yusuf.click("5 stars")
+    yusuf.click("Publish second word")
+    expect yusuf.count(css("nav .badge")) == 0
+  })
+}
+
+test "both lists say when they're empty, and a customer can't open the owner's" {
+  play(() => {
+    expect signed_in("owner").open_tab("/to-answer").is_visible("Nobody is waiting")
+    tab = joined("ann").open_tab("/my-reviews")
+    expect tab.is_visible("You haven't written a review yet.")
+    tab.visit("/to-answer")
+    expect tab.is_visible("Only the owner can answer a review.")
+  })
+}
