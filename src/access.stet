@@ -2,9 +2,10 @@
 // test the user themselves.
 import calls
 import server/backend { User }
+import server/private_rows
 import server/store
 import ./roles
-import ./state { Review, State }
+import ./state { ContactDetails, Review, State }
 
 pub fn is_owner(user: User) -> Bool { roles.with_rank(user.role) is :owner }
 
@@ -40,9 +41,22 @@ pub fn reviews_to_answer(db: State, user: User) -> List<(Text, Review)> {
   db.reviews.all().to_list().filter(((_, review)) => may(:answer, user, review))
 }
 
+// This is the only way to look inside a Contact, as main.stet claims. It returns none if `user` may
+// not, and "" if the customer has left nothing.
+pub fn contact_details(db: State, user: User, review_id: Str) -> ContactDetails? {
+  claim if result is not none {
+    is_owner(user) or db.reviews.row(review_id)?.customer_id == user.id
+  }
+
+  review = try db.reviews.get(review_id)
+  if review.customer_id != user.id and not is_owner(user) { return none }
+  stored = db.contacts.get(review_id) else return ""
+  stored.read(private_rows.read_as(review.customer_id))?.details
+}
+
 // ## Changing reviews
 
-pub type Action = revise | withdraw | answer | rate_again
+pub type Action = revise | withdraw | answer | rate_again | set_contact
 
 pub fn check_may_rate(user: User) {
   if is_owner(user) { fail calls.forbidden(owners_dont_rate) }
@@ -72,6 +86,7 @@ fn refusal(action: Action, user: User, review: Review) -> Str? {
     :revise => is_theirs and not is_owner(user) and review.answer is none
     :withdraw => is_theirs and review.answer is none
     :answer => is_owner(user) and not is_theirs and review.answer is none
+    :set_contact => is_theirs
     :rate_again => is_theirs and not is_owner(user) and review.answer is not none
   }
 

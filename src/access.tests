@@ -3,10 +3,12 @@ import server/scenarios { TestClient, anonymous }
 import server/two_worlds
 import ./account { joined, signed_in }
 import ./answers { answering }
+import ./contacts { leaving_contact }
 import ./first_word { post_review, revising, withdrawing }
 import ./main { play }
 import ./people { invited }
 import ./second_word { rating_again, revising_second }
+import ./feed
 
 // This fails if a customer can see or change what's another's, or use what's only for owners. It
 // finds each export by itself, so the list is of those that are meant to be shared.
@@ -34,7 +36,29 @@ test "only an owner can tell what a customer's email address is" with scenarios 
       () => owner.post_call(Server.people.invite("Ann", "ann@example.com", :customer)),
       () => owner.post_call(Server.people.invite("Ann", "amy@example.com", :customer)),
     )
+
+    for outsider in [bo, anonymous()] { search_for(outsider, "ann@example.com") }
   })
+}
+
+test "only an owner can tell whether a customer has left contact details" with scenarios {
+  set_time_limit(5m)
+  two_worlds.run(play, worlds => {
+    (ann, bo) = (joined("ann"), joined("bo"))
+    try_each_write(bo, signed_in("owner"))
+    id = post_review(ann, 1)
+    _ = worlds.secretly(
+      owner: ann,
+      outsiders: [bo, anonymous()],
+      () => ann.post_call(leaving_contact(id, "Quayside")),
+    )
+
+    for outsider in [bo, anonymous()] { search_for(outsider, "Quayside") }
+  })
+}
+
+fn search_for(outsider: TestClient, secret: Str) {
+  _ = outsider.send(Server.feed.list(:everything, secret, ""))
 }
 
 // This is called for each of two users, on one server. If the test can't make an export work, it
@@ -44,6 +68,7 @@ fn set_up_users(name: Str) -> Customer {
   expect signed_out.post("/_calls/sign_out", "").status() == 204
   (leaver, leaver_id) = invited("left-{name}", :owner)
   try_each_write(user, owner)
+  _ = user.send(leaving_contact(post_review(user, 2, "2027-02-01"), "Ask for {name}"))
   Customer {
     people: [user],
     staff: [copy owner],  // They may see every user's data.
@@ -61,6 +86,7 @@ fn try_each_write(customer: TestClient, owner: TestClient) {
   customer.send(withdrawing(post_review(customer, 1)))
   id = post_review(customer, 1)
   _ = customer.send(revising(id, 1, 1))
+  _ = customer.send(leaving_contact(id, ""))
   owner.send(answering(id))
   customer.send(rating_again(id, 4))
   _ = customer.send(revising_second(id, 4, 4))

@@ -112,12 +112,12 @@ test "each reader is offered just what the server allows them" with test_tabs {
   play(() => {
     (ann, bo, owner) = (joined("ann"), joined("bo"), signed_in("owner"))
     id = post_review(ann, 1)
-    expect buttons(ann, id) == ["Change review", "Withdraw"]
+    expect buttons(ann, id) == ["Change review", "Withdraw", "Save details"]
     expect buttons(owner, id) == ["Publish answer"]
     expect buttons(bo, id).is_empty() and buttons(anonymous(), id).is_empty()
 
     owner.send(answering(id))
-    expect buttons(ann, id) == ["Publish second word"]
+    expect buttons(ann, id) == ["Publish second word", "Save details"]
     expect buttons(bo, id).is_empty() and buttons(owner, id).is_empty()
   })
 }

@@ -54,6 +54,7 @@ export mutation withdraw(user: User, edit db: State, seen: Seen<Opening>) {
   review = access.review_to(:withdraw, db, user, id)
   seen.check_unchanged(Opening(id, review))
   db.reviews.remove(id)
+  db.contacts.remove(id)
 }
 
 // Without these limits, one account could bury the averages under a year of made-up visits.

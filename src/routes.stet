@@ -5,6 +5,7 @@ import ./account
 import ./account_mail
 import ./answers
 import ./business
+import ./contacts
 import ./feed
 import ./first_word
 import ./people
@@ -26,6 +27,7 @@ pub fn add(edit router: backend.Router) {
   account.add_routes(edit router)
   answers.add_routes(edit router)
   business.add_routes(edit router)
+  contacts.add_routes(edit router)
   feed.add_routes(edit router)
   first_word.add_routes(edit router)
   people.add_routes(edit router)

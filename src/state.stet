@@ -2,6 +2,7 @@
 // synced to a log on disk before the reply is sent.
 import time
 import server/members
+import server/private_rows { Private }
 import server/saved_state
 import server/store
 import ./review_rules
@@ -48,6 +49,9 @@ pub ReviewIndexes is store.Indexes<Text, Review> {
   }
 }
 
+pub type ContactDetails = Text where it.char_count() <= 200, "Keep it to 200 characters."
+pub data Contact { details: ContactDetails }
+
 pub type State {
   pub business: Business = Business {},
 
@@ -56,6 +60,7 @@ pub type State {
 
   // By id, which puts them in the order that they were written.
   pub reviews: store.Table<Text, Review, store.InMemory, ReviewIndexes> = store.Table(),
+  pub contacts: store.Table<Text, Private<Contact>> = store.Table(),  // by review id
 }
 
 pub State is store.Tables
@@ -80,7 +85,7 @@ pub State is saved_state.Stored {
   // This runs after every change, and if a rule is broken, nothing is saved. Each `proved require`
   // has `stet prove` show that no mutation, job or sign-up can break the rule above it.
   fn rules(before: State, after: State, edit tx: saved_state.Tx) {
-    State { business, names, reviews } = after
+    State { business, names, reviews, contacts } = after
     is_owner = tx.role >= Role.owner.rank()
 
     tx.guard_rule(
@@ -90,6 +95,15 @@ pub State is saved_state.Stored {
 
     only_own_name = names.all_changes(before.names, (member_id, _, _) => member_id == tx.user_id)
     tx.guard_rule("only an owner can set someone else's name", only_own_name or is_owner)
+
+    only_own_contact = contacts.all_changes(before.contacts, (id, _, contact) => {
+      before.reviews.get(id)?.customer_id == tx.user_id
+        and (contact is none or contact?.owner == tx.user_id)
+    })
+
+    kept_contacts =
+      tx.keeps_rule("only the customer can change their contact details", only_own_contact)
+    proved require kept_contacts
 
     only_customer_rates = tx.keeps_rule(
       "only the customer can give, change or withdraw their rating",
@@ -136,5 +150,13 @@ pub State is saved_state.Stored {
       reviews.all_changes(before.reviews, (_, was, now) => review_rules.keeps_answer(was, now)),
     )
     proved require one_chance
+  }
+
+  fn invariants(before: State, after: State, edit checks: saved_state.Checks) {
+    State { reviews, contacts, .. } = after
+    none_left_behind =
+      reviews.all_changes(before.reviews, (id, _, _) => reviews.has(id) or not contacts.has(id))
+    kept_together = checks.keeps_rule("contact details go when their review does", none_left_behind)
+    proved require kept_together
   }
 }

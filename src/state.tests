@@ -20,6 +20,7 @@ fn sample_state() -> State {
   sample.reviews.insert("answered", Review { ..review_by("ann", 2), answer })
   sample.reviews.insert("finished", Review { ..review_by("ann", 3), answer, second: rating(2) })
   sample.reviews.insert("olga's", review_by("olga", 4))
+  sample.contacts.insert("olga's", contact_of("olga"))
   sample
 }
 
@@ -100,4 +101,21 @@ test "an answer is never changed, replaced or removed" {
   other = answer_by("olga", :refund)
   expect rule_against(user_id, "answered", review => { review.answer = other }) == rule
   expect rule_against(user_id, "answered", review => { review.answer = none }) == rule
+}
+
+fn contact_of(customer_id: Str) -> Private<Contact> {
+  Private(customer_id, Contact { details: "555 0142" })
+}
+
+test "only the customer can change their contact details" {
+  (other, rule) = (each("bo", "olga"), "only the customer can change their contact details")
+  expect broken_rule("ann", db => db.contacts.put("waiting", contact_of("ann"))) is none
+  expect broken_rule("ann", db => db.contacts.put("waiting", contact_of(other))) == rule
+  expect broken_rule(other, db => db.contacts.put("waiting", contact_of(other))) == rule
+  expect broken_rule("ann", db => db.contacts.remove("olga's")) == rule
+}
+
+test "contact details go when their review does" {
+  expect broken_rule("olga", db => db.reviews.remove("olga's"))
+    == "contact details go when their review does"
 }

@@ -1,6 +1,8 @@
 // One review, and whatever its reader may do with it.
+import ../../src/contacts
 import ../../src/feed
 import ./answer_form { AnswerForm }
+import ./contact_panel { ContactPanel }
 import ./first_word_forms { FirstWordPanel }
 import ./layout { Shell }
 import ./second_word_forms { SecondWordPanel }
@@ -8,6 +10,7 @@ import ./story_card { StoryCard }
 
 view ReviewScreen(id: Text) at "/reviews/{id}" in Shell {
   live page = await Server.feed.one(id)
+  live contact = await Server.contacts.for_review(id)
   live story = @page.story
 
   <title>"{@story.customer}'s review: {@story.opening.visit.subject}"</title>
@@ -21,5 +24,8 @@ view ReviewScreen(id: Text) at "/reviews/{id}" in Shell {
       <AnswerForm customer={@story.customer} opening={@story.opening}/>
     }
     if @page.allowed.has(:rate_again) { <SecondWordPanel id={id} given={@story.second}/> }
+    if @contact is some(card) {
+      <ContactPanel id={id} customer={@story.customer} card={card}/>
+    }
   </main>
 }
