@@ -3,6 +3,7 @@ import calls { Seen }
 import server/backend { Tx, User }
 import ./access
 import ./feed { Opening }
+import ./review_mail
 import ./state { Answer, Remedy, Review, SomeWords, State }
 
 // An answer fixes the first rating, so it's refused if the owner hasn't seen the latest one.
@@ -20,4 +21,5 @@ export mutation send(
 
   answer = Answer { owner_id: user.id, remedy, words, given_at: tx.now }
   db.reviews.put(id, Review { ..review, answer })
+  review_mail.tell_customer(edit tx, id, review)
 }

@@ -4,6 +4,7 @@ import time
 import server/backend { Now, Tx, User }
 import ./access
 import ./feed { Opening }
+import ./review_mail
 import ./state { Rating, Review, SomeWords, Stars, State, Subject, Visit }
 
 pub data FirstWord { subject: Subject, day: time.Date, stars: Stars, words: SomeWords }
@@ -28,7 +29,9 @@ export mutation write(user: User, edit db: State, edit tx: Tx, typed: FirstWord)
 
   id = tx.new_id()
   first = Rating { stars: typed.stars, words: typed.words, given_at: tx.now }
-  db.reviews.insert(id, Review { customer_id: user.id, visit: typed.visit(), first })
+  review = Review { customer_id: user.id, visit: typed.visit(), first }
+  db.reviews.insert(id, review)
+  review_mail.tell_owners_if_unhappy(edit db, edit tx, id, review)
   id
 }
 
@@ -45,7 +48,9 @@ export mutation revise(
   if typed.day != review.visit.day { check_day(db, user, typed.day, tx.now) }
 
   first = Rating { ..review.first, stars: typed.stars, words: typed.words, edited_at: tx.now }
-  db.reviews.put(id, Review { ..review, visit: typed.visit(), first })
+  revised = Review { ..review, visit: typed.visit(), first }
+  db.reviews.put(id, revised)
+  review_mail.tell_owners_if_unhappy(edit db, edit tx, id, revised)
   typed
 }
 

@@ -10,6 +10,7 @@ import ./feed
 import ./first_word
 import ./people
 import ./reset
+import ./review_mail
 import ./scoreboard
 import ./second_word
 import ./state { database }
@@ -38,6 +39,7 @@ pub fn add(edit router: backend.Router) {
   backend.add_sign_out(edit router, database)
   router.background(() => account_mail.send_codes(database))
   router.background(() => account_mail.send_links(database))
+  router.background(() => review_mail.send_notices())
 }
 
 // Says who sent each request.

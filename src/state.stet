@@ -61,6 +61,9 @@ pub type State {
   // By id, which puts them in the order that they were written.
   pub reviews: store.Table<Text, Review, store.InMemory, ReviewIndexes> = store.Table(),
   pub contacts: store.Table<Text, Private<Contact>> = store.Table(),  // by review id
+
+  // When the owners were last mailed about each customer, by the customer's id.
+  pub owners_told_at: store.Table<Text, Moment> = store.Table(),
 }
 
 pub State is store.Tables
@@ -85,7 +88,7 @@ pub State is saved_state.Stored {
   // This runs after every change, and if a rule is broken, nothing is saved. Each `proved require`
   // has `stet prove` show that no mutation, job or sign-up can break the rule above it.
   fn rules(before: State, after: State, edit tx: saved_state.Tx) {
-    State { business, names, reviews, contacts } = after
+    State { business, names, reviews, contacts, owners_told_at: _ } = after
     is_owner = tx.role >= Role.owner.rank()
 
     tx.guard_rule(

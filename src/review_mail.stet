@@ -1,0 +1,75 @@
+// The mail that tells someone that it's their turn. Each job is saved in the change that causes it,
+// so a crash can't lose one, and is for one person, so a bad address holds up nobody else's.
+import error
+import json { Json }
+import smtp
+import server/backend { Tx }
+import server/jobs
+import server/mail
+import ./mail_settings
+import ./recovery { recovery_of }
+import ./roles
+import ./state { database, Review, State }
+
+type News = customer_is_unhappy | owner_has_answered
+
+data Notice { news: News, review_id: Text, member_id: Text }
+Notice is Json { is_saved = true }
+
+data Notices {}
+
+Notices is jobs.Queue {
+  name = "review_notices"
+  Value = Notice
+}
+
+fn tell(edit tx: Tx, member_id: Str, news: News, review_id: Str) {
+  Notices {}.add(edit tx, member_id, Notice { news, review_id, member_id })
+}
+
+pub fn tell_customer(edit tx: Tx, id: Str, review: Review) {
+  tell(edit tx, review.customer_id, :owner_has_answered, id)
+}
+
+// A customer causes at most one of these a day, so that they can't flood the owners by changing a
+// review again and again.
+pub fn tell_owners_if_unhappy(edit db: State, edit tx: Tx, id: Str, review: Review) {
+  if recovery_of(review) is none { return }
+  if db.owners_told_at.get(review.customer_id) is some(last) and tx.now < last + 24h { return }
+  db.owners_told_at.put(review.customer_id, tx.now)
+
+  owners = tx.members.list().items.filter(member => roles.with_rank(member.role) is :owner)
+  for owner in owners { tell(edit tx, owner.id, :customer_is_unhappy, id) }
+}
+
+// This runs until the server stops.
+pub fn send_notices() { Notices {}.run_calls(database, :one_peer, send) }
+
+fn send(job: jobs.Job<Notice>) {
+  Notice { news, review_id, member_id } = job.value
+  member = database.members().get(member_id) else return
+  if member.disabled or member.invited or not database.state().reviews.has(review_id) { return }
+  address =
+    smtp.Address.parse_international(member.name) else fail jobs.give_up(error.other("bad address"))
+
+  mailer = mail_settings.mailer()
+  link: Href = "{mail_settings.site_url()}/reviews/{review_id}"
+  message = smtp.Mail {
+    sender: smtp.Mailbox { name: "", address: mailer.sender },
+    to: [smtp.Mailbox { name: "", address }],
+    subject: news.subject(),
+    text: "{news.advice()}\n\n{link}\n\n{database.state().business.name}\n",
+  }
+
+  jobs.require_sent(mail.try_send_smtp(mailer.relay, job.idempotency_key, message))
+}
+
+table News.subject(self) -> Str {
+  :customer_is_unhappy => "A customer is unhappy"
+  :owner_has_answered  => "The owner has answered your review"
+}
+
+table News.advice(self) -> Str {
+  :customer_is_unhappy => "You have one chance to put it right."
+  :owner_has_answered  => "Read the answer, and give a second rating whenever you're ready."
+}

@@ -1,0 +1,51 @@
+import server/scenarios { Checkpoint, checkpoint, last_as_reply, wait }
+import ./account { joined, signed_in }
+import ./answers { answering }
+import ./first_word { post_review, revising }
+import ./main { play }
+import ./people { invited }
+
+with scenarios
+
+fn mails_to(name: Str, since: Checkpoint) -> Int {
+  wait(1m)
+  since.outgoing_calls("MAIL {name}@example.com").size
+}
+
+fn last_mail_to(name: Str, since: Checkpoint) -> Text {
+  last_as_reply(since.outgoing_calls("MAIL {name}@example.com")).body
+}
+
+test "every owner hears of an unhappy review, and its customer hears of the answer" {
+  play(() => {
+    (ann, _, (pat, _)) = (joined("ann"), joined("bo"), invited("pat", :owner))
+    since = checkpoint()
+    id = post_review(ann, 2)
+    expect ["owner", "pat", "ann", "bo"].map(name => mails_to(name, since)) == [1, 1, 0, 0]
+
+    pat.send(answering(id))
+    expect ["owner", "pat", "ann", "bo"].map(name => mails_to(name, since)) == [1, 1, 1, 0]
+    for name in ["owner", "ann"] {
+      expect last_mail_to(name, since).contains("https://app.example/reviews/{id}")
+    }
+  })
+}
+
+test "the owner hears when a review turns unhappy, but once a day from each customer" {
+  play(() => {
+    (ann, since) = (joined("ann"), checkpoint())
+    id = post_review(ann, 3)
+    expect mails_to("owner", since) == 0
+
+    _ = ann.send(revising(id, 3, 2))
+    _ = ann.send(revising(id, 2, 1))
+    expect mails_to("owner", since) == 1
+
+    _ = post_review(joined("bo"), 1)
+    expect mails_to("owner", since) == 2
+
+    wait(24h)
+    _ = post_review(ann, 1, "2027-03-01")
+    expect mails_to("owner", since) == 3
+  })
+}
