@@ -20,6 +20,7 @@ test "each route keeps users apart" with scenarios {
     :shared("/_calls/business/profile"),
     :shared("/_calls/feed/*"),
     :shared("/_calls/scoreboard/figures"),
+    :shared("/_calls/track_record/details"),
   ])
 }
 

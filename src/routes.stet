@@ -14,6 +14,7 @@ import ./review_mail
 import ./scoreboard
 import ./second_word
 import ./state { database }
+import ./track_record
 import ./turns
 
 // To keep one user from filling the server, add `calls_per_tenant` (`stet doc OVERLOAD`).
@@ -35,6 +36,7 @@ pub fn add(edit router: backend.Router) {
   reset.add_routes(edit router)
   scoreboard.add_routes(edit router)
   second_word.add_routes(edit router)
+  track_record.add_routes(edit router)
   turns.add_routes(edit router)
   backend.add_sign_out(edit router, database)
   router.background(() => account_mail.send_codes(database))

@@ -40,6 +40,9 @@ pub view Shell(children: view()) in Layout {
       </a>
       <nav>
         <NavLink href="/" section=""><Icon name={icons.star}/>"Reviews"</NavLink>
+        <NavLink href="/track-record" section="track-record">
+          <Icon name={icons.chart_bar}/>"Track record"
+        </NavLink>
         if @me?.is_owner == true {
           <NavLink href="/to-answer" section="to-answer" count={@waiting}>
             <Icon name={icons.inbox}/>"To answer"

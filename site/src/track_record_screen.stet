@@ -1,0 +1,103 @@
+// The detail behind the figures, and how they're counted.
+import extra/data_table
+import ../../src/track_record { RemedyResult }
+import ./layout { Shell }
+import ./wording
+
+view TrackRecordScreen() at "/track-record" in Shell {
+  live record = await Server.track_record.details()
+  live first = @record.star_counts.map(it => Bar { stars: it.stars, reviews: it.first })
+  live final = @record.star_counts.map(it => Bar { stars: it.stars, reviews: it.final })
+  live longest = @record.star_counts.map(it => max(it.first, it.final)).max() else 0
+
+  <title>"Track record"</title>
+  <main class="flow">
+    <hgroup>
+      <h1>"Track record"</h1>
+      <p>"The same reviews, before and after the owner's one chance."</p>
+    </hgroup>
+    <div class="charts">
+      <StarChart title="First impressions" bars={@first} longest={@longest} class="first"/>
+      <StarChart title="Final verdicts" bars={@final} longest={@longest} class="final"/>
+    </div>
+    <section>
+      <hgroup>
+        <h2>"Which remedies work"</h2>
+        <p>"What the owner offered in answer to each unhappy review, and what came of it."</p>
+      </hgroup>
+      <RemedyTable results={@record.remedies}/>
+    </section>
+    <section><h2>"How it's counted"</h2><Method/></section>
+  </main>
+}
+
+data Bar { key stars: Int, reviews: Int }
+
+view StarChart(title: Str, bars: List<Bar>, longest: Int, ...div) {
+  <div class="card stack" ...>
+    <h2 class="eyebrow">{title}</h2>
+    <dl class="chart">
+      for bar in bars {
+        <div>
+          <dt>{bar.stars.with_noun("star", "stars")}</dt>
+          <dd>
+            <span class="track">
+              <span
+                class="bar"
+                style.width="{(bar.reviews * 100).ceil_div(max(longest, 1))}%"
+              ></span>
+            </span>
+            <span class="number">"{bar.reviews}"</span>
+          </dd>
+        </div>
+      }
+    </dl>
+  </div>
+}
+
+view RemedyTable(results: List<RemedyResult>) {
+  live columns = [
+    data_table.column("remedy", "Remedy"),
+    data_table.column("offered", "Offered"),
+    data_table.column("rated_again", "Rated again"),
+    data_table.column("won_back", "Won back"),
+  ]
+  live table = data_table.table(results, it => it.remedy.name, @columns, default_sort: "-offered")
+
+  <data_table.Table
+    table={@table}
+    label="Remedies"
+    empty="No unhappy review has been answered yet."
+  >
+    view cell(row, field) {
+      if field == "remedy" {
+        {wording.remedy_name(row.remedy)}
+      } else {
+        "{@table.cell_text(row, field)}"
+      }
+    }
+  </data_table.Table>
+}
+
+view Method() {
+  <div class="method">
+    <div>
+      <h3>"Ratings belong to customers"</h3>
+      <p>
+        "The owner can't change, hide or remove a review. They answer once, and from then on the first rating is fixed."
+      </p>
+    </div>
+    <div>
+      <h3>"Each review counts once"</h3>
+      <p>
+        "Its final verdict is the second rating, whether that's higher or lower. Without one, the first rating stands."
+      </p>
+    </div>
+    <div>
+      <h3>"Won back means 4 or 5 stars"</h3>
+      <p>
+        "Whoever began with 1 or 2 stars was unhappy, answered or not. They're won back once all such reviews of theirs end with 4 or 5."
+      </p>
+    </div>
+  </div>
+}
