@@ -11,7 +11,10 @@
 }
 
 h1 { font-size: 2rem; overflow-wrap: anywhere }
-h2 { font-size: 1.4rem }
+h2 { font-size: 1.5rem }
+h2, h3 { font-family: var(--font-heading) }
+hgroup { overflow-wrap: anywhere }
+.flow > section { border-top: 1px solid var(--border) }
 
 .eyebrow {
   color: var(--muted-foreground);
@@ -23,8 +26,10 @@ h2 { font-size: 1.4rem }
 /* The frame */
 .brand { min-width: 0; font-family: var(--font-heading); font-size: 1.15rem }
 .brand span, .account-menu .wide-only { max-width: min(16rem, 55vw); overflow: hidden; text-overflow: ellipsis; white-space: nowrap }
+.shell nav .badge { border-radius: 1rem; background: var(--primary); color: var(--primary-foreground); font-weight: 600 }
+
+/* The public page */
 .masthead h1 { font-size: clamp(2.1rem, 5vw, 3.2rem); line-height: 1.1 }
-.masthead p { overflow-wrap: anywhere }
 .list-controls { display: flex; flex-wrap: wrap; align-items: end; gap: 0.75rem 1.5rem; margin-top: 2rem }
 .list-controls [role=tablist] { flex: 99 1 20rem }
 .list-controls input { flex: 1 1 16rem; width: auto }
@@ -39,7 +44,8 @@ textarea { min-height: 6.5rem }
 
 /* Signing in */
 .sign-in { width: 100%; max-width: 24rem; margin-inline: auto }
-.way-back { text-align: center }
+.sign-in button { width: 100% }
+.way-back { max-width: none; text-align: center }
 .signed-out { visibility: hidden }
 .sign-in-again { width: 26rem; border: 0; background: none; box-shadow: none }
 .sign-in-again[open] { display: grid; gap: 1rem }

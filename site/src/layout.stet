@@ -71,7 +71,7 @@ view NavLink(section: Str, count: Int = 0, children: view(), ...a) {
 
   <a aria-current={if @is_current { "page" }} ...>
     children()
-    if count > 0 { <span class="badge warning">"{count}"</span> }
+    if count > 0 { <span class="badge">"{count}"</span> }
   </a>
 }
 

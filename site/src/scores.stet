@@ -9,7 +9,11 @@ pub view Scores(board: Scoreboard) {
       <h2 class="eyebrow">"First impressions"</h2>
       <Average tenths={board.first_average}/>
       <p class="muted">
-        "The average of {board.review_count.with_noun("review", "reviews")}, before the owner had a say."
+        if board.review_count == 0 {
+          "How customers felt before the owner had a say."
+        } else {
+          "From {board.review_count.with_noun("review", "reviews")}, before the owner had a say."
+        }
       </p>
     </div>
     <div class="score">

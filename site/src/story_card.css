@@ -4,7 +4,7 @@ header, .parts, .part > * { margin: 0 }
 header { display: flex; flex-wrap: wrap; align-items: center; gap: 0.5rem 0.75rem; padding: 0.9rem 1.25rem; border-bottom: 1px solid var(--border) }
 hgroup { display: grid; flex: 1 1 11rem; gap: 0; min-width: 0; overflow-wrap: anywhere }
 hgroup p { margin: 0; font-size: 0.85rem }
-h3 { font-size: 1.15rem }
+h3 { font-size: 1.25rem }
 h3 a { color: inherit; text-decoration: none }
 h3 a:hover { text-decoration: underline }
 

@@ -23,7 +23,7 @@ view TrackRecordScreen() at "/track-record" in Shell {
     <section>
       <hgroup>
         <h2>"Which remedies work"</h2>
-        <p>"What the owner offered in answer to each unhappy review, and what came of it."</p>
+        <p>"This counts unhappy reviews, so a customer who wrote two is here twice."</p>
       </hgroup>
       <RemedyTable results={@record.remedies}/>
     </section>
