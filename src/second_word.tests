@@ -1,7 +1,7 @@
 import calls { ExportCall }
-import test_tabs { css }
+import test_tabs { css, open_tab }
 import server/scenarios { anonymous }
-import ./account { joined, signed_in }
+import ./account { joined, sign_in_by_form, signed_in }
 import ./answers { answering }
 import ./feed { story }
 import ./first_word { post_review }
@@ -89,5 +89,16 @@ test "a customer gives a second rating with no words, and changes it later" with
     tab.click("Save changes")
     expect tab.texts(css(".second p")) == ["Awful", "It broke again."]
     expect tab.is_visible("Not won back")
+  })
+}
+
+test "a customer who follows the mail's link signs in, and is back at their review" with test_tabs {
+  play(() => {
+    id = post_review(joined("ann"), 2)
+    signed_in("owner").send(answering(id))
+    tab = open_tab("/reviews/{id}")
+    tab.click("Sign in to have your say")
+    sign_in_by_form(tab, "ann", "a-password")
+    expect tab.address() == "/reviews/{id}" and tab.is_visible("Your second word")
   })
 }

@@ -1,4 +1,5 @@
 // One review, and whatever its reader may do with it.
+import ../../src/account
 import ../../src/contacts
 import ../../src/feed
 import ./answer_form { AnswerForm }
@@ -9,6 +10,7 @@ import ./second_word_forms { SecondWordPanel }
 import ./story_card { StoryCard }
 
 view ReviewScreen(id: Text) at "/reviews/{id}" in Shell {
+  live me = await Server.account.me()
   live page = await Server.feed.one(id)
   live contact = await Server.contacts.for_review(id)
   live story = @page.story
@@ -17,6 +19,12 @@ view ReviewScreen(id: Text) at "/reviews/{id}" in Shell {
   <main class="flow">
     <h1>"{@story.customer}'s review"</h1>
     <StoryCard story={@story}/>
+    if @me is none {
+      <p class="muted">
+        "Is this your review, or your business? "
+        <a href="/sign-in?review={id}">"Sign in to have your say"</a>
+      </p>
+    }
     if @page.allowed.has(:withdraw) {
       <FirstWordPanel opening={@story.opening} may_revise={@page.allowed.has(:revise)}/>
     }

@@ -6,11 +6,13 @@ import ../../src/account
 import ./layout { Field, Layout }
 
 // A visitor is refused this query, and so gets the error page's form. Once they've signed in, the
-// screen is drawn, and sends them on.
-view SignInScreen() at "/sign-in" in Layout {
+// screen is drawn, and sends them back to the review that they came from, if any.
+view SignInScreen(review: Text? = none) at "/sign-in" in Layout {
   live name = await Server.account.my_name()
 
-  task go_on { router.replace("/") }
+  task go_on {
+    if review is some(id) { router.replace("/reviews/{id}") } else { router.replace("/") }
+  }
 
   <p class="sr-only">"You're signed in as {@name}."</p>
 }
