@@ -1,3 +1,4 @@
+import calls { Edit }
 import server/access_test { Customer }
 import server/scenarios { TestClient, anonymous }
 import server/two_worlds
@@ -21,6 +22,10 @@ test "each route keeps users apart" with scenarios {
     :shared("/_calls/feed/*"),
     :shared("/_calls/scoreboard/figures"),
     :shared("/_calls/track_record/details"),
+
+    // Two customers may have the same name.
+    :shared_input("POST /_calls/account/rename", "was"),
+    :shared_input("POST /_calls/account/rename", "now"),
   ])
 }
 
@@ -84,6 +89,8 @@ fn set_up_users(name: Str) -> Customer {
 
 // The tests above can't make up arguments for these calls, so they learn them from here.
 fn try_each_write(customer: TestClient, owner: TestClient) {
+  name = customer.send(Server.account.my_name())
+  _ = customer.send(Server.account.rename(Edit.of(name, name)))
   customer.send(withdrawing(post_review(customer, 1)))
   id = post_review(customer, 1)
   _ = customer.send(revising(id, 1, 1))

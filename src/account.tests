@@ -3,6 +3,8 @@ import test_tabs { BrowserTab, open_tab }
 import server/scenarios {
   Checkpoint, Reply, TestClient, anonymous, as_user, becomes_true, checkpoint, last_as_reply,
 }
+import ./feed { story }
+import ./first_word { post_review }
 import ./main { play }
 import ./people { invited }
 
@@ -80,5 +82,15 @@ test "nobody joins without the code that was mailed to their address" with scena
     refusal = if anyone_may_join { "That code is wrong" } else { "You need an invitation" }
     expect post_join("bo", code).contains(refusal)
     expect anonymous().send(Server.account.sign_in("bo@example.com", "a-password")) fails _
+  })
+}
+
+test "a customer changes the name that's shown with their reviews" with scenarios, test_tabs {
+  play(() => {
+    ann = joined("ann")
+    (id, tab) = (post_review(ann, 1), ann.open_tab("/account"))
+    tab.type("Name", "A. B.")
+    tab.click("Change name")
+    expect story(id).customer == "A. B."
   })
 }

@@ -1,41 +1,61 @@
 // A user's own account.
-import ../../src/account
+import editing { Draft }
+import widgets/toasts
+import ../../src/account { UserName }
 import ./layout { Field, Shell }
 
 view AccountScreen() at "/account" in Shell {
   live name = await Server.account.my_name()
-  var is_changed = false
 
   <title>"Your account"</title>
   <main class="flow narrow">
-    <hgroup><h1>"Your account"</h1><p>"You're signed in as {@name}."</p></hgroup>
-    <form
-      class="card"
-      on.submit={
-        @is_changed = false
-        await Server.account.change_password(form)
-        form.reset()
-        @is_changed = true
-      }
-    >
-      <Field
-        label="Current password"
-        name="old_password"
-        type="password"
-        required
-        autocomplete="current-password"
-      />
-      <Field
-        label="New password"
-        name="new_password"
-        type="password"
-        required
-        autocomplete="new-password"
-      />
-      <button class="primary">"Change password"</button>
-      <p role="status">
-        if @is_changed { "Your password has been changed." }
-      </p>
-    </form>
+    <h1>"Your account"</h1>
+    <NameForm name={@name}/>
+    <PasswordForm/>
   </main>
+}
+
+view NameForm(name: UserName) {
+  var draft = Draft.of(name)
+
+  <form
+    class="card"
+    edits={edit @draft}
+    key="name"
+    on.submit={
+      await Server.account.rename(form)
+      toasts.show("Your name has been changed.", kind: :success)
+    }
+  >
+    <Field label="Name" value={edit @draft} required autocomplete="name"/>
+    <p class="muted">"This is shown with all of your reviews. Initials will do."</p>
+    <footer><button>"Change name"</button></footer>
+  </form>
+}
+
+view PasswordForm() {
+  <form
+    class="card"
+    on.submit={
+      await Server.account.change_password(form)
+      form.reset()
+      toasts.show("Your password has been changed.", kind: :success)
+    }
+  >
+    <Field
+      label="Current password"
+      name="old_password"
+      type="password"
+      required
+      autocomplete="current-password"
+    />
+    <Field
+      label="New password"
+      name="new_password"
+      type="password"
+      required
+      autocomplete="new-password"
+    />
+    <footer><button>"Change password"</button></footer>
+  </form>
 }
