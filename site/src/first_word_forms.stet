@@ -5,6 +5,7 @@ import locale
 import router
 import widgets/dialog
 import widgets/toasts
+import ../../src/access { Action }
 import ../../src/feed { Opening }
 import ../../src/first_word { FirstWord }
 import ./layout { Field }
@@ -35,16 +36,18 @@ pub view NewReviewForm() {
   </form>
 }
 
-pub view FirstWordPanel(opening: Opening, may_revise: Bool) {
+// An open editor stays if the owner answers meanwhile, so that the customer keeps what they typed
+// and is told why it can't be saved.
+pub view FirstWordPanel(opening: Opening, allowed: List<Action>) {
   live decision = calls.deciding_on(opening)
   var is_editing = false
 
   if @is_editing {
     <FirstWordEditor opening={opening} on.close={@is_editing = false}/>
-  } else {
+  } else if allowed.has(:withdraw) {
     <div class="card prompt">
       <p>"This review is yours to change until the owner answers."</p>
-      if may_revise {
+      if allowed.has(:revise) {
         <button on.click={@is_editing = true}>"Change review"</button>
       }
       <button

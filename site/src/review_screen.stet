@@ -25,9 +25,7 @@ view ReviewScreen(id: Text) at "/reviews/{id}" in Shell {
         <a href="/sign-in?review={id}">"Sign in to have your say"</a>
       </p>
     }
-    if @page.allowed.has(:withdraw) {
-      <FirstWordPanel opening={@story.opening} may_revise={@page.allowed.has(:revise)}/>
-    }
+    <FirstWordPanel opening={@story.opening} allowed={@page.allowed}/>
     if @page.allowed.has(:answer) {
       <AnswerForm customer={@story.customer} opening={@story.opening}/>
     }

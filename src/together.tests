@@ -1,0 +1,141 @@
+// What happens between people: races, screens that are out of date, lost replies and crashes.
+import tasks
+import test_tabs { css, open_tab }
+import server/scenarios { anonymous, becomes_true, kill, start, wait }
+import ./account { joined, signed_in }
+import ./answers { answering, fill_in_answer }
+import ./feed { newest_stories, story }
+import ./first_word { fill_in_review, post_review, revising, withdrawing }
+import ./main { play }
+import ./people { invited }
+import ./scoreboard
+import ./second_word { rating_again }
+import ./state { Remedy }
+
+with scenarios
+
+test "when an answer races a change to the first rating, exactly one is saved" {
+  play(() => {
+    simulate(only: [], () => {
+      (ann, owner) = (joined("ann"), signed_in("owner"))
+      id = post_review(ann, 4)
+      answer = answering(id)
+      statuses = tasks.map_index(2, i => {
+        if i == 0 {
+          owner.post_call(answer).status()
+        } else {
+          ann.post_call(revising(id, 4, 1)).status()
+        }
+      })
+
+      is_answered = story(id).answer is not none
+      expect statuses == if is_answered { [200, 403] } else { [400, 200] }
+      expect story(id).opening.first.stars == if is_answered { 4 } else { 1 }
+    })
+  })
+}
+
+test "when two owners answer as the customer withdraws, exactly one of the three succeeds" {
+  play(() => {
+    simulate(only: [], () => {
+      racers = [signed_in("owner"), invited("pat", :owner).0, joined("ann")]
+      id = post_review(racers[2], 1)
+      attempts = [answering(id, :redo), answering(id, :refund), withdrawing(id)]
+      succeeded = tasks.map_index(3, i => racers[i].post_call(attempts[i]).status() == 200)
+
+      expect succeeded.count(it => it) == 1
+      if succeeded[2] {
+        expect newest_stories().is_empty()
+      } else {
+        expect story(id).answer?.remedy == if succeeded[0] { Remedy.redo } else { Remedy.refund }
+      }
+    })
+  })
+}
+
+test "a visitor's page follows a review from first to last" with test_tabs {
+  play(() => {
+    (ann, tab) = (joined("ann"), open_tab("/"))
+    id = post_review(ann, 2)
+    expect becomes_true(5s, () => tab.texts(css(".figure")) == ["2.0", "2.0", "0 of 1"])
+
+    signed_in("owner").send(answering(id))
+    ann.send(rating_again(id, 1))
+    expect becomes_true(5s, () => tab.texts(css(".figure")) == ["2.0", "1.0", "0 of 1"])
+    expect tab.is_visible("Down 1.0")
+  })
+}
+
+test "an owner who is writing is stopped once if the review changes under them" with test_tabs {
+  play(() => {
+    ann = joined("ann")
+    id = post_review(ann, 4)
+    office = signed_in("owner").open_tab("/reviews/{id}")
+    fill_in_answer(office)
+    _ = ann.send(revising(id, 4, 1))
+    wait(5s)
+
+    office.click("Publish answer")
+    office.click("Publish it")
+    expect office.has_text(css("body"), "has changed since") and story(id).answer is none
+    office.click("Publish answer")
+    office.click("Publish it")
+    expect story(id).answer?.words == "It's on us."
+  })
+}
+
+test "a customer who is editing is told when the owner's answer fixes the rating" with test_tabs {
+  play(() => {
+    ann = joined("ann")
+    id = post_review(ann, 2)
+    tab = ann.open_tab("/reviews/{id}")
+    tab.click("Change review")
+    tab.type("What happened?", "They fell off.")
+    signed_in("owner").send(answering(id))
+    wait(5s)
+
+    tab.click("Save changes")
+    expect tab.is_visible("The owner has answered, so your first rating is now fixed.")
+    expect tab.value("What happened?") == "They fell off."
+    expect story(id).opening.first.words == "They squeak."
+  })
+}
+
+test "a review is published once, whatever the network does" with test_tabs {
+  play(() => {
+    tab = joined("ann").open_tab("/write")
+    fill_in_review(tab)
+    tab.set_network(each(:lost_request(1), :lost_reply(1), :repeat(5s)))
+    tab.click("Publish review")
+    wait(45s)
+    expect newest_stories().size == 1
+    expect tab.address() == "/reviews/{newest_stories()[0].opening.id}"
+  })
+}
+
+test "an answer that's sent again after a crash or a failed disk is saved, and isn't refused" {
+  set_time_limit(5m)
+  play(() => {
+    id = post_review(joined("ann"), 1)
+    (same_call, answer) = (signed_in("owner").with_header("idempotency-key", "k1"), answering(id))
+    _ = simulate(() => same_call.post_call(answer))
+    same_call.send(answer)
+    expect story(id).answer?.words == "Bring it back."
+  })
+}
+
+test "a review outlasts a restart, and still counts if its customer is disabled" {
+  play(() => {
+    ((ann, ann_id), owner) = (invited("ann"), signed_in("owner"))
+    id = post_review(ann, 2)
+    owner.send(answering(id))
+    ann.send(rating_again(id, 1))
+    as_it_was = story(id)
+
+    owner.send(Server.people.set_disabled(ann_id, true))
+    kill()
+    start([])
+    expect newest_stories() == [as_it_was]
+    expect anonymous().send(Server.scoreboard.figures()).final_average == 10
+  })
+}
