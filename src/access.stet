@@ -7,7 +7,12 @@ import server/store
 import ./roles
 import ./state { ContactDetails, Review, State }
 
-pub fn is_owner(user: User) -> Bool { roles.with_rank(user.role) is :owner }
+pub fn is_owner(user: User) -> Bool {
+  // The claims below call this too, so only this one would notice a mistake in it.
+  claim result == (user.role >= 5)
+
+  roles.with_rank(user.role) is :owner
+}
 
 // ## Reading reviews
 

@@ -16,40 +16,34 @@ with scenarios
 
 test "when an answer races a change to the first rating, exactly one is saved" {
   play(() => {
-    simulate(only: [], () => {
-      (ann, owner) = (joined("ann"), signed_in("owner"))
-      id = post_review(ann, 4)
-      answer = answering(id)
-      statuses = tasks.map_index(2, i => {
-        if i == 0 {
-          owner.post_call(answer).status()
-        } else {
-          ann.post_call(revising(id, 4, 1)).status()
-        }
-      })
-
-      is_answered = story(id).answer is not none
-      expect statuses == if is_answered { [200, 403] } else { [400, 200] }
-      expect story(id).opening.first.stars == if is_answered { 4 } else { 1 }
+    (ann, owner) = (joined("ann"), signed_in("owner"))
+    id = post_review(ann, 4)
+    (answer, change) = (answering(id), revising(id, 4, 1))
+    replies = simulate(only: [], () => {
+      tasks.map_index(2, i => if i == 0 { owner.post_call(answer) } else { ann.post_call(change) })
     })
+
+    is_answered = story(id).answer is not none
+    expect replies.map(it => it.status()) == if is_answered { [200, 403] } else { [400, 200] }
+    expect story(id).opening.first.stars == if is_answered { 4 } else { 1 }
   })
 }
 
 test "when two owners answer as the customer withdraws, exactly one of the three succeeds" {
   play(() => {
-    simulate(only: [], () => {
-      racers = [signed_in("owner"), invited("pat", :owner).0, joined("ann")]
-      id = post_review(racers[2], 1)
-      attempts = [answering(id, :redo), answering(id, :refund), withdrawing(id)]
-      succeeded = tasks.map_index(3, i => racers[i].post_call(attempts[i]).status() == 200)
-
-      expect succeeded.count(it => it) == 1
-      if succeeded[2] {
-        expect newest_stories().is_empty()
-      } else {
-        expect story(id).answer?.remedy == if succeeded[0] { Remedy.redo } else { Remedy.refund }
-      }
+    racers = [signed_in("owner"), invited("pat", :owner).0, joined("ann")]
+    id = post_review(racers[2], 1)
+    attempts = [answering(id, :redo), answering(id, :refund), withdrawing(id)]
+    succeeded = simulate(only: [], () => {
+      tasks.map_index(3, i => racers[i].post_call(attempts[i]).status() == 200)
     })
+
+    expect succeeded.count(it => it) == 1
+    if succeeded[2] {
+      expect newest_stories().is_empty()
+    } else {
+      expect story(id).answer?.remedy == if succeeded[0] { Remedy.redo } else { Remedy.refund }
+    }
   })
 }
 
