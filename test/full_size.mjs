@@ -1,0 +1,94 @@
+#!/usr/bin/env node
+// Starts the built server with no settings, and then again with an owner. It fills that one with
+// the longest reviews that are allowed, from several customers at once, and reads the figures back.
+import assert from "node:assert/strict"
+import { spawn } from "node:child_process"
+import { once } from "node:events"
+import { setTimeout as sleep } from "node:timers/promises"
+
+const customers = 200
+const reviewsEach = 5
+const longest = "🚲".repeat(1000)
+const password = "a-long-password"
+
+let log = ""
+
+async function logged(pattern) {
+  for (let tries = 0; tries < 3000; tries++) {
+    const match = log.match(pattern)
+    if (match) return match
+    await sleep(20)
+  }
+  assert.fail(`The server never logged ${pattern}. Its log ends:\n${log.slice(-2000)}`)
+}
+
+async function withServer(settings, work) {
+  log = ""
+  const env = { PORT: process.env.PORT, ...settings }
+  const server = spawn(process.env.PROGRAM, { env, timeout: 300_000 })
+  const exited = once(server, "exit")
+  for (const stream of [server.stdout, server.stderr]) stream.on("data", text => (log += text))
+  try {
+    await logged(/^ready/m)
+    await work()
+  } finally {
+    server.kill()
+    await exited
+  }
+}
+
+// Returns a function that calls the server as one person.
+function person() {
+  const headers = { "content-type": "application/json" }
+  return async (name, args = {}) => {
+    const request = { method: "POST", headers, body: JSON.stringify(args) }
+    const reply = await fetch(`${process.env.URL}/_calls/${name}`, request)
+    const text = await reply.text()
+    assert.ok(reply.ok, `${name} got ${reply.status}: ${text}`)
+    const cookies = reply.headers.getSetCookie().map(cookie => cookie.split(";")[0])
+    if (cookies.length > 0) headers.cookie = cookies.join("; ")
+    return text && JSON.parse(text)
+  }
+}
+
+// Every review begins with one star. Half of the customers end with five, and the rest with two.
+async function complain(number, owner) {
+  const call = person()
+  const account = { name: `Customer ${number}`, email: `c${number}@example.com`, password }
+  await call("account/join", account)
+  const [, code] = await logged(new RegExp(`${account.email}[^]*?\\b(\\w{4}-\\w{4}-\\w{4})\\b`))
+  await call("account/join", { ...account, code })
+
+  for (let daysAgo = 1; daysAgo <= reviewsEach; daysAgo++) {
+    const day = new Date(Date.now() - daysAgo * 86_400_000).toISOString().slice(0, 10)
+    const typed = { subject: "Brakes", day, stars: 1, words: longest }
+    const id = await call("first_word/write", { typed })
+    const { story } = await owner("feed/one", { id })
+    await owner("answers/send", { seen: story.opening, remedy: "redo", words: longest })
+    await call("second_word/give", { id, typed: { stars: number % 2 ? 5 : 2, words: longest } })
+  }
+}
+
+await withServer({}, async () => assert.ok((await fetch(process.env.URL)).ok))
+
+const settings = { OWNER_EMAIL: "owner@example.com", OWNER_PASSWORD: password, SMTP: "log" }
+
+await withServer(settings, async () => {
+  const [owner, visitor] = [person(), person()]
+  await owner("account/sign_in", { email: settings.OWNER_EMAIL, password })
+  for (let first = 0; first < customers; first += 4) {
+    await Promise.all([0, 1, 2, 3].map(offset => complain(first + offset, owner)))
+  }
+
+  console.time("figures")
+  const board = await visitor("scoreboard/figures")
+  console.timeEnd("figures")
+  assert.equal(board.review_count, customers * reviewsEach)
+  assert.deepEqual([board.first_average, board.final_average], [10, 35])
+  assert.deepEqual([board.won_back, board.unhappy], [customers / 2, customers])
+
+  console.time("search")
+  const found = await visitor("feed/list", { filter: "everything", search: "unicycle", after: "" })
+  console.timeEnd("search")
+  assert.deepEqual(found.stories, [])
+})
