@@ -1,6 +1,8 @@
 import test_tabs { BrowserTab, css, open_tab }
 import server/scenarios { anonymous }
+import ./account { joined }
 import ./bike_shop { open_bike_shop }
+import ./first_word { post_review }
 import ./main { play }
 
 with scenarios
@@ -84,5 +86,20 @@ test "a visitor filters and searches the reviews, and the figures stay whole" wi
     expect subjects(tab) == ["Brake service"]
     tab.type("Search reviews", "unicycle")
     expect tab.is_visible("No reviews match.")
+  })
+}
+
+test "the next page keeps the filter and the search" with test_tabs {
+  play(() => {
+    (_, _) = (post_review(joined("bo"), 1), post_review(joined("joanna"), 5))
+    for name in ["ann", "anna", "annie"] {
+      customer = joined(name)
+      for day in 1..=4 { _ = post_review(customer, 1, "2027-02-0{day}") }
+    }
+
+    tab = open_tab("/?show=still_open&search=ann")
+    tab.click("Older reviews")
+    expect tab.texts(css(".story hgroup p"))
+      == ["ann · visited Feb 2, 2027", "ann · visited Feb 1, 2027"]
   })
 }

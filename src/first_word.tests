@@ -136,6 +136,7 @@ test "a visitor joins, writes a review, changes it and withdraws it" with test_t
     tab.click("Change review")
     expect tab.is_checked("2 stars") and tab.value("What happened?") == "They squeak."
     tab.click("4 stars")
+    expect tab.count(css(".picker .on")) == 4
     tab.click("Save changes")
     expect tab.texts(css(".gist")) == ["Good"] and tab.has_text(css(".first"), "edited")
 

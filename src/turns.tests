@@ -12,6 +12,8 @@ test "the owner works through the unanswered reviews, the unhappiest first" {
     open_bike_shop()
     office = signed_in("owner").open_tab("/to-answer")
     expect office.texts(css(".row-link")) == ["Battery check", "Child's seat", "Bike fitting"]
+    expect office.texts(css("tbody td:nth-child(3)")) == ["Ruth", "Sofia", "Elena"]
+    expect office.attribute(css("[aria-label='4 of 5 stars'] .lit"), "style") == "width: 80%;"
     expect office.texts(css("nav .badge")) == ["3"]
 
     office.click("Battery check")
