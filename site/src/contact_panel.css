@@ -3,3 +3,4 @@
 h2 { display: flex; align-items: center; gap: 0.4rem }
 form { display: flex; flex-flow: row wrap; align-items: end; gap: 0.75rem; max-width: none }
 form > :global(div) { flex: 1 1 18rem }
+form > button { align-self: end }

@@ -44,7 +44,7 @@ pub view SignInForm() {
     }
     if anyone_may_join {
       <button on.click={@is_joining = not @is_joining}>
-        if @is_joining { "Back" } else { "Create an account" }
+        if @is_joining { "I already have an account" } else { "Create an account" }
       </button>
     }
   </div>

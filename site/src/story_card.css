@@ -17,7 +17,7 @@ h3 a:hover { text-decoration: underline }
 .answer .gist { color: var(--primary-text) }
 
 /* The limit keeps a review of a thousand blank lines from pushing the others off the screen. */
-.words { max-height: 24rem; overflow-y: auto; overflow-wrap: anywhere; white-space: pre-line }
+.words { max-height: 45rem; overflow-y: auto; overflow-wrap: anywhere; white-space: pre-line }
 
 @container (min-width: 44rem) {
   .parts { grid-template-columns: repeat(3, 1fr) }
