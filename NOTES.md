@@ -39,3 +39,18 @@ The brief is silent on these. Each says what the app does until the owner decide
 ### Privacy
 - The contact details that go with a review are seen only by its customer and the owners, and only the customer can change them.
 - Only owners see email addresses.
+
+## Other rules that a user would notice
+- A visit has to be from the past year. It can't be on a day that hasn't begun anywhere in the world.
+- A customer can write five reviews in 30 days, not counting any that they withdrew.
+- A review and an answer each need some words, and a second rating doesn't. Each can have 1,000 characters.
+- There's no deadline for an answer or a second rating.
+- A rating that has been changed says when, and its earlier version isn't kept.
+- Averages are shown to one decimal, with a half rounded up. "Up 1.2" is the difference between the two as they're shown.
+- Filters and searches never change the figures. A search finds the reviews that have all of its words, in any part.
+- The table of remedies counts unhappy reviews and not customers, so its total can be higher than the page's "won back".
+- A review shows its customer's current name, which they can change at any time.
+- A customer can erase their contact details at any time, even after the answer.
+- The owners are mailed when an unhappy review is written or changed, at most once a day for each customer. A customer is mailed when they're answered.
+- The number beside "Your reviews" counts answered reviews of 3 stars or fewer that have no second rating.
+- A customer who becomes an owner keeps their reviews, and can still withdraw one that's unanswered, but can't rate.
