@@ -69,6 +69,8 @@ pub fn check_may_rate(user: User) {
 
 // Returns the review if `user` may do `action` to it. Otherwise the page shows why they may not.
 pub fn review_to(action: Action, db: State, user: User, id: Str) -> Review {
+  claim succeeds == (db.reviews.row(id) is some(saved) and refusal(action, user, saved) is none)
+
   review = public_review(db, id)
   if refusal(action, user, review) is some(reason) { fail calls.forbidden(reason) }
   review

@@ -19,7 +19,12 @@ pub data Scoreboard {
   standings: List<Standing>,
 }
 
-export query figures(db: State) -> Scoreboard by anyone { scoreboard_of(access.every_review(db)) }
+export query figures(db: State) -> Scoreboard by anyone {
+  // This ties the claims below to what the page is sent.
+  claim succeeds and result == scoreboard_of(access.every_review(db))
+
+  scoreboard_of(access.every_review(db))
+}
 
 fn scoreboard_of(reviews: [Review]) -> Scoreboard {
   claim result.review_count == reviews.size
