@@ -38,6 +38,19 @@ pub fn public_review(db: State, id: Str) -> Review {
 
 // The user's own reviews and their ids, oldest first.
 pub fn own_reviews(db: State, user: User) -> List<(Text, Review)> {
+  // These are all of theirs, once each, and nobody else's.
+  claim every (id, review) in result {
+    db.reviews.row(id) == review and review.customer_id == user.id
+  }
+
+  claim every id: Text {
+    if db.reviews.row(id)?.customer_id == user.id { result.map(row => row.0).has(id) }
+  }
+
+  claim every j in 0..result.size {
+    every i in 0..j { result[i].0 != result[j].0 }
+  }
+
   db.reviews.all_with_key(it => it.customer, user.id).to_list()
 }
 
@@ -70,6 +83,7 @@ pub fn check_may_rate(user: User) {
 // Returns the review if `user` may do `action` to it. Otherwise the page shows why they may not.
 pub fn review_to(action: Action, db: State, user: User, id: Str) -> Review {
   claim succeeds == (db.reviews.row(id) is some(saved) and refusal(action, user, saved) is none)
+  claim if succeeds { db.reviews.row(id) == result }
 
   review = public_review(db, id)
   if refusal(action, user, review) is some(reason) { fail calls.forbidden(reason) }

@@ -9,7 +9,16 @@ import ./state { Rating, Review, SomeWords, Stars, State, Subject, Visit }
 
 pub data FirstWord { subject: Subject, day: time.Date, stars: Stars, words: SomeWords }
 
+spec fn says(review: Review, typed: FirstWord) -> Bool {
+  review.visit.subject == typed.subject
+    and review.visit.day == typed.day
+    and review.first.stars == typed.stars
+    and review.first.words == typed.words
+}
+
 fn FirstWord.new(review: Review) -> FirstWord {
+  claim says(review, result)
+
   Review { visit, first, .. } = review
   FirstWord { subject: visit.subject, day: visit.day, stars: first.stars, words: first.words }
 }
@@ -24,6 +33,25 @@ export query obstacle(user: User, db: State, now: Now) -> Text? {
 
 // Returns the new review's id.
 export mutation write(user: User, edit db: State, edit tx: Tx, typed: FirstWord) -> Text {
+  claim succeeds
+    == (not access.is_owner(user)
+      and has_room(old db, user, old tx.now)
+      and is_open_day(old db, user, typed.day, old tx.now))
+
+  // What was typed is saved as the user's, in a new review, and no other review changes.
+  claim if succeeds {
+    db.reviews.row(result) is some(saved)
+      and says(saved, typed)
+      and saved.customer_id == user.id
+      and saved.first.given_at == old tx.now
+      and saved.first.edited_at is none
+      and saved.answer is none
+  }
+
+  claim if succeeds {
+    (old db.reviews).row(result) is none and db.reviews.differs_only_at(old db.reviews, result)
+  }
+
   check_may_write(db, user, tx.now)
   check_day(db, user, typed.day, tx.now)
 
@@ -42,6 +70,24 @@ export mutation revise(
   id: Text,
   change: Edit<FirstWord>,
 ) -> FirstWord {
+  claim succeeds
+    == (access.review_to(:revise, old db, user, id) returns was
+      and change.over(FirstWord(was)) returns wanted
+      and (wanted.day == was.visit.day or is_open_day(old db, user, wanted.day, old tx.now)))
+
+  // What was typed is saved on this review and no other. If that's a change, the rating says when.
+  claim if succeeds {
+    (old db.reviews).row(id) is some(was)
+      and db.reviews.row(id) is some(saved)
+      and result == change.over(FirstWord(was))
+      and says(saved, result)
+      and saved == Review { ..was, visit: saved.visit, first: saved.first }
+      and saved.first.given_at == was.first.given_at
+      and if says(was, result) { saved == was } else { saved.first.edited_at == old tx.now }
+  }
+
+  claim db.reviews.differs_only_at(old db.reviews, id)
+
   review = access.review_to(:revise, db, user, id)
   typed = change.over(FirstWord(review))
   if typed == FirstWord(review) { return typed }
@@ -55,6 +101,15 @@ export mutation revise(
 }
 
 export mutation withdraw(user: User, edit db: State, seen: Seen<Opening>) {
+  claim succeeds
+    == (access.review_to(:withdraw, old db, user, seen.value.id) returns was
+      and was.visit == seen.value.visit
+      and was.first == seen.value.first)
+
+  // This review goes, and no other.
+  claim if succeeds { db.reviews.row(seen.value.id) is none }
+  claim db.reviews.differs_only_at(old db.reviews, seen.value.id)
+
   id = seen.value.id
   review = access.review_to(:withdraw, db, user, id)
   seen.check_unchanged(Opening(id, review))
@@ -65,6 +120,10 @@ export mutation withdraw(user: User, edit db: State, seen: Seen<Opening>) {
 // Without these limits, one account could bury the averages under a year of made-up visits.
 const most_recent_reviews = 5
 const recent_days = 30
+
+spec fn has_room(db: State, user: User, now: Moment) -> Bool {
+  access.own_reviews(db, user).count(((_, review)) => review.first.given_at > now - 24h * 30) < 5
+}
 
 fn check_may_write(db: State, user: User, now: Moment) {
   access.check_may_rate(user)
@@ -80,6 +139,15 @@ fn check_may_write(db: State, user: User, now: Moment) {
 // The server doesn't know the customer's time zone, and the earliest is this far ahead of UTC.
 const furthest_ahead = 14h
 const a_year = 24h * 365
+
+// Whether `day` is in the past year, and the user hasn't reviewed a visit on it.
+spec fn is_open_day(db: State, user: User, day: time.Date, now: Moment) -> Bool {
+  is_reviewed = any id: Text {
+    db.reviews.row(id) is some(review) and review.customer_id == user.id and review.visit.day == day
+  }
+
+  time.date(now - 24h * 365) <= day <= time.date(now + 14h) and not is_reviewed
+}
 
 fn check_day(db: State, user: User, day: time.Date, now: Moment) {
   if day > time.date(now + furthest_ahead) {
