@@ -15,6 +15,24 @@ export mutation send(
   remedy: Remedy,
   words: SomeWords,
 ) {
+  // An owner who may answer is refused just when the review isn't as they saw it. This compares
+  // the saved parts, so it would notice if an Opening left one out.
+  claim succeeds
+    == (access.review_to(:answer, old db, user, seen.value.id) returns was
+      and was.visit == seen.value.visit
+      and was.first == seen.value.first)
+
+  // What was typed is saved beside the rating that they saw, and no other review changes.
+  claim if succeeds {
+    db.reviews.row(seen.value.id) is some(saved)
+      and saved.answer == Answer { owner_id: user.id, remedy, words, given_at: old tx.now }
+      and saved.visit == seen.value.visit
+      and saved.first == seen.value.first
+      and saved.second is none
+  }
+
+  claim db.reviews.differs_only_at(old db.reviews, seen.value.id)
+
   id = seen.value.id
   review = access.review_to(:answer, db, user, id)
   seen.check_unchanged(Opening(id, review))

@@ -26,6 +26,22 @@ export mutation set(
   id: Text,
   change: Edit<ContactDetails>,
 ) -> ContactDetails {
+  claim succeeds
+    == ((old db.reviews).row(id)?.customer_id == user.id
+      and change.over(access.contact_details(old db, user, id) else "") returns _)
+
+  // What was typed is what's then read from this review, and no other review's details change.
+  claim if succeeds {
+    change.over(access.contact_details(old db, user, id) else "") returns typed
+      and result == (if typed.is_blank() { "" } else { typed })
+      and access.contact_details(db, user, id) == result
+  }
+
+  claim db.contacts.differs_only_at(old db.contacts, id)
+
+  // They're copied into no other table, where a query could find them.
+  claim identical(db, State { ..old db, contacts: db.contacts })
+
   _ = access.review_to(:set_contact, db, user, id)
   details = change.over(access.contact_details(db, user, id) else "")
   if details.is_blank() {
