@@ -15,6 +15,10 @@ pub fn recovery_of(review: Review) -> Recovery? {
   claim (result == :won_back)
     == (review.first.stars <= 2 and review.second is some(verdict) and verdict.stars >= 4)
 
+  claim (result == :not_won_back)
+    == (review.first.stars <= 2 and review.second is some(verdict) and verdict.stars <= 3)
+  claim (result == :awaiting_owner) == (review.first.stars <= 2 and review.answer is none)
+
   // The owner gets no credit without having answered.
   claim if result == :won_back { review.answer is not none }
 
@@ -38,6 +42,17 @@ pub fn unhappy_customers(reviews: [Review]) -> Map<Text, Recovery> {
     }
   }
 
+  // Each stands where one of their reviews does, and none of their reviews stands worse.
+  claim every id, standing in result {
+    any it in reviews { it.customer_id == id and recovery_of(it) == standing }
+  }
+
+  claim every it in reviews {
+    if recovery_of(it) is some(recovery) {
+      result.get(it.customer_id) is some(standing) and merit(standing) <= merit(recovery)
+    }
+  }
+
   var customers = Map<Text, Recovery>()
   for review in reviews {
     recovery = recovery_of(review) else continue
@@ -46,4 +61,14 @@ pub fn unhappy_customers(reviews: [Review]) -> Map<Text, Recovery> {
   }
 
   customers
+}
+
+// The code goes by the order of Recovery's cases, so this would notice if they were rearranged.
+spec fn merit(recovery: Recovery) -> Int {
+  match recovery {
+    :not_won_back => 0
+    :awaiting_owner => 1
+    :awaiting_customer => 2
+    :won_back => 3
+  }
 }

@@ -26,7 +26,7 @@ export query figures(db: State) -> Scoreboard by anyone {
   scoreboard_of(access.every_review(db))
 }
 
-fn scoreboard_of(reviews: [Review]) -> Scoreboard {
+pub fn scoreboard_of(reviews: [Review]) -> Scoreboard {
   claim result.review_count == reviews.size
   claim is_average(result.first_average, reviews.sum(it => it.first.stars), reviews.size)
   claim is_average(
@@ -44,6 +44,17 @@ fn scoreboard_of(reviews: [Review]) -> Scoreboard {
 
   claim result.won_back <= result.unhappy
 
+  // The breakdown has each standing once, with the customers who stand there.
+  claim result.standings.map(it => it.recovery)
+    == [Recovery.won_back, :awaiting_customer, :awaiting_owner, :not_won_back]
+  claim every standing in result.standings {
+    standing.customers == unhappy_customers(reviews).values().count(it => it == standing.recovery)
+  }
+
+  // So it agrees with the two figures above it, and no unhappy customer is hidden or shown twice.
+  claim result.standings.sum(it => it.customers) == result.unhappy
+  claim result.standings.has(Standing { recovery: :won_back, customers: result.won_back })
+
   customers = unhappy_customers(reviews).values()
   Scoreboard {
     review_count: reviews.size,
@@ -56,7 +67,11 @@ fn scoreboard_of(reviews: [Review]) -> Scoreboard {
   }
 }
 
-pub fn final_stars(review: Review) -> Stars { review.second?.stars else review.first.stars }
+pub fn final_stars(review: Review) -> Stars {
+  claim result == if review.second is some(second) { second.stars } else { review.first.stars }
+
+  review.second?.stars else review.first.stars
+}
 
 fn average(total: Int, count: Size) -> Tenths? {
   claim if total >= 0 { is_average(result, total, count) }
@@ -66,7 +81,7 @@ fn average(total: Int, count: Size) -> Tenths? {
 }
 
 // Whether `tenths` is the nearest tenth to total / count, with a half rounded up.
-spec fn is_average(tenths: Tenths?, total: Int, count: Int) -> Bool {
+pub spec fn is_average(tenths: Tenths?, total: Int, count: Int) -> Bool {
   shown = tenths else return count == 0
   (shown * 2 - 1) * count <= total * 20 < (shown * 2 + 1) * count
 }
