@@ -31,7 +31,29 @@ pub data Story {
   recovery: Recovery?,
 }
 
+// Whether every part of this is what's saved under its id, and no part is missing.
+pub spec fn Story.is_as_saved(self, db: State) -> Bool {
+  review = db.reviews.row(@opening.id) else return false
+  has_same_answer = match (@answer, review.answer) {
+    (none, none) => true
+    (some(shown), some(saved)) => shown.remedy == saved.remedy
+      and shown.words == saved.words
+      and shown.given_at == saved.given_at
+    else => false
+  }
+
+  @customer == (db.names.row(review.customer_id) else "A customer")
+    and @opening.visit == review.visit
+    and @opening.first == review.first
+    and has_same_answer
+    and @second == review.second
+    and @recovery == recovery_of(review)
+}
+
 pub fn Story.new(db: State, id: Str, review: Review) -> Story {
+  claim result.opening.id == id
+  claim if db.reviews.row(id) == review { result.is_as_saved(db) }
+
   Story {
     customer: account.name_of(db, review.customer_id),
     opening: Opening(id, review),
@@ -45,6 +67,12 @@ pub fn Story.new(db: State, id: Str, review: Review) -> Story {
 pub data StoryPage { story: Story, allowed: List<Action> }
 
 export query one(user: User?, db: State, id: Text) -> StoryPage by anyone {
+  // Every review can be read by everyone, and they all read the same.
+  claim succeeds == (db.reviews.row(id) is not none)
+  claim if succeeds {
+    result.story.opening.id == id and result.story.is_as_saved(db)
+  }
+
   review = access.public_review(db, id)
   StoryPage { story: Story(db, id, review), allowed: access.allowed_actions(user, review) }
 }

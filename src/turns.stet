@@ -19,6 +19,18 @@ pub data WaitingReview {
 pub WaitingReview is fields.Fields
 
 export query to_answer(user: User, db: State) -> List<WaitingReview> {
+  claim succeeds == access.is_owner(user)
+
+  // No customer who is waiting for this owner is left off their list.
+  claim if succeeds {
+    every id: Text {
+      result.any(waiting => waiting.id == id)
+        == (db.reviews.row(id) is some(review)
+          and review.answer is none
+          and review.customer_id != user.id)
+    }
+  }
+
   access.reviews_to_answer(db, user).map(((id, review)) => WaitingReview {
     id,
     subject: review.visit.subject,
@@ -33,6 +45,11 @@ pub data OwnReview { story: Story, is_my_turn: Bool }
 
 // Gives the newest first.
 export query my_reviews(user: User, db: State) -> List<OwnReview> {
+  claim succeeds and every own in result { own.story.is_as_saved(db) }
+  claim succeeds and every id: Text {
+    result.any(own => own.story.opening.id == id) == (db.reviews.row(id)?.customer_id == user.id)
+  }
+
   access.own_reviews(db, user).reversed().map(((id, review)) => OwnReview {
     story: Story(db, id, review),
     is_my_turn: awaits_second_word(user, review),
