@@ -1,4 +1,5 @@
 import test_tabs { BrowserTab, css, open_tab }
+import time
 import server/scenarios { anonymous }
 import ./account { joined }
 import ./bike_shop { open_bike_shop }
@@ -102,4 +103,54 @@ test "the next page keeps the filter and the search" with test_tabs {
     expect tab.texts(css(".story hgroup p"))
       == ["ann · visited Feb 2, 2027", "ann · visited Feb 1, 2027"]
   })
+}
+
+// ## Paging
+
+// A review's id is its number in two digits, and every third one is unhappy.
+fn add_numbered(edit db: State, number: Int) {
+  (day, stars) = (time.date(Moment.epoch()), if number % 3 == 0 { 1 } else { 5 })
+  db.reviews.insert(number.zero_pad(2), Review {
+    customer_id: "{number}",
+    visit: Visit { subject: "Brakes", day },
+    first: Rating { stars, words: "They squeak.", given_at: Moment.epoch() },
+  })
+}
+
+fn numbered_reviews(count: Int) -> State {
+  var db = State {}
+  for number in 1..=count { add_numbered(edit db, number) }
+  db
+}
+
+fn ids_on(page: FeedPage) -> Text { page.stories.map(it => copy it.opening.id).join(" ") }
+
+test "a full page only leads on if another review would be shown" {
+  (filter, most_on_one_page) = each((Filter.everything, 10), (Filter.still_open, 32))
+  full = list(numbered_reviews(most_on_one_page), filter, "", "")
+  expect full.stories.size == 10 and full.next is none
+
+  db = numbered_reviews(most_on_one_page + 1)
+  next = list(db, filter, "", "").next else panic("a review was left out")
+  last = list(db, filter, "", next)
+  expect ids_on(last) == (if filter is :everything { "01" } else { "03" }) and last.next is none
+}
+
+test "a page follows on from the last, whatever has been written or withdrawn since" {
+  var db = numbered_reviews(13)
+  next = list(db, :everything, "", "").next else panic("a review was left out")
+  db.reviews.remove(each("13", "04"))  // These began and ended the first page.
+  if each(false, true) { add_numbered(edit db, 14) }
+  expect ids_on(list(db, :everything, "", next)) == "03 02 01"
+}
+
+test "a link to a page that makes no sense leads to the newest reviews" {
+  page = list(numbered_reviews(3), :everything, "", each("0", "02", " ", "nonsense"))
+  expect ids_on(page) == "03 02 01"
+}
+
+test "a search can have 100 characters" {
+  expect list(numbered_reviews(1), :everything, "é".repeat(100), "") succeeds
+  expect list(numbered_reviews(1), :everything, "e".repeat(101), "") fails calls.CallError(e)
+    and e.message == "That search is too long."
 }
