@@ -1,4 +1,6 @@
 // The reviews, as anyone may read them.
+part paging
+
 import calls
 import text_search
 import server/backend { User }
@@ -80,8 +82,6 @@ export query one(user: User?, db: State, id: Text) -> StoryPage by anyone {
 // `next` is what to pass as `after` for the following page, if there is one.
 pub data FeedPage { stories: List<Story>, next: Text? }
 
-const page_size = 10
-
 // A review is still open if it's unhappy, and has no second rating yet.
 pub type Filter = everything | won_back | not_won_back | still_open
 
@@ -94,31 +94,40 @@ table Filter.admits(self, recovery: Recovery?) -> Bool {
   _             | _                        => false
 }
 
+spec fn Filter.describes(self, review: Review) -> Bool {
+  is_unhappy = review.first.stars <= 2
+  match self {
+    :everything => true
+    :won_back => is_unhappy and review.second is some(second) and second.stars >= 4
+    :not_won_back => is_unhappy and review.second is some(second) and second.stars <= 3
+    :still_open => is_unhappy and review.second is none
+  }
+}
+
 // Anyone can search, so this limits the work that they can ask for.
 const longest_search = 100
 
 // Gives the newest reviews first.
 export query list(db: State, filter: Filter, search: Text, after: Text) -> FeedPage by anyone {
+  claim succeeds == (search.char_count() <= 100)
+  claim if succeeds {
+    result == page_of(db, filter, text_search.fold(search), after)
+  }
+
   if search.char_count() > longest_search { fail calls.invalid("That search is too long.") }
-
-  terms = text_search.fold(search)
-  page = access.public_reviews(db).reversed().page<Story>(after, page_size, (id, review) => {
-    if not filter.admits(recovery_of(review)) { return none }
-    story = Story(db, id, review)
-    if story.mentions_all(terms) { some(story) } else { none }
-  })
-
-  FeedPage { stories: page.items, next: page.next }
+  page_of(db, filter, text_search.fold(search), after)
 }
 
 // `terms` are folded, with spaces between them.
-fn Story.mentions_all(self, terms: Str) -> Bool {
+fn mentions_all(db: State, review: Review, terms: Str) -> Bool {
+  claim if terms.is_empty() { result }
+
   parts: List<Text> = [
-    @customer,
-    @opening.visit.subject,
-    @opening.first.words,
-    @answer?.words else "",
-    @second?.words else "",
+    account.name_of(db, review.customer_id),
+    review.visit.subject,
+    review.first.words,
+    review.answer?.words else "",
+    review.second?.words else "",
   ]
   text = text_search.fold(parts.join(" "))
   terms.words().all(term => text.contains(term))

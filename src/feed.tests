@@ -149,6 +149,22 @@ test "a link to a page that makes no sense leads to the newest reviews" {
   expect ids_on(page) == "03 02 01"
 }
 
+test "a link can name a review that never was, however long its id" {
+  db = numbered_reviews(3)
+  expect ids_on(list(db, :everything, "", "review-02{"x".repeat(20_000)}")) == "02 01"
+  expect ids_on(list(db, :everything, "", "review-")) == ""
+}
+
+test "a search looks in each part of a review" {
+  play(() => {
+    open_bike_shop()
+    for word in ["Marcus", "truing", "scratch", "price", "paint"] {
+      found = anonymous().send(Server.feed.list(:everything, word, "")).stories
+      expect found.map(it => copy it.customer) == ["Marcus"]
+    }
+  })
+}
+
 test "a search can have 100 characters" {
   expect list(numbered_reviews(1), :everything, "é".repeat(100), "") succeeds
   expect list(numbered_reviews(1), :everything, "e".repeat(101), "") fails calls.CallError(e)

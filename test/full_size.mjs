@@ -11,6 +11,7 @@ const reviewsEach = 5
 const longest = "🚲".repeat(1000)
 const password = "a-long-password"
 
+const written = []
 let log = ""
 
 async function logged(pattern) {
@@ -63,6 +64,7 @@ async function complain(number, owner) {
     const day = new Date(Date.now() - daysAgo * 86_400_000).toISOString().slice(0, 10)
     const typed = { subject: "Brakes", day, stars: 1, words: longest }
     const id = await call("first_word/write", { typed })
+    written.push(id)
     const { story } = await owner("feed/one", { id })
     await owner("answers/send", { seen: story.opening, remedy: "redo", words: longest })
     await call("second_word/give", { id, typed: { stars: number % 2 ? 5 : 2, words: longest } })
@@ -91,4 +93,14 @@ await withServer(settings, async () => {
   const found = await visitor("feed/list", { filter: "everything", search: "unicycle", after: "" })
   console.timeEnd("search")
   assert.deepEqual(found.stories, [])
+
+  console.time("every page")
+  const listed = []
+  for (let after = ""; after != null; ) {
+    const page = await visitor("feed/list", { filter: "everything", search: "", after })
+    listed.push(...page.stories.map(story => story.opening.id))
+    after = page.next
+  }
+  console.timeEnd("every page")
+  assert.deepEqual(listed, written.toSorted().reverse())
 })

@@ -1,0 +1,117 @@
+// Cutting the public list into pages, and the proof that those have each review once.
+part of feed
+
+const page_size = 10
+
+// The page that follows a review is named by this and its id. Any other `after` is the first page.
+const after_prefix = "review-"
+
+// The store's own `page` would do, but a proof doesn't know which rows it puts on which page.
+fn page_of(db: State, filter: Filter, terms: Str, after: Str) -> FeedPage {
+  claim result.stories.size <= 10
+  claim is_newest_first(result.stories)
+  claim every story in result.stories {
+    story.is_as_saved(db)
+      and is_wanted(db, filter, terms, story.opening.id)
+      and follows(story.opening.id, after)
+  }
+
+  // A review that's wanted is on this page, or on one that follows it.
+  claim every id: Text {
+    if is_wanted(db, filter, terms, id) and follows(id, after) {
+      result.stories.any(story => story.opening.id == id)
+        or (result.next is some(next) and follows(id, next))
+    }
+  }
+
+  claim if result.next is some(next) {
+    result.stories.size == 10 and next.strip_prefix(after_prefix) == result.stories[9].opening.id
+  }
+
+  var stories = List<Story>()
+  for row in access.public_reviews(db).before(after.strip_prefix(after_prefix)).reversed() {
+    invariant stories.size <= 10 and is_newest_first(stories)
+    invariant every story in stories {
+      story.is_as_saved(db)
+        and is_wanted(db, filter, terms, story.opening.id)
+        and follows(story.opening.id, after)
+    }
+
+    invariant every id: Text {
+      if _rest.rows_left().has(id) {
+        every story in stories { id < story.opening.id }
+      }
+    }
+
+    invariant every id: Text {
+      if is_wanted(db, filter, terms, id) and follows(id, after) {
+        _rest.rows_left().has(id) or stories.any(story => story.opening.id == id)
+      }
+    }
+
+    review = row.value()
+    if not (filter.admits(recovery_of(review)) and mentions_all(db, review, terms)) { continue }
+    if stories.size == page_size {
+      next: Text = after_prefix + stories[page_size - 1].opening.id
+      return FeedPage { stories, next }
+    }
+
+    stories.push(Story(db, row.key(), review))
+  }
+
+  FeedPage { stories, next: none }
+}
+
+// Later ids sort after earlier ones.
+spec fn is_newest_first(stories: [Story]) -> Bool {
+  every j in 0..stories.size {
+    every i in 0..j { stories[j].opening.id < stories[i].opening.id }
+  }
+}
+
+spec fn follows(id: Str, after: Str) -> Bool {
+  if after.strip_prefix(after_prefix) is some(last_id) { id < last_id }
+}
+
+spec fn is_wanted(db: State, filter: Filter, terms: Str, id: Str) -> Bool {
+  db.reviews.row(id) is some(review)
+    and filter.describes(review)
+    and (terms.is_empty() or mentions_all(db, review, terms))
+}
+
+// What a visitor reads by following "Older reviews" to the end. This is only here to be proved.
+pub fn read_every_page(db: State, filter: Filter, search: Text) -> List<Story> {
+  require search.char_count() <= 100
+  spec terms = text_search.fold(search)
+  claim terminates
+  claim succeeds and is_newest_first(result) and result.all_distinct(story => story.opening.id)
+  claim succeeds and every id: Text {
+    result.any(story => story.opening.id == id) == is_wanted(db, filter, terms, id)
+  }
+
+  // Nobody's review is kept from a visitor who asks for them all.
+  claim succeeds and every id: Text {
+    if filter is :everything and terms.is_empty() and db.reviews.row(id) is not none {
+      result.any(story => story.opening.id == id)
+    }
+  }
+
+  var stories = List<Story>(), after = ""
+  loop {
+    decreases db.reviews.entries().count(((id, _)) => follows(id, after))
+    invariant is_newest_first(stories)
+    invariant every story in stories {
+      is_wanted(db, filter, terms, story.opening.id) and not follows(story.opening.id, after)
+    }
+
+    invariant every id: Text {
+      if is_wanted(db, filter, terms, id) {
+        follows(id, after) or stories.any(story => story.opening.id == id)
+      }
+    }
+
+    page = list(db, filter, search, after)
+    stories.extend(page.stories)
+    after = page.next else return stories
+  }
+}
