@@ -68,7 +68,7 @@ pub fn contact_details(db: State, user: User, review_id: Str) -> ContactDetails?
 
   review = try db.reviews.get(review_id)
   if review.customer_id != user.id and not is_owner(user) { return none }
-  stored = db.contacts.get(review_id) else return ""
+  stored = db.contact(review_id) else return ""
   stored.read(private_rows.read_as(review.customer_id))?.details
 }
 

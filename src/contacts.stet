@@ -11,6 +11,14 @@ pub data ContactCard { details: ContactDetails, may_change: Bool }
 
 // Anyone but the review's customer and the owners gets none, whether or not there are details.
 export query for_review(user: User?, db: State, id: Text) -> ContactCard? by anyone {
+  // `State.rules` never lets details be saved under anyone but their review's customer.
+  claim succeeds
+    and (result is not none)
+      == (user is some(reader)
+        and db.reviews.row(id) is some(review)
+        and (access.is_owner(reader) or review.customer_id == reader.id)
+        and (db.contact(id) is none or db.contact(id)?.owner == review.customer_id))
+
   member = try user
   details = try access.contact_details(db, member, id)
   ContactCard {
@@ -30,25 +38,23 @@ export mutation set(
     == ((old db.reviews).row(id)?.customer_id == user.id
       and change.over(access.contact_details(old db, user, id) else "") returns _)
 
-  // What was typed is what's then read from this review, and no other review's details change.
+  // What was typed is what's then read from this review.
   claim if succeeds {
     change.over(access.contact_details(old db, user, id) else "") returns typed
       and result == (if typed.is_blank() { "" } else { typed })
       and access.contact_details(db, user, id) == result
   }
 
-  claim db.contacts.differs_only_at(old db.contacts, id)
-
-  // They're copied into no other table, where a query could find them.
-  claim identical(db, State { ..old db, contacts: db.contacts })
+  // Nothing else changes, so they aren't copied to where a stranger could find them.
+  claim db.differs_only_in_contact(old db, id)
 
   _ = access.review_to(:set_contact, db, user, id)
   details = change.over(access.contact_details(db, user, id) else "")
   if details.is_blank() {
-    db.contacts.remove(id)
+    db.set_contact(id, none)
     return ""
   }
 
-  db.contacts.put(id, Private(user.id, Contact { details }))
+  db.set_contact(id, Private(user.id, Contact { details }))
   details
 }

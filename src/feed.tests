@@ -5,6 +5,7 @@ import ./account { joined }
 import ./bike_shop { open_bike_shop }
 import ./first_word { post_review }
 import ./main { play }
+import ./state { empty_state }
 
 with scenarios
 
@@ -118,7 +119,7 @@ fn add_numbered(edit db: State, number: Int) {
 }
 
 fn numbered_reviews(count: Int) -> State {
-  var db = State {}
+  var db = empty_state()
   for number in 1..=count { add_numbered(edit db, number) }
   db
 }

@@ -106,15 +106,18 @@ export mutation withdraw(user: User, edit db: State, seen: Seen<Opening>) {
       and was.visit == seen.value.visit
       and was.first == seen.value.first)
 
-  // This review goes, and no other.
+  // This review goes, and the others stay, with their contact details.
   claim if succeeds { db.reviews.row(seen.value.id) is none }
   claim db.reviews.differs_only_at(old db.reviews, seen.value.id)
+  claim every id: Text {
+    id == seen.value.id or db.contact(id) == (old db).contact(id)
+  }
 
   id = seen.value.id
   review = access.review_to(:withdraw, db, user, id)
   seen.check_unchanged(Opening(id, review))
   db.reviews.remove(id)
-  db.contacts.remove(id)
+  db.set_contact(id, none)
 }
 
 // Without these limits, one account could bury the averages under a year of made-up visits.

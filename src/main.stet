@@ -13,12 +13,18 @@ import server/http
 import server/private_rows
 import server/saved_state
 import ./access
+import ./contacts
 import ./people
+import ./privacy  // so that a release proves it
 import ./routes
 import ./state { database }
 
 // Nothing else can look inside a customer's contact details.
 claim never uses private_rows.read_as except [access.contact_details]
+
+// No other query, mutation or mail can even ask whether there are any. privacy.stet covers these
+// two.
+claim never uses state.State.contact except [contacts.for_review, contacts.set]
 
 fn main() {
   system.private_file_modes()  // so that this machine's other users can't read what it saves

@@ -60,13 +60,28 @@ pub type State {
 
   // By id, which puts them in the order that they were written.
   pub reviews: store.Table<Text, Review, store.InMemory, ReviewIndexes> = store.Table(),
-  pub contacts: store.Table<Text, Private<Contact>> = store.Table(),  // by review id
+
+  // By review id. Even whether a review has one is private, so other files go through the methods
+  // below, and main.stet claims who may read.
+  contacts: store.Table<Text, Private<Contact>> = store.Table(),
 
   // When the owners were last mailed about each customer, by the customer's id.
   pub owners_told_at: store.Table<Text, Moment> = store.Table(),
 }
 
 pub State is store.Tables
+
+pub fn State.contact(self, review_id: Str) -> Private<Contact>? { @contacts.get(review_id) }
+
+// With none, this erases it.
+pub fn State.set_contact(edit self, review_id: Str, contact: Private<Contact>?) {
+  if contact is some(given) { @contacts.put(review_id, given) } else { @contacts.remove(review_id) }
+}
+
+pub spec fn State.differs_only_in_contact(self, was: State, review_id: Str) -> Bool {
+  identical(self, State { ..was, contacts: @contacts })
+    and @contacts.differs_only_at(was.contacts, review_id)
+}
 
 pub const database = saved_state.Database<State>.new()
 

@@ -1,6 +1,8 @@
 // These tests break each rule in `State.rules` on purpose. The mutations never do, so nothing else
 // would notice if a rule were weakened or removed.
 
+pub fn empty_state() -> State { State {} }
+
 fn rating(stars: Stars) -> Rating { Rating { stars, words: "", given_at: Moment.epoch() } }
 
 fn answer_by(owner_id: Str, remedy: Remedy = :redo) -> Answer {

@@ -1,0 +1,102 @@
+// Proves that a review's contact details make no difference to anyone but its customer and the
+// owners. Nothing calls this code. Add a case to `Read` for each new query that takes the State.
+import calls { Edit }
+import server/backend { Now, User }
+import server/private_rows { Private }
+import ./account
+import ./business
+import ./contacts
+import ./feed { Filter }
+import ./first_word
+import ./scoreboard
+import ./state { Contact, ContactDetails, State }
+import ./track_record
+import ./turns
+
+// What a review's contact details might have been instead. `contact` is none if there are none.
+pub data Secret { review_id: Text, contact: Private<Contact>? }
+
+fn Secret.swapped_into(self, db: State) -> State {
+  var other = copy db
+  other.set_contact(@review_id, @contact)
+  other
+}
+
+// This doesn't ask access.stet, or a mistake there would change the rule along with the code.
+fn Secret.may_be_known(self, db: State, user: User?) -> Bool {
+  member = user else return false
+  member.role >= 5 or db.reviews.get(@review_id)?.customer_id == member.id
+}
+
+// A refusal can give a secret away too.
+type Outcome<T, E> = replied(T) | refused(E)
+
+fn outcome<T, E>(call: fn() -> T fails E) -> Outcome<T, E> {
+  :replied(call() catch failure { return :refused(failure) })
+}
+
+fn same_reply<T, E>(one: State, other: State, call: fn(State) -> T fails E) -> ProofOnly<Bool> {
+  (first, second) = (outcome(() => call(one)), outcome(() => call(other)))
+  proof_only(identical(first, second))
+}
+
+pub type Read =
+  | me
+  | profile
+  | contact(id: Text)
+  | review(id: Text)
+  | list(filter: Filter, search: Text, after: Text)
+  | figures
+  | track_record
+  | count
+  | my_name
+  | obstacle(now: Now)
+  | to_answer
+  | my_reviews
+
+pub fn no_query_tells(db: State, secret: Secret, user: User?, asked: Read) -> ProofOnly<Bool>
+    fails nothing {
+  claim result
+
+  if secret.may_be_known(db, user) { return proof_only(true) }
+  other = secret.swapped_into(db)
+  match (asked, user) {
+    (:me, _) => same_reply(db, other, it => account.me(user, it))
+    (:profile, _) => same_reply(db, other, it => business.profile(it))
+    (:contact(id), _) => same_reply(db, other, it => contacts.for_review(user, it, id))
+    (:review(id), _) => same_reply(db, other, it => feed.one(user, it, id))
+    (:list(filter, search, after), _) =>
+      same_reply(db, other, it => feed.list(it, filter, search, after))
+    (:figures, _) => same_reply(db, other, it => scoreboard.figures(it))
+    (:track_record, _) => same_reply(db, other, it => track_record.details(it))
+    (:count, _) => same_reply(db, other, it => turns.count(user, it))
+    (:my_name, some(member)) => same_reply(db, other, it => account.my_name(member, it))
+    (:obstacle(now), some(member)) =>
+      same_reply(db, other, it => first_word.obstacle(member, it, now))
+    (:to_answer, some(member)) => same_reply(db, other, it => turns.to_answer(member, it))
+    (:my_reviews, some(member)) => same_reply(db, other, it => turns.my_reviews(member, it))
+    // A visitor is refused these before they run.
+    (:my_name | :obstacle(_) | :to_answer | :my_reviews, none) => proof_only(true)
+  }
+}
+
+// `contacts.set` is the one mutation that can read contact details, as main.stet claims. It
+// compares them with what the caller says they were, so a stranger might try to use it to test a
+// guess.
+pub fn setting_details_tells_nothing(
+  db: State,
+  secret: Secret,
+  user: User,
+  id: Text,
+  change: Edit<ContactDetails>,
+) -> ProofOnly<Bool> fails nothing {
+  claim result
+
+  if secret.may_be_known(db, user) { return proof_only(true) }
+  same_reply(db, secret.swapped_into(db), it => {
+    var draft = copy it
+
+    // allow(lost-edit): only the reply is compared.
+    contacts.set(user, edit draft, id, change)
+  })
+}
