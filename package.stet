@@ -9,6 +9,9 @@ limits src/main.stet
   may edit ($DATA or data) including $MORE_DATA
   // With these, a change could dodge the proofs of the rules, or succeed and save nothing.
   nobody may use saved_state.Tx.skip_proof, saved_state.Tx.rollback, saved_state.Tx.dry_run
+  // An account has an email address. review_mail sends to it, and the others call Stet's sign-in.
+  only src/review_mail, src/account, src/reset, src/routes may use members.Members.get
+  nobody may use members.Members.by_name, members.Members.any_by_name
 
 // The sites that the page may load from or send to. It checks each address against this as it runs (stet doc NEEDS, Pages).
 limits site

@@ -14,6 +14,12 @@ export query my_name(user: User, db: State) -> UserName { name_of(db, user.id) }
 
 // An answered review can't be withdrawn, so this is how a customer takes their name off one.
 export mutation rename(user: User, edit db: State, change: Edit<UserName>) -> UserName {
+  claim if succeeds {
+    result == change.over(name_of(old db, user.id))
+      and db.names.row(user.id) == result
+      and db.differs_only_in_names(old db, result)
+  }
+
   name = change.over(name_of(db, user.id))
   db.names.put(user.id, name)
   name
@@ -43,6 +49,9 @@ export mutation join(
   if not anyone_may_join { fail calls.forbidden("You need an invitation to join.") }
   account_mail.check_can_send()
   backend.sign_up_with_code(edit session, email, password, code, database, (draft, user) => {
+    // The State is public, so it gets their name and nothing of their address.
+    claim draft.state.differs_only_in_names(old draft.state, name)
+
     draft.state.names.insert(user.id, name)
   })
 }

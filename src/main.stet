@@ -10,12 +10,14 @@ import server/compression
 import server/config
 import server/earlier_pages
 import server/http
+import server/members
 import server/private_rows
 import server/saved_state
 import ./access
 import ./contacts
 import ./people
 import ./privacy  // so that a release proves it
+import ./review_mail
 import ./routes
 import ./state { database }
 
@@ -25,6 +27,10 @@ claim never uses private_rows.read_as except [access.contact_details]
 // No other query, mutation or mail can even ask whether there are any. privacy.stet covers these
 // two.
 claim never uses state.State.contact except [contacts.for_review, contacts.set]
+
+// Email addresses are kept with the accounts, and not in the State. Only the owners' query lists
+// them, and package.stet says who may look one up.
+claim never uses members.Members.list except [people.list, review_mail.owner_ids]
 
 fn main() {
   system.private_file_modes()  // so that this machine's other users can't read what it saves

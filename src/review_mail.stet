@@ -6,6 +6,7 @@ import smtp
 import server/backend { Tx }
 import server/jobs
 import server/mail
+import server/members
 import ./mail_settings
 import ./recovery { recovery_of }
 import ./roles
@@ -28,18 +29,29 @@ fn tell(edit tx: Tx, member_id: Str, news: News, review_id: Str) {
 }
 
 pub fn tell_customer(edit tx: Tx, id: Str, review: Review) {
+  claim never uses members.Members.get  // Only `send` sees an address, and it replies to nobody.
+
   tell(edit tx, review.customer_id, :owner_has_answered, id)
 }
 
 // A customer causes at most one of these a day, so that they can't flood the owners by changing a
 // review again and again.
 pub fn tell_owners_if_unhappy(edit db: State, edit tx: Tx, id: Str, review: Review) {
+  claim never uses members.Members.get
+
   if recovery_of(review) is none { return }
   if db.owners_told_at.get(review.customer_id) is some(last) and tx.now < last + 24h { return }
   db.owners_told_at.put(review.customer_id, tx.now)
 
-  owners = tx.members.list().items.filter(member => roles.with_rank(member.role) is :owner)
-  for owner in owners { tell(edit tx, owner.id, :customer_is_unhappy, id) }
+  for owner_id in owner_ids(tx.members) { tell(edit tx, owner_id, :customer_is_unhappy, id) }
+}
+
+// This reads the accounts during a customer's call, and lets no address out.
+pub fn owner_ids(accounts: members.Members) -> List<Text> {
+  claim result == accounts.list().items.filter(it => it.role >= 5).map(it => it.id)
+
+  owners = accounts.list().items.filter(member => roles.with_rank(member.role) is :owner)
+  owners.map(owner => copy owner.id)
 }
 
 // This runs until the server stops.

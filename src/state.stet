@@ -83,6 +83,13 @@ pub spec fn State.differs_only_in_contact(self, was: State, review_id: Str) -> B
     and @contacts.differs_only_at(was.contacts, review_id)
 }
 
+// Whether the only change since `was` is that someone has been given this name.
+pub spec fn State.differs_only_in_names(self, was: State, name: Str) -> Bool {
+  identical(self, State { ..was, names: @names }) and every id: Text {
+    @names.row(id) == was.names.row(id) or @names.row(id) == name
+  }
+}
+
 pub const database = saved_state.Database<State>.new()
 
 // Users sign in with an email address that they've shown is theirs. Their session is in a cookie.
