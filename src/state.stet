@@ -113,13 +113,16 @@ pub State is saved_state.Stored {
     State { business, names, reviews, contacts, owners_told_at: _ } = after
     is_owner = tx.role >= Role.owner.rank()
 
-    tx.guard_rule(
+    only_owner_describes = tx.keeps_rule(
       "only an owner can describe the business",
       business == before.business or is_owner,
     )
+    proved require only_owner_describes
 
     only_own_name = names.all_changes(before.names, (member_id, _, _) => member_id == tx.user_id)
-    tx.guard_rule("only an owner can set someone else's name", only_own_name or is_owner)
+    kept_names =
+      tx.keeps_rule("only an owner can set someone else's name", only_own_name or is_owner)
+    proved require kept_names
 
     only_own_contact = contacts.all_changes(before.contacts, (id, _, contact) => {
       before.reviews.get(id)?.customer_id == tx.user_id

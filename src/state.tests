@@ -70,6 +70,12 @@ test "a review can't be taken over or handed on" {
     == "only the customer can give, change or withdraw their rating"
 }
 
+test "the store refuses a customer's second review of one day" {
+  reviews = sample_state().reviews
+  expect reviews.has_conflict("new", review_by("ann", 1))
+  expect not reviews.has_conflict("new", each(review_by("ann", 4), review_by("bo", 1)))
+}
+
 test "an owner gives no ratings" {
   rule = "an owner gives no ratings"
   expect broken_rule("olga", db => db.reviews.put("new", review_by("olga"))) == rule
