@@ -1,8 +1,8 @@
 import calls { Edit }
 import server/access_test { Customer }
-import server/scenarios { TestClient, anonymous }
+import server/scenarios { Reply, TestClient, anonymous, as_user, checkpoint, wait }
 import server/two_worlds
-import ./account { joined, signed_in }
+import ./account { joined, mailed_code, signed_in }
 import ./answers { answering }
 import ./contacts { leaving_contact }
 import ./first_word { post_review, revising, withdrawing }
@@ -10,6 +10,7 @@ import ./main { play }
 import ./people { invited }
 import ./second_word { rating_again, revising_second }
 import ./feed
+import ./reset
 
 // This fails if a customer can see or change what's another's, or use what's only for owners. It
 // finds each export by itself, so the list is of those that are meant to be shared.
@@ -43,14 +44,48 @@ test "only an owner can tell what a customer's email address is" with scenarios 
       () => owner.post_call(Server.people.invite("Ann", "amy@example.com", :customer)),
     )
 
-    for outsider in [bo, anonymous()] { search_for(outsider, "ann@example.com") }
+    for outsider in [bo, anonymous()] { guess(outsider, "ann@example.com") }
   })
+}
+
+// The outsiders are handed Ann's password, so they only try signing in by `guess`.
+test "nor does a customer give their address away by joining, reviewing or being answered"
+    with scenarios {
+  set_time_limit(5m)
+  two_worlds.run(
+    play,
+    worlds => {
+      (owner, (bo, _)) = (signed_in("owner"), invited("bo"))
+      try_each_write(bo, owner)
+      _ = worlds.secretly_either(
+        owner: owner,
+        outsiders: [bo, anonymous()],
+        () => join_and_review("cat", owner),
+        () => join_and_review("cub", owner),
+      )
+
+      wait(2h)  // The outsiders are handed the code that was mailed to Ann, so let it expire.
+      for outsider in [bo, anonymous()] { guess(outsider, "cat@example.com") }
+    },
+    except: ["POST /_calls/account/sign_in"],
+  )
+}
+
+// Ann has the same name whichever mailbox is hers.
+fn join_and_review(mailbox: Str, owner: TestClient) -> Reply {
+  since = checkpoint()
+  email: Text = "{mailbox}@example.com"
+  anonymous().send(Server.account.join("Ann", email, "a-password", none))
+  reply = anonymous()
+    .post_call(Server.account.join("Ann", email, "a-password", mailed_code(mailbox, since)))
+  try_each_write(as_user("ann").with_login(reply), owner)
+  reply
 }
 
 test "only an owner can tell whether a customer has left contact details" with scenarios {
   set_time_limit(5m)
   two_worlds.run(play, worlds => {
-    (ann, bo) = (joined("ann"), joined("bo"))
+    (ann, (bo, _)) = (joined("ann"), invited("bo"))
     try_each_write(bo, signed_in("owner"))
     id = post_review(ann, 1)
     _ = worlds.secretly(
@@ -59,12 +94,17 @@ test "only an owner can tell whether a customer has left contact details" with s
       () => ann.post_call(leaving_contact(id, "Quayside")),
     )
 
-    for outsider in [bo, anonymous()] { search_for(outsider, "Quayside") }
+    for outsider in [bo, anonymous()] { guess(outsider, "Quayside") }
   })
 }
 
-fn search_for(outsider: TestClient, secret: Str) {
+// Tries the secret wherever a right guess might get a different reply.
+fn guess(outsider: TestClient, secret: Str) {
   _ = outsider.send(Server.feed.list(:everything, secret, ""))
+  _ = outsider.post_call(Server.account.sign_in(secret, "a-wrong-one"))
+  _ = outsider.post_call(Server.account.join("Eve", secret, "a-wrong-one", none))
+  _ = outsider.post_call(Server.reset.send_link(secret))
+  _ = outsider.post_call(Server.reset.set_password(secret, "a-wrong-one"))
 }
 
 // This is called for each of two users, on one server. If the test can't make an export work, it
@@ -75,6 +115,7 @@ fn set_up_users(name: Str) -> Customer {
   (leaver, leaver_id) = invited("left-{name}", :owner)
   try_each_write(user, owner)
   _ = user.send(leaving_contact(post_review(user, 2, "2027-02-01"), "Ask for {name}"))
+  owner.send(answering(post_review(user, 2, "2027-02-02")))  // so that it's their turn
   Customer {
     people: [user],
     staff: [copy owner],  // They may see every user's data.
