@@ -14,6 +14,8 @@ import ./reset
 
 // This fails if a customer can see or change what's another's, or use what's only for owners. It
 // finds each export by itself, so the list is of those that are meant to be shared.
+//
+// It can't trace first_word/obstacle, whose replies have no names. That has claims instead.
 test "each route keeps users apart" with scenarios {
   set_time_limit(5m)
   access_test.run(play, set_up_users, [

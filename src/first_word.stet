@@ -27,6 +27,16 @@ fn FirstWord.visit(self) -> Visit { Visit { subject: @subject, day: @day } }
 
 // Says why the user can't write a review just now, so that they're told before they type one.
 export query obstacle(user: User, db: State, now: Now) -> Text? {
+  // It goes by nothing but the user's role and their own reviews, just as `write` does.
+  claim succeeds
+    and if access.is_owner(user) {
+      result == "An owner can't rate their own business."
+    } else if has_room(db, user, now) {
+      result is none
+    } else {
+      result == "You can write 5 reviews in 30 days. Please come back later."
+    }
+
   check_may_write(db, user, now) catch refusal { return refusal.message }
   none
 }

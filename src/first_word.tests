@@ -166,6 +166,24 @@ test "a mistake in a review is explained, and what was typed stays" with test_ta
   })
 }
 
+test "a customer who has reached the limit is told before they type, and nobody else is"
+    with test_tabs {
+  play(() => {
+    ann = joined("ann")
+    for day in 1..=4 { _ = post_review(ann, 1, "2027-02-0{day}") }
+    expect ann.send(Server.first_word.obstacle()) is none
+
+    id = post_review(ann, 1)
+    tab = ann.open_tab("/write")
+    expect tab.is_visible("You can write 5 reviews in 30 days. Please come back later.")
+    expect tab.count(css("form")) == 0
+    expect joined("bo").send(Server.first_word.obstacle()) is none
+
+    ann.send(withdrawing(id))
+    expect ann.send(Server.first_word.obstacle()) is none
+  })
+}
+
 test "the owner isn't offered the form for a review" with test_tabs {
   play(() => {
     tab = signed_in("owner").open_tab("/")

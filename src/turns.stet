@@ -58,6 +58,16 @@ export query my_reviews(user: User, db: State) -> List<OwnReview> {
 
 // How many reviews wait for this person.
 export query count(user: User?, db: State) -> Int by anyone {
+  // A customer's count goes by nothing but their own reviews.
+  claim succeeds
+    and result == match user {
+      none => 0
+      some(owner) if access.is_owner(owner) => to_answer(owner, db).size
+      some(customer) => access.own_reviews(db, customer).count(((_, review)) => {
+        review.first.stars <= 3 and review.answer is not none and review.second is none
+      })
+    }
+
   member = user else return 0
   if access.is_owner(member) { return access.reviews_to_answer(db, member).size }
   access.own_reviews(db, member).count(((_, review)) => awaits_second_word(member, review))
