@@ -19,6 +19,10 @@ export query for_review(user: User?, db: State, id: Text) -> ContactCard? by any
         and (access.is_owner(reader) or review.customer_id == reader.id)
         and (db.contact(id) is none or db.contact(id)?.owner == review.customer_id))
 
+  claim if succeeds and result is some(card) {
+    user is some(reader) and card.details == access.contact_details(db, reader, id)
+  }
+
   member = try user
   details = try access.contact_details(db, member, id)
   ContactCard {

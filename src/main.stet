@@ -24,13 +24,16 @@ import ./state { database }
 // Nothing else can look inside a customer's contact details.
 claim never uses private_rows.read_as except [access.contact_details]
 
-// No other query, mutation or mail can even ask whether there are any. privacy.stet covers these
-// two.
+// Only these two exports can even ask whether there are any, and no other code can call them to
+// find out. privacy.stet proves that their replies give nothing away.
 claim never uses state.State.contact except [contacts.for_review, contacts.set]
+claim never uses contacts.for_review except [contacts.add_routes]
+claim never uses contacts.set except [contacts.add_routes]
 
 // Email addresses are kept with the accounts, and not in the State. Only the owners' query lists
 // them, and package.stet says who may look one up.
 claim never uses members.Members.list except [people.list, review_mail.owner_ids]
+claim never uses people.list except [people.add_routes]
 
 fn main() {
   system.private_file_modes()  // so that this machine's other users can't read what it saves

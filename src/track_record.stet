@@ -2,7 +2,7 @@
 import fields
 import ./access
 import ./recovery { recovery_of }
-import ./scoreboard { Scoreboard, final_stars, is_average, scoreboard_of }
+import ./scoreboard { final_stars, is_average, scoreboard_of }
 import ./state { Remedy, Review, Stars, State }
 
 // How many reviews began with this many stars, and how many ended with them.
