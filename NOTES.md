@@ -48,6 +48,7 @@ The brief is silent on these. Each says what the app does until the owner decide
 - A rating that has been changed says when, and its earlier version isn't kept.
 - Averages are shown to one decimal, with a half rounded up. "Up 1.2" is the difference between the two as they're shown.
 - Filters and searches never change the figures. A search finds the reviews that have all of its words, in any part.
+- The list has ten reviews to a page, newest first. A link to a later page starts after the review that it names, even if that's been withdrawn, and one that the app doesn't recognize leads to the first page.
 - The table of remedies counts unhappy reviews and not customers, so its total can be higher than the page's "won back".
 - A review shows its customer's current name, which they can change at any time.
 - A customer can erase their contact details at any time, even after the answer.

@@ -16,28 +16,49 @@ Open http://127.0.0.1:8081, sign in as that owner, and describe your business. T
 Start reading at src/state.stet, which has the data and the rules, and src/access.stet, which says who may see and do what. The other files in src/ export what the screens in site/src/ call.
 
 ## What's proved
-These hold for every change that the server can make:
+**Who may change what.** These hold for every change that the server can make, including any that's added later:
 - Only the customer can give, change or withdraw their rating, and an owner gives none.
 - Once the owner has answered, the first rating, its words and its visit are fixed, and the review stays.
 - Only an owner can answer, and never their own review. An answer is never changed or removed.
 - A second rating isn't taken away.
 - Only the customer can change a review's contact details, and they go when it does.
+- Only an owner can describe the business, or set someone else's name.
 
-These hold for any reviews at all:
-- Each average that the server works out counts every saved review exactly once, and is right to the nearest tenth. The final one uses the second rating where there is one, and otherwise the first.
+**What's saved.** These are claims on today's mutations, so a new one needs its own:
+- Writing, changing, answering and rating again each save what was typed, on the review that was named, and change no other. Withdrawing removes just that review. A rating that's changed says when.
+- An answer is to the review as the owner saw it. If its visit or first rating has changed since, the answer is refused.
+- Contact details are saved as typed, or erased by a blank, and that changes nothing else.
+- Each of those is accepted exactly when NOTES.md allows it, including its limits on dates, on pace and of one review for each day. A full disk can still refuse it.
+
+**What's read.** These and the figures hold for any reviews at all:
+- Anyone can fetch any review. Its three parts, its visit and its customer's name are the saved ones, by itself, in the public list and in "Your reviews".
+- Paging through the list comes to an end, and gives each review that fits the filter and the search exactly once, newest first. With neither, that's every review. Which words a search matches is only tested.
+- Each page begins just after the last review of the page before, even if reviews have been written or withdrawn since.
+- "Your reviews" has all of a customer's and nobody else's. "To answer" has every review that the owner can answer, and no other.
+- The number beside "Your reviews", and the reason that someone can't write a review, go by their own role and reviews alone.
+
+**The figures.**
+- Each average counts every saved review exactly once, and is right to the nearest tenth. The final one uses the second rating where there is one, and otherwise the first.
 - Each customer who began with 1 or 2 stars counts once as unhappy, and as won back just when all such reviews of theirs ended with 4 or 5.
+- The breakdown under "Won back" has each of those customers once, by the worst of their reviews. So it adds up to the unhappy, and agrees with the number won back.
 - While there are no second ratings, the two averages are equal and nobody is won back, whatever the owner has answered.
-- The check of who may act on a review lets in everyone that it should. That what they typed is then saved is only tested.
-- One function can look inside contact details, and it does so only for the review's customer or an owner. That no other reply hints at them is only tested.
+- Each of the track record's two charts counts every review once, under its stars. Adding one up gives the front page's count of reviews and its average.
+- The table of remedies lists each one that an unhappy review was offered, with the right counts.
 
-The proofs take Stet's store and sign-in on trust.
+**Privacy.**
+- A review's contact details, and whether it has any, make no difference to a reply or a refusal to anyone but its customer and the owners. src/privacy.stet proves that of the queries that it lists, and of the one mutation that can read them. The compiler keeps every other export and the mail from reading them.
+- Joining and inviting put just the person's name in the data that visitors read, and nothing of their address.
+
+The proofs stop at the server's exports, so they don't cover the page, or how a call is sent. They say nothing of a call that panics, or of timing, such as when an open page refreshes. They take on trust Stet's store and sign-in, and that later ids sort after earlier ones.
 
 ## What's checked or only tested
-Four rules are checked on every save: a second rating needs an answer, a customer has one review for each day, only an owner describes the business, and only an owner sets someone else's name.
+Two rules are also checked on every save, whichever mutation makes it: a second rating needs an answer, and a customer has one review for each day.
 
-The rest is only tested. That's all that the page shows, the track record, the breakdown of those who weren't won back, search, mail, accounts, the privacy of email addresses, the limits on dates and pace, and what happens with old screens, races, lost replies and crashes.
+That only owners see email addresses isn't proved in full. The compiler checks that only the owners' list of people, the mail, and the files for signing in can read one. That the list is refused to a customer, and that joining, signing in and resetting a password give no address away, are only tested, by playing a scene with two different addresses.
 
-The figures and the search read every review. test/full_size.mjs runs the built server with 1,000 of the longest, where they took about 15 ms and 50 ms.
+The rest is only tested. That's all that the page shows and sends, mail, accounts, and what happens with old screens, races, lost replies and crashes. src/model.tests takes random steps on the whole server, and compares it with a plain list of reviews. The access test notes that it can't trace first_word/obstacle, whose replies have no names in them. That query is proved instead.
+
+The figures and the search read every review. test/full_size.mjs runs the built server with 1,000 of the longest, where they took about 15 ms and 60 ms, and pages through them all.
 
 ## Stet's parts
 The page uses the starter's look, data_table, dialog, toasts, tabs, menus, relative_time, avatar and icons. It leaves out tooltips, since what a figure means is written beside it, where a phone shows it too. The stars and the bars are drawn by hand, since there's no part for them.
