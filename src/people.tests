@@ -1,10 +1,14 @@
 import test_tabs { css }
 import server/scenarios { TestClient, anonymous, checkpoint }
 import ./account { mailed_code, signed_in }
+import ./answers { answering }
+import ./feed { story }
+import ./first_word { post_review }
 import ./main { play }
 import ./people
 import ./reset
 import ./roles { Role }
+import ./second_word { rating_again, revising_second }
 
 // Returns someone whom the owner has invited, and their account's id.
 pub fn invited(name: Str, role: Role = :customer) -> (TestClient, Text) {
@@ -68,5 +72,26 @@ test "an owner can disable another, even the first, but not themselves" with sce
     ann.send(Server.people.set_disabled(id_of(ann, "owner"), true))
     expect first.send(Server.people.list()) fails e and e.kind is :signed_out
     expect ann.send(Server.people.set_disabled(ann_id, true)) fails e and e.kind is :forbidden
+  })
+}
+
+test "an owner can't keep a customer from giving or lowering a second rating" with scenarios {
+  play(() => {
+    ((ann, ann_id), owner) = (invited("ann"), signed_in("owner"))
+    id = post_review(ann, 2)
+    owner.send(answering(id))
+    was_won_back = each(true, false)
+    if was_won_back { ann.send(rating_again(id, 5)) }
+
+    _ = owner.post_call(
+      each(Server.people.set_disabled(ann_id, true), Server.people.set_role(ann_id, :owner))
+    )
+    if was_won_back {
+      _ = ann.send(revising_second(id, 5, 1))
+    } else {
+      ann.send(rating_again(id, 1))
+    }
+
+    expect story(id).second?.stars == 1
   })
 }
