@@ -12,6 +12,8 @@ limits src/main.stet
   // An account has an email address. review_mail sends to it, and the others call Stet's sign-in.
   only src/review_mail, src/account, src/reset, src/routes may use members.Members.get
   nobody may use members.Members.by_name, members.Members.any_by_name
+  // With these, an owner could shut a customer out, or sign in as them and change their rating.
+  nobody may use members.remove_account, members.end_sessions, members.set_password, members.set_name
 
 // The sites that the page may load from or send to. It checks each address against this as it runs (stet doc NEEDS, Pages).
 limits site

@@ -35,6 +35,11 @@ claim never uses contacts.set except [contacts.add_routes]
 claim never uses members.Members.list except [people.list, review_mail.owner_ids]
 claim never uses people.list except [people.add_routes]
 
+// Only these two can cost someone their say, and they claim that it's never someone with a review.
+// package.stet rules out the other ways to take an account from its customer.
+claim never uses members.disable except [people.set_disabled]
+claim never uses members.set_role except [people.set_role]
+
 fn main() {
   system.private_file_modes()  // so that this machine's other users can't read what it saves
   host = settings.host("HOST") else "127.0.0.1"

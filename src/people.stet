@@ -66,7 +66,7 @@ Invitation is backend.Change {
     claim db.differs_only_in_names(old db, @name)
 
     member = password_reset.invite(edit tx, @email, members.as_staff(staff), database)
-    members.set_role(edit tx, member.id, @role.rank(), members.as_staff(staff), database)
+    set_role(staff, edit db, edit tx, member.id, @role)
     db.names.put(member.id, @name)
   }
 }
@@ -77,21 +77,33 @@ export mutation withdraw(staff: Staff, edit db: State, edit tx: Tx, id: Text) {
   db.names.remove(id)
 }
 
-export mutation set_role(staff: Staff, edit _db: State, edit tx: Tx, id: Text, role: Role) {
+export mutation set_role(staff: Staff, edit db: State, edit tx: Tx, id: Text, role: Role) {
+  // Whoever has a review keeps a role that can rate.
+  claim before members.set_role(_, member_id, rank, _, _) {
+    rank < 5 or wrote_no_review(old db, member_id)
+  }
+
   members.set_role(edit tx, id, role.rank(), members.as_staff(staff), database)
 }
 
 // Someone who is disabled is signed out and can't sign in. Their reviews stay, and still count.
 export mutation set_disabled(
   staff: Staff,
-  edit _db: State,
+  edit db: State,
   edit tx: Tx,
   id: Text,
   is_disabled: Bool,
 ) {
+  // Whoever has a review can still sign in.
+  claim before members.disable(_, member_id, _, _) { wrote_no_review(old db, member_id) }
+
   if is_disabled {
     members.disable(edit tx, id, members.as_staff(staff), database)
   } else {
     members.enable(edit tx, id, members.as_staff(staff), database)
   }
+}
+
+spec fn wrote_no_review(db: State, member_id: Str) -> Bool {
+  every id: Text { db.reviews.row(id)?.customer_id != member_id }
 }
