@@ -7,7 +7,7 @@ The brief is silent on these. Each says what the app does until the owner decide
 - **What if one customer has several unhappy reviews?** The brief counts customers, so they count once, and as won back only if every one of those reviews was. The averages count reviews.
 - **Can a second rating change?** Yes, since the brief fixes only the first. It's then marked as edited. It can't be taken away.
 - **Does an answer have to offer a remedy?** No, it may just explain or say thanks. Any answer fixes the first rating, so any answer also opens the second.
-- **Who removes an abusive or false review?** Nobody can, since an owner who could remove reviews could choose their own figures. The owner can answer it, and can disable the account. That also stops its customer from giving or changing a second rating, and the page doesn't show that it happened.
+- **Who removes an abusive or false review?** Nobody can, since an owner who could remove reviews could choose their own figures. The owner can only answer it. Nor can they disable its writer, which would take away the second rating, so only the limit of five reviews in 30 days holds an abuser back. The alternatives are a bar on new reviews that leaves the second rating open, or a moderator from outside the business.
 - **Is a reviewer really a customer?** All that's checked is their email address. Someone with two addresses, the owner included, can be two people.
 
 ## Rules that always hold
@@ -17,13 +17,14 @@ The brief is silent on these. Each says what the app does until the owner decide
 |-|-|-|
 | A visitor | Every review, with its answer and second rating, and all the figures | Join, or sign in |
 | A customer | The same, and their own contact details | Write a review, change or withdraw it until it's answered, and then give a second rating |
-| An owner | The same, and everyone's email address and contact details | Answer each review once, describe the business, invite people, make them owners, and disable accounts |
+| An owner | The same, and everyone's email address and contact details | Answer each review once, describe the business, invite people, and disable or make an owner of anyone who has no review |
 
 ### Ratings
 - Only the customer can give, change or withdraw their rating.
 - Once the owner has answered, the first rating is fixed, with its words and its visit, and the review can't be withdrawn.
 - There's no second rating until the owner has answered, and once there is one, it stays.
 - An owner gives no ratings.
+- Nobody can take away a customer's second word. So someone who has a review can't be disabled or made an owner.
 - A customer has one review for each day that they visited.
 
 ### Answers
@@ -54,4 +55,5 @@ The brief is silent on these. Each says what the app does until the owner decide
 - A customer can erase their contact details at any time, even after the answer.
 - The owners are mailed when an unhappy review is written or changed, at most once a day for each customer. A customer is mailed when they're answered.
 - The number beside "Your reviews" counts answered reviews of 3 stars or fewer that have no second rating.
-- A customer who becomes an owner keeps their reviews, and can still withdraw one that's unanswered, but can't rate.
+- A customer with an answered review who joins the business needs another address to be an owner.
+- If saved data has someone with reviews who is disabled or an owner, they can't rate until an owner enables or demotes them. Their reviews still count.

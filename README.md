@@ -21,6 +21,7 @@ Start reading at src/state.stet, which has the data and the rules, and src/acces
 - Once the owner has answered, the first rating, its words and its visit are fixed, and the review stays.
 - Only an owner can answer, and never their own review. An answer is never changed or removed.
 - A second rating isn't taken away.
+- Nobody who has a review is disabled or made an owner, either of which would stop them from rating.
 - Only the customer can change a review's contact details, and they go when it does.
 - Only an owner can describe the business, or set someone else's name.
 

@@ -130,3 +130,19 @@ table reason_against(action: Action, by_author: Bool, by_owner: Bool, is_answere
 const only_owners_answer = "Only the owner can answer a review."
 const owners_dont_rate = "An owner can't rate their own business."
 const first_word_is_fixed = "The owner has answered, so your first rating is now fixed."
+
+// ## Managing accounts
+
+pub fn has_reviews(db: State, member_id: Str) -> Bool {
+  claim result == any id: Text { db.reviews.row(id)?.customer_id == member_id }
+
+  not db.reviews.all_with_key(it => it.customer, member_id).keys().is_empty()
+}
+
+// Neither an owner nor someone who is disabled can rate. So an owner who could make a customer
+// either of those could keep a kind rating from being lowered.
+pub fn check_has_no_reviews(db: State, member_id: Str) {
+  if has_reviews(db, member_id) {
+    fail calls.forbidden("They've written a review, so they can't be disabled or made an owner.")
+  }
+}

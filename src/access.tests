@@ -142,3 +142,11 @@ fn try_each_write(customer: TestClient, owner: TestClient) {
   customer.send(rating_again(id, 4))
   _ = customer.send(revising_second(id, 4, 4))
 }
+
+// Nobody with a review can be made an owner, but saved data may have one who was.
+test "an owner who has a review can't win themselves back" {
+  expect reason_against(:answer, true, true, false) == "You can't answer your own review."
+  why = "An owner can't rate their own business."
+  expect reason_against(:revise, true, true, false) == why
+  expect reason_against(:rate_again, true, true, true) == why
+}

@@ -6,7 +6,6 @@ import ./feed { story }
 import ./first_word { post_review, revising, withdrawing }
 import ./main { play }
 import ./people { invited }
-import ./second_word { rating_again }
 
 with scenarios
 
@@ -64,20 +63,6 @@ test "an answer is refused if the review has changed or gone since the owner saw
 
     ann.send(withdrawing(id))
     expect owner.send(late_thanks) fails e and e.message.contains("may have been withdrawn")
-  })
-}
-
-test "a customer who becomes an owner can't win themselves back" {
-  play(() => {
-    ((ann, ann_id), owner) = (invited("ann"), signed_in("owner"))
-    id = post_review(ann, 1)
-    owner.send(Server.people.set_role(ann_id, :owner))
-    expect ann.send(answering(id)) fails e and e.message == "You can't answer your own review."
-
-    why = "An owner can't rate their own business."
-    expect ann.send(revising(id, 1, 5)) fails e and e.message == why
-    owner.send(answering(id))
-    expect ann.send(rating_again(id, 5)) fails e and e.message == why
   })
 }
 

@@ -7,6 +7,7 @@ import fields
 import server/backend { After, Staff, Tx }
 import server/members
 import server/password_reset
+import ./access
 import ./account
 import ./account { UserName }
 import ./account_mail
@@ -83,10 +84,11 @@ export mutation set_role(staff: Staff, edit db: State, edit tx: Tx, id: Text, ro
     rank < 5 or wrote_no_review(old db, member_id)
   }
 
+  if role is :owner { access.check_has_no_reviews(db, id) }
   members.set_role(edit tx, id, role.rank(), members.as_staff(staff), database)
 }
 
-// Someone who is disabled is signed out and can't sign in. Their reviews stay, and still count.
+// Someone who is disabled is signed out and can't sign in.
 export mutation set_disabled(
   staff: Staff,
   edit db: State,
@@ -98,6 +100,7 @@ export mutation set_disabled(
   claim before members.disable(_, member_id, _, _) { wrote_no_review(old db, member_id) }
 
   if is_disabled {
+    access.check_has_no_reviews(db, id)
     members.disable(edit tx, id, members.as_staff(staff), database)
   } else {
     members.enable(edit tx, id, members.as_staff(staff), database)

@@ -1,9 +1,9 @@
 import test_tabs { css }
 import server/scenarios { TestClient, anonymous, checkpoint }
-import ./account { mailed_code, signed_in }
+import ./account { joined, mailed_code, signed_in }
 import ./answers { answering }
 import ./feed { story }
-import ./first_word { post_review }
+import ./first_word { post_review, withdrawing }
 import ./main { play }
 import ./people
 import ./reset
@@ -93,5 +93,24 @@ test "an owner can't keep a customer from giving or lowering a second rating" wi
     }
 
     expect story(id).second?.stars == 1
+  })
+}
+
+test "the owner is told why a customer can't be disabled, until their review is withdrawn"
+    with scenarios, test_tabs {
+  play(() => {
+    ann = joined("ann")
+    (id, office) = (post_review(ann, 1), signed_in("owner").open_tab("/people"))
+    office.click("Manage ann@example.com")
+    office.click(each("Disable", "Make owner"))
+    expect office.has_text(
+      css("body"),
+      "They've written a review, so they can't be disabled or made an owner.",
+    )
+
+    ann.send(withdrawing(id))
+    office.click("Manage ann@example.com")
+    office.click("Disable")
+    expect office.texts(css("td .badge")) == ["Disabled"]
   })
 }

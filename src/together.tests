@@ -118,7 +118,7 @@ test "an answer that's sent again after a crash or a failed disk is saved, and i
   })
 }
 
-test "a review outlasts a restart, and still counts if its customer is disabled" {
+test "a review outlasts a restart, and its customer still can't be disabled" {
   play(() => {
     ((ann, ann_id), owner) = (invited("ann"), signed_in("owner"))
     id = post_review(ann, 2)
@@ -126,9 +126,9 @@ test "a review outlasts a restart, and still counts if its customer is disabled"
     ann.send(rating_again(id, 1))
     as_it_was = story(id)
 
-    owner.send(Server.people.set_disabled(ann_id, true))
     kill()
     start([])
+    expect owner.send(Server.people.set_disabled(ann_id, true)) fails e and e.kind is :forbidden
     expect newest_stories() == [as_it_was]
     expect anonymous().send(Server.scoreboard.figures()).final_average == 10
   })

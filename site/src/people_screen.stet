@@ -13,7 +13,9 @@ view PeopleScreen() at "/people" in Shell {
   <main class="flow">
     <hgroup>
       <h1>"People"</h1>
-      <p>"Someone who is disabled can't sign in. Their reviews stay, and still count."</p>
+      <p>
+        "Someone who is disabled can't sign in. Nobody who has a review can be disabled or made an owner, since the last word is theirs."
+      </p>
     </hgroup>
     <PeopleTable everyone={@everyone}/>
     <section>
