@@ -5,7 +5,7 @@ import server/scenarios { anonymous, becomes_true, kill, start, wait }
 import ./account { joined, signed_in }
 import ./answers { answering, fill_in_answer }
 import ./feed { newest_stories, story }
-import ./first_word { fill_in_review, post_review, revising, withdrawing }
+import ./first_word { fill_in_review, first_word, post_review, revising, withdrawing }
 import ./main { play }
 import ./people { invited }
 import ./scoreboard
@@ -44,6 +44,25 @@ test "when two owners answer as the customer withdraws, exactly one of the three
     } else {
       expect story(id).answer?.remedy == if succeeded[0] { Remedy.redo } else { Remedy.refund }
     }
+  })
+}
+
+test "when a first review races its customer's being disabled or promoted, exactly one is saved" {
+  play(() => {
+    ((ann, ann_id), owner) = (invited("ann"), signed_in("owner"))
+    writing = Server.first_word.write(first_word(1))
+    silencing =
+      each(Server.people.set_disabled(ann_id, true), Server.people.set_role(ann_id, :owner))
+    replies = simulate(only: [], () => {
+      tasks.map_index(2, i => if i == 0 {
+        owner.post_call(silencing)
+      } else {
+        ann.post_call(writing)
+      })
+    })
+
+    expect replies.count(it => it.status() == 200) == 1
+    expect newest_stories().is_empty() == (replies[0].status() == 200)
   })
 }
 
