@@ -1,14 +1,23 @@
 // Joining, signing in, and a user's own account.
 import calls { Edit }
 import server/backend { Password, Session, User }
+import server/members
 import ../share/joining { anyone_may_join }
 import ./access
 import ./account_mail
+import ./roles
 import ./state { database, State }
 
 pub type UserName = state.UserName
 
 pub fn name_of(db: State, user_id: Str) -> UserName { db.names.get(user_id) else "A customer" }
+
+// A User's role is the one that they had when their call arrived, and may have been raised since.
+pub fn is_owner_now(accounts: members.Members, user_id: Str) -> Bool {
+  claim result == (accounts.get(user_id) is some(it) and it.role >= 5)
+
+  accounts.get(user_id) is some(member) and roles.with_rank(member.role) is :owner
+}
 
 export query my_name(user: User, db: State) -> UserName { name_of(db, user.id) }
 

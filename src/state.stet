@@ -5,6 +5,7 @@ import server/members
 import server/private_rows { Private }
 import server/saved_state
 import server/store
+import ./account
 import ./review_rules
 import ./roles { Role }
 
@@ -148,6 +149,17 @@ pub State is saved_state.Stored {
       }),
     )
     proved require owner_never_rates
+
+    // Only a new review can race a promotion, since nobody who has one is promoted.
+    is_owner_now = account.is_owner_now(tx.members, tx.user_id)
+    written_by_customer = tx.keeps_rule(
+      "a new review's writer is still a customer when it's saved",
+      reviews.all_changes(
+        before.reviews,
+        (_, was, now) => was is not none or now is none or not is_owner_now,
+      ),
+    )
+    proved require written_by_customer
 
     first_is_fixed = tx.keeps_rule(
       "the first rating is fixed once the owner has answered",
