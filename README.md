@@ -17,7 +17,7 @@ Start reading at src/state.stet, which has the data and the rules, and src/acces
 
 ## What's proved
 **Who may change what.** These hold for every change that the server can make, including any that's added later:
-- Only the customer can give, change or withdraw their rating, and an owner gives none.
+- Only the customer can give, change or withdraw their rating, and an owner gives none, even by a call that was sent just before they became one.
 - Once the owner has answered, the first rating, its words and its visit are fixed, and the review stays.
 - Only an owner can answer, and never their own review. An answer is never changed or removed.
 - A second rating isn't taken away.

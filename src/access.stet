@@ -2,8 +2,10 @@
 // test the user themselves.
 import calls
 import server/backend { User }
+import server/members
 import server/private_rows
 import server/store
+import ./account
 import ./roles
 import ./state { ContactDetails, Review, State }
 
@@ -78,6 +80,10 @@ pub type Action = revise | withdraw | answer | rate_again | set_contact
 
 pub fn check_may_rate(user: User) {
   if is_owner(user) { fail calls.forbidden(owners_dont_rate) }
+}
+
+pub fn check_may_still_rate(accounts: members.Members, user: User) {
+  if account.is_owner_now(accounts, user.id) { fail calls.forbidden(owners_dont_rate) }
 }
 
 // Returns the review if `user` may do `action` to it. Otherwise the page shows why they may not.

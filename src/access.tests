@@ -115,6 +115,7 @@ fn set_up_users(name: Str) -> Customer {
   (user, signed_out, owner) = (joined(name), joined("old-{name}"), signed_in("owner"))
   expect signed_out.post("/_calls/sign_out", "").status() == 204
   (leaver, leaver_id) = invited("left-{name}", :owner)
+  owner.send(Server.people.set_role(invited("new-{name}").1, :owner))  // They have no review.
   try_each_write(user, owner)
   _ = user.send(leaving_contact(post_review(user, 2, "2027-02-01"), "Ask for {name}"))
   owner.send(answering(post_review(user, 2, "2027-02-02")))  // so that it's their turn

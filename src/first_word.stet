@@ -3,6 +3,7 @@ import calls { Edit, Seen }
 import time
 import server/backend { Now, Tx, User }
 import ./access
+import ./account
 import ./feed { Opening }
 import ./review_mail
 import ./state { Rating, Review, SomeWords, Stars, State, Subject, Visit }
@@ -45,6 +46,7 @@ export query obstacle(user: User, db: State, now: Now) -> Text? {
 export mutation write(user: User, edit db: State, edit tx: Tx, typed: FirstWord) -> Text {
   claim succeeds
     == (not access.is_owner(user)
+      and not account.is_owner_now(old tx.members, user.id)
       and has_room(old db, user, old tx.now)
       and is_open_day(old db, user, typed.day, old tx.now))
 
@@ -62,6 +64,7 @@ export mutation write(user: User, edit db: State, edit tx: Tx, typed: FirstWord)
     (old db.reviews).row(result) is none and db.reviews.differs_only_at(old db.reviews, result)
   }
 
+  access.check_may_still_rate(tx.members, user)
   check_may_write(db, user, tx.now)
   check_day(db, user, typed.day, tx.now)
 
