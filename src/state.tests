@@ -127,3 +127,11 @@ test "contact details go when their review does" {
   expect broken_rule("olga", db => db.reviews.remove("olga's"))
     == "contact details go when their review does"
 }
+
+test "an owner can't wipe out a second rating along with their answer" {
+  reopening = rule_against("olga", "finished", review => {
+    review = Review { ..review, answer: none, second: none }
+  })
+
+  expect reopening == "only the customer can give, change or withdraw their rating"
+}
