@@ -1,15 +1,21 @@
 // The ways in which a review may change. `State.rules` holds every change to each of these. `was`
 // is none for a review that's being added, and `now` is none for one that's being removed.
+//
+// None of them may panic, since a rule's proof would then pass over the change that made it.
 import ./state { Review }
 
 // All of a review but its answer is the customer's, so nobody else may add, change or remove it.
 pub fn is_customers_doing(user_id: Str, was: Review?, now: Review?) -> Bool {
+  claim never panics
+
   if is_same_but_for_answer(was, now) { return true }
   (was is none or was?.customer_id == user_id) and (now is none or now?.customer_id == user_id)
 }
 
 // Removing a review gives no rating.
 pub fn gives_no_rating(was: Review?, now: Review?) -> Bool {
+  claim never panics
+
   now is none or is_same_but_for_answer(was, now)
 }
 
@@ -20,6 +26,8 @@ fn is_same_but_for_answer(was: Review?, now: Review?) -> Bool {
 }
 
 pub fn keeps_answered_first_word(was: Review?, now: Review?) -> Bool {
+  claim never panics
+
   earlier = was else return true
   if earlier.answer is none { return true }
   later = now else return false
@@ -29,10 +37,14 @@ pub fn keeps_answered_first_word(was: Review?, now: Review?) -> Bool {
 }
 
 pub fn keeps_second_rating(was: Review?, now: Review?) -> Bool {
+  claim never panics
+
   was?.second is none or now?.second is not none
 }
 
 pub fn is_answered_by_owner(user_id: Str, is_owner: Bool, was: Review?, now: Review?) -> Bool {
+  claim never panics
+
   later = now else return true
   answer = later.answer else return true
   was?.answer is not none
@@ -40,5 +52,7 @@ pub fn is_answered_by_owner(user_id: Str, is_owner: Bool, was: Review?, now: Rev
 }
 
 pub fn keeps_answer(was: Review?, now: Review?) -> Bool {
+  claim never panics
+
   was?.answer is none or now?.answer == was?.answer
 }
