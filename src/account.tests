@@ -94,3 +94,11 @@ test "a customer changes the name that's shown with their reviews" with scenario
     expect story(id).customer == "A. B."
   })
 }
+
+test "a sign-in link with a mangled review in it leads to the reviews" with scenarios, test_tabs {
+  play(() => {
+    (_, tab) = (joined("ann"), open_tab("/sign-in?review=" + each("..", "a/../b", "")))
+    sign_in_by_form(tab, "ann", "a-password")
+    expect tab.address() == "/"
+  })
+}
