@@ -5,9 +5,12 @@ import ../../share/joining { anyone_may_join }
 import ../../src/account
 import ./layout { Field, Layout }
 
+// Anything else in a link is ignored, since text such as ".." can't be part of an address.
+type ReviewId = Text where not it.is_empty() and it.bytes.all(byte => byte.to_digit(16) is not none)
+
 // A visitor is refused this query, and so gets the error page's form. Once they've signed in, the
 // screen is drawn, and sends them back to the review that they came from, if any.
-view SignInScreen(review: Text? = none) at "/sign-in" in Layout {
+view SignInScreen(review: ReviewId? = none) at "/sign-in" in Layout {
   live name = await Server.account.my_name()
 
   task go_on {
