@@ -26,6 +26,7 @@ The brief is silent on these. Each says what the app does until the owner decide
 - An owner gives no ratings.
 - Nobody can take away a customer's second word. So someone who has a review can't be disabled or made an owner.
 - A customer has one review for each day that they visited.
+- Only the customer can change the name on their reviews.
 
 ### Answers
 - Only an owner can answer, and never a review that they wrote before they became one.

@@ -53,7 +53,7 @@ Start reading at src/state.stet, which has the data and the rules, and src/acces
 The proofs stop at the server's exports, so they don't cover the page, or how a call is sent. They say nothing of a call that panics, or of timing, such as when an open page refreshes. They take on trust Stet's store and sign-in, and that later ids sort after earlier ones.
 
 ## What's checked or only tested
-Two rules are also checked on every save, whichever mutation makes it: a second rating needs an answer, and a customer has one review for each day.
+Three rules are also checked on every save, whichever mutation makes it: a second rating needs an answer, a customer has one review for each day, and only they can change the name on their reviews.
 
 That only owners see email addresses isn't proved in full. The compiler checks that only the owners' list of people, the mail, and the files for signing in can read one. That the list is refused to a customer, and that joining, signing in and resetting a password give no address away, are only tested, by playing a scene with two different addresses.
 

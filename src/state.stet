@@ -125,6 +125,14 @@ pub State is saved_state.Stored {
       tx.keeps_rule("only an owner can set someone else's name", only_own_name or is_owner)
     proved require kept_names
 
+    // Inviting keeps this only because Stet refuses anyone who has joined, which a proof can't see.
+    tx.guard_rule(
+      "only the customer can change the name on their reviews",
+      names.all_changes(before.names, (member_id, _, _) => {
+        member_id == tx.user_id or reviews.count_by(it => it.customer, member_id) == 0
+      }),
+    )
+
     only_own_contact = contacts.all_changes(before.contacts, (id, _, contact) => {
       before.reviews.get(id)?.customer_id == tx.user_id
         and (contact is none or contact?.owner == tx.user_id)

@@ -18,6 +18,7 @@ fn review_by(customer_id: Str, day: Int = 9) -> Review {
 fn sample_state() -> State {
   var sample = State {}
   answer = answer_by("olga")
+  sample.names.insert("ann", "Ann")
   sample.reviews.insert("waiting", review_by("ann", 1))
   sample.reviews.insert("answered", Review { ..review_by("ann", 2), answer })
   sample.reviews.insert("finished", Review { ..review_by("ann", 3), answer, second: rating(2) })
@@ -46,8 +47,15 @@ test "only an owner can describe the business" {
 }
 
 test "only an owner can set someone else's name" {
-  expect broken_rule(each("ann", "olga"), db => db.names.put("ann", "Ann")) is none
-  expect broken_rule("bo", db => db.names.put("ann", "Ann")) is not none
+  expect broken_rule(each("cy", "olga"), db => db.names.put("cy", "Cy")) is none
+  expect broken_rule("bo", db => db.names.put("cy", "Cy")) is not none
+}
+
+test "only the customer can change the name on their reviews" {
+  rule = "only the customer can change the name on their reviews"
+  expect broken_rule("ann", db => db.names.put("ann", "A. B.")) is none
+  expect broken_rule("olga", db => db.names.put("ann", "A liar")) == rule
+  expect broken_rule("olga", db => db.names.remove("ann")) == rule
 }
 
 test "only the customer can give, change or withdraw their rating" {
