@@ -23,7 +23,10 @@ fn is_same_but_for_answer(was: Review?, now: Review?) -> Bool {
   earlier = was else return false
   later = now else return false
   Review { customer_id, visit, first, answer: _, second } = earlier  // A new field has to go here.
-  later.customer_id == customer_id and later.visit == visit and later.first == first and later.second == second
+  later.customer_id == customer_id
+    and later.visit == visit
+    and later.first == first
+    and later.second == second
 }
 
 pub fn keeps_answered_first_word(was: Review?, now: Review?) -> Bool {
