@@ -33,6 +33,7 @@ Start reading at src/state.stet, which has the data and the rules, and src/acces
 
 **What's read.** These and the figures hold for any reviews at all:
 - Anyone can fetch any review. Its three parts, its visit and its customer's name are the saved ones, by itself, in the public list and in "Your reviews".
+- A reader is told that they may change, withdraw, answer or rate a review again exactly when the rules on who may do what allow it.
 - Paging through the list comes to an end, and gives each review that fits the filter and the search exactly once, newest first. With neither, that's every review. Which words a search matches is only tested.
 - Each page begins just after the last review of the page before, even if reviews have been written or withdrawn since.
 - "Your reviews" has all of a customer's and nobody else's. "To answer" has every review that the owner can answer, and no other.

@@ -75,6 +75,14 @@ export query one(user: User?, db: State, id: Text) -> StoryPage by anyone {
     result.story.opening.id == id and result.story.is_as_saved(db)
   }
 
+  // The page draws a form only for what's listed, so leaving one out would be a refusal too.
+  claim if succeeds {
+    every action: Action {
+      result.allowed.has(action)
+        == (user is some(member) and access.review_to(action, db, member, id) returns _)
+    }
+  }
+
   review = access.public_review(db, id)
   StoryPage { story: Story(db, id, review), allowed: access.allowed_actions(user, review) }
 }
