@@ -8,7 +8,10 @@ The brief is silent on these. Each says what the app does until the owner decide
 - **Can a second rating change?** Yes, since the brief fixes only the first. It's then marked as edited. It can't be taken away.
 - **Does an answer have to offer a remedy?** No, it may just explain or say thanks. Any answer fixes the first rating, so any answer also opens the second.
 - **Who removes an abusive or false review?** Nobody can, since an owner who could remove reviews could choose their own figures. The owner can only answer it. Nor can they disable its writer, which would take away the second rating, so only the limit of five reviews in 30 days holds an abuser back. The alternatives are a bar on new reviews that leaves the second rating open, or a moderator from outside the business.
-- **Is a reviewer really a customer?** All that's checked is their email address. Someone with two addresses, the owner included, can be two people.
+- **Is a reviewer really a customer?** All that's checked is their email address. Someone with two addresses, the owner included, can be two people, and ann+1@example.com is a second address. So an owner can make up customers and win them back, or demote a partner to do it. The alternative is a code on each receipt, though the owner would hand those out too.
+- **May an owner keep someone from writing a first review?** They can, by disabling an account that has none, even one whose customer has just withdrawn a review to write it again. The page doesn't show that it happened. The alternative is that nobody can be disabled, and an owner who leaves is only demoted.
+- **Should a customer be invited at all?** An invitation holds its address. Once the link has expired, after a week, that person can't join or reset a password until an owner invites them again or withdraws it. If they accept, their reviews have the name that the owner typed, until they change it. The alternative is to invite only owners.
+- **Do an owner's invitations end when that owner is disabled?** No, so whoever removes an owner should also withdraw any that are for the role of owner.
 
 ## Rules that always hold
 
@@ -54,7 +57,7 @@ The brief is silent on these. Each says what the app does until the owner decide
 - The table of remedies counts unhappy reviews and not customers, so its total can be higher than the page's "won back".
 - A review shows its customer's current name, which they can change at any time.
 - A customer can erase their contact details at any time, even after the answer.
-- The owners are mailed when an unhappy review is written or changed, at most once a day for each customer. A customer is mailed when they're answered.
+- The owners are mailed when an unhappy review is written or changed, at most once a day for each customer. So one that's withdrawn and written again that day is only in "To answer". A customer is mailed when they're answered.
 - The number beside "Your reviews" counts answered reviews of 3 stars or fewer that have no second rating.
 - A customer with an answered review who joins the business needs another address to be an owner.
 - If saved data has someone with reviews who is disabled or an owner, they can't rate until an owner enables or demotes them. Their reviews still count.

@@ -51,14 +51,14 @@ Start reading at src/state.stet, which has the data and the rules, and src/acces
 - A review's contact details, and whether it has any, make no difference to a reply or a refusal to anyone but its customer and the owners. src/privacy.stet proves that of the queries that it lists, and of the one mutation that can read them. The compiler keeps every other export and the mail from reading them.
 - Joining and inviting put just the person's name in the data that visitors read, and nothing of their address.
 
-The proofs stop at the server's exports, so they don't cover the page, or how a call is sent. They say nothing of a call that panics, or of timing, such as when an open page refreshes. They take on trust Stet's store and sign-in, and that later ids sort after earlier ones.
+The proofs stop at the server's exports, so they don't cover the page, or how a call is sent. They say nothing of a call that panics, or of timing, such as when an open page refreshes. They take on trust Stet's store and sign-in, including that only an invitation that hasn't been accepted can be withdrawn, and that later ids sort after earlier ones.
 
 ## What's checked or only tested
 Three rules are also checked on every save, whichever mutation makes it: a second rating needs an answer, a customer has one review for each day, and only they can change the name on their reviews.
 
 That only owners see email addresses isn't proved in full. The compiler checks that only the owners' list of people, the mail, and the files for signing in can read one. That the list is refused to a customer, and that joining, signing in and resetting a password give no address away, are only tested, by playing a scene with two different addresses.
 
-The rest is only tested. That's all that the page shows and sends, mail, accounts, and what happens with old screens, races, lost replies and crashes. src/model.tests takes random steps on the whole server, and compares it with a plain list of reviews. The access test notes that it can't trace first_word/obstacle, whose replies have no names in them. That query is proved instead.
+The rest is only tested. That's all that the page shows and sends, mail, accounts, and what happens with old screens, odd links, races, lost replies and crashes. src/model.tests takes random steps on the whole server, and compares it with a plain list of reviews. The access test notes that it can't trace first_word/obstacle, whose replies have no names in them. That query is proved instead.
 
 The figures and the search read every review. test/full_size.mjs runs the built server with 1,000 of the longest, where they took about 15 ms and 60 ms, and pages through them all.
 
