@@ -1,17 +1,7 @@
 # Notes
 
 ## Open questions
-The brief is silent on these. Each says what the app does until the owner decides otherwise.
-
-- **Who is unhappy, and who is won back?** A first rating of 1 or 2 stars is unhappy. It's won back by a second rating of 4 or 5. Three stars is neither.
-- **What if one customer has several unhappy reviews?** The brief counts customers, so they count once, and as won back only if every one of those reviews was. The averages count reviews.
-- **Can a second rating change?** Yes, since the brief fixes only the first. It's then marked as edited. It can't be taken away.
-- **Does an answer have to offer a remedy?** No, it may just explain or say thanks. Any answer fixes the first rating, so any answer also opens the second.
-- **Who removes an abusive or false review?** Nobody can, since an owner who could remove reviews could choose their own figures. The owner can only answer it. Nor can they disable its writer, which would take away the second rating, so only the limit of five reviews in 30 days holds an abuser back. The alternatives are a bar on new reviews that leaves the second rating open, or a moderator from outside the business.
-- **Is a reviewer really a customer?** All that's checked is their email address. Someone with two addresses, the owner included, can be two people, and ann+1@example.com is a second address. So an owner can make up customers and win them back, or demote a partner to do it. The alternative is a code on each receipt, though the owner would hand those out too.
-- **May an owner keep someone from writing a first review?** They can, by disabling an account that has none, even one whose customer has just withdrawn a review to write it again. The page doesn't show that it happened. The alternative is that nobody can be disabled, and an owner who leaves is only demoted.
-- **Should a customer be invited at all?** An invitation holds its address. Once the link has expired, after a week, that person can't join or reset a password until an owner invites them again or withdraws it. If they accept, their reviews have the name that the owner typed, until they change it. The alternative is to invite only owners.
-- **Do an owner's invitations end when that owner is disabled?** No, so whoever removes an owner should also withdraw any that are for the role of owner.
+None.
 
 ## Rules that always hold
 
@@ -30,6 +20,7 @@ The brief is silent on these. Each says what the app does until the owner decide
 - Nobody can take away a customer's second word. So someone who has a review can't be disabled or made an owner.
 - A customer has one review for each day that they visited.
 - Only the customer can change the name on their reviews.
+- There's no bar on an abusive reviewer, and no moderator. Five reviews in 30 days is the limit.
 
 ### Answers
 - Only an owner can answer, and never a review that they wrote before they became one.
@@ -39,13 +30,22 @@ The brief is silent on these. Each says what the app does until the owner decide
 ### Figures
 - The average of first impressions counts each review's first rating once.
 - The average of final verdicts counts each review once, by its second rating if it has one, and otherwise by its first.
+- A first rating of 1 or 2 stars is unhappy. It's won back by a second rating of 4 or 5. Three stars is neither.
+- A customer with several unhappy reviews counts once, and as won back only if every one of those was.
 - Ignoring an unhappy customer doesn't hide them. They count among the unhappy whether or not they've been answered.
 
 ### Privacy
 - The contact details that go with a review are seen only by its customer and the owners, and only the customer can change them.
 - Only owners see email addresses.
 
+### How sure the owner needs to be
+- Tests are enough for email privacy, for what a search matches and for the rows of "To answer".
+
 ## Other rules that a user would notice
+- An address is a person, so ann+1@example.com isn't ann@example.com. Only a reviewer's address is checked, and not that they were a customer. The track record says so.
+- An owner may invite a customer, as well as another owner.
+- An answer needn't offer a remedy, and may just explain or say thanks. Any answer fixes the first rating and opens the second.
+- A second rating can be changed.
 - A visit has to be from the past year. It can't be on a day that hasn't begun anywhere in the world.
 - A customer can write five reviews in 30 days, not counting any that they withdrew.
 - A review and an answer each need some words, and a second rating doesn't. Each can have 1,000 characters.

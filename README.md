@@ -2,7 +2,9 @@
 
 A review page for one small business. A customer rates a visit, the owner gets one answer in which to put things right, and the customer may then rate again. Visitors read the three parts side by side, under the average of first impressions, the average of final verdicts, and how many unhappy customers were won back.
 
-There's also a track record of which remedies worked, a list of what waits for each person, mail when it's their turn, and a private place for a customer's phone number. NOTES.md has the rules, and the questions that the brief left open.
+There's also a track record of which remedies worked, a list of what waits for each person, mail when it's their turn, and a private place for a customer's phone number. NOTES.md has the rules.
+
+Only a reviewer's email address is checked, and not that they were a customer. Each address counts as a person, ann+1@example.com included, so anyone with two can be two reviewers, even an owner.
 
 ## Starting it
 

@@ -29,3 +29,10 @@ test "a new site's track record is empty" {
     expect tab.is_visible("No unhappy review has been answered yet.")
   })
 }
+
+test "the track record says what's checked about a reviewer" {
+  play(() => {
+    caveat = "Only a reviewer's email address is checked, and not that they were a customer."
+    expect open_tab("/track-record").is_visible(caveat)
+  })
+}

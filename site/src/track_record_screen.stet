@@ -99,5 +99,9 @@ view Method() {
         "Whoever began with 1 or 2 stars was unhappy, answered or not. They're won back once all such reviews of theirs end with 4 or 5."
       </p>
     </div>
+    <div>
+      <h3>"An address is a person"</h3>
+      <p>"Only a reviewer's email address is checked, and not that they were a customer."</p>
+    </div>
   </div>
 }
