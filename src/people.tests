@@ -1,5 +1,5 @@
-import test_tabs { css }
-import server/scenarios { TestClient, anonymous, checkpoint }
+import test_tabs { BrowserTab, css, open_tab }
+import server/scenarios { TestClient, anonymous, checkpoint, last_as_reply }
 import ./account { joined, mailed_code, signed_in }
 import ./answers { answering }
 import ./feed { story }
@@ -18,7 +18,7 @@ pub fn invited(name: Str, role: Role = :customer) -> (TestClient, Text) {
   (signed_in(name), id_of(owner, name))
 }
 
-fn id_of(owner: TestClient, name: Str) -> Text {
+pub fn id_of(owner: TestClient, name: Str) -> Text {
   everyone = owner.send(Server.people.list())
   copy (everyone.first_where(it => it.email == "{name}@example.com") else panic("not listed")).id
 }
@@ -112,5 +112,58 @@ test "the owner is told why a customer can't be disabled, until their review is 
     office.click("Manage ann@example.com")
     office.click("Disable")
     expect office.texts(css("td .badge")) == ["Disabled"]
+  })
+}
+
+// Returns what People offers to do to someone.
+pub fn offers(office: BrowserTab, name: Str) -> List<Text> {
+  expect office.is_visible("{name}@example.com")
+  if not office.is_visible("Manage {name}@example.com") { return [] }
+  office.click("Manage {name}@example.com")
+  items = office.texts(css("[role=menuitem]"))
+  office.press("escape")
+  items
+}
+
+test "an owner can't choose who reviews them" with scenarios, test_tabs {
+  play(() => {
+    (ann, cy, owner) = (joined("ann"), joined("cy"), signed_in("owner"))
+    ann.send(withdrawing(post_review(ann, 1)))
+    for name in ["ann", "cy"] {
+      id = id_of(owner, name)
+      expect owner.send(Server.people.set_disabled(id, true)) fails e and e.kind is :forbidden
+      expect owner.send(Server.people.set_role(id, :owner)) fails e and e.kind is :forbidden
+      expect offers(owner.open_tab("/people"), name).is_empty()
+    }
+
+    (_, _) = (post_review(ann, 1), post_review(cy, 1))
+    visitor = open_tab("/")
+    expect visitor.count(css(".story")) == 2
+    expect visitor.texts(css(".figure")) == ["1.0", "1.0", "0 of 2"]
+  })
+}
+
+test "an invitation can't be disabled, and only sending it again changes its role"
+    with scenarios, test_tabs {
+  play(() => {
+    (first, second) = each((Role.customer, Role.owner), (Role.owner, Role.customer))
+    owner = signed_in("owner")
+    owner.send(Server.people.invite("dee", "dee@example.com", first))
+    id = id_of(owner, "dee")
+    expect owner.send(Server.people.set_disabled(id, true)) fails e and e.kind is :forbidden
+    expect owner.send(Server.people.set_role(id, second)) fails e and e.kind is :forbidden
+    expect offers(owner.open_tab("/people"), "dee") == ["Withdraw the invitation"]
+
+    (dee, _) = invited("dee", second)
+    expect dee.send(Server.account.me())?.is_owner == (second is :owner)
+  })
+}
+
+test "an invitation's mail says whether it's to be an owner" with scenarios {
+  play(() => {
+    (role, since) = (each(Role.customer, Role.owner), checkpoint())
+    _ = invited("hal", role)
+    mail = last_as_reply(since.outgoing_calls("MAIL hal@example.com")).body
+    expect mail.contains("invited to be an owner") == (role is :owner)
   })
 }
