@@ -5,7 +5,7 @@ import server/members
 import ../share/joining { anyone_may_join }
 import ./access
 import ./account_mail
-import ./roles
+import ./roles { Role }
 import ./state { database, State }
 
 pub type UserName = state.UserName
@@ -17,6 +17,26 @@ pub fn is_owner_now(accounts: members.Members, user_id: Str) -> Bool {
   claim result == (accounts.get(user_id) is some(it) and it.role >= 5)
 
   accounts.get(user_id) is some(member) and roles.with_rank(member.role) is :owner
+}
+
+// What other files may know of an account, which leaves out its address.
+pub data Status { role: Role, is_invited: Bool, is_disabled: Bool }
+
+pub fn status(accounts: members.Members, id: Str) -> Status? {
+  claim match (result, accounts.get(id)) {
+    (none, none) => true
+    (some(told), some(saved)) => (told.role is :owner) == (saved.role >= 5)
+      and told.is_invited == saved.invited
+      and told.is_disabled == saved.disabled
+    else => false
+  }
+
+  member = try accounts.get(id)
+  Status {
+    role: roles.with_rank(member.role),
+    is_invited: member.invited,
+    is_disabled: member.disabled,
+  }
 }
 
 export query my_name(user: User, db: State) -> UserName { name_of(db, user.id) }

@@ -79,9 +79,9 @@ export mutation withdraw(staff: Staff, edit db: State, edit tx: Tx, id: Text) {
 }
 
 export mutation set_role(staff: Staff, edit db: State, edit tx: Tx, id: Text, role: Role) {
-  // Whoever has a review keeps a role that can rate.
+  // Nobody is made an owner unasked, and an invitation keeps the role that it was sent for.
   claim before members.set_role(_, member_id, rank, _, _) {
-    rank < 5 or wrote_no_review(old db, member_id)
+    rank < 5 and account.status(old tx.members, member_id)?.is_invited == false
   }
 
   if role is :owner { access.check_has_no_reviews(db, id) }
@@ -96,8 +96,13 @@ export mutation set_disabled(
   id: Text,
   is_disabled: Bool,
 ) {
-  // Whoever has a review can still sign in.
-  claim before members.disable(_, member_id, _, _) { wrote_no_review(old db, member_id) }
+  // Every customer can still sign in, and so can whoever has a review or accepts an invitation.
+  claim before members.disable(_, member_id, _, _) {
+    account.status(old tx.members, member_id) is some(was)
+      and was.role is :owner
+      and not was.is_invited
+      and wrote_no_review(old db, member_id)
+  }
 
   if is_disabled {
     access.check_has_no_reviews(db, id)
