@@ -10,7 +10,11 @@ None.
 |-|-|-|
 | A visitor | Every review, with its answer and second rating, and all the figures | Join, or sign in |
 | A customer | The same, and their own contact details | Write a review, change or withdraw it until it's answered, and then give a second rating |
-| An owner | The same, and everyone's email address and contact details | Answer each review once, describe the business, invite people, and disable or make an owner of anyone who has no review |
+| An owner | The same, and everyone's email address and contact details | Answer each review once, describe the business, invite people, disable or demote another owner, and enable anyone who is disabled |
+
+### Accounts
+- No owner can stop a customer who has joined from signing in, writing a review or rating again. So a customer can't be disabled or made an owner, with or without a review.
+- An unaccepted invitation can be withdrawn or sent again, but not disabled. Its role changes only by sending it again.
 
 ### Ratings
 - Only the customer can give, change or withdraw their rating.
@@ -59,5 +63,6 @@ None.
 - A customer can erase their contact details at any time, even after the answer.
 - The owners are mailed when an unhappy review is written or changed, at most once a day for each customer. So one that's withdrawn and written again that day is only in "To answer". A customer is mailed when they're answered.
 - The number beside "Your reviews" counts answered reviews of 3 stars or fewer that have no second rating.
-- A customer with an answered review who joins the business needs another address to be an owner.
-- If saved data has someone with reviews who is disabled or an owner, they can't rate until an owner enables or demotes them. Their reviews still count.
+- A customer who joins the business needs another address to be an owner.
+- Demoting an owner asks first, since it can't be undone. If they were disabled, it also enables them, since they're now a customer.
+- If saved data has someone with reviews who is disabled or an owner, they can't rate until an owner enables or demotes them. Their reviews still count, and such an owner can't be disabled.

@@ -5,7 +5,7 @@ import server/backend { User }
 import server/members
 import server/private_rows
 import server/store
-import ./account
+import ./account { Status }
 import ./roles
 import ./state { ContactDetails, Review, State }
 
@@ -145,10 +145,46 @@ pub fn has_reviews(db: State, member_id: Str) -> Bool {
   not db.reviews.all_with_key(it => it.customer, member_id).keys().is_empty()
 }
 
-// Neither an owner nor someone who is disabled can rate. So an owner who could make a customer
-// either of those could keep a kind rating from being lowered.
-pub fn check_has_no_reviews(db: State, member_id: Str) {
-  if has_reviews(db, member_id) {
-    fail calls.forbidden("They've written a review, so they can't be disabled or made an owner.")
+// What an owner might ask to do to someone else's account.
+pub type AccountAction = promote | demote | disable | enable | withdraw_invitation
+
+// Returns the account's status if an owner may do `action` to it. Stet refuses them their own.
+pub fn account_to(action: AccountAction, db: State, accounts: members.Members, id: Str) -> Status {
+  status = account.status(accounts, id) else fail calls.not_found()
+  if account_refusal(action, db, id, status) is some(reason) { fail calls.forbidden(reason) }
+  status
+}
+
+// People offers just these, which are what's allowed and would change something.
+pub fn account_actions(db: State, id: Str, status: Status) -> List<AccountAction> {
+  AccountAction.all.filter(action => {
+    changes_it = match action {
+      :demote => status.role is :owner
+      :disable => not status.is_disabled
+      :enable => status.is_disabled
+      :promote | :withdraw_invitation => true
+    }
+
+    changes_it and account_refusal(action, db, id, status) is none
+  })
+}
+
+fn account_refusal(action: AccountAction, db: State, id: Str, status: Status) -> Text? {
+  claim (result is none) == match action {
+    :promote => false
+    :demote => not status.is_invited
+    :disable => status.role is :owner and not status.is_invited and not has_reviews(db, id)
+    :enable => true
+    :withdraw_invitation => status.is_invited
+  }
+
+  match action {
+    :promote => "Someone becomes an owner only by accepting an invitation to be one."
+    :demote | :disable if status.is_invited => "An invitation can only be withdrawn or sent again."
+    :disable if status.role is :customer => "A customer can't be disabled."
+    // Saved data may have an owner with reviews, whose second word is still theirs.
+    :disable if has_reviews(db, id) => "They've written a review, so they can't be disabled."
+    :withdraw_invitation if not status.is_invited => "They've already joined."
+    else => none
   }
 }

@@ -115,7 +115,7 @@ fn set_up_users(name: Str) -> Customer {
   (user, signed_out, owner) = (joined(name), joined("old-{name}"), signed_in("owner"))
   expect signed_out.post("/_calls/sign_out", "").status() == 204
   (leaver, leaver_id) = invited("left-{name}", :owner)
-  owner.send(Server.people.set_role(invited("new-{name}").1, :owner))  // They have no review.
+  owner.send(Server.people.set_role(invited("new-{name}", :owner).1, :customer))
   try_each_write(user, owner)
   _ = user.send(leaving_contact(post_review(user, 2, "2027-02-01"), "Ask for {name}"))
   owner.send(answering(post_review(user, 2, "2027-02-02")))  // so that it's their turn
@@ -144,7 +144,7 @@ fn try_each_write(customer: TestClient, owner: TestClient) {
   _ = customer.send(revising_second(id, 4, 4))
 }
 
-// Nobody with a review can be made an owner, but saved data may have one who was.
+// No customer can be made an owner, but saved data may have one who was.
 test "an owner who has a review can't win themselves back" {
   expect reason_against(:answer, true, true, false) == "You can't answer your own review."
   why = "An owner can't rate their own business."

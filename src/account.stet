@@ -22,6 +22,14 @@ pub fn is_owner_now(accounts: members.Members, user_id: Str) -> Bool {
 // What other files may know of an account, which leaves out its address.
 pub data Status { role: Role, is_invited: Bool, is_disabled: Bool }
 
+pub fn Status.new(member: members.Member) -> Status {
+  Status {
+    role: roles.with_rank(member.role),
+    is_invited: member.invited,
+    is_disabled: member.disabled,
+  }
+}
+
 pub fn status(accounts: members.Members, id: Str) -> Status? {
   claim match (result, accounts.get(id)) {
     (none, none) => true
@@ -31,12 +39,7 @@ pub fn status(accounts: members.Members, id: Str) -> Status? {
     else => false
   }
 
-  member = try accounts.get(id)
-  Status {
-    role: roles.with_rank(member.role),
-    is_invited: member.invited,
-    is_disabled: member.disabled,
-  }
+  Status(try accounts.get(id))
 }
 
 export query my_name(user: User, db: State) -> UserName { name_of(db, user.id) }

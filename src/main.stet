@@ -35,10 +35,10 @@ claim never uses contacts.set except [contacts.add_routes]
 claim never uses members.Members.list except [people.list, review_mail.owner_ids]
 claim never uses people.list except [people.add_routes]
 
-// Only these two can cost someone their say, and they claim that it's never someone with a review.
+// Only these can cost someone their say, and they claim that it's never a customer who has joined.
 // package.stet rules out the other ways to take an account from its customer.
 claim never uses members.disable except [people.set_disabled]
-claim never uses members.set_role except [people.set_role]
+claim never uses members.set_role except [people.set_role, people.Invitation.save]
 
 fn main() {
   system.private_file_modes()  // so that this machine's other users can't read what it saves

@@ -7,9 +7,9 @@ import fields
 import server/backend { After, Staff, Tx }
 import server/members
 import server/password_reset
-import ./access
+import ./access { AccountAction }
 import ./account
-import ./account { UserName }
+import ./account { Status, UserName }
 import ./account_mail
 import ./roles
 import ./roles { Role }
@@ -34,20 +34,25 @@ pub data Person {
   role: Role,
   is_invited: Bool,
   is_disabled: Bool,
-  may_change: Bool,
+  allowed: List<AccountAction>,
 }
 
 pub Person is fields.Fields
 
 export query list(staff: Staff) -> List<Person> {
+  db = database.state()
   database.members().list().items.map(member => Person {
     id: member.id,
-    name: account.name_of(database.state(), member.id),
+    name: account.name_of(db, member.id),
     email: member.name,
     role: roles.with_rank(member.role),
     is_invited: member.invited,
     is_disabled: member.disabled,
-    may_change: member.id != staff.id,
+    allowed: if member.id == staff.id {
+      []
+    } else {
+      access.account_actions(db, member.id, Status(member))
+    },
   })
 }
 
@@ -66,26 +71,39 @@ Invitation is backend.Change {
     // The State is public, so it gets their name and nothing of their address.
     claim db.differs_only_in_names(old db, @name)
 
+    // The role goes only to whoever has just been sent a new link, and so has yet to accept.
+    claim before members.set_role(_, member_id, _, _, _) {
+      last password_reset.invite returned invitee and invitee.id == member_id
+    }
+
     member = password_reset.invite(edit tx, @email, members.as_staff(staff), database)
-    set_role(staff, edit db, edit tx, member.id, @role)
+    members.set_role(edit tx, member.id, @role.rank(), members.as_staff(staff), database)
     db.names.put(member.id, @name)
   }
 }
 
 // Removes someone who hasn't accepted, which ends their link and frees their address.
 export mutation withdraw(staff: Staff, edit db: State, edit tx: Tx, id: Text) {
+  _ = access.account_to(:withdraw_invitation, db, tx.members, id)
   members.withdraw_invitation(edit tx, id, members.as_staff(staff), database)
   db.names.remove(id)
 }
 
+// This can only demote.
 export mutation set_role(staff: Staff, edit db: State, edit tx: Tx, id: Text, role: Role) {
   // Nobody is made an owner unasked, and an invitation keeps the role that it was sent for.
   claim before members.set_role(_, member_id, rank, _, _) {
     rank < 5 and account.status(old tx.members, member_id)?.is_invited == false
   }
 
-  if role is :owner { access.check_has_no_reviews(db, id) }
+  was = access.account_to(if role is :owner { :promote } else { :demote }, db, tx.members, id)
+  if was.role is :customer { return }
   members.set_role(edit tx, id, role.rank(), members.as_staff(staff), database)
+
+  // Otherwise, disabling them first would be a way to end up with a disabled customer.
+  if was.is_disabled {
+    members.enable(edit tx, id, members.as_staff(staff), database)
+  }
 }
 
 // Someone who is disabled is signed out and can't sign in.
@@ -105,7 +123,7 @@ export mutation set_disabled(
   }
 
   if is_disabled {
-    access.check_has_no_reviews(db, id)
+    _ = access.account_to(:disable, db, tx.members, id)
     members.disable(edit tx, id, members.as_staff(staff), database)
   } else {
     members.enable(edit tx, id, members.as_staff(staff), database)

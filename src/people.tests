@@ -23,7 +23,7 @@ pub fn id_of(owner: TestClient, name: Str) -> Text {
   copy (everyone.first_where(it => it.email == "{name}@example.com") else panic("not listed")).id
 }
 
-test "an owner invites a partner, makes them a customer, and disables them"
+test "an owner invites a partner, disables and enables them, and is asked before demoting them"
     with scenarios, test_tabs {
   play(() => {
     (office, since) = (signed_in("owner").open_tab("/account"), checkpoint())
@@ -37,13 +37,23 @@ test "an owner invites a partner, makes them a customer, and disables them"
 
     ann = signed_in("ann")
     expect ann.send(Server.people.list()).size == 2
-    office.click("Manage ann@example.com")
-    office.click("Make customer")
-    expect ann.send(Server.people.list()) fails e and e.kind is :forbidden
-    office.click("Manage ann@example.com")
-    office.click("Disable")
+    office.reload()
+    expect offers(office, "owner").is_empty()
+    expect offers(office, "ann") == ["Make customer", "Disable"]
+    choose(office, "ann", "Disable")
     expect ann.send(Server.people.list()) fails e and e.kind is :signed_out
     expect office.texts(css("td .badge")) == ["Disabled"]
+    expect offers(office, "ann") == ["Make customer", "Enable"]
+    choose(office, "ann", "Enable")
+
+    back = signed_in("ann")
+    choose(office, "ann", "Make customer")
+    office.click("Cancel")
+    expect back.send(Server.people.list()).size == 2
+    choose(office, "ann", "Make customer")
+    office.click("Demote them")
+    expect back.send(Server.people.list()) fails e and e.kind is :forbidden
+    expect offers(office, "ann").is_empty()
   })
 }
 
@@ -61,6 +71,7 @@ test "an owner can't rename or delete a customer who has joined" with scenarios 
   play(() => {
     ((_, ann_id), owner) = (invited("ann"), signed_in("owner"))
     expect owner.send(Server.people.invite("A liar", "ann@example.com", :customer)) fails _
+    expect owner.send(Server.people.invite("A partner", "Ann@Example.com", :owner)) fails _
     expect owner.send(Server.people.withdraw(ann_id)) fails _
     expect owner.send(Server.people.list()).map(person => copy person.name) == ["Owner", "ann"]
   })
@@ -96,23 +107,21 @@ test "an owner can't keep a customer from giving or lowering a second rating" wi
   })
 }
 
-test "the owner is told why a customer can't be disabled, until their review is withdrawn"
-    with scenarios, test_tabs {
+test "a former owner isn't left a disabled customer, whichever was asked first" with scenarios {
   play(() => {
-    ann = joined("ann")
-    (id, office) = (post_review(ann, 1), signed_in("owner").open_tab("/people"))
-    office.click("Manage ann@example.com")
-    office.click(each("Disable", "Make owner"))
-    expect office.has_text(
-      css("body"),
-      "They've written a review, so they can't be disabled or made an owner.",
-    )
-
-    ann.send(withdrawing(id))
-    office.click("Manage ann@example.com")
-    office.click("Disable")
-    expect office.texts(css("td .badge")) == ["Disabled"]
+    ((_, id), owner) = (invited("bob", :owner), signed_in("owner"))
+    (disabling, demoting) =
+      (Server.people.set_disabled(id, true), Server.people.set_role(id, :customer))
+    if each(true, false) { owner.send(disabling) }
+    owner.send(demoting)
+    expect owner.send(disabling) fails e and e.message == "A customer can't be disabled."
+    expect story(post_review(signed_in("bob"), 1)).customer == "bob"
   })
+}
+
+pub fn choose(office: BrowserTab, name: Str, item: Str) {
+  office.click("Manage {name}@example.com")
+  office.click(item)
 }
 
 // Returns what People offers to do to someone.

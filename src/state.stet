@@ -158,7 +158,7 @@ pub State is saved_state.Stored {
     )
     proved require owner_never_rates
 
-    // Only a new review can race a promotion, since nobody who has one is promoted.
+    // `tx.role` is from when the call arrived, so this reads it afresh.
     is_owner_now = account.is_owner_now(tx.members, tx.user_id)
     written_by_customer = tx.keeps_rule(
       "a new review's writer is still a customer when it's saved",

@@ -47,7 +47,7 @@ test "when two owners answer as the customer withdraws, exactly one of the three
   })
 }
 
-test "when a first review races its customer's being disabled or promoted, exactly one is saved" {
+test "when a first review races a call to disable or promote its customer, the review wins" {
   play(() => {
     ((ann, ann_id), owner) = (invited("ann"), signed_in("owner"))
     writing = Server.first_word.write(first_word(1))
@@ -61,8 +61,8 @@ test "when a first review races its customer's being disabled or promoted, exact
       })
     })
 
-    expect replies.count(it => it.status() == 200) == 1
-    expect newest_stories().is_empty() == (replies[0].status() == 200)
+    expect replies.map(it => it.status()) == [403, 200]
+    expect newest_stories().size == 1
   })
 }
 

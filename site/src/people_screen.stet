@@ -1,6 +1,7 @@
 // The owners' list of accounts. For anyone else the query is refused, and they get the error page.
 import icons { Icon }
 import extra/data_table
+import widgets/dialog
 import widgets/menus
 import ../../src/people { Person }
 import ../../src/roles { Role }
@@ -14,7 +15,7 @@ view PeopleScreen() at "/people" in Shell {
     <hgroup>
       <h1>"People"</h1>
       <p>
-        "Someone who is disabled can't sign in. Nobody who has a review can be disabled or made an owner, since the last word is theirs."
+        "An owner who is disabled can't sign in. A customer can't be disabled or made an owner, so one who joins the business needs another address."
       </p>
     </hgroup>
     <PeopleTable everyone={@everyone}/>
@@ -40,7 +41,7 @@ view PeopleTable(everyone: List<Person>) {
       view cell(person, field) {
         match field {
           "name" => <PersonName person={person}/>
-          "actions" => if person.may_change { <PersonMenu person={person}/> }
+          "actions" => if not person.allowed.is_empty() { <PersonMenu person={person}/> }
           else => "{@table.cell_text(person, field)}"
         }
       }
@@ -56,17 +57,34 @@ view PersonName(person: Person) {
 }
 
 view PersonMenu(person: Person) {
+  action demote() {
+    skip if running
+
+    is_sure = await dialog.confirm(
+      "Make {person.email} a customer?",
+      detail: "This can't be undone. They'll be able to sign in and write reviews, and can't be disabled or made an owner again.",
+      accept: "Demote them",
+      is_destructive: true,
+    )
+    if is_sure { await Server.people.set_role(person.id, :customer) }
+  }
+
   <menus.Menu class="ghost icon" aria-label="Manage {person.email}">
     view label() { <Icon name={icons.ellipsis}/> }
-    for role in Role.all.filter(it => it != person.role) key role {
-      <menus.MenuItem on.click={await Server.people.set_role(person.id, role)}>
-        "Make {role.name}"
+    if person.allowed.has(:demote) {
+      <menus.MenuItem on.click={demote()}>"Make customer"</menus.MenuItem>
+    }
+    if person.allowed.has(:disable) {
+      <menus.MenuItem on.click={await Server.people.set_disabled(person.id, true)}>
+        "Disable"
       </menus.MenuItem>
     }
-    <menus.MenuItem on.click={await Server.people.set_disabled(person.id, not person.is_disabled)}>
-      if person.is_disabled { "Enable" } else { "Disable" }
-    </menus.MenuItem>
-    if person.is_invited {
+    if person.allowed.has(:enable) {
+      <menus.MenuItem on.click={await Server.people.set_disabled(person.id, false)}>
+        "Enable"
+      </menus.MenuItem>
+    }
+    if person.allowed.has(:withdraw_invitation) {
       <menus.MenuItem on.click={await Server.people.withdraw(person.id)}>
         "Withdraw the invitation"
       </menus.MenuItem>
