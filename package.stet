@@ -14,6 +14,8 @@ limits src/main.stet
   nobody may use members.Members.by_name, members.Members.any_by_name
   // With these, an owner could shut a customer out, or sign in as them and change their rating.
   nobody may use members.remove_account, members.end_sessions, members.set_password, members.set_name
+  // Whoever gets a code from this can set that person's password.
+  only src/account_mail may use password_reset.send_codes
 
 // The sites that the page may load from or send to. It checks each address against this as it runs (stet doc NEEDS, Pages).
 limits site
