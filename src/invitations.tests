@@ -1,0 +1,71 @@
+import server/scenarios { TestClient, anonymous, checkpoint, kill, start }
+import ./account { joined, mailed_code, signed_in }
+import ./main { play }
+import ./people { invited }
+import ./reset
+import ./roles { Role }
+
+with scenarios
+
+// Returns the code in the link that they're mailed.
+pub fn send_invitation(sender: TestClient, name: Str, role: Role) -> Text {
+  since = checkpoint()
+  sender.send(Server.people.invite(name, "{name}@example.com", role))
+  mailed_code(name, since)
+}
+
+// Tries to accept an invitation.
+pub fn link_works(code: Str) -> Bool {
+  anonymous().send(Server.reset.set_password(code, "a-password")) catch refusal {
+    expect refusal.code == "bad-link"
+    return false
+  }
+
+  true
+}
+
+pub fn names_on_people() -> List<Text> {
+  signed_in("owner").send(Server.people.list()).map(person => copy person.name).sorted()
+}
+
+pub fn signs_in_as_owner(name: Str) -> Bool {
+  signed_in(name).send(Server.account.me())?.is_owner else panic("they couldn't sign in")
+}
+
+test "an owner's invitations end for good when they're disabled or demoted" {
+  play(() => {
+    ((bob, bob_id), owner) = (invited("bob", :owner), signed_in("owner"))
+    spare = send_invitation(bob, "spare", :owner)
+    flo = send_invitation(bob, "flo", :customer)
+    gil = send_invitation(owner, "gil", :customer)
+    owner.send(
+      each(Server.people.set_disabled(bob_id, true), Server.people.set_role(bob_id, :customer))
+    )
+
+    expect not link_works(spare) and not link_works(flo)
+    expect names_on_people() == ["Owner", "bob", "gil"]
+    expect joined("flo").send(Server.account.my_name()) == "flo"
+    expect link_works(gil)
+
+    owner.send(Server.people.set_disabled(bob_id, false))
+    kill()
+    start([])
+    expect not link_works(spare)
+    expect names_on_people() == ["Owner", "bob", "flo", "gil"]
+  })
+}
+
+test "an invitation belongs to whoever sent it last, and to nobody once it's accepted" {
+  play(() => {
+    ((bob, bob_id), owner, since) = (invited("bob", :owner), signed_in("owner"), checkpoint())
+    first = send_invitation(bob, "hal", :owner)
+    second = send_invitation(owner, "hal", :owner)
+    expect link_works(send_invitation(bob, "ida", :owner))
+    owner.send(Server.people.set_disabled(bob_id, true))
+
+    expect not link_works(first) and link_works(second)
+    expect signs_in_as_owner("hal") and signs_in_as_owner("ida")
+    mails = since.outgoing_calls("MAIL hal@example.com")
+    expect mails.map(mail => mail.body.contains("invited to be an owner")) == [true, true]
+  })
+}
