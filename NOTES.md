@@ -16,6 +16,8 @@ None.
 - No owner can stop a customer who has joined from signing in, writing a review or rating again. So a customer can't be disabled or made an owner, with or without a review.
 - Someone becomes an owner only through OWNER_EMAIL, or by accepting an invitation whose mail says that it's to be an owner.
 - An unaccepted invitation can be withdrawn or sent again, but not disabled. Its role changes only by sending it again.
+- An invitation never works after its sender has been disabled or demoted. It ends then: its link fails, it leaves People, and its address is free. Enabling the sender brings none back.
+- An invitation belongs to whoever sent it last.
 
 ### Ratings
 - Only the customer can give, change or withdraw their rating.

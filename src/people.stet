@@ -11,9 +11,10 @@ import ./access { AccountAction }
 import ./account
 import ./account { Status, UserName }
 import ./account_mail
+import ./invitations
 import ./roles
 import ./roles { Role }
-import ./state { database, State }
+import ./state { database, OpenInvitation, State }
 
 // If the role went to whoever joined first, a stranger could take over a new server. If no owner
 // can sign in, a new OWNER_EMAIL adds another, who can then disable the old ones.
@@ -69,7 +70,13 @@ data Invitation { name: UserName, email: Text, role: Role }
 Invitation is backend.Change {
   fn save(self, staff: Staff, edit db: State, edit tx: Tx) {
     // The State is public, so it gets their name and nothing of their address.
-    claim db.differs_only_in_names(old db, @name)
+    spec sent = OpenInvitation { sender_id: staff.id }
+    claim db.differs_only_by_inviting(old db, @name, sent)
+
+    // It belongs to this owner, whoever sent it before.
+    claim if succeeds {
+      any password_reset.invite returned invitee { db.invitations.row(invitee.id) == sent }
+    }
 
     // The role goes only to whoever has just been sent a new link, and so has yet to accept.
     claim before members.set_role(_, member_id, _, _, _) {
@@ -79,14 +86,14 @@ Invitation is backend.Change {
     member = password_reset.invite(edit tx, @email, members.as_staff(staff), database)
     members.set_role(edit tx, member.id, @role.rank(), members.as_staff(staff), database)
     db.names.put(member.id, @name)
+    db.invitations.put(member.id, OpenInvitation { sender_id: staff.id })
   }
 }
 
 // Removes someone who hasn't accepted, which ends their link and frees their address.
 export mutation withdraw(staff: Staff, edit db: State, edit tx: Tx, id: Text) {
   _ = access.account_to(:withdraw_invitation, db, tx.members, id)
-  members.withdraw_invitation(edit tx, id, members.as_staff(staff), database)
-  db.names.remove(id)
+  invitations.withdraw(staff, edit db, edit tx, id)
 }
 
 // This can only demote.
@@ -96,9 +103,14 @@ export mutation set_role(staff: Staff, edit db: State, edit tx: Tx, id: Text, ro
     rank < 5 and account.status(old tx.members, member_id)?.is_invited == false
   }
 
+  claim if succeeds and account.is_owner_now(old tx.members, id) {
+    invitations.lost_just_those_from(db, old db, id)
+  }
+
   was = access.account_to(if role is :owner { :promote } else { :demote }, db, tx.members, id)
   if was.role is :customer { return }
   members.set_role(edit tx, id, role.rank(), members.as_staff(staff), database)
+  invitations.withdraw_all_from(staff, edit db, edit tx, id)
 
   // Otherwise, disabling them first would be a way to end up with a disabled customer.
   if was.is_disabled {
@@ -122,9 +134,12 @@ export mutation set_disabled(
       and wrote_no_review(old db, member_id)
   }
 
+  claim if succeeds and is_disabled { invitations.lost_just_those_from(db, old db, id) }
+
   if is_disabled {
     _ = access.account_to(:disable, db, tx.members, id)
     members.disable(edit tx, id, members.as_staff(staff), database)
+    invitations.withdraw_all_from(staff, edit db, edit tx, id)
   } else {
     members.enable(edit tx, id, members.as_staff(staff), database)
   }

@@ -53,6 +53,9 @@ pub ReviewIndexes is store.Indexes<Text, Review> {
 pub type ContactDetails = Text where it.char_count() <= 200, "Keep it to 200 characters."
 pub data Contact { details: ContactDetails }
 
+// `sender_id` is none if it was sent by a release that didn't save that.
+pub data OpenInvitation { sender_id: Text? }
+
 pub type State {
   pub business: Business = Business {},
 
@@ -68,6 +71,9 @@ pub type State {
 
   // When the owners were last mailed about each customer, by the customer's id.
   pub owners_told_at: store.Table<Text, Moment> = store.Table(),
+
+  // The invitations that haven't been accepted, by the invitee's id.
+  pub invitations: store.Table<Text, OpenInvitation> = store.Table(),
 }
 
 pub State is store.Tables
@@ -91,6 +97,18 @@ pub spec fn State.differs_only_in_names(self, was: State, name: Str) -> Bool {
   }
 }
 
+// The same, except that they may have been given this invitation too.
+pub spec fn State.differs_only_by_inviting(
+  self,
+  was: State,
+  name: Str,
+  invitation: OpenInvitation,
+) -> Bool {
+  @differs_only_in_names(State { ..was, invitations: @invitations }, name) and every id: Text {
+    @invitations.row(id) == was.invitations.row(id) or @invitations.row(id) == invitation
+  }
+}
+
 pub const database = saved_state.Database<State>.new()
 
 // Users sign in with an email address that they've shown is theirs. Their session is in a cookie.
@@ -111,7 +129,7 @@ pub State is saved_state.Stored {
   // This runs after every change, and if a rule is broken, nothing is saved. Each `proved require`
   // has `stet prove` show that no mutation, job or sign-up can break the rule above it.
   fn rules(before: State, after: State, edit tx: saved_state.Tx) {
-    State { business, names, reviews, contacts, owners_told_at: _ } = after
+    State { business, names, reviews, contacts, owners_told_at: _, invitations: _ } = after
     is_owner = tx.role >= Role.owner.rank()
 
     only_owner_describes = tx.keeps_rule(

@@ -6,6 +6,7 @@ import ./account { joined, signed_in }
 import ./answers { answering, fill_in_answer }
 import ./feed { newest_stories, story }
 import ./first_word { fill_in_review, first_word, post_review, revising, withdrawing }
+import ./invitations { link_works, names_on_people, send_invitation, signs_in_as_owner }
 import ./main { play }
 import ./people { invited }
 import ./scoreboard
@@ -63,6 +64,43 @@ test "when a first review races a call to disable or promote its customer, the r
 
     expect replies.map(it => it.status()) == [403, 200]
     expect newest_stories().size == 1
+  })
+}
+
+test "an invitation that races its sender's removal doesn't outlast it" {
+  play(() => {
+    ((bob, bob_id), owner) = (invited("bob", :owner), signed_in("owner"))
+    inviting = Server.people.invite("spare", "spare@example.com", :owner)
+    removing =
+      each(Server.people.set_disabled(bob_id, true), Server.people.set_role(bob_id, :customer))
+    replies = simulate(only: [], () => {
+      tasks.map_index(2, i => if i == 0 {
+        owner.post_call(removing)
+      } else {
+        bob.post_call(inviting)
+      })
+    })
+
+    expect replies[0].status() == 200
+    expect names_on_people() == ["Owner", "bob"]
+  })
+}
+
+test "when accepting races the sender's removal, the invitee is either in or gone" {
+  play(() => {
+    ((bob, bob_id), owner) = (invited("bob", :owner), signed_in("owner"))
+    code = send_invitation(bob, "flo", :customer)
+    disabling = Server.people.set_disabled(bob_id, true)
+    succeeded = simulate(only: [], () => {
+      tasks.map_index(2, i => if i == 0 {
+        owner.post_call(disabling).status() == 200
+      } else {
+        link_works(code)
+      })
+    })
+
+    expect succeeded[0] and names_on_people().has("flo") == succeeded[1]
+    if succeeded[1] { expect not signs_in_as_owner("flo") }
   })
 }
 

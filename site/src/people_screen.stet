@@ -15,7 +15,7 @@ view PeopleScreen() at "/people" in Shell {
     <hgroup>
       <h1>"People"</h1>
       <p>
-        "An owner who is disabled can't sign in. A customer can't be disabled or made an owner, so one who joins the business needs another address."
+        "An owner who is disabled can't sign in, and their invitations end. A customer can't be disabled or made an owner, so one who joins the business needs another address."
       </p>
     </hgroup>
     <PeopleTable everyone={@everyone}/>
@@ -62,7 +62,7 @@ view PersonMenu(person: Person) {
 
     is_sure = await dialog.confirm(
       "Make {person.email} a customer?",
-      detail: "This can't be undone. They'll be able to sign in and write reviews, and can't be disabled or made an owner again.",
+      detail: "This can't be undone, and it ends any invitations that they've sent. They'll be able to sign in and write reviews, and can't be disabled or made an owner again.",
       accept: "Demote them",
       is_destructive: true,
     )
