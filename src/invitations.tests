@@ -1,5 +1,7 @@
-import server/scenarios { TestClient, anonymous, checkpoint, kill, start }
+import server/scenarios { TestClient, anonymous, as_user, checkpoint, kill, start, wait }
 import ./account { joined, mailed_code, signed_in }
+import ./feed { story }
+import ./first_word { post_review }
 import ./main { play }
 import ./people { invited }
 import ./reset
@@ -67,5 +69,38 @@ test "an invitation belongs to whoever sent it last, and to nobody once it's acc
     expect signs_in_as_owner("hal") and signs_in_as_owner("ida")
     mails = since.outgoing_calls("MAIL hal@example.com")
     expect mails.map(mail => mail.body.contains("invited to be an owner")) == [true, true]
+  })
+}
+
+test "an ignored invitation ends by itself, and its address can then join as a customer" {
+  play(() => {
+    code = send_invitation(signed_in("owner"), "dee", each(Role.customer, Role.owner))
+    days_down = each(0, 4)
+    wait(24h * 4)
+    kill()
+    wait(24h * days_down)
+    start([])
+    wait(24h * (4 - days_down))
+    expect names_on_people() == ["Owner"] and not link_works(code)
+
+    since = checkpoint()
+    anonymous().send(Server.account.join("Dee R.", "dee@example.com", "a-password", none))
+    joining =
+      Server.account.join("Dee R.", "dee@example.com", "a-password", mailed_code("dee", since))
+    dee = as_user("dee").with_login(anonymous().post_call(joining))
+    expect story(post_review(dee, 1)).customer == "Dee R."
+  })
+}
+
+test "sending an invitation again starts its week afresh, and accepting it ends the wait" {
+  play(() => {
+    _ = send_invitation(signed_in("owner"), "eve", :customer)
+    wait(24h * 6)
+    second = send_invitation(signed_in("owner"), "eve", :customer)
+    wait(24h * 2)
+    expect link_works(second)
+
+    wait(24h * 31)
+    expect signed_in("eve").send(Server.account.my_name()) == "eve"
   })
 }
