@@ -14,25 +14,35 @@ type Name = bob | cy | di
 data Step { by: Name?, act: Act, target: Name }
 type Steps = List<Step> where it.size <= 12
 
-type Act = invite(Role) | withdraw | disable | enable | set_role(Role) | accept | join | restart
+type Act =
+  | invite(Role)
+  | withdraw
+  | disable
+  | enable
+  | set_role(Role)
+  | accept
+  | join
+  | restart
+  | wait_four_days
 
-data PlainInvitation { sender: Name? }
+data PlainInvitation { sender: Name?, days_old: Int = 0 }
 data PlainAccount { role: Role, is_disabled: Bool = false, invitation: PlainInvitation? = none }
 
 // `links` has the codes that each person has been mailed and hasn't tried, oldest first.
 type Model { accounts: Map<Name, PlainAccount> = Map(), links: Map<Name, List<Text>> = Map() }
 
-// These leave a second owner, and an invitation from each of the two.
+// These leave a second owner, and an invitation from each of the two, sent four days apart.
 const opening_steps: List<Step> = [
   Step { by: none, act: :invite(:owner), target: :bob },
   Step { by: none, act: :accept, target: :bob },
   Step { by: :bob, act: :invite(:owner), target: :cy },
+  Step { by: none, act: :wait_four_days, target: :cy },
   Step { by: none, act: :invite(:customer), target: :di },
 ]
 
-// These remove the second owner, if he still is one, and then try every link that's left.
-fn closing_steps(removal: Act) -> List<Step> {
-  var steps: List<Step> = [Step { by: none, act: removal, target: :bob }]
+// These remove the second owner or let a week go by, and then try every link that's left.
+fn closing_steps(ending: Act) -> List<Step> {
+  var steps: List<Step> = [Step { by: none, act: ending, target: :bob }]
   for target in Name.all { steps.push(Step { by: none, act: :accept, target }) }
   steps
 }
@@ -41,7 +51,9 @@ test "the server agrees with a plain list of people" (steps: Steps) with scenari
   set_time_limit(5m)
   play(() => {
     var model = Model {}
-    for step in opening_steps + steps + closing_steps(each(Act.disable, Act.set_role(:customer))) {
+    for step in opening_steps
+        + steps
+        + closing_steps(each(Act.disable, Act.set_role(:customer), Act.wait_four_days)) {
       model.take_step(step)
       model.compare()
     }
@@ -57,6 +69,7 @@ fn Model.take_step(edit self, step: Step) {
       kill()
       start([])
     }
+    :wait_four_days => @let_days_pass(4)
     else => @manage(step)
   }
 }
@@ -96,6 +109,15 @@ fn Model.join(edit self, target: Name) {
   has_joined = post_join(target.name, mailed_code(target.name, since)).status() == 200
   expect has_joined == not @accounts.has(target)
   if has_joined { @accounts[target] = PlainAccount { role: :customer } }
+}
+
+fn Model.let_days_pass(edit self, days: Int) {
+  wait(24h * days)
+  for _, edit account in @accounts {
+    if edit account.invitation is some(invitation) { invitation.days_old += days }
+  }
+
+  @accounts.retain((_, account) => (account.invitation?.days_old else 0) < 7)
 }
 
 fn Model.manage(edit self, step: Step) {
