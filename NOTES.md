@@ -18,6 +18,7 @@ None.
 - An unaccepted invitation can be withdrawn or sent again, but not disabled. Its role changes only by sending it again.
 - An invitation never works after its sender has been disabled or demoted. It ends then: its link fails, it leaves People, and its address is free. Enabling the sender brings none back.
 - An invitation belongs to whoever sent it last.
+- An unaccepted invitation ends by itself, in the same way, a week after it was last sent.
 
 ### Ratings
 - Only the customer can give, change or withdraw their rating.

@@ -6,6 +6,8 @@ There's also a track record of which remedies worked, a list of what waits for e
 
 Only a reviewer's email address is checked, and not that they were a customer. Each address counts as a person, ann+1@example.com included, so anyone with two can be two reviewers, even an owner.
 
+A live invitation holds its address, so that person can join only by accepting it. That lasts a week at most from when it was last sent, though an owner can send it again for another week.
+
 ## Starting it
 
     OWNER_EMAIL=you@example.com OWNER_PASSWORD=a-long-password stet run --watch

@@ -9,6 +9,7 @@ import server/jobs
 import server/mail
 import server/members
 import server/password_reset
+import ./invitations
 import ./mail_settings { Mailer }
 import ./roles { Role }
 
@@ -43,6 +44,7 @@ pub fn send_links<D: members.Database>(database: D) {
   password_reset.send_codes(
     database,
     (member, code) => send_link(mailer, site_url, member, code),
+    invitation_lifetime: invitations.lifetime,
     goes_to_name: true,
   )
 }

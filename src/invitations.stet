@@ -1,18 +1,50 @@
 // How an invitation ends. Stet keeps its link, and an account that holds its address. The State has
 // a row for it too, until it's accepted or ends.
+import error
 import server/backend { Staff, Tx }
+import server/jobs
 import server/members
 import ./state { database, OpenInvitation, State }
 
+pub const lifetime = 24h * 7
+
+pub fn add_upkeep(edit router: backend.Router) {
+  router.background(
+    () => jobs.when_due(database, db => db.invitations.times(it => it.expires), expire)
+  )
+
+  // An expiry is nobody's doing, so it may not remove a name. This change counts as the invitee's.
+  members.on_removed(edit router, database, (db, tx, _) => { db.names.remove(tx.user_id) })
+}
+
 // Its link then fails, it leaves People, and its address is free.
-pub fn withdraw(staff: Staff, edit db: State, edit tx: Tx, id: Str) {
-  members.withdraw_invitation(edit tx, id, members.as_staff(staff), database)
+pub fn end(edit db: State, edit tx: Tx, id: Str, permission: members.Permission) {
+  members.withdraw_invitation(edit tx, id, permission, database)
   db.invitations.remove(id)
-  db.names.remove(id)
+}
+
+fn expire(edit db: State, edit tx: Tx, id: Str) {
+  end(edit db, edit tx, id, members.allowed_by_app())
+}
+
+// This runs in the change that sets someone's password, and does nothing if they had already
+// joined.
+pub fn accept(edit db: State, id: Str, now: Moment) {
+  claim succeeds == ((old db.invitations).row(id) is not some(it) or now < it.expires_at)
+  claim if succeeds { db.invitations.row(id) is none }
+
+  invitation = db.invitations.get(id) else return
+
+  // `expire` can run late, and Stet counts the link's week from when its mail was first tried.
+  if now >= invitation.expires_at {
+    fail error.bad_request("This link has been used or has expired.", code: "bad-link")
+  }
+
+  db.invitations.remove(id)
 }
 
 // Ends each invitation that this owner may have sent.
-pub fn withdraw_all_from(staff: Staff, edit db: State, edit tx: Tx, owner_id: Str) {
+pub fn end_all_from(staff: Staff, edit db: State, edit tx: Tx, owner_id: Str) {
   claim if succeeds { lost_just_those_from(db, old db, owner_id) }
   claim if succeeds {
     every id: Text {
@@ -29,7 +61,7 @@ pub fn withdraw_all_from(staff: Staff, edit db: State, edit tx: Tx, owner_id: St
         == if ids[..done].has(other) { none } else { (old db.invitations).row(other) }
     }
 
-    withdraw(staff, edit db, edit tx, id)
+    end(edit db, edit tx, id, members.as_staff(staff))
   }
 }
 

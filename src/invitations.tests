@@ -1,4 +1,6 @@
-import server/scenarios { TestClient, anonymous, as_user, checkpoint, kill, start, wait }
+import server/scenarios {
+  TestClient, anonymous, as_user, checkpoint, kill, start, stored_rows, wait,
+}
 import ./account { joined, mailed_code, signed_in }
 import ./feed { story }
 import ./first_word { post_review }
@@ -6,6 +8,7 @@ import ./main { play }
 import ./people { invited }
 import ./reset
 import ./roles { Role }
+import ./state { empty_state }
 
 with scenarios
 
@@ -82,6 +85,7 @@ test "an ignored invitation ends by itself, and its address can then join as a c
     start([])
     wait(24h * (4 - days_down))
     expect names_on_people() == ["Owner"] and not link_works(code)
+    expect stored_rows("names").size == 1
 
     since = checkpoint()
     anonymous().send(Server.account.join("Dee R.", "dee@example.com", "a-password", none))
@@ -103,4 +107,13 @@ test "sending an invitation again starts its week afresh, and accepting it ends 
     wait(24h * 31)
     expect signed_in("eve").send(Server.account.my_name()) == "eve"
   })
+}
+
+test "a link is refused from the moment that its week is up, even if nothing has ended it yet" {
+  var db = empty_state()
+  expires_at = Moment.epoch() + lifetime
+  db.invitations.put("dee", OpenInvitation { sender_id: "olga", expires_at })
+  expect accept(edit db, "dee", expires_at) fails _
+  accept(edit db, "dee", expires_at - 1ms)
+  expect not db.invitations.has("dee")
 }

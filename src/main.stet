@@ -11,10 +11,12 @@ import server/config
 import server/earlier_pages
 import server/http
 import server/members
+import server/password_reset
 import server/private_rows
 import server/saved_state
 import ./access
 import ./contacts
+import ./invitations
 import ./people
 import ./privacy  // so that a release proves it
 import ./review_mail
@@ -39,6 +41,10 @@ claim never uses people.list except [people.add_routes]
 // package.stet rules out the other ways to take an account from its customer.
 claim never uses members.disable except [people.set_disabled]
 claim never uses members.set_role except [people.set_role, people.Invitation.save]
+
+// Every invitation gets a sender and an expiry, and only that expiry acts with nobody's permission.
+claim never uses password_reset.invite except [people.Invitation.save]
+claim never uses members.allowed_by_app except [invitations.expire]
 
 fn main() {
   system.private_file_modes()  // so that this machine's other users can't read what it saves

@@ -70,7 +70,7 @@ data Invitation { name: UserName, email: Text, role: Role }
 Invitation is backend.Change {
   fn save(self, staff: Staff, edit db: State, edit tx: Tx) {
     // The State is public, so it gets their name and nothing of their address.
-    spec sent = OpenInvitation { sender_id: staff.id }
+    spec sent = OpenInvitation { sender_id: staff.id, expires_at: old tx.now + 24h * 7 }
     claim db.differs_only_by_inviting(old db, @name, sent)
 
     // It belongs to this owner, whoever sent it before.
@@ -86,14 +86,15 @@ Invitation is backend.Change {
     member = password_reset.invite(edit tx, @email, members.as_staff(staff), database)
     members.set_role(edit tx, member.id, @role.rank(), members.as_staff(staff), database)
     db.names.put(member.id, @name)
-    db.invitations.put(member.id, OpenInvitation { sender_id: staff.id })
+    expires_at = tx.now + invitations.lifetime
+    db.invitations.put(member.id, OpenInvitation { sender_id: staff.id, expires_at })
   }
 }
 
 // Removes someone who hasn't accepted, which ends their link and frees their address.
 export mutation withdraw(staff: Staff, edit db: State, edit tx: Tx, id: Text) {
   _ = access.account_to(:withdraw_invitation, db, tx.members, id)
-  invitations.withdraw(staff, edit db, edit tx, id)
+  invitations.end(edit db, edit tx, id, members.as_staff(staff))
 }
 
 // This can only demote.
@@ -110,7 +111,7 @@ export mutation set_role(staff: Staff, edit db: State, edit tx: Tx, id: Text, ro
   was = access.account_to(if role is :owner { :promote } else { :demote }, db, tx.members, id)
   if was.role is :customer { return }
   members.set_role(edit tx, id, role.rank(), members.as_staff(staff), database)
-  invitations.withdraw_all_from(staff, edit db, edit tx, id)
+  invitations.end_all_from(staff, edit db, edit tx, id)
 
   // Otherwise, disabling them first would be a way to end up with a disabled customer.
   if was.is_disabled {
@@ -139,7 +140,7 @@ export mutation set_disabled(
   if is_disabled {
     _ = access.account_to(:disable, db, tx.members, id)
     members.disable(edit tx, id, members.as_staff(staff), database)
-    invitations.withdraw_all_from(staff, edit db, edit tx, id)
+    invitations.end_all_from(staff, edit db, edit tx, id)
   } else {
     members.enable(edit tx, id, members.as_staff(staff), database)
   }

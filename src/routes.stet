@@ -8,6 +8,7 @@ import ./business
 import ./contacts
 import ./feed
 import ./first_word
+import ./invitations
 import ./people
 import ./reset
 import ./review_mail
@@ -41,6 +42,7 @@ pub fn add(edit router: backend.Router) {
   router.background(() => account_mail.send_codes(database))
   router.background(() => account_mail.send_links(database))
   router.background(() => review_mail.send_notices())
+  invitations.add_upkeep(edit router)
 }
 
 // Says who sent each request.

@@ -54,7 +54,15 @@ pub type ContactDetails = Text where it.char_count() <= 200, "Keep it to 200 cha
 pub data Contact { details: ContactDetails }
 
 // `sender_id` is none if it was sent by a release that didn't save that.
-pub data OpenInvitation { sender_id: Text? }
+pub data OpenInvitation { sender_id: Text?, expires_at: Moment }
+
+pub data InvitationIndexes { expires: store.Due }
+
+pub InvitationIndexes is store.Indexes<Text, OpenInvitation> {
+  fn add_keys(edit self, _id: Text, invitation: OpenInvitation) {
+    @expires.add(invitation.expires_at)
+  }
+}
 
 pub type State {
   pub business: Business = Business {},
@@ -73,7 +81,8 @@ pub type State {
   pub owners_told_at: store.Table<Text, Moment> = store.Table(),
 
   // The invitations that haven't been accepted, by the invitee's id.
-  pub invitations: store.Table<Text, OpenInvitation> = store.Table(),
+  pub invitations: store.Table<Text, OpenInvitation, store.InMemory, InvitationIndexes> =
+    store.Table(),
 }
 
 pub State is store.Tables

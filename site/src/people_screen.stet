@@ -110,7 +110,9 @@ view InvitationForm() {
         </select>
       </label>
     </div>
-    <p class="muted">"An owner can answer reviews, and can demote or disable you."</p>
+    <p class="muted">
+      "An owner can answer reviews, and can demote or disable you. An invitation lasts a week. To send it again or change its role, invite the same address."
+    </p>
     <footer><button class="primary">"Invite"</button></footer>
   </form>
 }
