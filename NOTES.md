@@ -1,7 +1,10 @@
 # Notes
 
 ## Open questions
-None.
+Each says what the app does until the owner decides otherwise.
+
+- **Should an invitation to be an owner still work if it has no known sender?** Its mail didn't say that it was to be an owner, and its sender may have been demoted already. So its link is refused, and tells the person to ask for it again. It stays on People until it's sent again or ends.
+- **Should demoting a disabled owner enable them?** It does, since they're then a customer, whom no owner may keep out. To keep a former owner out, disable them and don't demote them.
 
 ## Rules that always hold
 
@@ -68,5 +71,6 @@ None.
 - The owners are mailed when an unhappy review is written or changed, at most once a day for each customer. So one that's withdrawn and written again that day is only in "To answer". A customer is mailed when they're answered.
 - The number beside "Your reviews" counts answered reviews of 3 stars or fewer that have no second rating.
 - A customer who joins the business needs another address to be an owner.
-- Demoting an owner asks first, since it can't be undone. If they were disabled, it also enables them, since they're now a customer.
+- Demoting an owner asks first, since it can't be undone.
+- An invitation from before senders were saved has no known sender or age. It ends when any owner is disabled or demoted, and at once if one is already disabled. Its week counts from the first start that finds it.
 - If saved data has someone with reviews who is disabled or an owner, they can't rate until an owner enables or demotes them. Their reviews still count, and such an owner can't be disabled.

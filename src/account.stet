@@ -42,6 +42,13 @@ pub fn status(accounts: members.Members, id: Str) -> Status? {
   Status(try accounts.get(id))
 }
 
+// Gives everyone's, with their id.
+pub fn statuses(accounts: members.Members) -> List<(Text, Status)> {
+  claim result == accounts.list().items.map(it => (it.id, Status(it)))
+
+  accounts.list().items.map(member => (copy member.id, Status(member)))
+}
+
 export query my_name(user: User, db: State) -> UserName { name_of(db, user.id) }
 
 // An answered review can't be withdrawn, so this is how a customer takes their name off one.

@@ -4,6 +4,9 @@ import error
 import server/backend { Staff, Tx }
 import server/jobs
 import server/members
+import server/rules
+import ./account { Status }
+import ./roles { Role }
 import ./state { database, OpenInvitation, State }
 
 pub const lifetime = 24h * 7
@@ -29,8 +32,10 @@ fn expire(edit db: State, edit tx: Tx, id: Str) {
 
 // This runs in the change that sets someone's password, and does nothing if they had already
 // joined.
-pub fn accept(edit db: State, id: Str, now: Moment) {
-  claim succeeds == ((old db.invitations).row(id) is not some(it) or now < it.expires_at)
+pub fn accept(edit db: State, id: Str, role: Role, now: Moment) {
+  claim succeeds
+    == ((old db.invitations).row(id) is not some(it)
+      or (now < it.expires_at and (role is :customer or it.sender_id is not none)))
   claim if succeeds { db.invitations.row(id) is none }
 
   invitation = db.invitations.get(id) else return
@@ -38,6 +43,14 @@ pub fn accept(edit db: State, id: Str, now: Moment) {
   // `expire` can run late, and Stet counts the link's week from when its mail was first tried.
   if now >= invitation.expires_at {
     fail error.bad_request("This link has been used or has expired.", code: "bad-link")
+  }
+
+  // Its mail didn't say that it was to be an owner, and its sender may have been demoted already.
+  if role is :owner and invitation.sender_id is none {
+    fail error.bad_request(
+      "This invitation is out of date. Ask an owner to send it again.",
+      code: "bad-link",
+    )
   }
 
   db.invitations.remove(id)
@@ -78,4 +91,21 @@ pub spec fn lost_just_those_from(db: State, was: State, owner_id: Str) -> Bool {
       db.invitations.row(id) is none
     }
   }
+}
+
+// Gives a row to each invitation that an earlier release sent, so that its week starts now.
+pub fn adopt_earlier_ones() {
+  database.change(rules.no_caller(), (db, tx) => {
+    everyone = account.statuses(tx.members)
+
+    // Any of them may be that owner's.
+    has_disabled_owner =
+      everyone.any(((_, it)) => it.role is :owner and it.is_disabled and not it.is_invited)
+    expires_at = tx.now + if has_disabled_owner { 0s } else { lifetime }
+    for (id, status) in everyone {
+      if status.is_invited and not db.invitations.has(id) {
+        db.invitations.insert(id, OpenInvitation { sender_id: none, expires_at })
+      }
+    }
+  })
 }

@@ -113,7 +113,7 @@ test "a link is refused from the moment that its week is up, even if nothing has
   var db = empty_state()
   expires_at = Moment.epoch() + lifetime
   db.invitations.put("dee", OpenInvitation { sender_id: "olga", expires_at })
-  expect accept(edit db, "dee", expires_at) fails _
-  accept(edit db, "dee", expires_at - 1ms)
+  expect accept(edit db, "dee", :customer, expires_at) fails _
+  accept(edit db, "dee", :customer, expires_at - 1ms)
   expect not db.invitations.has("dee")
 }

@@ -22,6 +22,7 @@ import ./privacy  // so that a release proves it
 import ./review_mail
 import ./routes
 import ./state { database }
+import ./account
 
 // Nothing else can look inside a customer's contact details.
 claim never uses private_rows.read_as except [access.contact_details]
@@ -34,7 +35,7 @@ claim never uses contacts.set except [contacts.add_routes]
 
 // Email addresses are kept with the accounts, and not in the State. Only the owners' query lists
 // them, and package.stet says who may look one up.
-claim never uses members.Members.list except [people.list, review_mail.owner_ids]
+claim never uses members.Members.list except [people.list, review_mail.owner_ids, account.statuses]
 claim never uses people.list except [people.add_routes]
 
 // Only these can cost someone their say, and they claim that it's never a customer who has joined.
@@ -56,6 +57,7 @@ fn main() {
     // After a deploy, a returning visitor then downloads only what has changed in the scripts.
     earlier_pages.remember(edit page, database.upload_folder().path)
     people.add_first_owner()
+    invitations.adopt_earlier_ones()
 
     // Up to four cores serve requests. They share what's provided above, and each has its own
     // copy of anything that's created inside this call (stet doc SERVICE.cores).

@@ -4,7 +4,12 @@ import ./account { joined, signed_in }  // so that stet eval has them
 import ./bike_shop { open_bike_shop }   // so that stet eval has it
 
 // Starts the server and runs a scene.
-pub fn play(scene: fn()) {
+pub fn play(scene: fn()) { set_stage(true, scene) }
+
+// Leaves it to the scene to start the server.
+pub fn play_unstarted(scene: fn()) { set_stage(false, scene) }
+
+fn set_stage(autostart: Bool, scene: fn()) {
   settings: [Str] = [
     "OWNER_EMAIL=owner@example.com",
     "OWNER_PASSWORD=a-password",
@@ -13,5 +18,5 @@ pub fn play(scene: fn()) {
     "SITE_URL=https://app.example",
   ]
 
-  scenarios.run(main, settings: settings, scene)
+  scenarios.run(main, autostart: autostart, settings: settings, scene)
 }

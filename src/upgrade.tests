@@ -1,0 +1,143 @@
+// Saved data may hold what an earlier release allowed and this one doesn't. These scenes save such
+// things as that release would have, and then start this one on them.
+import server/members
+import server/password_reset
+import server/private_rows { Private }
+import server/rules
+import server/saved_state { Tx }
+import server/scenarios { Checkpoint, anonymous, checkpoint, kill, main_host, start, wait }
+import server/store
+import ./account { joined, mailed_code, signed_in }
+import ./invitations { link_works, names_on_people, send_invitation, signs_in_as_owner }
+import ./main { play_unstarted }
+import ./people { id_of, invited }
+import ./reset
+import ./roles { Role }
+import ./state { Business, Contact, Review, ReviewIndexes, UserName }
+
+with scenarios
+
+// It has no table of invitations, and none of today's rules.
+type EarlierState {
+  business: Business = Business {},
+  names: store.Table<Text, UserName> = store.Table(),
+  reviews: store.Table<Text, Review, store.InMemory, ReviewIndexes> = store.Table(),
+  contacts: store.Table<Text, Private<Contact>> = store.Table(),
+  owners_told_at: store.Table<Text, Moment> = store.Table(),
+}
+
+EarlierState is store.Tables
+
+EarlierState is saved_state.Stored {
+  keeps_members = true
+  keeps_jobs = true
+
+  fn rules(_before: EarlierState, _after: EarlierState, edit _tx: Tx) {}
+}
+
+const earlier = saved_state.Database<EarlierState>.new()
+
+data EarlierAccount {
+  mailbox: Text,
+  role: Role = :customer,
+  is_invited: Bool = false,
+  is_disabled: Bool = false,
+}
+
+fn invitee(mailbox: Str, role: Role) -> EarlierAccount {
+  EarlierAccount { mailbox, role, is_invited: true }
+}
+
+// The mail to any invitees follows the checkpoint that this returns.
+fn start_on(accounts: [EarlierAccount]) -> Checkpoint {
+  main_host().run_function(() => {
+    with saved_state.Store = earlier.open_in("data", state.store_options) {
+      for account in accounts { account.save() }
+      earlier.close()
+    }
+  })
+
+  since = checkpoint()
+  start([])
+  since
+}
+
+fn EarlierAccount.save(self) {
+  email: Text = "{@mailbox}@example.com"
+  (password, permission) = (members.hash_password("a-password", earlier), members.allowed_by_app())
+  earlier.change(rules.no_caller(), (db, tx) => {
+    id = if @is_invited {
+      copy password_reset.invite(edit tx, email, permission, earlier).id
+    } else {
+      member = members.add_account(edit tx, email, password, earlier)
+      members.confirm_address(edit tx, member.id, email, permission, earlier)
+      copy member.id
+    }
+
+    members.set_role(edit tx, id, @role.rank(), permission, earlier)
+    if @is_disabled { members.disable(edit tx, id, permission, earlier) }
+    db.names.put(id, @mailbox)
+  })
+}
+
+test "an invitation with no known sender works while no owner is removed" {
+  play_unstarted(() => {
+    jo = EarlierAccount { mailbox: "jo", is_disabled: true }
+    hal = EarlierAccount { ..invitee("hal", :owner), is_disabled: true }
+    code = mailed_code("dee", start_on([jo, hal, invitee("dee", :customer)]))
+    owner = signed_in("owner")
+    owner.send(Server.people.set_role(id_of(owner, "jo"), :customer))  // Neither was an owner.
+    wait(24h * 6)
+    expect link_works(code)
+    wait(24h * 2)
+    expect not signs_in_as_owner("dee")
+    expect names_on_people() == ["Owner", "dee", "jo"]
+  })
+}
+
+test "an invitation with no known sender ends when any owner is disabled or demoted" {
+  play_unstarted(() => {
+    code = mailed_code("dee", start_on([invitee("dee", :customer), invitee("hal", :owner)]))
+    (_, bob_id) = invited("bob", :owner)
+    expect names_on_people() == ["Owner", "bob", "dee", "hal"]
+    signed_in("owner").send(
+      each(Server.people.set_disabled(bob_id, true), Server.people.set_role(bob_id, :customer))
+    )
+
+    expect names_on_people() == ["Owner", "bob"] and not link_works(code)
+  })
+}
+
+test "an invitation with no known sender ends at once if an owner is already disabled" {
+  play_unstarted(() => {
+    bob = EarlierAccount { mailbox: "bob", role: :owner, is_disabled: true }
+    _ = start_on([bob, invitee("dee", :customer)])
+    expect names_on_people() == ["Owner", "bob"]
+  })
+}
+
+test "an invitation of unknown age ends a week after the first start, despite a restart" {
+  play_unstarted(() => {
+    _ = start_on([invitee("dee", each(Role.customer, Role.owner))])
+    wait(24h * 4)
+    kill()
+    start([])
+    wait(24h * 3 - 1m)
+    expect names_on_people() == ["Owner", "dee"]
+    wait(2m)
+    expect names_on_people() == ["Owner"]
+    expect joined("dee").send(Server.account.me())?.is_owner == false
+  })
+}
+
+test "an earlier invitation to be an owner has to be sent again, since its mail didn't say so" {
+  play_unstarted(() => {
+    code = mailed_code("hal", start_on([invitee("hal", :owner)]))
+    expect anonymous().send(Server.reset.set_password(code, "a-password")) fails e
+      and e.message == "This invitation is out of date. Ask an owner to send it again."
+    expect anonymous().send(Server.account.sign_in("hal@example.com", "a-password")) fails _
+
+    expect link_works(send_invitation(signed_in("owner"), "hal", :owner))
+    expect signs_in_as_owner("hal")
+  })
+}
