@@ -1,0 +1,91 @@
+import calls { Seen }
+import test_tabs { BrowserTab, css, open_tab }
+import server/scenarios
+import ./account { joined, signed_in }
+import ./answers { fill_in_answer }
+import ./feed { newest_stories, story }
+import ./first_word { FirstWord, fill_in_review, first_word, post_review }
+import ./main { play }
+
+const unseen_texts: List<Text> = [
+  "\u{200e}",
+  "\u{ad}",
+  "\u{34f}",
+  "\u{fe0f}",
+  "\u{3164}",
+  "\u{2800}",
+  " \u{3164}\u{2800}",
+]
+
+// Checks that the form refuses each of those just as it does a space, with `message` at the field.
+fn check_refused(tab: BrowserTab, field: Str, button: Str, message: Str) {
+  was = tab.value(field)
+  for text in [Text(" ")] + unseen_texts {
+    tab.type(field, text)
+    tab.click(button)
+    expect tab.texts(css(".field-error")) == [message]
+    expect tab.attribute(field, "aria-invalid") == "true"
+  }
+
+  tab.type(field, was)
+}
+
+test "invisible text is refused as blank text is, in a review and in an answer"
+    with scenarios, test_tabs {
+  play(() => {
+    ann = joined("ann")
+    id = post_review(ann, 1)
+    (writing, changing) = (ann.open_tab("/write"), ann.open_tab("/reviews/{id}"))
+    fill_in_review(writing)
+    changing.click("Change review")
+    for (tab, button) in [(writing, "Publish review"), (changing, "Save changes")] {
+      check_refused(tab, "What happened?", button, "Write a few words.")
+      check_refused(
+        tab,
+        "What did you come for?",
+        button,
+        "Say what you came for, in up to 80 characters.",
+      )
+    }
+
+    office = signed_in("owner").open_tab("/reviews/{id}")
+    fill_in_answer(office)
+    check_refused(office, "Your words", "Publish answer", "Write a few words.")
+    expect newest_stories().size == 1
+    expect story(id).opening.first.edited_at is none and story(id).answer is none
+  })
+}
+
+test "an invisible name is refused as a blank one is" with scenarios, test_tabs {
+  play(() => {
+    (visitor, owner) = (open_tab("/sign-in"), signed_in("owner"))
+    visitor.click("Create an account")
+    visitor.type("Email", "ann@example.com")
+    visitor.type("Password", "a-password")
+    why = "Enter a name of up to 100 characters."
+    check_refused(visitor, "Name", "Join", why)
+    check_refused(owner.open_tab("/account"), "Name", "Change name", why)
+
+    office = owner.open_tab("/people")
+    office.type("Their email", "bo@example.com")
+    check_refused(office, "Their name", "Invite", why)
+    check_refused(
+      owner.open_tab("/business"),
+      "Name",
+      "Save",
+      "Enter a name of up to 60 characters.",
+    )
+  })
+}
+
+test "words with anything to see in them are saved as they were typed" with scenarios {
+  play(() => {
+    words = each("\u{2764}\u{fe0f}", "好", " \u{200e}ok\u{ad} ")
+    typed = FirstWord { ..first_word(1), subject: words, words }
+    id = joined("ann").send(Server.first_word.write(typed))
+    signed_in("owner").send(Server.answers.send(Seen.of(story(id).opening), :redo, words))
+    told = story(id)
+    expect told.opening.visit.subject == words and told.opening.first.words == words
+    expect told.answer?.words == words
+  })
+}
