@@ -2,6 +2,7 @@
 // is none for a review that's being added, and `now` is none for one that's being removed.
 //
 // None of them may panic, since a rule's proof would then pass over the change that made it.
+import ../share/visible { is_visible }
 import ./state { Review }
 
 // All of a review but its answer is the customer's, so nobody else may add, change or remove it.
@@ -59,4 +60,14 @@ pub fn keeps_answer(was: Review?, now: Review?) -> Bool {
   claim never panics
 
   was?.answer is none or now?.answer == was?.answer
+}
+
+// A second rating needs no words.
+pub fn adds_no_invisible_text(was: Review?, now: Review?) -> Bool {
+  claim never panics
+
+  Review { visit, first, answer, .. } = now else return true
+  (was?.visit.subject == visit.subject or is_visible(visit.subject))
+    and (was?.first.words == first.words or is_visible(first.words))
+    and (answer is not some(given) or was?.answer == given or is_visible(given.words))
 }

@@ -5,6 +5,7 @@ import server/members
 import server/private_rows { Private }
 import server/saved_state
 import server/store
+import ../share/visible { is_visible }
 import ./account
 import ./review_rules
 import ./roles { Role }
@@ -225,6 +226,23 @@ pub State is saved_state.Stored {
       reviews.all_changes(before.reviews, (_, was, now) => review_rules.keeps_answer(was, now)),
     )
     proved require one_chance
+
+    // Text that's already saved isn't tested, so it blocks nothing.
+    names_can_be_seen = tx.keeps_rule(
+      "a new name has something to see in it",
+      (business.name == before.business.name or is_visible(business.name))
+        and names.all_new_values(before.names, name => name, name => is_visible(name)),
+    )
+    proved require names_can_be_seen
+
+    words_can_be_seen = tx.keeps_rule(
+      "the new words of a review or an answer have something to see in them",
+      reviews.all_changes(
+        before.reviews,
+        (_, was, now) => review_rules.adds_no_invisible_text(was, now),
+      ),
+    )
+    proved require words_can_be_seen
   }
 
   fn invariants(before: State, after: State, edit checks: saved_state.Checks) {

@@ -3,7 +3,7 @@
 
 pub fn empty_state() -> State { State {} }
 
-fn rating(stars: Stars) -> Rating { Rating { stars, words: "", given_at: Moment.epoch() } }
+fn rating(stars: Stars) -> Rating { Rating { stars, words: "Hm.", given_at: Moment.epoch() } }
 
 fn answer_by(owner_id: Str, remedy: Remedy = :redo) -> Answer {
   Answer { owner_id, remedy, words: "Sorry.", given_at: Moment.epoch() }
@@ -142,4 +142,18 @@ test "an owner can't wipe out a second rating along with their answer" {
   })
 
   expect reopening == "only the customer can give, change or withdraw their rating"
+}
+
+test "a new name has something to see in it" {
+  rule = "a new name has something to see in it"
+  expect broken_rule("ann", db => db.names.put("ann", "\u{ad}")) == rule
+  expect broken_rule("olga", db => { db.business.name = "\u{ad}" }) == rule
+}
+
+test "the new words of a review or an answer have something to see in them" {
+  rule = "the new words of a review or an answer have something to see in them"
+  answer = Answer { ..answer_by("olga"), words: "\u{ad}" }
+  expect rule_against("ann", "waiting", review => { review.visit.subject = "\u{ad}" }) == rule
+  expect rule_against("ann", "waiting", review => { review.first.words = "\u{ad}" }) == rule
+  expect rule_against("olga", "waiting", review => { review.answer = answer }) == rule
 }

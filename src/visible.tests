@@ -1,6 +1,7 @@
 import calls { Seen }
 import test_tabs { BrowserTab, css, open_tab }
 import server/scenarios
+import ../share/visible { is_visible }
 import ./account { joined, signed_in }
 import ./answers { fill_in_answer }
 import ./feed { newest_stories, story }
@@ -88,4 +89,23 @@ test "words with anything to see in them are saved as they were typed" with scen
     expect told.opening.visit.subject == words and told.opening.first.words == words
     expect told.answer?.words == words
   })
+}
+
+// White_Space, Default_Ignorable_Code_Point and U+2800, as Unicode lists them.
+fn is_listed(code: Int) -> Bool {
+  code is 9..=13 | 0x20 | 0x85 | 0xa0 | 0x1680 | 0x2000..=0x200a | 0x2028 | 0x2029 | 0x202f | 0x205f
+      | 0x3000
+    or code is 0xad | 0x34f | 0x61c | 0x115f | 0x1160 | 0x17b4 | 0x17b5 | 0x180b..=0x180f
+    or code is 0x200b..=0x200f | 0x202a..=0x202e | 0x2060..=0x206f | 0x3164 | 0xfe00..=0xfe0f
+    or code is 0xfeff | 0xffa0 | 0xfff0..=0xfff8 | 0x1bca0..=0x1bca3 | 0x1d173..=0x1d17a
+    or code is 0xe0000..=0xe0fff | 0x2800
+}
+
+test "just the listed characters are invisible, and they include every blank one" {
+  for code in 0..=0x10ffff {
+    c = Char.of(code) else continue
+    text: Text = "{c}"
+    expect is_visible(text) == not is_listed(code)
+    expect not (text.is_blank() and is_visible(text))
+  }
 }
