@@ -60,6 +60,7 @@ Each says what the app does until the owner decides otherwise.
 - A visit has to be from the past year. It can't be on a day that hasn't begun anywhere in the world.
 - A customer can write five reviews in 30 days, not counting any that they withdrew.
 - A review and an answer each need some words, and a second rating doesn't. Each can have 1,000 characters.
+- Wherever blank text is refused, so is text made only of white space, Unicode's default-ignorable characters and U+2800. Text that's already saved stays and blocks nothing, so it can be left as it is while the rest of its form is changed.
 - There's no deadline for an answer or a second rating.
 - A rating that has been changed says when, and its earlier version isn't kept.
 - Averages are shown to one decimal, with a half rounded up. "Up 1.2" is the difference between the two as they're shown.

@@ -1,3 +1,4 @@
+import calls
 import unicode
 
 const braille_blank = '\u{2800}'
@@ -9,4 +10,9 @@ pub fn is_visible(text: Str) -> Bool {
   }
 
   false
+}
+
+// Refuses invisible text at its field, unless it's just what's already `saved` there.
+pub fn check_visible(typed: Str, saved: Str?, field: Str, message: Str) {
+  if saved != typed and not is_visible(typed) { fail calls.invalid(message, field: field) }
 }

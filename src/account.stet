@@ -3,10 +3,11 @@ import calls { Edit }
 import server/backend { Password, Session, User }
 import server/members
 import ../share/joining { anyone_may_join }
+import ../share/visible { check_visible }
 import ./access
 import ./account_mail
 import ./roles { Role }
-import ./state { database, State }
+import ./state { database, NewName, State }
 
 pub type UserName = state.UserName
 
@@ -60,6 +61,7 @@ export mutation rename(user: User, edit db: State, change: Edit<UserName>) -> Us
   }
 
   name = change.over(name_of(db, user.id))
+  check_visible(name, db.names.get(user.id), "change", "Enter a name of up to 100 characters.")
   db.names.put(user.id, name)
   name
 }
@@ -78,7 +80,7 @@ export query me(user: User?, db: State) -> Me? by anyone {
 // save rows.
 export mutation join(
   edit session: Session,
-  name: UserName,
+  name: NewName,
   email: Text,
   password: Password,
   code: Text?,

@@ -4,7 +4,7 @@ import server/backend { Tx, User }
 import ./access
 import ./feed { Opening }
 import ./review_mail
-import ./state { Answer, Remedy, Review, SomeWords, State }
+import ./state { Answer, NewWords, Remedy, Review, State }
 
 // An answer fixes the first rating, so it's refused if the owner hasn't seen the latest one.
 export mutation send(
@@ -13,7 +13,7 @@ export mutation send(
   edit tx: Tx,
   seen: Seen<Opening>,
   remedy: Remedy,
-  words: SomeWords,
+  words: NewWords,
 ) {
   // An owner who may answer is refused just when the review isn't as they saw it. This compares
   // the saved parts, so it would notice if an Opening left one out.

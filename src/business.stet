@@ -1,6 +1,7 @@
 // How the business describes itself.
 import calls { Edit }
 import server/backend { Staff }
+import ../share/visible { check_visible }
 import ./state { About, Business, BusinessName, State }
 
 pub data Profile { name: BusinessName, about: About }
@@ -11,6 +12,7 @@ export query profile(db: State) -> Profile by anyone { Profile(db.business) }
 
 export mutation describe(_: Staff, edit db: State, change: Edit<Profile>) -> Profile {
   typed = change.over(Profile(db.business))
+  check_visible(typed.name, db.business.name, "name", "Enter a name of up to 60 characters.")
   db.business = Business { name: typed.name, about: typed.about }
   typed
 }

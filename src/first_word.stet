@@ -2,6 +2,7 @@
 import calls { Edit, Seen }
 import time
 import server/backend { Now, Tx, User }
+import ../share/visible { check_visible, is_visible }
 import ./access
 import ./account
 import ./feed { Opening }
@@ -26,6 +27,16 @@ fn FirstWord.new(review: Review) -> FirstWord {
 
 fn FirstWord.visit(self) -> Visit { Visit { subject: @subject, day: @day } }
 
+fn FirstWord.check_text(self, saved: Review?) {
+  check_visible(
+    @subject,
+    saved?.visit.subject,
+    "subject",
+    "Say what you came for, in up to 80 characters.",
+  )
+  check_visible(@words, saved?.first.words, "words", "Write a few words.")
+}
+
 // Says why the user can't write a review just now, so that they're told before they type one.
 export query obstacle(user: User, db: State, now: Now) -> Text? {
   // It goes by nothing but the user's role and their own reviews, just as `write` does.
@@ -47,6 +58,8 @@ export mutation write(user: User, edit db: State, edit tx: Tx, typed: FirstWord)
   claim succeeds
     == (not access.is_owner(user)
       and not account.is_owner_now(old tx.members, user.id)
+      and is_visible(typed.subject)
+      and is_visible(typed.words)
       and has_room(old db, user, old tx.now)
       and is_open_day(old db, user, typed.day, old tx.now))
 
@@ -66,6 +79,7 @@ export mutation write(user: User, edit db: State, edit tx: Tx, typed: FirstWord)
 
   access.check_may_still_rate(tx.members, user)
   check_may_write(db, user, tx.now)
+  typed.check_text(none)
   check_day(db, user, typed.day, tx.now)
 
   id = tx.new_id()
@@ -86,6 +100,8 @@ export mutation revise(
   claim succeeds
     == (access.review_to(:revise, old db, user, id) returns was
       and change.over(FirstWord(was)) returns wanted
+      and (wanted.subject == was.visit.subject or is_visible(wanted.subject))
+      and (wanted.words == was.first.words or is_visible(wanted.words))
       and (wanted.day == was.visit.day or is_open_day(old db, user, wanted.day, old tx.now)))
 
   // What was typed is saved on this review and no other. If that's a change, the rating says when.
@@ -104,6 +120,7 @@ export mutation revise(
   review = access.review_to(:revise, db, user, id)
   typed = change.over(FirstWord(review))
   if typed == FirstWord(review) { return typed }
+  typed.check_text(review)
   if typed.day != review.visit.day { check_day(db, user, typed.day, tx.now) }
 
   first = Rating { ..review.first, stars: typed.stars, words: typed.words, edited_at: tx.now }

@@ -9,7 +9,8 @@ import ./first_word { FirstWord, first_word, withdrawing }
 import ./main { play }
 import ./scoreboard
 import ./second_word { SecondWord }
-import ./state { Remedy, SomeWords, Stars }
+import ./state { NewWords, Remedy, SomeWords, Stars }
+import ./visible { is_listed }
 
 type Person = ann | bo | owner
 type Day = Int where 1 <= it <= 6  // of February
@@ -42,6 +43,8 @@ const opening_steps: List<Step> = [
   Step { person: :ann, act: :write(1, 1), pick: 0, words: " They <b>squeak</b>.\n\"Loudly\" 🚲 " },
   Step { person: :bo, act: :write(2, 1), pick: 0, words: "Late." },
   Step { person: :ann, act: :write(4, 2), pick: 0, words: "Better." },
+  Step { person: :ann, act: :write(4, 3), pick: 0, words: "\u{200e}" },
+  Step { person: :ann, act: :revise(4, 2), pick: 2, words: " \u{3164}\u{2800}" },
   Step { person: :owner, act: :answer(:redo), pick: 0, words: "Bring it back." },
   Step { person: :owner, act: :answer(:refund), pick: 1, words: "It's on us." },
   Step { person: :ann, act: :rate_again(5), pick: 0, words: "Silent." },
@@ -57,6 +60,14 @@ test "the server agrees with a plain list of reviews" (steps: Steps) with scenar
       model.compare_averages()
     }
   })
+}
+
+fn is_unseen(words: Str) -> Bool {
+  for c in words.chars {
+    if not is_listed(Int(c)) { return false }
+  }
+
+  true
 }
 
 fn Step.first_word(self, stars: Stars, day: Day) -> FirstWord {
@@ -76,8 +87,10 @@ fn Model.take_step(edit self, step: Step) {
 
 fn Model.write(edit self, customer: Person, first: FirstWord) {
   theirs = @reviews.filter(it => it.customer == customer)
-  is_allowed =
-    customer is not :owner and theirs.size < 5 and theirs.all(it => it.first.day != first.day)
+  is_allowed = customer is not :owner
+    and theirs.size < 5
+    and theirs.all(it => it.first.day != first.day)
+    and not is_unseen(first.words)
   id = @clients[Int(customer)].send(Server.first_word.write(first)) catch refusal {
     expect not is_allowed and refusal.kind is :invalid | :forbidden
     return
@@ -98,7 +111,15 @@ fn Model.change(edit self, at: Int, step: Step) {
       )
       status =
         client.post_call(Server.first_word.revise(was.id, Edit.of(was.first, first))).status()
-      expect status == if not is_theirs or is_answered { 403 } else if is_taken { 400 } else { 200 }
+      expect status
+        == if not is_theirs or is_answered {
+          403
+        } else if is_taken or is_unseen(first.words) {
+          400
+        } else {
+          200
+        }
+
       if status == 200 { @reviews[at].first = first }
     }
     :withdraw => {
@@ -107,6 +128,9 @@ fn Model.change(edit self, at: Int, step: Step) {
       if status == 200 { @reviews.remove(at) }
     }
     :answer(remedy) => {
+      // No call can be made with words that don't fit their type.
+      expect (NewWords.of(step.words) is none) == is_unseen(step.words)
+      if is_unseen(step.words) { return }
       status = client.post_call(
         Server.answers.send(Seen.of(story(was.id).opening), remedy, step.words)
       ).status()

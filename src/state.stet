@@ -28,6 +28,11 @@ pub type Subject = Text
   where not it.is_blank() and it.char_count() <= 80,
     "Say what you came for, in up to 80 characters."
 
+// Saved text may be invisible, so the types above allow that, and so does an Edit of one. These are
+// for forms that don't start from saved text. The others' mutations call `check_visible`.
+pub type NewName = UserName where is_visible(it), "Enter a name of up to 100 characters."
+pub type NewWords = Words where is_visible(it), "Write a few words."
+
 pub data Visit { subject: Subject, day: time.Date }
 pub data Rating { stars: Stars, words: Words, given_at: Moment, edited_at: Moment? = none }
 

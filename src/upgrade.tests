@@ -1,5 +1,7 @@
 // Saved data may hold what an earlier release allowed and this one doesn't. These scenes save such
 // things as that release would have, and then start this one on them.
+import test_tabs { css, open_tab }
+import time
 import server/members
 import server/password_reset
 import server/private_rows { Private }
@@ -8,12 +10,15 @@ import server/saved_state { Tx }
 import server/scenarios { Checkpoint, anonymous, checkpoint, kill, main_host, start, wait }
 import server/store
 import ./account { joined, mailed_code, signed_in }
+import ./answers { answering }
+import ./feed { newest_stories }
 import ./invitations { link_works, names_on_people, send_invitation, signs_in_as_owner }
 import ./main { play_unstarted }
-import ./people { id_of, invited }
+import ./people { choose, id_of, invited, offers }
 import ./reset
 import ./roles { Role }
-import ./state { Business, Contact, Review, ReviewIndexes, UserName }
+import ./second_word { rating_again }
+import ./state { Business, Contact, Rating, Review, ReviewIndexes, Subject, UserName, Visit }
 
 with scenarios
 
@@ -42,6 +47,8 @@ data EarlierAccount {
   role: Role = :customer,
   is_invited: Bool = false,
   is_disabled: Bool = false,
+  name: UserName? = none,        // if it isn't their mailbox
+  review_text: Subject? = none,  // both the subject and the words of a review with 2 stars
 }
 
 fn invitee(mailbox: Str, role: Role) -> EarlierAccount {
@@ -49,10 +56,11 @@ fn invitee(mailbox: Str, role: Role) -> EarlierAccount {
 }
 
 // The mail to any invitees follows the checkpoint that this returns.
-fn start_on(accounts: [EarlierAccount]) -> Checkpoint {
+fn start_on(accounts: [EarlierAccount], business: Business = Business {}) -> Checkpoint {
   main_host().run_function(() => {
     with saved_state.Store = earlier.open_in("data", state.store_options) {
       for account in accounts { account.save() }
+      earlier.change(rules.no_caller(), (db, _) => { db.business = business })
       earlier.close()
     }
   })
@@ -76,7 +84,12 @@ fn EarlierAccount.save(self) {
 
     members.set_role(edit tx, id, @role.rank(), permission, earlier)
     if @is_disabled { members.disable(edit tx, id, permission, earlier) }
-    db.names.put(id, @mailbox)
+    db.names.put(id, @name else @mailbox)
+    if @review_text is some(text) {
+      visit = Visit { subject: text, day: time.date(tx.now) }
+      first = Rating { stars: 2, words: text, given_at: tx.now }
+      db.reviews.insert(tx.new_id(), Review { customer_id: id, visit, first })
+    }
   })
 }
 
@@ -139,5 +152,76 @@ test "an earlier invitation to be an owner has to be sent again, since its mail 
 
     expect link_works(send_invitation(signed_in("owner"), "hal", :owner))
     expect signs_in_as_owner("hal")
+  })
+}
+
+const unseen_ann = EarlierAccount { mailbox: "ann", name: "\u{3164}", review_text: "\u{200e}" }
+
+fn figures() -> List<Text> { open_tab("/").texts(css(".figure")) }
+
+test "a review that's all invisible text still counts, and can be answered and rated again"
+    with test_tabs {
+  play_unstarted(() => {
+    _ = start_on([unseen_ann])
+    was = copy newest_stories()[0]
+    expect was.customer == "\u{3164}" and was.opening.first.words == "\u{200e}"
+    expect figures() == ["2.0", "2.0", "0 of 1"]
+
+    signed_in("owner").send(answering(was.opening.id))
+    signed_in("ann").send(rating_again(was.opening.id, 5))
+    expect figures() == ["2.0", "5.0", "1 of 1"] and newest_stories()[0].opening == was.opening
+  })
+}
+
+test "saved invisible text can be left as it is, or replaced" with test_tabs {
+  play_unstarted(() => {
+    _ = start_on([unseen_ann], business: Business { name: "\u{2800}" })
+    tab = signed_in("ann").open_tab("/reviews/{newest_stories()[0].opening.id}")
+    tab.click("Change review")
+    tab.click("1 star")
+    tab.click("Save changes")
+    expect newest_stories()[0].opening.first.stars == 1
+    tab.click("Change review")
+    tab.type("What happened?", "They squeak.")
+    tab.click("Save changes")
+    tab.visit("/account")
+    tab.type("Name", "Ann")
+    tab.click("Change name")
+    expect newest_stories()[0].opening.first.words == "They squeak."
+    expect newest_stories()[0].customer == "Ann"
+
+    office = signed_in("owner").open_tab("/business")
+    office.type("What you do", "Bicycle repairs.")
+    office.click("Save")
+    expect open_tab("/").is_visible("Bicycle repairs.")
+  })
+}
+
+test "a customer who was disabled can be enabled, and then can't be disabled again" with test_tabs {
+  play_unstarted(() => {
+    _ = start_on([EarlierAccount { mailbox: "jo", is_disabled: true }])
+    owner = signed_in("owner")
+    office = owner.open_tab("/people")
+    expect offers(office, "jo") == ["Enable"]
+    choose(office, "jo", "Enable")
+    expect signed_in("jo").send(Server.account.my_name()) == "jo"
+
+    expect offers(office, "jo").is_empty()
+    expect owner.send(Server.people.set_disabled(id_of(owner, "jo"), true)) fails e
+      and e.kind is :forbidden
+  })
+}
+
+test "an owner who has a review can't be disabled, and can rate again once demoted" with test_tabs {
+  play_unstarted(() => {
+    _ = start_on([EarlierAccount { mailbox: "cy", role: :owner, review_text: "Late." }])
+    (owner, id) = (signed_in("owner"), copy newest_stories()[0].opening.id)
+    expect offers(owner.open_tab("/people"), "cy") == ["Make customer"]
+    expect owner.send(Server.people.set_disabled(id_of(owner, "cy"), true)) fails e
+      and e.kind is :forbidden
+
+    owner.send(Server.people.set_role(id_of(owner, "cy"), :customer))
+    owner.send(answering(id))
+    signed_in("cy").send(rating_again(id, 1))
   })
 }

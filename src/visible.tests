@@ -92,7 +92,7 @@ test "words with anything to see in them are saved as they were typed" with scen
 }
 
 // White_Space, Default_Ignorable_Code_Point and U+2800, as Unicode lists them.
-fn is_listed(code: Int) -> Bool {
+pub fn is_listed(code: Int) -> Bool {
   code is 9..=13 | 0x20 | 0x85 | 0xa0 | 0x1680 | 0x2000..=0x200a | 0x2028 | 0x2029 | 0x202f | 0x205f
       | 0x3000
     or code is 0xad | 0x34f | 0x61c | 0x115f | 0x1160 | 0x17b4 | 0x17b5 | 0x180b..=0x180f

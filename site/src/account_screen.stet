@@ -1,6 +1,7 @@
 // A user's own account.
 import editing { Draft }
 import widgets/toasts
+import ../../share/visible { is_visible }
 import ../../src/account { UserName }
 import ./layout { Field, Shell }
 
@@ -18,6 +19,13 @@ view AccountScreen() at "/account" in Shell {
 view NameForm(name: UserName) {
   var draft = Draft.of(name)
 
+  // The server refuses this too, but can't point at the field of a draft that isn't a record.
+  live problem = if @draft.text() != name and not is_visible(@draft.text()) {
+    "Enter a name of up to 100 characters."
+  } else {
+    ""
+  }
+
   <form
     class="card"
     edits={edit @draft}
@@ -27,7 +35,7 @@ view NameForm(name: UserName) {
       toasts.show("Your name has been changed.", kind: :success)
     }
   >
-    <Field label="Name" value={edit @draft} required autocomplete="name"/>
+    <Field label="Name" value={edit @draft} form-problem={@problem} required autocomplete="name"/>
     <p class="muted">"This is shown with all of your reviews. Initials will do."</p>
     <footer><button>"Change name"</button></footer>
   </form>

@@ -4,13 +4,13 @@ import widgets/dialog
 import widgets/toasts
 import ../../src/answers
 import ../../src/feed { Opening }
-import ../../src/state { Remedy, SomeWords }
+import ../../src/state { NewWords, Remedy }
 import ./wording
 
 pub view AnswerForm(customer: Str, opening: Opening) {
   live decision = calls.deciding_on(opening)
 
-  action publish(remedy: Remedy, words: SomeWords) {
+  action publish(remedy: Remedy, words: NewWords) {
     skip if running
 
     is_sure = await dialog.confirm(

@@ -3,6 +3,7 @@ import calls
 import router
 import ../../share/joining { anyone_may_join }
 import ../../src/account
+import ../../src/state { NewName }
 import ./layout { Field, Layout }
 
 // Anything else in a link is ignored, since text such as ".." can't be part of an address.
@@ -57,7 +58,7 @@ pub view SignInForm() {
 view JoinForm() {
   var needs_code = false
 
-  action join(name: account.UserName, email: Text, password: Text, code: Text?) {
+  action join(name: NewName, email: Text, password: Text, code: Text?) {
     skip if running
 
     await Server.account.join(name, email, password, code) catch error {
