@@ -3,6 +3,7 @@ import server/scenarios
 import ./account { joined, signed_in }
 import ./answers { fill_in_answer }
 import ./bike_shop { open_bike_shop }
+import ./first_word { post_review }
 import ./main { play }
 
 with scenarios, test_tabs
@@ -23,6 +24,15 @@ test "the owner works through the unanswered reviews, the unhappiest first" {
     office.back()
     expect office.texts(css(".row-link")) == ["Child's seat", "Bike fitting"]
     expect office.texts(css("nav .badge")) == ["2"]
+  })
+}
+
+test "equally unhappy reviews are listed oldest first, and no heading shows a digit" {
+  play(() => {
+    for (name, stars) in [("ann", 3), ("cy", 1), ("bo", 1)] { _ = post_review(joined(name), stars) }
+    office = signed_in("owner").open_tab("/to-answer")
+    expect office.texts(css("tbody td:nth-child(3)")) == ["cy", "bo", "ann"]
+    expect office.texts(css("thead th")) == ["Review", "Rating", "Customer", "Written"]
   })
 }
 
