@@ -18,6 +18,7 @@ pub data WaitingReview {
 
 pub WaitingReview is fields.Fields
 
+// Gives the oldest first.
 export query to_answer(user: User, db: State) -> List<WaitingReview> {
   claim succeeds == access.is_owner(user)
 

@@ -34,7 +34,9 @@ view WaitingTable(waiting: List<WaitingReview>) {
     data_table.column("customer", "Customer"),
     data_table.column("written_at", "Written"),
   ]
-  live table = data_table.table(waiting, it => it.id, @columns, default_sort: "stars,written_at")
+
+  // Ties stay as they came, which is oldest first. A second sort would number the headings.
+  live table = data_table.table(waiting, it => it.id, @columns, default_sort: "stars")
 
   <data_table.Table table={@table} label="Reviews to answer">
     view cell(review, field) {
