@@ -6,10 +6,8 @@ import ./bike_shop { open_bike_shop }   // so that stet eval has it
 // Starts the server and runs a scene.
 pub fn play(scene: fn()) { set_stage(true, scene) }
 
-// Leaves it to the scene to start the server.
-pub fn play_unstarted(scene: fn()) { set_stage(false, scene) }
-
-fn set_stage(autostart: Bool, scene: fn()) {
+// Without `autostart`, the scene starts the server itself.
+pub fn set_stage(autostart: Bool, scene: fn()) {
   settings: [Str] = [
     "OWNER_EMAIL=owner@example.com",
     "OWNER_PASSWORD=a-password",

@@ -13,7 +13,7 @@ import ./account { joined, mailed_code, signed_in }
 import ./answers { answering }
 import ./feed { newest_stories }
 import ./invitations { link_works, names_on_people, send_invitation, signs_in_as_owner }
-import ./main { play_unstarted }
+import ./main { set_stage }
 import ./people { choose, id_of, invited, offers }
 import ./reset
 import ./roles { Role }
@@ -21,6 +21,8 @@ import ./second_word { rating_again }
 import ./state { Business, Contact, Rating, Review, ReviewIndexes, Subject, UserName, Visit }
 
 with scenarios
+
+fn play_unstarted(scene: fn()) { set_stage(false, scene) }
 
 // It has no table of invitations, and none of today's rules.
 type EarlierState {
