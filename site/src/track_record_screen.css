@@ -1,5 +1,5 @@
 .charts, .method { display: grid; grid-template-columns: repeat(auto-fit, minmax(min(17rem, 100%), 1fr)); gap: 1rem }
-.method { grid-template-columns: repeat(auto-fit, minmax(min(22rem, 100%), 1fr)); gap: 1rem 2.5rem }
+.method { grid-template-columns: repeat(auto-fit, minmax(min(26rem, 100%), 1fr)); gap: 1rem 2.5rem }
 .method h3 { font-size: 1.15rem }
 .method p { margin: 0.25rem 0 0; color: var(--muted-foreground) }
 
