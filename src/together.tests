@@ -1,7 +1,7 @@
 // What happens between people: races, screens that are out of date, lost replies and crashes.
 import tasks
 import test_tabs { css, open_tab }
-import server/scenarios { anonymous, becomes_true, kill, start, wait }
+import server/scenarios { anonymous, becomes_true, checkpoint, kill, start, wait }
 import ./account { joined, signed_in }
 import ./answers { answering, fill_in_answer }
 import ./feed { newest_stories, story }
@@ -9,6 +9,7 @@ import ./first_word { fill_in_review, first_word, post_review, revising, withdra
 import ./invitations { link_works, names_on_people, send_invitation, signs_in_as_owner }
 import ./main { play }
 import ./people { invited }
+import ./roles { Role }
 import ./scoreboard
 import ./second_word { rating_again }
 import ./state { Remedy }
@@ -101,6 +102,23 @@ test "when accepting races the sender's removal, the invitee is either in or gon
 
     expect succeeded[0] and names_on_people().has("flo") == succeeded[1]
     if succeeded[1] { expect not signs_in_as_owner("flo") }
+  })
+}
+
+test "when two invitations race, the link that works gives the role that its mail said" {
+  play(() => {
+    (owner, since) = (signed_in("owner"), checkpoint())
+    _ = simulate(only: [], () => {
+      tasks.map_index(
+        2,
+        i => owner.post_call(Server.people.invite("dee", "dee@example.com", Role.all[i])),
+      )
+    })
+
+    wait(1m)
+    mails = since.outgoing_calls("MAIL dee@example.com").map(mail => copy mail.body)
+    working = mails.filter(mail => link_works(mail.lines()[0].cut('#').1 else ""))
+    expect working.map(mail => mail.contains("to be an owner")) == [signs_in_as_owner("dee")]
   })
 }
 

@@ -1,6 +1,7 @@
 #!/usr/bin/env node
 // Starts the built server with no settings, and then again with an owner. It fills that one with
 // the longest reviews that are allowed, from several customers at once, and reads the figures back.
+// Last, it disables an owner who has sent many invitations.
 import assert from "node:assert/strict"
 import { spawn } from "node:child_process"
 import { once } from "node:events"
@@ -8,6 +9,7 @@ import { setTimeout as sleep } from "node:timers/promises"
 
 const customers = 200
 const reviewsEach = 5
+const invitations = 1000
 const longest = "🚲".repeat(1000)
 const password = "a-long-password"
 
@@ -103,4 +105,22 @@ await withServer(settings, async () => {
   }
   console.timeEnd("every page")
   assert.deepEqual(listed, written.toSorted().reverse())
+
+  const [partner, email] = [person(), "partner@example.com"]
+  await owner("people/invite", { name: "Partner", email, role: "owner" })
+  const [, code] = await logged(/\/reset#([\w-]+)/)
+  await visitor("reset/set_password", { code, password })
+  await partner("account/sign_in", { email, password })
+  const name = "\u200e".repeat(99) + "🚲"
+  for (let number = 0; number < invitations; number++) {
+    await partner("people/invite", { name, email: `i${number}@example.com`, role: "owner" })
+  }
+
+  const everyone = await owner("people/list")
+  assert.equal(everyone.length, customers + 2 + invitations)
+  const { id } = everyone.find(it => it.email === email)
+  console.time("disabling")
+  await owner("people/set_disabled", { id, is_disabled: true })
+  console.timeEnd("disabling")
+  assert.equal((await owner("people/list")).length, customers + 2)
 })
