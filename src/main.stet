@@ -15,6 +15,7 @@ import server/password_reset
 import server/private_rows
 import server/saved_state
 import ./access
+import ./account
 import ./contacts
 import ./invitations
 import ./people
@@ -22,7 +23,6 @@ import ./privacy  // so that a release proves it
 import ./review_mail
 import ./routes
 import ./state { database }
-import ./account
 
 // Nothing else can look inside a customer's contact details.
 claim never uses private_rows.read_as except [access.contact_details]

@@ -106,6 +106,7 @@ export mutation set_role(staff: Staff, edit db: State, edit tx: Tx, id: Text, ro
 
   claim if succeeds and account.is_owner_now(old tx.members, id) {
     invitations.lost_just_those_from(db, old db, id)
+      and invitations.end_all_from(owner_id: id) returned _
   }
 
   was = access.account_to(if role is :owner { :promote } else { :demote }, db, tx.members, id)
@@ -135,7 +136,10 @@ export mutation set_disabled(
       and wrote_no_review(old db, member_id)
   }
 
-  claim if succeeds and is_disabled { invitations.lost_just_those_from(db, old db, id) }
+  claim if succeeds and is_disabled {
+    invitations.lost_just_those_from(db, old db, id)
+      and invitations.end_all_from(owner_id: id) returned _
+  }
 
   if is_disabled {
     _ = access.account_to(:disable, db, tx.members, id)
