@@ -49,6 +49,9 @@ Each says what the app does until the owner decides otherwise.
 - The contact details that go with a review are seen only by its customer and the owners, and only the customer can change them.
 - Only owners see email addresses.
 
+### Saved data
+- What an earlier release saved still opens, with every review and figure as before.
+
 ### How sure the owner needs to be
 - Tests are enough for email privacy, for what a search matches and for the rows of "To answer".
 
@@ -73,5 +76,5 @@ Each says what the app does until the owner decides otherwise.
 - The number beside "Your reviews" counts answered reviews of 3 stars or fewer that have no second rating.
 - A customer who joins the business needs another address to be an owner.
 - Demoting an owner asks first, since it can't be undone.
-- An invitation from before senders were saved has no known sender or age. It ends when any owner is disabled or demoted, and at once if one is already disabled. Its week counts from the first start that finds it.
+- An invitation from before senders were saved has no known sender or age. It ends when any owner is disabled or demoted, and at once if one is already disabled. A demotion from before then left no trace, so it ends none. The week counts from the first start that finds it.
 - If saved data has someone with reviews who is disabled or an owner, they can't rate until an owner enables or demotes them. Their reviews still count, and such an owner can't be disabled.

@@ -25,7 +25,9 @@ Start reading at src/state.stet, which has the data and the rules, and src/acces
 - Once the owner has answered, the first rating, its words and its visit are fixed, and the review stays.
 - Only an owner can answer, and never their own review. An answer is never changed or removed.
 - A second rating isn't taken away.
-- Nobody who has a review is disabled or made an owner, either of which would stop them from rating.
+- No customer who has joined is disabled or made an owner, either of which would stop them from rating. Nor is an invitee disabled, or anyone who has a review.
+- An invitee's role changes only as they're sent a new invitation.
+- Every new name, subject, first review and answer has something to see in it. Which characters count as invisible is tested, for every one in Unicode.
 - Only the customer can change a review's contact details, and they go when it does.
 - Only an owner can describe the business, or set someone else's name.
 
@@ -34,6 +36,10 @@ Start reading at src/state.stet, which has the data and the rules, and src/acces
 - An answer is to the review as the owner saw it. If its visit or first rating has changed since, the answer is refused.
 - Contact details are saved as typed, or erased by a blank, and that changes nothing else.
 - Each of those is accepted exactly when NOTES.md allows it, including its limits on dates, on pace and of one review for each day. A full disk can still refuse it.
+
+**Invitations.**
+- Each is saved with whoever sent it last, and with an expiry a week later. The step that accepts one refuses it from then on.
+- Disabling or demoting an owner withdraws every saved invitation of theirs, and every one with no known sender. Those of other owners stay saved.
 
 **What's read.** These and the figures hold for any reviews at all:
 - Anyone can fetch any review. Its three parts, its visit and its customer's name are the saved ones, by itself, in the public list and in "Your reviews".
@@ -53,18 +59,20 @@ Start reading at src/state.stet, which has the data and the rules, and src/acces
 
 **Privacy.**
 - A review's contact details, and whether it has any, make no difference to a reply or a refusal to anyone but its customer and the owners. src/privacy.stet proves that of the queries that it lists, and of the one mutation that can read them. The compiler keeps every other export and the mail from reading them.
-- Joining and inviting put just the person's name in the data that visitors read, and nothing of their address.
+- Joining and inviting put nothing of the person's address in the data that visitors read. They save just the name, and an invitation's sender and expiry.
 
-The proofs stop at the server's exports, so they don't cover the page, or how a call is sent. They say nothing of a call that panics, or of timing, such as when an open page refreshes. They take on trust Stet's store and sign-in, including that only an invitation that hasn't been accepted can be withdrawn, and that later ids sort after earlier ones.
+The proofs stop at the server's exports, so they don't cover the page, or how a call is sent. They say nothing of a call that panics, or of timing, such as when an open page refreshes. They take on trust Stet's store and sign-in, including that only an invitation that hasn't been accepted can be withdrawn or sent again, that either ends its link, and that later ids sort after earlier ones.
 
 ## What's checked or only tested
 Three rules are also checked on every save, whichever mutation makes it: a second rating needs an answer, a customer has one review for each day, and only they can change the name on their reviews.
 
 That only owners see email addresses isn't proved in full. The compiler checks that only the owners' list of people, the mail, and the files for signing in can read one. That the list is refused to a customer, and that joining, signing in and resetting a password give no address away, are only tested, by playing a scene with two different addresses.
 
-The rest is only tested. That's all that the page shows and sends, mail, accounts, and what happens with old screens, odd links, races, lost replies and crashes. src/model.tests takes random steps on the whole server, and compares it with a plain list of reviews. The access test notes that it can't trace first_word/obstacle, whose replies have no names in them. That query is proved instead.
+The rest is only tested. That's all that the page shows and sends, mail and its words, the rest of accounts, an expired invitation's freeing its address, and what happens with old screens, odd links, races, lost replies and crashes. src/model.tests and src/people_model.tests take random steps on the whole server, and compare it with plain lists of reviews and of people. src/upgrade.tests starts it on data that only an earlier release could save, such as invitations with no sender.
 
-The figures and the search read every review. test/full_size.mjs runs the built server with 1,000 of the longest, where they took about 15 ms and 60 ms, and pages through them all.
+The access test notes that it can't trace first_word/obstacle, whose replies have no names in them. That query is proved instead. It also notes that people/set_role never made an owner, which is the rule.
+
+The figures and the search read every review. test/full_size.mjs runs the built server with 1,000 of the longest, where they took about 15 ms and 60 ms, and pages through them all. It also disables an owner who has sent 1,000 invitations, which took about 15 ms.
 
 ## Stet's parts
 The page uses the starter's look, data_table, dialog, toasts, tabs, menus, relative_time, avatar and icons. It leaves out tooltips, since what a figure means is written beside it, where a phone shows it too. The stars and the bars are drawn by hand, since there's no part for them.
