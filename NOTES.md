@@ -3,17 +3,17 @@
 ## Open questions
 Each says what the app does until the owner decides otherwise.
 
-- **Should an invitation to be an owner still work if it has no known sender?** Its mail didn't say that it was to be an owner, and its sender may have been demoted already. So its link is refused, and tells the person to ask for it again. It stays on People until it's sent again or ends.
-- **Should demoting a disabled owner enable them?** It does, since they're then a customer, whom no owner may keep out. To keep a former owner out, disable them and don't demote them.
+- **May an owner report on a promise that was made on their own review?** Only old data has such a review. They can't until they're demoted, since nothing that an owner does may make a promise Kept or Declined. It's on their "To put right" while it's owed, for another owner to mark.
+- **Should a mark count if its owner hadn't seen the mark before it?** Say two owners mark at once, and the customer's "Not received" arrives between them. The second mark is refused, or it would take the promise off the list with nothing more done. That owner can look, and mark it again.
 
 ## Rules that always hold
 
 ### Who may see and do what
 | | May see | May do |
 |-|-|-|
-| A visitor | Every review, with its answer and second rating, and all the figures | Join, or sign in |
-| A customer | The same, and their own contact details | Write a review, change or withdraw it until it's answered, and then give a second rating |
-| An owner | The same, and everyone's email address and contact details | Answer each review once, describe the business, invite people, disable or demote another owner, and enable anyone who is disabled |
+| A visitor | Every review, with its answer, its promise's standing and its second rating, and all the figures | Join, or sign in |
+| A customer | The same, and their own contact details | Write a review, change or withdraw it until it's answered, and then give a second rating and report on its promise |
+| An owner | The same, "To put right", and everyone's email address and contact details | Answer each review once, mark an owed promise done, describe the business, invite people, disable or demote another owner, and enable anyone who is disabled |
 
 ### Accounts
 - No owner can stop a customer who has joined from signing in, writing a review or rating again. So a customer can't be disabled or made an owner, with or without a review.
@@ -21,6 +21,8 @@ Each says what the app does until the owner decides otherwise.
 - An unaccepted invitation can be withdrawn or sent again, but not disabled. Its role changes only by sending it again.
 - An invitation never works after its sender has been disabled or demoted. It ends then: its link fails, it leaves People, and its address is free. Enabling the sender brings none back.
 - An invitation belongs to whoever sent it last.
+- An invitation to be an owner that has no known sender is refused, and its link tells the person to ask for it again. It stays on People until it's sent again or ends.
+- Demoting a disabled owner enables them. To keep a former owner out, disable them and don't demote them.
 - An unaccepted invitation ends by itself, in the same way, a week after it was last sent.
 
 ### Ratings
@@ -38,12 +40,23 @@ Each says what the app does until the owner decides otherwise.
 - The owner gets one chance: an answer is never changed, replaced or removed.
 - An answer is to the review as the owner saw it. If the customer has changed it since, the answer isn't saved.
 
+### Promises
+- A promise is a new answer that offers Redo the job, Replacement, Refund or Money off next time, whatever the stars. It needs a due day, which is as final as the answer. No other answer has one, and an answer from before there were promises isn't one.
+- A day has passed at 12:00 UTC on the next. A due day can't have passed, or be over 90 days after today in UTC.
+- Only the customer gives, changes or takes back their report, which is "Received", "No thanks" or "Not received". Nothing that an owner does makes a promise Kept or Declined, or clears "Not received".
+- "Not received" is refused until the promise has been marked done or its due day has passed. After a new mark it can be reported again. Otherwise, repeating a report changes nothing.
+- Every promise has exactly one standing, the first that fits: Kept, Declined or Not received, by the report; Said to be done, if it's been marked; Overdue, if its due day has passed; and Promised.
+- A promise is owed while it's Promised or Overdue, or Not received with no mark since that report. It's on "To put right" just then.
+- Any owner can mark an owed promise done, except on their own review. One that isn't owed can't be marked, and a mark can't be undone.
+- No mark or report changes a rating, an answer, an average or who was won back. Reporting and rating again never depend on each other.
+
 ### Figures
 - The average of first impressions counts each review's first rating once.
 - The average of final verdicts counts each review once, by its second rating if it has one, and otherwise by its first.
 - A first rating of 1 or 2 stars is unhappy. It's won back by a second rating of 4 or 5. Three stars is neither.
 - A customer with several unhappy reviews counts once, and as won back only if every one of those was.
 - Ignoring an unhappy customer doesn't hide them. They count among the unhappy whether or not they've been answered.
+- In "Promises kept: K of N", K counts the Kept promises, and N all that aren't Declined. It's left out while N is 0.
 
 ### Privacy
 - The contact details that go with a review are seen only by its customer and the owners, and only the customer can change them.
@@ -72,8 +85,13 @@ Each says what the app does until the owner decides otherwise.
 - The table of remedies counts unhappy reviews and not customers, so its total can be higher than the page's "won back".
 - A review shows its customer's current name, which they can change at any time.
 - A customer can erase their contact details at any time, even after the answer.
-- The owners are mailed when an unhappy review is written or changed, at most once a day for each customer. So one that's withdrawn and written again that day is only in "To answer". A customer is mailed when they're answered.
-- The number beside "Your reviews" counts answered reviews of 3 stars or fewer that have no second rating.
+- The owners are mailed when an unhappy review is written or changed, at most once a day for each customer. So one that's withdrawn and written again that day is only in "To answer". A customer is mailed when they're answered, with any due day.
+- Each mark mails the customer, asking them to report and to consider their second rating. So the mail about a promise doesn't ask for that rating yet.
+- The owners are mailed once if a promise is owed as its due day passes, or at the next start if the server was stopped. One that's only owed again later gets no such mail.
+- They're also mailed on "Not received", at most once in 24 hours for each promise. A report within that time is only in "To put right". None of the owners' three mails holds back another.
+- Wherever a promise's answer is shown, so are its standing, its due day, and the dates of its latest mark and current report. Those two dates are in the reader's time zone. Earlier marks and reports aren't kept.
+- "To put right" has the earliest due day first, and then the earliest answered. Marking asks first.
+- The number beside "Your reviews" counts a review once if it's Said to be done, or was marked since its "Not received". It leaves out one that's Promised. Any other counts if it's answered, began with 3 stars or fewer and has no second rating.
 - A customer who joins the business needs another address to be an owner.
 - Demoting an owner asks first, since it can't be undone.
 - An invitation from before senders were saved has no known sender or age. It ends when any owner is disabled or demoted, and at once if one is already disabled. A demotion from before then left no trace, so it ends none. The week counts from the first start that finds it.
