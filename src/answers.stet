@@ -1,10 +1,12 @@
 // The owner's one answer to a review.
 import calls { Seen }
+import time
 import server/backend { Tx, User }
 import ./access
+import ./due_day
 import ./feed { Opening }
 import ./review_mail
-import ./state { Answer, NewWords, Remedy, Review, State }
+import ./state { Answer, NewWords, Promise, Remedy, Review, State }
 
 // An answer fixes the first rating, so it's refused if the owner hasn't seen the latest one.
 export mutation send(
@@ -14,13 +16,15 @@ export mutation send(
   seen: Seen<Opening>,
   remedy: Remedy,
   words: NewWords,
+  due: time.Date?,
 ) {
-  // An owner who may answer is refused just when the review isn't as they saw it. This compares
-  // the saved parts, so it would notice if an Opening left one out.
+  // An owner who may answer is refused just when the review isn't as they saw it, or the due day
+  // is wrong. This compares the saved parts, so it would notice if an Opening left one out.
   claim succeeds
     == (access.review_to(:answer, old db, user, seen.value.id) returns was
       and was.visit == seen.value.visit
-      and was.first == seen.value.first)
+      and was.first == seen.value.first
+      and due_day.check(remedy, due, old tx.now) returns _)
 
   // What was typed is saved beside the rating that they saw, and no other review changes.
   claim if succeeds {
@@ -36,8 +40,10 @@ export mutation send(
   id = seen.value.id
   review = access.review_to(:answer, db, user, id)
   seen.check_unchanged(Opening(id, review))
+  due_day.check(remedy, due, tx.now)
 
   answer = Answer { owner_id: user.id, remedy, words, given_at: tx.now }
   db.reviews.put(id, Review { ..review, answer })
+  if due is some(day) { db.promises.insert(id, Promise { due: day }) }
   review_mail.tell_customer(edit tx, id, review)
 }

@@ -1,7 +1,9 @@
 import calls { ExportCall }
 import test_tabs { BrowserTab, css }
 import server/scenarios { TestClient, anonymous }
+import ../share/remedies { is_promise }
 import ./account { joined, signed_in }
+import ./due_day { day_of }
 import ./feed { story }
 import ./first_word { post_review, revising, withdrawing }
 import ./main { play }
@@ -10,7 +12,15 @@ import ./people { invited }
 with scenarios
 
 pub fn answering(id: Str, remedy: Remedy = :redo) -> ExportCall<()> {
-  Server.answers.send(Seen.of(story(id).opening), remedy, "Bring it back.")
+  answering_by(id, remedy, usual_due_day(remedy))
+}
+
+pub fn usual_due_day(remedy: Remedy) -> Str? {
+  if is_promise(remedy) { "2027-03-08" } else { none }
+}
+
+pub fn answering_by(id: Str, remedy: Remedy, due: Str?) -> ExportCall<()> {
+  Server.answers.send(Seen.of(story(id).opening), remedy, "Bring it back.", due.map(day_of))
 }
 
 test "only the owner can answer" {
@@ -70,6 +80,7 @@ test "an answer is refused if the review has changed or gone since the owner saw
 
 pub fn fill_in_answer(office: BrowserTab) {
   office.click("Refund")
+  office.type("Due day", "2027-03-08")
   office.type("Your words", "It's on us.")
 }
 

@@ -4,8 +4,9 @@
 import calls { Edit, Seen }
 import server/scenarios { TestClient, wait }
 import ./account { joined, signed_in }
-import ./answers
+import ./answers { usual_due_day }
 import ./business { Profile }
+import ./due_day { day_of }
 import ./feed { story }
 import ./first_word { FirstWord, first_word }
 import ./second_word { SecondWord }
@@ -124,7 +125,8 @@ fn play_out(sample: Sample, customer: TestClient, owner: TestClient, day: Str) {
 
   id = customer.send(Server.first_word.write(typed))
   if sample.answer is some((remedy, words)) {
-    owner.send(Server.answers.send(Seen.of(story(id).opening), remedy, words))
+    due = usual_due_day(remedy).map(day_of)
+    owner.send(Server.answers.send(Seen.of(story(id).opening), remedy, words, due))
   }
 
   if sample.second is some((stars, words)) {

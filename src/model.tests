@@ -3,7 +3,8 @@
 import calls { Edit, Seen }
 import server/scenarios { TestClient, anonymous, kill, start }
 import ./account { joined, signed_in }
-import ./answers
+import ./answers { usual_due_day }
+import ./due_day { day_of }
 import ./feed { newest_stories, story }
 import ./first_word { FirstWord, first_word, withdrawing }
 import ./main { play }
@@ -131,8 +132,9 @@ fn Model.change(edit self, at: Int, step: Step) {
       // No call can be made with words that don't fit their type.
       expect (NewWords.of(step.words) is none) == is_unseen(step.words)
       if is_unseen(step.words) { return }
+      due = usual_due_day(remedy).map(day_of)
       status = client.post_call(
-        Server.answers.send(Seen.of(story(was.id).opening), remedy, step.words)
+        Server.answers.send(Seen.of(story(was.id).opening), remedy, step.words, due)
       ).status()
       expect status == if step.person is :owner and not is_answered { 200 } else { 403 }
       if status == 200 { @reviews[at].answer = (remedy, step.words) }

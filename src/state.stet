@@ -5,8 +5,10 @@ import server/members
 import server/private_rows { Private }
 import server/saved_state
 import server/store
+import ../share/remedies
 import ../share/visible { is_visible }
 import ./account
+import ./promise_rules
 import ./review_rules
 import ./roles { Role }
 
@@ -36,7 +38,7 @@ pub type NewWords = Words where is_visible(it), "Write a few words."
 pub data Visit { subject: Subject, day: time.Date }
 pub data Rating { stars: Stars, words: Words, given_at: Moment, edited_at: Moment? = none }
 
-pub type Remedy = redo | replacement | refund | discount | explanation | thanks
+pub type Remedy = remedies.Remedy
 pub data Answer { owner_id: Text, remedy: Remedy, words: Words, given_at: Moment }
 
 pub data Review {
@@ -55,6 +57,8 @@ pub ReviewIndexes is store.Indexes<Text, Review> {
     @visit.add_unique((review.customer_id, review.visit.day))
   }
 }
+
+pub data Promise { due: time.Date }
 
 pub type ContactDetails = Text where it.char_count() <= 200, "Keep it to 200 characters."
 pub data Contact { details: ContactDetails }
@@ -78,6 +82,9 @@ pub type State {
 
   // By id, which puts them in the order that they were written.
   pub reviews: store.Table<Text, Review, store.InMemory, ReviewIndexes> = store.Table(),
+
+  // By review id. An answer from before there were promises has none, whatever it offered.
+  pub promises: store.Table<Text, Promise> = store.Table(),
 
   // By review id. Even whether a review has one is private, so other files go through the methods
   // below, and main.stet claims who may read.
@@ -144,7 +151,8 @@ pub State is saved_state.Stored {
   // This runs after every change, and if a rule is broken, nothing is saved. Each `proved require`
   // has `stet prove` show that no mutation, job or sign-up can break the rule above it.
   fn rules(before: State, after: State, edit tx: saved_state.Tx) {
-    State { business, names, reviews, contacts, owners_told_at: _, invitations: _ } = after
+    State { business, names, reviews, promises, contacts, owners_told_at: _, invitations: _ } =
+      after
     is_owner = tx.role >= Role.owner.rank()
 
     only_owner_describes = tx.keeps_rule(
@@ -231,6 +239,24 @@ pub State is saved_state.Stored {
       reviews.all_changes(before.reviews, (_, was, now) => review_rules.keeps_answer(was, now)),
     )
     proved require one_chance
+
+    made_with_answer = tx.keeps_rule(
+      "a promise is made just when an answer offers a remedy",
+      reviews.all_changes(before.reviews, (id, was, now) => {
+        promises.has(id) or not promise_rules.is_newly_offered_remedy(was, now)
+      })
+        and promises.all_changes(before.promises, (id, was, _) => {
+          was is not none
+            or promise_rules.is_newly_offered_remedy(before.reviews.get(id), reviews.get(id))
+        }),
+    )
+    proved require made_with_answer
+
+    due_day_is_final = tx.keeps_rule(
+      "a promise is never removed, and its due day never changes",
+      promises.all_changes(before.promises, (_, was, now) => promise_rules.keeps_due_day(was, now)),
+    )
+    proved require due_day_is_final
 
     // Text that's already saved isn't tested, so it blocks nothing.
     names_can_be_seen = tx.keeps_rule(

@@ -14,7 +14,10 @@ fn review_by(customer_id: Str, day: Int = 9) -> Review {
   Review { customer_id, visit, first: rating(1) }
 }
 
-// Ann has a review at each stage. Olga is the owner, and wrote one before she was.
+fn due_on(day: Int) -> Promise { Promise { due: time.date(Moment.epoch() + 24h * day) } }
+
+// Ann has a review at each stage, and the finished one has a promise. Olga is the owner, and wrote
+// one before she was.
 fn sample_state() -> State {
   var sample = State {}
   answer = answer_by("olga")
@@ -22,6 +25,7 @@ fn sample_state() -> State {
   sample.reviews.insert("waiting", review_by("ann", 1))
   sample.reviews.insert("answered", Review { ..review_by("ann", 2), answer })
   sample.reviews.insert("finished", Review { ..review_by("ann", 3), answer, second: rating(2) })
+  sample.promises.insert("finished", due_on(9))
   sample.reviews.insert("olga's", review_by("olga", 4))
   sample.contacts.insert("olga's", contact_of("olga"))
   sample
@@ -104,9 +108,16 @@ test "a second rating isn't taken away" {
     == "a second rating isn't taken away"
 }
 
+fn rule_against_answering(remedy: Remedy, promise: Promise?) -> Text? {
+  broken_rule("olga", db => {
+    _ = db.reviews.update("waiting", review => { review.answer = answer_by("olga", remedy) })
+    if promise is some(made) { db.promises.put("waiting", made) }
+  })
+}
+
 test "only an owner can answer, and never their own review" {
   rule = "only an owner can answer, and never their own review"
-  expect rule_against("olga", "waiting", review => { review.answer = answer_by("olga") }) is none
+  expect rule_against_answering(:redo, due_on(9)) is none
   expect rule_against("bo", "waiting", review => { review.answer = answer_by("bo") }) == rule
   expect rule_against("olga", "waiting", review => { review.answer = answer_by("bo") }) == rule
   expect rule_against("olga", "olga's", review => { review.answer = answer_by("olga") }) == rule
@@ -117,6 +128,21 @@ test "an answer is never changed, replaced or removed" {
   other = answer_by("olga", :refund)
   expect rule_against(user_id, "answered", review => { review.answer = other }) == rule
   expect rule_against(user_id, "answered", review => { review.answer = none }) == rule
+}
+
+test "a promise is made just when an answer offers a remedy" {
+  rule = "a promise is made just when an answer offers a remedy"
+  expect rule_against_answering(each(Remedy.redo, :replacement, :refund, :discount), none) == rule
+  expect rule_against_answering(each(Remedy.explanation, :thanks), due_on(9)) == rule
+  id = each("waiting", "answered", "missing")
+  expect broken_rule("olga", db => db.promises.put(id, due_on(9))) == rule
+}
+
+test "a promise is never removed, and its due day never changes" {
+  (user_id, rule) =
+    (each("olga", "ann"), "a promise is never removed, and its due day never changes")
+  expect broken_rule(user_id, db => db.promises.put("finished", due_on(10))) == rule
+  expect broken_rule(user_id, db => db.promises.remove("finished")) == rule
 }
 
 fn contact_of(customer_id: Str) -> Private<Contact> {
@@ -152,7 +178,7 @@ test "a new name has something to see in it" {
 
 test "the new words of a review or an answer have something to see in them" {
   rule = "the new words of a review or an answer have something to see in them"
-  answer = Answer { ..answer_by("olga"), words: "\u{ad}" }
+  answer = Answer { ..answer_by("olga", :thanks), words: "\u{ad}" }
   expect rule_against("ann", "waiting", review => { review.visit.subject = "\u{ad}" }) == rule
   expect rule_against("ann", "waiting", review => { review.first.words = "\u{ad}" }) == rule
   expect rule_against("olga", "waiting", review => { review.answer = answer }) == rule

@@ -4,6 +4,7 @@ import server/scenarios
 import ../share/visible { is_visible }
 import ./account { joined, signed_in }
 import ./answers { fill_in_answer }
+import ./due_day { day_of }
 import ./feed { newest_stories, story }
 import ./first_word { FirstWord, fill_in_review, first_word, post_review }
 import ./main { play }
@@ -84,7 +85,8 @@ test "words with anything to see in them are saved as they were typed" with scen
     words = each("\u{2764}\u{fe0f}", "好", " \u{200e}ok\u{ad} ")
     typed = FirstWord { ..first_word(1), subject: words, words }
     id = joined("ann").send(Server.first_word.write(typed))
-    signed_in("owner").send(Server.answers.send(Seen.of(story(id).opening), :redo, words))
+    signed_in("owner")
+      .send(Server.answers.send(Seen.of(story(id).opening), :redo, words, day_of("2027-03-08")))
     told = story(id)
     expect told.opening.visit.subject == words and told.opening.first.words == words
     expect told.answer?.words == words

@@ -11,6 +11,7 @@ const customers = 200
 const reviewsEach = 5
 const invitations = 1000
 const longest = "🚲".repeat(1000)
+const due = new Date(Date.now() + 90 * 86_400_000).toISOString().slice(0, 10)
 const password = "a-long-password"
 
 const written = []
@@ -68,7 +69,7 @@ async function complain(number, owner) {
     const id = await call("first_word/write", { typed })
     written.push(id)
     const { story } = await owner("feed/one", { id })
-    await owner("answers/send", { seen: story.opening, remedy: "redo", words: longest })
+    await owner("answers/send", { seen: story.opening, remedy: "redo", words: longest, due })
     await call("second_word/give", { id, typed: { stars: number % 2 ? 5 : 2, words: longest } })
   }
 }

@@ -1,0 +1,18 @@
+// The ways in which a promise may change. `State.rules` holds every change to each of these. `was`
+// is none for a promise that's being added, and `now` is none for one that's being removed.
+//
+// None of them may panic, since a rule's proof would then pass over the change that made it.
+import ./state { Promise, Review }
+
+// This doesn't ask `is_promise`, or a mistake there would change the rule along with the code.
+pub fn is_newly_offered_remedy(was: Review?, now: Review?) -> Bool {
+  claim never panics
+
+  was?.answer is none and now?.answer?.remedy is some(:redo | :replacement | :refund | :discount)
+}
+
+pub fn keeps_due_day(was: Promise?, now: Promise?) -> Bool {
+  claim never panics
+
+  was is none or now?.due == was?.due
+}
