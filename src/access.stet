@@ -7,7 +7,7 @@ import server/private_rows
 import server/store
 import ./account { Status }
 import ./roles
-import ./state { ContactDetails, Review, State }
+import ./state { ContactDetails, Promise, Review, State }
 
 pub fn is_owner(user: User) -> Bool {
   // The claims below call this too, so only this one would notice a mistake in it.
@@ -37,6 +37,9 @@ pub fn public_review(db: State, id: Str) -> Review {
   db.reviews.get(id)
     else fail calls.not_found("That review isn't here. It may have been withdrawn.")
 }
+
+// A promise is as public as its answer.
+pub fn public_promise(db: State, review_id: Str) -> Promise? { db.promises.get(review_id) }
 
 // The user's own reviews and their ids, oldest first.
 pub fn own_reviews(db: State, user: User) -> List<(Text, Review)> {

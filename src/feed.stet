@@ -3,11 +3,12 @@ part paging
 
 import calls
 import text_search
-import server/backend { User }
+import server/backend { Now, User }
 import ./access
 import ./access { Action }
 import ./account
 import ./recovery { Recovery, recovery_of }
+import ./standing { Progress }
 import ./state { Answer, Rating, Remedy, Review, State, Visit }
 
 // How a review begins. Whoever answers or withdraws one passes this back as they saw it, and is
@@ -29,12 +30,13 @@ pub data Story {
   customer: Text,
   opening: Opening,
   answer: Reply?,
+  promise: Progress?,
   second: Rating?,
   recovery: Recovery?,
 }
 
 // Whether every part of this is what's saved under its id, and no part is missing.
-pub spec fn Story.is_as_saved(self, db: State) -> Bool {
+pub spec fn Story.is_as_saved(self, db: State, now: Moment) -> Bool {
   review = db.reviews.row(@opening.id) else return false
   has_same_answer = match (@answer, review.answer) {
     (none, none) => true
@@ -48,18 +50,20 @@ pub spec fn Story.is_as_saved(self, db: State) -> Bool {
     and @opening.visit == review.visit
     and @opening.first == review.first
     and has_same_answer
+    and @promise == db.promises.row(@opening.id).map(saved => Progress(saved, now))
     and @second == review.second
     and @recovery == recovery_of(review)
 }
 
-pub fn Story.new(db: State, id: Str, review: Review) -> Story {
+pub fn Story.new(db: State, now: Moment, id: Str, review: Review) -> Story {
   claim result.opening.id == id
-  claim if db.reviews.row(id) == review { result.is_as_saved(db) }
+  claim if db.reviews.row(id) == review { result.is_as_saved(db, now) }
 
   Story {
     customer: account.name_of(db, review.customer_id),
     opening: Opening(id, review),
     answer: review.answer.map(answer => Reply(answer)),
+    promise: access.public_promise(db, id).map(promise => Progress(promise, now)),
     second: review.second,
     recovery: recovery_of(review),
   }
@@ -68,11 +72,11 @@ pub fn Story.new(db: State, id: Str, review: Review) -> Story {
 // One review, and what this reader may do with it.
 pub data StoryPage { story: Story, allowed: List<Action> }
 
-export query one(user: User?, db: State, id: Text) -> StoryPage by anyone {
+export query one(user: User?, db: State, now: Now, id: Text) -> StoryPage by anyone {
   // Every review can be read by everyone, and they all read the same.
   claim succeeds == (db.reviews.row(id) is not none)
   claim if succeeds {
-    result.story.opening.id == id and result.story.is_as_saved(db)
+    result.story.opening.id == id and result.story.is_as_saved(db, now)
   }
 
   // The page draws a form only for what's listed, so leaving one out would be a refusal too.
@@ -84,7 +88,7 @@ export query one(user: User?, db: State, id: Text) -> StoryPage by anyone {
   }
 
   review = access.public_review(db, id)
-  StoryPage { story: Story(db, id, review), allowed: access.allowed_actions(user, review) }
+  StoryPage { story: Story(db, now, id, review), allowed: access.allowed_actions(user, review) }
 }
 
 // `next` is what to pass as `after` for the following page, if there is one.
@@ -116,14 +120,20 @@ spec fn Filter.describes(self, review: Review) -> Bool {
 const longest_search = 100
 
 // Gives the newest reviews first.
-export query list(db: State, filter: Filter, search: Text, after: Text) -> FeedPage by anyone {
+export query list(
+  db: State,
+  now: Now,
+  filter: Filter,
+  search: Text,
+  after: Text,
+) -> FeedPage by anyone {
   claim succeeds == (search.char_count() <= 100)
   claim if succeeds {
-    result == page_of(db, filter, text_search.fold(search), after)
+    result == page_of(db, now, filter, text_search.fold(search), after)
   }
 
   if search.char_count() > longest_search { fail calls.invalid("That search is too long.") }
-  page_of(db, filter, text_search.fold(search), after)
+  page_of(db, now, filter, text_search.fold(search), after)
 }
 
 // `terms` are folded, with spaces between them.

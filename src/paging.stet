@@ -7,11 +7,11 @@ const page_size = 10
 const after_prefix = "review-"
 
 // The store's own `page` would do, but a proof doesn't know which rows it puts on which page.
-fn page_of(db: State, filter: Filter, terms: Str, after: Str) -> FeedPage {
+fn page_of(db: State, now: Moment, filter: Filter, terms: Str, after: Str) -> FeedPage {
   claim result.stories.size <= 10
   claim is_newest_first(result.stories)
   claim every story in result.stories {
-    story.is_as_saved(db)
+    story.is_as_saved(db, now)
       and is_wanted(db, filter, terms, story.opening.id)
       and follows(story.opening.id, after)
   }
@@ -32,7 +32,7 @@ fn page_of(db: State, filter: Filter, terms: Str, after: Str) -> FeedPage {
   for row in access.public_reviews(db).before(after.strip_prefix(after_prefix)).reversed() {
     invariant stories.size <= 10 and is_newest_first(stories)
     invariant every story in stories {
-      story.is_as_saved(db)
+      story.is_as_saved(db, now)
         and is_wanted(db, filter, terms, story.opening.id)
         and follows(story.opening.id, after)
     }
@@ -56,7 +56,7 @@ fn page_of(db: State, filter: Filter, terms: Str, after: Str) -> FeedPage {
       return FeedPage { stories, next }
     }
 
-    stories.push(Story(db, row.key(), review))
+    stories.push(Story(db, now, row.key(), review))
   }
 
   FeedPage { stories, next: none }
@@ -80,7 +80,7 @@ spec fn is_wanted(db: State, filter: Filter, terms: Str, id: Str) -> Bool {
 }
 
 // What a visitor reads by following "Older reviews" to the end. This is only here to be proved.
-pub fn read_every_page(db: State, filter: Filter, search: Text) -> List<Story> {
+pub fn read_every_page(db: State, now: Now, filter: Filter, search: Text) -> List<Story> {
   require search.char_count() <= 100
   spec terms = text_search.fold(search)
   claim terminates
@@ -110,7 +110,7 @@ pub fn read_every_page(db: State, filter: Filter, search: Text) -> List<Story> {
       }
     }
 
-    page = list(db, filter, search, after)
+    page = list(db, now, filter, search, after)
     stories.extend(page.stories)
     after = page.next else return stories
   }

@@ -50,11 +50,11 @@ pub type Read =
   | track_record
   | count
   | my_name
-  | obstacle(now: Now)
+  | obstacle
   | to_answer
   | my_reviews
 
-pub fn no_query_tells(db: State, secret: Secret, user: User?, asked: Read) -> ProofOnly<Bool>
+pub fn no_query_tells(db: State, secret: Secret, user: User?, now: Now, asked: Read) -> ProofOnly<Bool>
     fails nothing {
   claim result
 
@@ -64,19 +64,19 @@ pub fn no_query_tells(db: State, secret: Secret, user: User?, asked: Read) -> Pr
     (:me, _) => same_reply(db, other, it => account.me(user, it))
     (:profile, _) => same_reply(db, other, it => business.profile(it))
     (:contact(id), _) => same_reply(db, other, it => contacts.for_review(user, it, id))
-    (:review(id), _) => same_reply(db, other, it => feed.one(user, it, id))
+    (:review(id), _) => same_reply(db, other, it => feed.one(user, it, now, id))
     (:list(filter, search, after), _) =>
-      same_reply(db, other, it => feed.list(it, filter, search, after))
+      same_reply(db, other, it => feed.list(it, now, filter, search, after))
     (:figures, _) => same_reply(db, other, it => scoreboard.figures(it))
     (:track_record, _) => same_reply(db, other, it => track_record.details(it))
     (:count, _) => same_reply(db, other, it => turns.count(user, it))
     (:my_name, some(member)) => same_reply(db, other, it => account.my_name(member, it))
-    (:obstacle(now), some(member)) =>
+    (:obstacle, some(member)) =>
       same_reply(db, other, it => first_word.obstacle(member, it, now))
     (:to_answer, some(member)) => same_reply(db, other, it => turns.to_answer(member, it))
-    (:my_reviews, some(member)) => same_reply(db, other, it => turns.my_reviews(member, it))
+    (:my_reviews, some(member)) => same_reply(db, other, it => turns.my_reviews(member, it, now))
     // A visitor is refused these before they run.
-    (:my_name | :obstacle(_) | :to_answer | :my_reviews, none) => proof_only(true)
+    (:my_name | :obstacle | :to_answer | :my_reviews, none) => proof_only(true)
   }
 }
 

@@ -3,6 +3,7 @@
 import error
 import json { Json }
 import smtp
+import time
 import server/backend { Tx }
 import server/jobs
 import server/mail
@@ -64,13 +65,14 @@ fn send(job: jobs.Job<Notice>) {
   address =
     smtp.Address.parse_international(member.name) else fail jobs.give_up(error.other("bad address"))
 
+  due = database.state().promises.get(review_id)?.due
   mailer = mail_settings.mailer()
   link: Href = "{mail_settings.site_url()}/reviews/{review_id}"
   message = smtp.Mail {
     sender: smtp.Mailbox { name: "", address: mailer.sender },
     to: [smtp.Mailbox { name: "", address }],
     subject: news.subject(),
-    text: "{news.advice()}\n\n{link}\n\n{database.state().business.name}\n",
+    text: "{news.advice(due)}\n\n{link}\n\n{database.state().business.name}\n",
   }
 
   jobs.require_sent(mail.try_send_smtp(mailer.relay, job.idempotency_key, message))
@@ -81,7 +83,10 @@ table News.subject(self) -> Str {
   :owner_has_answered  => "The owner has answered your review"
 }
 
-table News.advice(self) -> Str {
-  :customer_is_unhappy => "You have one chance to put it right."
-  :owner_has_answered  => "Read the answer, and give a second rating whenever you're ready."
+table News.advice(self, due: time.Date?) -> Text {
+  :customer_is_unhappy | _         => "You have one chance to put it right."
+  :owner_has_answered  | none      => "Read the answer, and give a second rating whenever you're ready."
+  :owner_has_answered  | some(day) => "Read the answer, which promises a remedy by {in_words(day)}."
 }
+
+fn in_words(day: time.Date) -> Text { "{day.day} {time.month_names[day.month - 1]} {day.year}" }

@@ -7,12 +7,12 @@ import ./people { invited }
 
 with scenarios
 
-fn mails_to(name: Str, since: Checkpoint) -> Int {
+pub fn mails_to(name: Str, since: Checkpoint) -> Int {
   wait(1m)
   since.outgoing_calls("MAIL {name}@example.com").size
 }
 
-fn last_mail_to(name: Str, since: Checkpoint) -> Text {
+pub fn last_mail_to(name: Str, since: Checkpoint) -> Text {
   last_as_reply(since.outgoing_calls("MAIL {name}@example.com")).body
 }
 
@@ -47,5 +47,19 @@ test "the owner hears when a review turns unhappy, but once a day from each cust
     wait(24h)
     _ = post_review(ann, 1, "2027-03-01")
     expect mails_to("owner", since) == 3
+  })
+}
+
+test "the mail about an answer gives its due day, or else asks for a second rating" {
+  play(() => {
+    (ann, bo, owner) = (joined("ann"), joined("bo"), signed_in("owner"))
+    since = checkpoint()
+    owner.send(answering(post_review(ann, 1), :refund))
+    owner.send(answering(post_review(bo, 1), :explanation))
+    wait(1m)
+    expect ["ann", "bo"].map(name => Text(last_mail_to(name, since).lines()[0])) == [
+      "Read the answer, which promises a remedy by 8 March 2027.",
+      "Read the answer, and give a second rating whenever you're ready.",
+    ]
   })
 }

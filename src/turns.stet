@@ -1,6 +1,6 @@
 // Whose turn it is: the reviews that wait for the owner, and a customer's own.
 import fields
-import server/backend { User }
+import server/backend { Now, User }
 import ./access
 import ./account
 import ./feed { Story }
@@ -45,14 +45,14 @@ export query to_answer(user: User, db: State) -> List<WaitingReview> {
 pub data OwnReview { story: Story, is_my_turn: Bool }
 
 // Gives the newest first.
-export query my_reviews(user: User, db: State) -> List<OwnReview> {
-  claim succeeds and every own in result { own.story.is_as_saved(db) }
+export query my_reviews(user: User, db: State, now: Now) -> List<OwnReview> {
+  claim succeeds and every own in result { own.story.is_as_saved(db, now) }
   claim succeeds and every id: Text {
     result.any(own => own.story.opening.id == id) == (db.reviews.row(id)?.customer_id == user.id)
   }
 
   access.own_reviews(db, user).reversed().map(((id, review)) => OwnReview {
-    story: Story(db, id, review),
+    story: Story(db, now, id, review),
     is_my_turn: awaits_second_word(user, review),
   })
 }

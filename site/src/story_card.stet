@@ -5,7 +5,9 @@ import locale
 import widgets/relative_time { RelativeTime }
 import ../../src/feed { Reply, Story }
 import ../../src/recovery { Recovery }
+import ../../src/standing { Progress }
 import ../../src/state { Rating }
+import ./promise_progress { PromiseProgress }
 import ./stars { StarRow }
 import ./wording
 
@@ -26,7 +28,7 @@ pub view StoryCard(story: Story, children: view()) {
     <div class="parts">
       <RatingPart title="First impression" rating={story.opening.first} class="first"/>
       if story.answer is some(answer) {
-        <AnswerPart answer={answer}/>
+        <AnswerPart answer={answer} promise={story.promise}/>
       } else {
         <MissingPart title="Owner's answer">"No answer yet."</MissingPart>
       }
@@ -74,11 +76,12 @@ view RatingPart(title: Str, rating: Rating, ...div) {
   </div>
 }
 
-view AnswerPart(answer: Reply) {
+view AnswerPart(answer: Reply, promise: Progress?) {
   <div class="part answer">
     <h4 class="eyebrow">"Owner's answer"</h4>
     <p class="gist"><Icon name={icons.heart_handshake}/>{wording.remedy_name(answer.remedy)}</p>
     <p class="words">{answer.words}</p>
+    if promise is some(progress) { <PromiseProgress progress={progress}/> }
     <small class="muted"><RelativeTime at={answer.given_at} is_past={true}/></small>
   </div>
 }

@@ -1,5 +1,6 @@
 // What the page calls things.
 import ../../src/recovery { Recovery }
+import ../../src/standing { PromiseStanding }
 import ../../src/state { Remedy }
 
 pub table remedy_name(remedy: Remedy) -> Str {
@@ -16,6 +17,11 @@ pub table recovery_name(recovery: Recovery) -> Str {
   :awaiting_customer => "Yet to rate again"
   :awaiting_owner    => "Waiting for the owner"
   :not_won_back      => "Not won back"
+}
+
+pub table standing_name(standing: PromiseStanding) -> Str {
+  :overdue => "Overdue"
+  :promised => "Promised"
 }
 
 pub table stars_name(stars: Int) -> Str {

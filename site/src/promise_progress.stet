@@ -1,0 +1,20 @@
+// What everyone sees of a promise.
+import locale
+import ../../src/standing { Progress, PromiseStanding }
+import ./wording
+
+pub view PromiseProgress(progress: Progress) {
+  <div class="promise">
+    <StandingBadge standing={progress.standing}/>
+    <small>"Due by {locale.date(progress.due)}"</small>
+  </div>
+}
+
+table tone(standing: PromiseStanding) -> Literal {
+  :overdue  => "warning"
+  :promised => ""
+}
+
+pub view StandingBadge(standing: PromiseStanding) {
+  <span class="badge standing {tone(standing)}">{wording.standing_name(standing)}</span>
+}

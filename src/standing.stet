@@ -1,0 +1,18 @@
+// Where a promise stands. That's worked out from the time on each read, so no job has to keep it up
+// to date.
+import time
+import ./due_day { has_passed }
+import ./state { Promise }
+
+pub type PromiseStanding = overdue | promised
+
+pub fn standing_of(promise: Promise, now: Moment) -> PromiseStanding {
+  if has_passed(promise.due, now) { :overdue } else { :promised }
+}
+
+// A promise, as the public reads it.
+pub data Progress { standing: PromiseStanding, due: time.Date }
+
+pub fn Progress.new(promise: Promise, now: Moment) -> Progress {
+  Progress { standing: standing_of(promise, now), due: promise.due }
+}
