@@ -7,6 +7,7 @@ import server/private_rows
 import server/store
 import ./account { Status }
 import ./roles
+import ./standing { is_owed }
 import ./state { ContactDetails, Promise, Review, State }
 
 pub fn is_owner(user: User) -> Bool {
@@ -139,6 +140,34 @@ table reason_against(action: Action, by_author: Bool, by_owner: Bool, is_answere
 const only_owners_answer = "Only the owner can answer a review."
 const owners_dont_rate = "An owner can't rate their own business."
 const first_word_is_fixed = "The owner has answered, so your first rating is now fixed."
+
+// ## Following up promises
+
+pub type PromiseAction = | mark_done
+
+// Returns the review's promise if `user` may do `action` to it.
+pub fn promise_to(action: PromiseAction, db: State, user: User, id: Str) -> Promise {
+  by_author = public_review(db, id).customer_id == user.id
+  promise = db.promises.get(id) else fail calls.forbidden("This review has no promise.")
+  if promise_refusal(action, by_author, is_owner(user), is_owed(promise)) is some(reason) {
+    fail calls.forbidden(reason)
+  }
+
+  promise
+}
+
+pub fn may_mark(db: State, user: User?, id: Str) -> Bool {
+  member = user else return false
+  _ = promise_to(:mark_done, db, member, id) catch _ { return false }
+  true
+}
+
+table promise_refusal(action: PromiseAction, by_author: Bool, by_owner: Bool, owed: Bool) -> Str? {
+  :mark_done | _ | false | _ => "Only an owner can mark a promise done."
+  :mark_done | true | _ | _ => "You can't mark the promise on your own review."
+  :mark_done | _ | _ | false => "This promise is no longer owed."
+  _ | _ | _ | _ => none
+}
 
 // ## Managing accounts
 

@@ -8,6 +8,7 @@ import ./contacts { leaving_contact }
 import ./first_word { post_review, revising, withdrawing }
 import ./main { play }
 import ./people { invited }
+import ./promises { marking }
 import ./second_word { rating_again, revising_second }
 import ./feed
 import ./reset
@@ -124,7 +125,7 @@ fn set_up_users(name: Str) -> Customer {
     staff: [copy owner],  // They may see every user's data.
     staff_only: [
       "/_calls/people/*", "/_calls/business/describe", "/_calls/answers/*",
-      "/_calls/turns/to_answer",
+      "/_calls/turns/to_answer", "/_calls/promises/mark_done",
     ],
     refused: [(signed_out, "/_calls/account/my_name")],
     leavers: [(leaver, owner.new_call(Server.people.set_disabled(leaver_id, true)))],
@@ -140,6 +141,7 @@ fn try_each_write(customer: TestClient, owner: TestClient) {
   _ = customer.send(revising(id, 1, 1))
   _ = customer.send(leaving_contact(id, ""))
   owner.send(answering(id))
+  owner.send(marking(id))
   customer.send(rating_again(id, 4))
   _ = customer.send(revising_second(id, 4, 4))
 }

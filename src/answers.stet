@@ -45,5 +45,5 @@ export mutation send(
   answer = Answer { owner_id: user.id, remedy, words, given_at: tx.now }
   db.reviews.put(id, Review { ..review, answer })
   if due is some(day) { db.promises.insert(id, Promise { due: day }) }
-  review_mail.tell_customer(edit tx, id, review)
+  review_mail.tell_customer(edit tx, :owner_has_answered, id, review)
 }

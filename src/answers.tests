@@ -114,6 +114,6 @@ test "each reader is offered just what the server allows them" with test_tabs {
 
     owner.send(answering(id))
     expect buttons(ann, id) == ["Publish second word", "Save details"]
-    expect buttons(bo, id).is_empty() and buttons(owner, id).is_empty()
+    expect buttons(bo, id).is_empty() and buttons(owner, id) == ["Mark done"]
   })
 }

@@ -70,7 +70,7 @@ pub fn Story.new(db: State, now: Moment, id: Str, review: Review) -> Story {
 }
 
 // One review, and what this reader may do with it.
-pub data StoryPage { story: Story, allowed: List<Action> }
+pub data StoryPage { story: Story, allowed: List<Action>, may_mark: Bool }
 
 export query one(user: User?, db: State, now: Now, id: Text) -> StoryPage by anyone {
   // Every review can be read by everyone, and they all read the same.
@@ -88,7 +88,7 @@ export query one(user: User?, db: State, now: Now, id: Text) -> StoryPage by any
   }
 
   review = access.public_review(db, id)
-  StoryPage { story: Story(db, now, id, review), allowed: access.allowed_actions(user, review) }
+  StoryPage { story: Story(db, now, id, review), allowed: access.allowed_actions(user, review), may_mark: access.may_mark(db, user, id) }
 }
 
 // `next` is what to pass as `after` for the following page, if there is one.

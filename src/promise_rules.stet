@@ -2,6 +2,7 @@
 // is none for a promise that's being added, and `now` is none for one that's being removed.
 //
 // None of them may panic, since a rule's proof would then pass over the change that made it.
+import ./standing { is_owed }
 import ./state { Promise, Review }
 
 // This doesn't ask `is_promise`, or a mistake there would change the rule along with the code.
@@ -15,4 +16,16 @@ pub fn keeps_due_day(was: Promise?, now: Promise?) -> Bool {
   claim never panics
 
   was is none or now?.due == was?.due
+}
+
+pub fn has_same_mark(was: Promise?, now: Promise?) -> Bool {
+  claim never panics
+
+  now?.marked_at == was?.marked_at
+}
+
+pub fn is_marked_while_owed(was: Promise?, now: Promise?, at: Moment) -> Bool {
+  claim never panics
+
+  was is some(earlier) and is_owed(earlier) and now?.marked_at == at
 }

@@ -13,7 +13,7 @@ import ./recovery { recovery_of }
 import ./roles
 import ./state { database, Review, State }
 
-type News = customer_is_unhappy | owner_has_answered
+pub type News = customer_is_unhappy | owner_has_answered | marked_done
 
 data Notice { news: News, review_id: Text, member_id: Text }
 Notice is Json { is_saved = true }
@@ -29,10 +29,10 @@ fn tell(edit tx: Tx, member_id: Str, news: News, review_id: Str) {
   Notices {}.add(edit tx, member_id, Notice { news, review_id, member_id })
 }
 
-pub fn tell_customer(edit tx: Tx, id: Str, review: Review) {
+pub fn tell_customer(edit tx: Tx, news: News, id: Str, review: Review) {
   claim never uses members.Members.get  // Only `send` sees an address, and it replies to nobody.
 
-  tell(edit tx, review.customer_id, :owner_has_answered, id)
+  tell(edit tx, review.customer_id, news, id)
 }
 
 // A customer causes at most one of these a day, so that they can't flood the owners by changing a
@@ -81,12 +81,14 @@ fn send(job: jobs.Job<Notice>) {
 table News.subject(self) -> Str {
   :customer_is_unhappy => "A customer is unhappy"
   :owner_has_answered  => "The owner has answered your review"
+  :marked_done => "The owner says that your remedy is done"
 }
 
 table News.advice(self, due: time.Date?) -> Text {
   :customer_is_unhappy | _         => "You have one chance to put it right."
   :owner_has_answered  | none      => "Read the answer, and give a second rating whenever you're ready."
   :owner_has_answered  | some(day) => "Read the answer, which promises a remedy by {in_words(day)}."
+  :marked_done | _ => "Please report whether you received it, and consider your second rating."
 }
 
 fn in_words(day: time.Date) -> Text { "{day.day} {time.month_names[day.month - 1]} {day.year}" }

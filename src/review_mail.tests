@@ -7,6 +7,12 @@ import ./people { invited }
 
 with scenarios
 
+// Lets any mail that's on its way arrive first.
+pub fn after_mail() -> Checkpoint {
+  wait(1m)
+  checkpoint()
+}
+
 pub fn mails_to(name: Str, since: Checkpoint) -> Int {
   wait(1m)
   since.outgoing_calls("MAIL {name}@example.com").size

@@ -10,6 +10,7 @@ import ./feed
 import ./first_word
 import ./invitations
 import ./people
+import ./promises
 import ./reset
 import ./review_mail
 import ./scoreboard
@@ -33,6 +34,7 @@ pub fn add(edit router: backend.Router) {
   feed.add_routes(edit router)
   first_word.add_routes(edit router)
   people.add_routes(edit router)
+  promises.add_routes(edit router)
   reset.add_routes(edit router)
   scoreboard.add_routes(edit router)
   second_word.add_routes(edit router)

@@ -58,7 +58,7 @@ pub ReviewIndexes is store.Indexes<Text, Review> {
   }
 }
 
-pub data Promise { due: time.Date }
+pub data Promise { due: time.Date, marked_at: Moment? = none }
 
 pub type ContactDetails = Text where it.char_count() <= 200, "Keep it to 200 characters."
 pub data Contact { details: ContactDetails }
@@ -257,6 +257,24 @@ pub State is saved_state.Stored {
       promises.all_changes(before.promises, (_, was, now) => promise_rules.keeps_due_day(was, now)),
     )
     proved require due_day_is_final
+
+    only_owner_marks = tx.keeps_rule(
+      "only an owner can mark a promise done, and never on their own review",
+      promises.all_changes(before.promises, (id, was, now) => {
+        promise_rules.has_same_mark(was, now)
+          or (is_owner and reviews.get(id)?.customer_id != tx.user_id)
+      }),
+    )
+    proved require only_owner_marks
+
+    marked_when_owed = tx.keeps_rule(
+      "only an owed promise is marked, and a mark is never undone or backdated",
+      promises.all_changes(before.promises, (_, was, now) => {
+        promise_rules.has_same_mark(was, now)
+          or promise_rules.is_marked_while_owed(was, now, tx.now)
+      }),
+    )
+    proved require marked_when_owed
 
     // Text that's already saved isn't tested, so it blocks nothing.
     names_can_be_seen = tx.keeps_rule(

@@ -33,7 +33,10 @@ fn sample_state() -> State {
 
 // Returns the name of the rule that refuses this edit, or none if the rules allow it.
 fn broken_rule(user_id: Str, make_edit: fn(edit State)) -> Text? {
-  before = sample_state()
+  broken_rule_from(sample_state(), user_id, make_edit)
+}
+
+fn broken_rule_from(before: State, user_id: Str, make_edit: fn(edit State)) -> Text? {
   role = if user_id == "olga" { Role.owner } else { Role.customer }
   var after = copy before, tx = saved_state.fake_tx(user_id, Moment.epoch(), role.rank())
   make_edit(edit after)
@@ -143,6 +146,29 @@ test "a promise is never removed, and its due day never changes" {
     (each("olga", "ann"), "a promise is never removed, and its due day never changes")
   expect broken_rule(user_id, db => db.promises.put("finished", due_on(10))) == rule
   expect broken_rule(user_id, db => db.promises.remove("finished")) == rule
+}
+
+fn rule_against_promise(user_id: Str, was: Promise, now: Promise, id: Str = "finished") -> Text? {
+  var before = sample_state()
+  before.promises.put(id, was)
+  broken_rule_from(before, user_id, db => db.promises.put(id, now))
+}
+
+fn marked(ago: Duration = 0s) -> Promise {
+  Promise { ..due_on(9), marked_at: Moment.epoch() - ago }
+}
+
+test "only an owner can mark a promise done, and never on their own review" {
+  rule = "only an owner can mark a promise done, and never on their own review"
+  expect rule_against_promise("olga", due_on(9), marked()) is none
+  expect rule_against_promise(each("ann", "bo"), due_on(9), marked()) == rule
+  expect rule_against_promise("olga", due_on(9), marked(), "olga's") == rule
+}
+
+test "only an owed promise is marked, and a mark is never undone or backdated" {
+  rule = "only an owed promise is marked, and a mark is never undone or backdated"
+  expect rule_against_promise("olga", marked(1h), each(marked(), due_on(9))) == rule
+  expect rule_against_promise("olga", due_on(9), marked(1h)) == rule
 }
 
 fn contact_of(customer_id: Str) -> Private<Contact> {

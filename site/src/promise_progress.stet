@@ -7,12 +7,15 @@ pub view PromiseProgress(progress: Progress) {
   <div class="promise">
     <StandingBadge standing={progress.standing}/>
     <small>"Due by {locale.date(progress.due)}"</small>
+    if progress.marked_at is some(marked_at) {
+      <small>"Marked done on {locale.moment_date(marked_at)}"</small>
+    }
   </div>
 }
 
 table tone(standing: PromiseStanding) -> Literal {
   :overdue  => "warning"
-  :promised => ""
+  :said_done or :promised => ""
 }
 
 pub view StandingBadge(standing: PromiseStanding) {

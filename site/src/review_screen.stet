@@ -2,10 +2,12 @@
 import ../../src/account
 import ../../src/contacts
 import ../../src/feed
+import ../../src/promises { LatestMark }
 import ./answer_form { AnswerForm }
 import ./contact_panel { ContactPanel }
 import ./first_word_forms { FirstWordPanel }
 import ./layout { Shell }
+import ./promise_forms { MarkPanel }
 import ./second_word_forms { SecondWordPanel }
 import ./story_card { StoryCard }
 
@@ -28,6 +30,9 @@ view ReviewScreen(id: Text) at "/reviews/{id}" in Shell {
     <FirstWordPanel opening={@story.opening} allowed={@page.allowed}/>
     if @page.allowed.has(:answer) {
       <AnswerForm customer={@story.customer} opening={@story.opening}/>
+    }
+    if @page.may_mark {
+      <MarkPanel customer={@story.customer} latest={LatestMark { review_id: id, at: @story.promise?.marked_at }}/>
     }
     if @page.allowed.has(:rate_again) { <SecondWordPanel id={id} given={@story.second}/> }
     if @contact is some(card) {

@@ -20,6 +20,7 @@ pub table recovery_name(recovery: Recovery) -> Str {
 }
 
 pub table standing_name(standing: PromiseStanding) -> Str {
+  :said_done => "Said to be done"
   :overdue => "Overdue"
   :promised => "Promised"
 }
