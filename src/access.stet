@@ -143,7 +143,7 @@ const first_word_is_fixed = "The owner has answered, so your first rating is now
 
 // ## Following up promises
 
-pub type PromiseAction = | mark_done
+pub type PromiseAction = mark_done | report
 
 // Returns the review's promise if `user` may do `action` to it.
 pub fn promise_to(action: PromiseAction, db: State, user: User, id: Str) -> Promise {
@@ -166,6 +166,8 @@ table promise_refusal(action: PromiseAction, by_author: Bool, by_owner: Bool, ow
   :mark_done | _ | false | _ => "Only an owner can mark a promise done."
   :mark_done | true | _ | _ => "You can't mark the promise on your own review."
   :mark_done | _ | _ | false => "This promise is no longer owed."
+  :report | false | _ | _ => "Only the customer who was promised it can report."
+  :report | _ | true | _ => "An owner can't report on their own business."
   _ | _ | _ | _ => none
 }
 

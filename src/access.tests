@@ -8,7 +8,7 @@ import ./contacts { leaving_contact }
 import ./first_word { post_review, revising, withdrawing }
 import ./main { play }
 import ./people { invited }
-import ./promises { marking }
+import ./promises { marking, reporting }
 import ./second_word { rating_again, revising_second }
 import ./feed
 import ./reset
@@ -142,6 +142,7 @@ fn try_each_write(customer: TestClient, owner: TestClient) {
   _ = customer.send(leaving_contact(id, ""))
   owner.send(answering(id))
   owner.send(marking(id))
+  customer.send(reporting(id, :not_received))
   customer.send(rating_again(id, 4))
   _ = customer.send(revising_second(id, 4, 4))
 }

@@ -21,8 +21,17 @@ pub fn keeps_due_day(was: Promise?, now: Promise?) -> Bool {
 pub fn has_same_mark(was: Promise?, now: Promise?) -> Bool {
   claim never panics
 
-  now?.marked_at == was?.marked_at
+  now?.marked_at == was?.marked_at and (ends_with_mark(was) or not ends_with_mark(now))
 }
+
+pub fn has_same_report(was: Promise?, now: Promise?) -> Bool {
+  claim never panics
+
+  now?.report == was?.report and (ends_with_mark(now) or not ends_with_mark(was))
+}
+
+// Turning this on takes a mark, and turning it off takes a report, even if no time changes.
+fn ends_with_mark(promise: Promise?) -> Bool { promise?.is_marked_since_report == true }
 
 pub fn is_marked_while_owed(was: Promise?, now: Promise?, at: Moment) -> Bool {
   claim never panics

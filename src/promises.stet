@@ -1,9 +1,10 @@
-// What follows a promise: an owner marks it done.
+// What follows a promise: an owner marks it done, and the customer reports.
 import calls { Seen }
 import server/backend { Tx, User }
 import ./access
 import ./review_mail
-import ./state { Promise, State }
+import ./standing { is_repeat, is_too_early_for }
+import ./state { Outcome, Promise, Report, State }
 
 // `at` is none if the promise hasn't been marked.
 pub data LatestMark { review_id: Text, at: Moment? }
@@ -15,6 +16,20 @@ export mutation mark_done(user: User, edit db: State, edit tx: Tx, seen: Seen<La
   promise = access.promise_to(:mark_done, db, user, id)
   seen.check_unchanged(LatestMark { review_id: id, at: promise.marked_at })
 
-  db.promises.put(id, Promise { ..promise, marked_at: tx.now })
+  is_marked_since_report = promise.report is not none
+  db.promises.put(id, Promise { ..promise, marked_at: tx.now, is_marked_since_report })
   review_mail.tell_customer(edit tx, :marked_done, id, access.public_review(db, id))
+}
+
+// With none, this takes the report back.
+export mutation report(user: User, edit db: State, edit tx: Tx, id: Text, outcome: Outcome?) {
+  var promise = access.promise_to(:report, db, user, id)
+  if is_repeat(outcome, promise) { return }
+  if is_too_early_for(outcome, promise, tx.now) {
+    fail calls.invalid("You can report that once it's marked done, or its due day has passed.")
+  }
+
+  promise.report = outcome.map(given => Report { outcome: given, given_at: tx.now })
+  promise.is_marked_since_report = false
+  db.promises.put(id, promise)
 }

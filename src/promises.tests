@@ -1,6 +1,6 @@
 import calls { ExportCall }
 import test_tabs { css, open_tab }
-import server/scenarios { anonymous }
+import server/scenarios { anonymous, move_clock, wait }
 import ./account { joined, signed_in }
 import ./answers { answering }
 import ./feed { story }
@@ -8,7 +8,7 @@ import ./first_word { post_review }
 import ./main { play }
 import ./people { invited }
 import ./review_mail { after_mail, last_mail_to, mails_to }
-import ./standing { progress_on, promised, standing_now }
+import ./standing { PromiseStanding, progress_on, promised, standing_now, wait_until }
 
 with scenarios
 
@@ -39,11 +39,13 @@ test "any owner can mark an owed promise, and its customer is mailed once" {
   })
 }
 
-test "only a promise can be marked" {
+test "only a promise can be marked or reported on" {
   play(() => {
-    (id, owner) = (post_review(joined("ann"), 1), signed_in("owner"))
+    (ann, owner) = (joined("ann"), signed_in("owner"))
+    id = post_review(ann, 1)
     if each(false, true) { owner.send(answering(id, :thanks)) }
     expect owner.send(marking(id)) fails e and e.message == "This review has no promise."
+    expect ann.send(reporting(id, :received)) fails e and e.message == "This review has no promise."
   })
 }
 
@@ -60,5 +62,90 @@ test "the owner is asked before a promise is marked" with test_tabs {
     expect office.is_visible("Marked done.") and office.count(css("main button")) == 0
     expect progress_on(open_tab("/"))
       == ["Said to be done", "Due by Mar 8, 2027", "Marked done on Mar 1, 2027"]
+  })
+}
+
+// ## Reports
+
+pub fn reporting(id: Str, outcome: Outcome?) -> ExportCall<()> {
+  Server.promises.report(id, outcome)
+}
+
+test "only the customer can give, change or take back their report" {
+  play(() => {
+    (ann, others) = (joined("ann"), [joined("bo"), signed_in("owner")])
+    id = promised(ann)
+    steps: List<(Outcome?, PromiseStanding)> = [
+      (:received, :kept), (:no_thanks, :declined), (none, :promised),
+    ]
+    for (outcome, expected) in steps {
+      for other in others {
+        expect other.send(reporting(id, outcome)) fails e
+          and e.message == "Only the customer who was promised it can report."
+      }
+
+      expect anonymous().send(reporting(id, outcome)) fails e and e.kind is :signed_out
+      ann.send(reporting(id, outcome))
+      expect standing_now(id) == expected
+    }
+  })
+}
+
+test "Not received waits for a mark or the due day, even as a change from another report" {
+  play(() => {
+    ann = joined("ann")
+    id = promised(ann, due: "2027-02-28")
+    ann.send(reporting(id, :received))
+    expect ann.send(reporting(id, :not_received)) fails e and e.kind is :invalid
+    ann.send(reporting(id, none))
+    expect ann.send(reporting(id, :not_received)) fails e and e.kind is :invalid
+
+    if each(true, false) {
+      signed_in("owner").send(marking(id))
+    } else {
+      wait_until("2027-03-01T12:00:00Z")
+    }
+
+    ann.send(reporting(id, :not_received))
+    expect standing_now(id) == :not_received
+  })
+}
+
+test "repeating a report changes nothing, and mails nobody" {
+  play(() => {
+    (ann, outcome) = (joined("ann"), each(Outcome.received, :no_thanks, :not_received))
+    id = promised(ann)
+    signed_in("owner").send(marking(id))
+    ann.send(reporting(id, outcome))
+    (as_it_was, since) = (story(id), after_mail())
+    wait(25h)
+    ann.send(reporting(id, outcome))
+    expect story(id) == as_it_was and mails_to("owner", since) == 0
+  })
+}
+
+test "marks and reports take turns, even while the clock is being set back" {
+  play(() => {
+    (ann, owner) = (joined("ann"), signed_in("owner"))
+    id = promised(ann)
+    for _ in 0..3 {
+      owner.send(marking(id))
+      expect owner.send(marking(id)) fails e and e.kind is :forbidden
+      move_clock(-1h)
+      ann.send(reporting(id, :not_received))
+      move_clock(-1h)
+    }
+  })
+}
+
+test "a late copy of a mark doesn't answer the Not received that followed the first" {
+  play(() => {
+    (ann, owner, (pat, _)) = (joined("ann"), signed_in("owner"), invited("pat", :owner))
+    id = promised(ann)
+    mark = marking(id)
+    owner.send(mark)
+    ann.send(reporting(id, :not_received))
+    expect pat.send(mark) fails e and e.code == "changed_elsewhere"
+    pat.send(marking(id))
   })
 }

@@ -58,7 +58,17 @@ pub ReviewIndexes is store.Indexes<Text, Review> {
   }
 }
 
-pub data Promise { due: time.Date, marked_at: Moment? = none }
+pub type Outcome = received | no_thanks | not_received
+pub data Report { outcome: Outcome, given_at: Moment }
+
+pub data Promise {
+  due: time.Date,
+  marked_at: Moment? = none,
+  report: Report? = none,
+
+  // Their times can't say which came last, since those may tie, and a clock may be set back.
+  is_marked_since_report: Bool = false,
+}
 
 pub type ContactDetails = Text where it.char_count() <= 200, "Keep it to 200 characters."
 pub data Contact { details: ContactDetails }
@@ -275,6 +285,15 @@ pub State is saved_state.Stored {
       }),
     )
     proved require marked_when_owed
+
+    only_customer_reports = tx.keeps_rule(
+      "only the customer can give, change or take back their report, and not as an owner",
+      promises.all_changes(before.promises, (id, was, now) => {
+        promise_rules.has_same_report(was, now)
+          or (not is_owner and reviews.get(id)?.customer_id == tx.user_id)
+      }),
+    )
+    proved require only_customer_reports
 
     // Text that's already saved isn't tested, so it blocks nothing.
     names_can_be_seen = tx.keeps_rule(

@@ -171,6 +171,35 @@ test "only an owed promise is marked, and a mark is never undone or backdated" {
   expect rule_against_promise("olga", due_on(9), marked(1h)) == rule
 }
 
+fn reported(outcome: Outcome, is_marked_since_report: Bool = false) -> Promise {
+  Promise {
+    ..marked(),
+    report: Report { outcome, given_at: Moment.epoch() },
+    is_marked_since_report,
+  }
+}
+
+test "only the customer can give, change or take back their report, and not as an owner" {
+  rule = "only the customer can give, change or take back their report, and not as an owner"
+  (was, now) = each(
+    (marked(), reported(:received)),
+    (reported(:not_received), reported(:no_thanks)),
+    (reported(:not_received), marked()),
+    (reported(:not_received, true), reported(:not_received)),
+  )
+
+  expect rule_against_promise("ann", was, now) is none
+  expect rule_against_promise(each("bo", "olga"), was, now) == rule
+  expect rule_against_promise("olga", was, now, "olga's") == rule
+}
+
+test "answering a report is a mark, even at the same moment as the last" {
+  (was, now) = (reported(:not_received), reported(:not_received, true))
+  expect rule_against_promise("olga", was, now) is none
+  expect rule_against_promise("ann", was, now)
+    == "only an owner can mark a promise done, and never on their own review"
+}
+
 fn contact_of(customer_id: Str) -> Private<Contact> {
   Private(customer_id, Contact { details: "555 0142" })
 }

@@ -10,12 +10,17 @@ pub view PromiseProgress(progress: Progress) {
     if progress.marked_at is some(marked_at) {
       <small>"Marked done on {locale.moment_date(marked_at)}"</small>
     }
+    if progress.report is some(report) {
+      <small>"Reported “{wording.outcome_name(report.outcome)}” on {locale.moment_date(report.given_at)}"</small>
+    }
   </div>
 }
 
 table tone(standing: PromiseStanding) -> Literal {
+  :kept => "success"
+  :not_received => "danger"
   :overdue  => "warning"
-  :said_done or :promised => ""
+  :declined or :said_done or :promised => ""
 }
 
 pub view StandingBadge(standing: PromiseStanding) {

@@ -1,7 +1,7 @@
 // What the page calls things.
 import ../../src/recovery { Recovery }
 import ../../src/standing { PromiseStanding }
-import ../../src/state { Remedy }
+import ../../src/state { Outcome, Remedy }
 
 pub table remedy_name(remedy: Remedy) -> Str {
   :redo        => "Redo the job"
@@ -20,9 +20,18 @@ pub table recovery_name(recovery: Recovery) -> Str {
 }
 
 pub table standing_name(standing: PromiseStanding) -> Str {
+  :kept => "Kept"
+  :declined => "Declined"
+  :not_received => "Not received"
   :said_done => "Said to be done"
   :overdue => "Overdue"
   :promised => "Promised"
+}
+
+pub table outcome_name(outcome: Outcome) -> Str {
+  :received => "Received"
+  :no_thanks => "No thanks"
+  :not_received => "Not received"
 }
 
 pub table stars_name(stars: Int) -> Str {
