@@ -7,8 +7,8 @@ import server/private_rows
 import server/store
 import ./account { Status }
 import ./roles
-import ./standing { is_owed }
-import ./state { ContactDetails, Promise, Review, State }
+import ./standing { is_owed, is_repeat, is_too_early_for }
+import ./state { ContactDetails, Outcome, Promise, Review, State }
 
 pub fn is_owner(user: User) -> Bool {
   // The claims below call this too, so only this one would notice a mistake in it.
@@ -162,13 +162,20 @@ pub fn may_mark(db: State, user: User?, id: Str) -> Bool {
   true
 }
 
+// The page offers just these, which are the reports that are allowed and would change something.
+pub fn open_reports(db: State, user: User?, now: Moment, id: Str) -> List<Outcome> {
+  member = user else return []
+  promise = promise_to(:report, db, member, id) catch _ { return [] }
+  Outcome.all.filter(it => not is_repeat(it, promise) and not is_too_early_for(it, promise, now))
+}
+
 table promise_refusal(action: PromiseAction, by_author: Bool, by_owner: Bool, owed: Bool) -> Str? {
-  :mark_done | _ | false | _ => "Only an owner can mark a promise done."
-  :mark_done | true | _ | _ => "You can't mark the promise on your own review."
-  :mark_done | _ | _ | false => "This promise is no longer owed."
-  :report | false | _ | _ => "Only the customer who was promised it can report."
-  :report | _ | true | _ => "An owner can't report on their own business."
-  _ | _ | _ | _ => none
+  :mark_done | _     | false | _     => "Only an owner can mark a promise done."
+  :mark_done | true  | _     | _     => "You can't mark the promise on your own review."
+  :mark_done | _     | _     | false => "This promise is no longer owed."
+  :report    | false | _     | _     => "Only the customer who was promised it can report."
+  :report    | _     | true  | _     => "An owner can't report on their own business."
+  _          | _     | _     | _     => none
 }
 
 // ## Managing accounts

@@ -113,7 +113,8 @@ test "each reader is offered just what the server allows them" with test_tabs {
     expect buttons(bo, id).is_empty() and buttons(anonymous(), id).is_empty()
 
     owner.send(answering(id))
-    expect buttons(ann, id) == ["Publish second word", "Save details"]
+    expect buttons(ann, id)
+      == ["Received", "No thanks", "Not received", "Publish second word", "Save details"]
     expect buttons(bo, id).is_empty() and buttons(owner, id) == ["Mark done"]
   })
 }

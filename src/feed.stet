@@ -9,7 +9,7 @@ import ./access { Action }
 import ./account
 import ./recovery { Recovery, recovery_of }
 import ./standing { Progress }
-import ./state { Answer, Rating, Remedy, Review, State, Visit }
+import ./state { Answer, Outcome, Rating, Remedy, Review, State, Visit }
 
 // How a review begins. Whoever answers or withdraws one passes this back as they saw it, and is
 // refused if it has changed since.
@@ -70,7 +70,12 @@ pub fn Story.new(db: State, now: Moment, id: Str, review: Review) -> Story {
 }
 
 // One review, and what this reader may do with it.
-pub data StoryPage { story: Story, allowed: List<Action>, may_mark: Bool }
+pub data StoryPage {
+  story: Story,
+  allowed: List<Action>,
+  may_mark: Bool,
+  may_report: List<Outcome>,
+}
 
 export query one(user: User?, db: State, now: Now, id: Text) -> StoryPage by anyone {
   // Every review can be read by everyone, and they all read the same.
@@ -88,7 +93,12 @@ export query one(user: User?, db: State, now: Now, id: Text) -> StoryPage by any
   }
 
   review = access.public_review(db, id)
-  StoryPage { story: Story(db, now, id, review), allowed: access.allowed_actions(user, review), may_mark: access.may_mark(db, user, id) }
+  StoryPage {
+    story: Story(db, now, id, review),
+    allowed: access.allowed_actions(user, review),
+    may_mark: access.may_mark(db, user, id),
+    may_report: access.open_reports(db, user, now, id),
+  }
 }
 
 // `next` is what to pass as `after` for the following page, if there is one.

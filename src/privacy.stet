@@ -54,8 +54,13 @@ pub type Read =
   | to_answer
   | my_reviews
 
-pub fn no_query_tells(db: State, secret: Secret, user: User?, now: Now, asked: Read) -> ProofOnly<Bool>
-    fails nothing {
+pub fn no_query_tells(
+  db: State,
+  secret: Secret,
+  user: User?,
+  now: Now,
+  asked: Read,
+) -> ProofOnly<Bool> fails nothing {
   claim result
 
   if secret.may_be_known(db, user) { return proof_only(true) }
@@ -71,8 +76,7 @@ pub fn no_query_tells(db: State, secret: Secret, user: User?, now: Now, asked: R
     (:track_record, _) => same_reply(db, other, it => track_record.details(it))
     (:count, _) => same_reply(db, other, it => turns.count(user, it))
     (:my_name, some(member)) => same_reply(db, other, it => account.my_name(member, it))
-    (:obstacle, some(member)) =>
-      same_reply(db, other, it => first_word.obstacle(member, it, now))
+    (:obstacle, some(member)) => same_reply(db, other, it => first_word.obstacle(member, it, now))
     (:to_answer, some(member)) => same_reply(db, other, it => turns.to_answer(member, it))
     (:my_reviews, some(member)) => same_reply(db, other, it => turns.my_reviews(member, it, now))
     // A visitor is refused these before they run.

@@ -149,3 +149,34 @@ test "a late copy of a mark doesn't answer the Not received that followed the fi
     pat.send(marking(id))
   })
 }
+
+test "a customer reports, reports again after a new mark, changes it and takes it back"
+    with test_tabs {
+  play(() => {
+    (ann, owner) = (joined("ann"), signed_in("owner"))
+    id = promised(ann)
+    tab = ann.open_tab("/reviews/{id}")
+    expect tab.is_disabled("Not received") and tab.has_text(css(".report"), "once it's marked done")
+    for _ in 0..2 {
+      owner.send(marking(id))
+      wait(5s)
+      tab.click("Not received")
+      expect tab.is_visible("You reported “Not received”.") and tab.is_disabled("Not received")
+    }
+
+    tab.click("No thanks")
+    expect progress_on(tab)[0] == "Declined"
+    tab.click("Take back report")
+    expect progress_on(tab)
+      == ["Said to be done", "Due by Mar 8, 2027", "Marked done on Mar 1, 2027"]
+
+    move_clock(48h)
+    tab.click("Received")
+    expect progress_on(open_tab("/")) == [
+      "Kept",
+      "Due by Mar 8, 2027",
+      "Marked done on Mar 1, 2027",
+      "Reported “Received” on Mar 3, 2027",
+    ]
+  })
+}

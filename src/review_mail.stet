@@ -81,14 +81,14 @@ fn send(job: jobs.Job<Notice>) {
 table News.subject(self) -> Str {
   :customer_is_unhappy => "A customer is unhappy"
   :owner_has_answered  => "The owner has answered your review"
-  :marked_done => "The owner says that your remedy is done"
+  :marked_done         => "The owner says that your remedy is done"
 }
 
 table News.advice(self, due: time.Date?) -> Text {
   :customer_is_unhappy | _         => "You have one chance to put it right."
   :owner_has_answered  | none      => "Read the answer, and give a second rating whenever you're ready."
   :owner_has_answered  | some(day) => "Read the answer, which promises a remedy by {in_words(day)}."
-  :marked_done | _ => "Please report whether you received it, and consider your second rating."
+  :marked_done         | _         => "Please report whether you received it, and consider your second rating."
 }
 
 fn in_words(day: time.Date) -> Text { "{day.day} {time.month_names[day.month - 1]} {day.year}" }

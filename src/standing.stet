@@ -7,16 +7,20 @@ import ./state { Outcome, Promise, Report }
 pub type PromiseStanding = kept | declined | not_received | said_done | overdue | promised
 
 pub fn standing_of(promise: Promise, now: Moment) -> PromiseStanding {
-  first_that_fits(promise.report?.outcome, promise.marked_at is not none, has_passed(promise.due, now))
+  first_that_fits(
+    promise.report?.outcome,
+    promise.marked_at is not none,
+    has_passed(promise.due, now),
+  )
 }
 
 table first_that_fits(outcome: Outcome?, is_marked: Bool, is_past_due: Bool) -> PromiseStanding {
-  some(:received) | _ | _ => :kept
-  some(:no_thanks) | _ | _ => :declined
-  some(:not_received) | _ | _ => :not_received
-  none | true | _ => :said_done
-  none | false | true => :overdue
-  none | false | false => :promised
+  some(:received)     | _     | _     => :kept
+  some(:no_thanks)    | _     | _     => :declined
+  some(:not_received) | _     | _     => :not_received
+  none                | true  | _     => :said_done
+  none                | false | true  => :overdue
+  none                | false | false => :promised
 }
 
 pub fn is_owed(promise: Promise) -> Bool {
@@ -30,12 +34,18 @@ pub fn is_too_early_for(outcome: Outcome?, promise: Promise, now: Moment) -> Boo
 
 // With none, this is whether there's no report to take back.
 pub fn is_repeat(outcome: Outcome?, promise: Promise) -> Bool {
-  outcome == promise.report?.outcome and not (outcome == :not_received and promise.is_marked_since_report)
+  outcome == promise.report?.outcome
+    and not (outcome == :not_received and promise.is_marked_since_report)
 }
 
 // A promise, as the public reads it.
 pub data Progress { standing: PromiseStanding, due: time.Date, marked_at: Moment?, report: Report? }
 
 pub fn Progress.new(promise: Promise, now: Moment) -> Progress {
-  Progress { standing: standing_of(promise, now), due: promise.due, marked_at: promise.marked_at, report: promise.report }
+  Progress {
+    standing: standing_of(promise, now),
+    due: promise.due,
+    marked_at: promise.marked_at,
+    report: promise.report,
+  }
 }

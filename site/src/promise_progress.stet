@@ -11,15 +11,17 @@ pub view PromiseProgress(progress: Progress) {
       <small>"Marked done on {locale.moment_date(marked_at)}"</small>
     }
     if progress.report is some(report) {
-      <small>"Reported “{wording.outcome_name(report.outcome)}” on {locale.moment_date(report.given_at)}"</small>
+      <small>
+        "Reported “{wording.outcome_name(report.outcome)}” on {locale.moment_date(report.given_at)}"
+      </small>
     }
   </div>
 }
 
 table tone(standing: PromiseStanding) -> Literal {
-  :kept => "success"
-  :not_received => "danger"
-  :overdue  => "warning"
+  :kept                                => "success"
+  :not_received                        => "danger"
+  :overdue                             => "warning"
   :declined or :said_done or :promised => ""
 }
 

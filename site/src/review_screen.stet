@@ -7,7 +7,7 @@ import ./answer_form { AnswerForm }
 import ./contact_panel { ContactPanel }
 import ./first_word_forms { FirstWordPanel }
 import ./layout { Shell }
-import ./promise_forms { MarkPanel }
+import ./promise_forms { MarkPanel, ReportPanel }
 import ./second_word_forms { SecondWordPanel }
 import ./story_card { StoryCard }
 
@@ -32,7 +32,13 @@ view ReviewScreen(id: Text) at "/reviews/{id}" in Shell {
       <AnswerForm customer={@story.customer} opening={@story.opening}/>
     }
     if @page.may_mark {
-      <MarkPanel customer={@story.customer} latest={LatestMark { review_id: id, at: @story.promise?.marked_at }}/>
+      <MarkPanel
+        customer={@story.customer}
+        latest={LatestMark { review_id: id, at: @story.promise?.marked_at }}
+      />
+    }
+    if not @page.may_report.is_empty() {
+      <ReportPanel id={id} given={@story.promise?.report?.outcome} offered={@page.may_report}/>
     }
     if @page.allowed.has(:rate_again) { <SecondWordPanel id={id} given={@story.second}/> }
     if @contact is some(card) {

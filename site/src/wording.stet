@@ -20,17 +20,17 @@ pub table recovery_name(recovery: Recovery) -> Str {
 }
 
 pub table standing_name(standing: PromiseStanding) -> Str {
-  :kept => "Kept"
-  :declined => "Declined"
+  :kept         => "Kept"
+  :declined     => "Declined"
   :not_received => "Not received"
-  :said_done => "Said to be done"
-  :overdue => "Overdue"
-  :promised => "Promised"
+  :said_done    => "Said to be done"
+  :overdue      => "Overdue"
+  :promised     => "Promised"
 }
 
 pub table outcome_name(outcome: Outcome) -> Str {
-  :received => "Received"
-  :no_thanks => "No thanks"
+  :received     => "Received"
+  :no_thanks    => "No thanks"
   :not_received => "Not received"
 }
 
