@@ -74,7 +74,7 @@ pub fn no_query_tells(
       same_reply(db, other, it => feed.list(it, now, filter, search, after))
     (:figures, _) => same_reply(db, other, it => scoreboard.figures(it))
     (:track_record, _) => same_reply(db, other, it => track_record.details(it))
-    (:count, _) => same_reply(db, other, it => turns.count(user, it))
+    (:count, _) => same_reply(db, other, it => turns.count(user, it, now))
     (:my_name, some(member)) => same_reply(db, other, it => account.my_name(member, it))
     (:obstacle, some(member)) => same_reply(db, other, it => first_word.obstacle(member, it, now))
     (:to_answer, some(member)) => same_reply(db, other, it => turns.to_answer(member, it))

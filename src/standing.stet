@@ -28,14 +28,19 @@ pub fn is_owed(promise: Promise) -> Bool {
   report.outcome is :not_received and not promise.is_marked_since_report
 }
 
+// Whether an owner has marked it, and the customer has yet to say what came of that.
+pub fn awaits_report(promise: Promise) -> Bool {
+  report = promise.report else return promise.marked_at is not none
+  report.outcome is :not_received and promise.is_marked_since_report
+}
+
 pub fn is_too_early_for(outcome: Outcome?, promise: Promise, now: Moment) -> Bool {
   outcome == :not_received and promise.marked_at is none and not has_passed(promise.due, now)
 }
 
 // With none, this is whether there's no report to take back.
 pub fn is_repeat(outcome: Outcome?, promise: Promise) -> Bool {
-  outcome == promise.report?.outcome
-    and not (outcome == :not_received and promise.is_marked_since_report)
+  outcome == promise.report?.outcome and (outcome is none or not awaits_report(promise))
 }
 
 // A promise, as the public reads it.

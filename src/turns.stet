@@ -5,7 +5,8 @@ import ./access
 import ./account
 import ./feed { Story }
 import ./recovery { is_happy }
-import ./state { Review, State }
+import ./standing { awaits_report, standing_of }
+import ./state { Promise, Review, State }
 
 pub data WaitingReview {
   id: Text,
@@ -42,7 +43,10 @@ export query to_answer(user: User, db: State) -> List<WaitingReview> {
   })
 }
 
-pub data OwnReview { story: Story, is_my_turn: Bool }
+// What a customer is reminded to do.
+pub type Turn = report | rate_again
+
+pub data OwnReview { story: Story, turn: Turn? }
 
 // Gives the newest first.
 export query my_reviews(user: User, db: State, now: Now) -> List<OwnReview> {
@@ -53,28 +57,46 @@ export query my_reviews(user: User, db: State, now: Now) -> List<OwnReview> {
 
   access.own_reviews(db, user).reversed().map(((id, review)) => OwnReview {
     story: Story(db, now, id, review),
-    is_my_turn: awaits_second_word(user, review),
+    turn: turn_of(user, review, access.public_promise(db, id), now),
   })
 }
 
 // How many reviews wait for this person.
-export query count(user: User?, db: State) -> Int by anyone {
-  // A customer's count goes by nothing but their own reviews.
+export query count(user: User?, db: State, now: Now) -> Int by anyone {
+  // A customer's count goes by nothing but their own reviews, and the promises on those.
   claim succeeds
     and result == match user {
       none => 0
       some(owner) if access.is_owner(owner) => to_answer(owner, db).size
-      some(customer) => access.own_reviews(db, customer).count(((_, review)) => {
-        review.first.stars <= 3 and review.answer is not none and review.second is none
-      })
+      some(customer) => access.own_reviews(db, customer)
+        .count(((id, review)) => is_counted(review, db.promises.row(id), now))
     }
 
   member = user else return 0
   if access.is_owner(member) { return access.reviews_to_answer(db, member).size }
-  access.own_reviews(db, member).count(((_, review)) => awaits_second_word(member, review))
+  access.own_reviews(db, member).count(((id, review)) => {
+    turn_of(member, review, access.public_promise(db, id), now) is not none
+  })
 }
 
-// A customer who was happy may rate again too, but isn't reminded to.
-fn awaits_second_word(user: User, review: Review) -> Bool {
-  access.may(:rate_again, user, review) and review.second is none and not is_happy(review.first)
+spec fn is_counted(review: Review, promise: Promise?, now: Moment) -> Bool {
+  by_ratings = review.first.stars <= 3 and review.answer is not none and review.second is none
+  made = promise else return by_ratings
+  match standing_of(made, now) {
+    :promised => false
+    :said_done => true
+    :not_received if made.is_marked_since_report => true
+    else => by_ratings
+  }
+}
+
+fn turn_of(user: User, review: Review, promise: Promise?, now: Moment) -> Turn? {
+  if not access.may(:rate_again, user, review) { return none }
+  if promise is some(made) {
+    if awaits_report(made) { return :report }
+    if standing_of(made, now) is :promised { return none }
+  }
+
+  // A customer who was happy may rate again too, but isn't reminded to.
+  if review.second is none and not is_happy(review.first) { :rate_again } else { none }
 }

@@ -1,10 +1,13 @@
 import test_tabs { css }
-import server/scenarios
+import server/scenarios { TestClient }
 import ./account { joined, signed_in }
 import ./answers { fill_in_answer }
 import ./bike_shop { open_bike_shop }
 import ./first_word { post_review }
 import ./main { play }
+import ./promises { marking, reporting }
+import ./second_word { rating_again }
+import ./standing { promised, wait_until }
 
 with scenarios, test_tabs
 
@@ -36,9 +39,13 @@ test "equally unhappy reviews are listed oldest first, and no heading shows a di
   })
 }
 
+pub fn number_of(customer: TestClient) -> Int { customer.send(Server.turns.count()) }
+
 test "a customer sees their own reviews, and is reminded only when it's their turn" {
   play(() => {
     open_bike_shop()
+    expect number_of(signed_in("Yusuf")) == 0
+    wait_until("2027-03-09T12:00:00Z")  // His promise is then overdue.
     tom = signed_in("Tom").open_tab("/my-reviews")
     expect tom.texts(css(".story h3")) == ["Mudguards", "Brake service"]
     for name in ["Tom", "Priya", "Ruth"] {
@@ -62,5 +69,26 @@ test "both lists say when they're empty, and a customer can't open the owner's" 
     expect tab.is_visible("You haven't written a review yet.")
     tab.visit("/to-answer")
     expect tab.is_visible("Only the owner can answer a review.")
+  })
+}
+
+test "a marked promise counts once whatever the ratings, until the customer reports" {
+  play(() => {
+    (ann, owner) = (joined("ann"), signed_in("owner"))
+    (stars, rates_again, by_ratings) = each((3, false, 1), (3, true, 0), (4, false, 0))
+    id = promised(ann, stars)
+    if rates_again { ann.send(rating_again(id, 1)) }
+    expect number_of(ann) == 0
+    for _ in 0..2 {
+      owner.send(marking(id))
+      tab = ann.open_tab("/my-reviews")
+      expect tab.texts(css("nav .badge")) == ["1"] and tab.is_visible("Say if you received it")
+      ann.send(reporting(id, :not_received))
+      expect number_of(ann) == by_ratings
+    }
+
+    owner.send(marking(id))
+    ann.send(reporting(id, :no_thanks))
+    expect number_of(ann) == by_ratings
   })
 }

@@ -16,8 +16,16 @@ view MyReviewsScreen() at "/my-reviews" in Shell {
     if @mine.is_empty() { <p class="empty">"You haven't written a review yet."</p> }
     for own in @mine key own.story.opening.id {
       <StoryCard story={own.story}>
-        <a class="button" class.primary={own.is_my_turn} href="/reviews/{own.story.opening.id}">
-          if own.is_my_turn { "Give your second word" } else { "Open" }
+        <a
+          class="button"
+          class.primary={own.turn is not none}
+          href="/reviews/{own.story.opening.id}"
+        >
+          match own.turn {
+            some(:report) => "Say if you received it"
+            some(:rate_again) => "Give your second word"
+            none => "Open"
+          }
         </a>
       </StoryCard>
     }
