@@ -143,6 +143,15 @@ const first_word_is_fixed = "The owner has answered, so your first rating is now
 
 // ## Following up promises
 
+// Gives each with its review's id.
+pub fn owed_promises(db: State, user: User) -> List<(Text, Promise)> {
+  if not is_owner(user) {
+    fail calls.forbidden("Only an owner can see what's to be put right.")
+  }
+
+  db.promises.all().to_list().filter(((_, promise)) => is_owed(promise))
+}
+
 pub type PromiseAction = mark_done | report
 
 // Returns the review's promise if `user` may do `action` to it.

@@ -118,14 +118,19 @@ fn set_up_users(name: Str) -> Customer {
   (leaver, leaver_id) = invited("left-{name}", :owner)
   owner.send(Server.people.set_role(invited("new-{name}", :owner).1, :customer))
   try_each_write(user, owner)
-  _ = user.send(leaving_contact(post_review(user, 2, "2027-02-01"), "Ask for {name}"))
-  owner.send(answering(post_review(user, 2, "2027-02-02")))  // so that it's their turn
+  id = post_review(user, 2, "2027-02-01")
+  _ = user.send(leaving_contact(id, "Ask for {name}"))
+  _ = leaver.send(Server.contacts.for_review(id))  // so that it's tried again once they've left
+
+  // so that it's their turn
+  owner.send(answering(post_review(user, 2, "2027-02-02"), :explanation))
+  owner.send(answering(post_review(user, 2, "2027-02-03")))  // so that they're owed something
   Customer {
     people: [user],
     staff: [copy owner],  // They may see every user's data.
     staff_only: [
       "/_calls/people/*", "/_calls/business/describe", "/_calls/answers/*",
-      "/_calls/turns/to_answer", "/_calls/promises/mark_done",
+      "/_calls/turns/to_answer", "/_calls/promises/mark_done", "/_calls/to_put_right/list",
     ],
     refused: [(signed_out, "/_calls/account/my_name")],
     leavers: [(leaver, owner.new_call(Server.people.set_disabled(leaver_id, true)))],

@@ -10,6 +10,7 @@ import ./feed { Filter }
 import ./first_word
 import ./scoreboard
 import ./state { Contact, ContactDetails, State }
+import ./to_put_right
 import ./track_record
 import ./turns
 
@@ -49,10 +50,12 @@ pub type Read =
   | figures
   | track_record
   | count
+  | owed_count
   | my_name
   | obstacle
   | to_answer
   | my_reviews
+  | to_put_right
 
 pub fn no_query_tells(
   db: State,
@@ -75,12 +78,14 @@ pub fn no_query_tells(
     (:figures, _) => same_reply(db, other, it => scoreboard.figures(it))
     (:track_record, _) => same_reply(db, other, it => track_record.details(it))
     (:count, _) => same_reply(db, other, it => turns.count(user, it, now))
+    (:owed_count, _) => same_reply(db, other, it => to_put_right.count(user, it))
     (:my_name, some(member)) => same_reply(db, other, it => account.my_name(member, it))
     (:obstacle, some(member)) => same_reply(db, other, it => first_word.obstacle(member, it, now))
     (:to_answer, some(member)) => same_reply(db, other, it => turns.to_answer(member, it))
     (:my_reviews, some(member)) => same_reply(db, other, it => turns.my_reviews(member, it, now))
+    (:to_put_right, some(member)) => same_reply(db, other, it => to_put_right.list(member, it, now))
     // A visitor is refused these before they run.
-    (:my_name | :obstacle | :to_answer | :my_reviews, none) => proof_only(true)
+    (:my_name | :obstacle | :to_answer | :my_reviews | :to_put_right, none) => proof_only(true)
   }
 }
 

@@ -16,6 +16,7 @@ import ./review_mail
 import ./scoreboard
 import ./second_word
 import ./state { database }
+import ./to_put_right
 import ./track_record
 import ./turns
 
@@ -38,6 +39,7 @@ pub fn add(edit router: backend.Router) {
   reset.add_routes(edit router)
   scoreboard.add_routes(edit router)
   second_word.add_routes(edit router)
+  to_put_right.add_routes(edit router)
   track_record.add_routes(edit router)
   turns.add_routes(edit router)
   backend.add_sign_out(edit router, database)

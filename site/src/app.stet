@@ -12,6 +12,7 @@ import ./reset_screens
 import ./review_screen
 import ./sign_in { SignInForm }
 import ./to_answer_screen
+import ./to_put_right_screen
 import ./track_record_screen
 import ./write_screen
 

@@ -7,6 +7,7 @@ import widgets/menus
 import widgets/toasts
 import ../../src/account { Me }
 import ../../src/business
+import ../../src/to_put_right
 import ../../src/turns
 import ./sign_in { SignInAgain }
 
@@ -29,6 +30,7 @@ pub view Shell(children: view()) in Layout {
   live me = await Server.account.me()
   live profile = await Server.business.profile()
   live waiting = await Server.turns.count()
+  live owed = await Server.to_put_right.count()
 
   task live { await Server.follow_changes() }
 
@@ -46,6 +48,9 @@ pub view Shell(children: view()) in Layout {
         if @me?.is_owner == true {
           <NavLink href="/to-answer" section="to-answer" count={@waiting}>
             <Icon name={icons.inbox}/>"To answer"
+          </NavLink>
+          <NavLink href="/to-put-right" section="to-put-right" count={@owed}>
+            <Icon name={icons.heart_handshake}/>"To put right"
           </NavLink>
         } else {
           <NavLink href="/my-reviews" section="my-reviews" count={@waiting}>

@@ -1,0 +1,4 @@
+.row-link { font-weight: 600; overflow-wrap: anywhere }
+
+/* This lies over the row's link, so that a phone number can be selected. */
+.customer { position: relative; z-index: 1; display: grid; overflow-wrap: anywhere }
