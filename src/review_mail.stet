@@ -8,12 +8,19 @@ import server/backend { Tx }
 import server/jobs
 import server/mail
 import server/members
+import ./due_day { has_passed }
 import ./mail_settings
 import ./recovery { recovery_of }
 import ./roles
-import ./state { database, Review, State }
+import ./standing { is_owed }
+import ./state { database, Promise, Review, State }
 
-pub type News = customer_is_unhappy | owner_has_answered | marked_done
+pub type News =
+  | customer_is_unhappy
+  | owner_has_answered
+  | marked_done
+  | due_day_has_passed
+  | not_received
 
 data Notice { news: News, review_id: Text, member_id: Text }
 Notice is Json { is_saved = true }
@@ -44,7 +51,27 @@ pub fn tell_owners_if_unhappy(edit db: State, edit tx: Tx, id: Str, review: Revi
   if db.owners_told_at.get(review.customer_id) is some(last) and tx.now < last + 24h { return }
   db.owners_told_at.put(review.customer_id, tx.now)
 
-  for owner_id in owner_ids(tx.members) { tell(edit tx, owner_id, :customer_is_unhappy, id) }
+  tell_owners(edit tx, :customer_is_unhappy, id)
+}
+
+// This and the next note in `promise` what they've done, so the caller has to save it.
+pub fn tell_owners_if_due(edit tx: Tx, id: Str, edit promise: Promise) {
+  if promise.is_due_day_handled or not has_passed(promise.due, tx.now) { return }
+  promise.is_due_day_handled = true
+  if is_owed(promise) { tell_owners(edit tx, :due_day_has_passed, id) }
+}
+
+pub fn tell_owners_if_not_received(edit tx: Tx, id: Str, edit promise: Promise) {
+  if promise.report?.outcome != :not_received { return }
+  if promise.owners_told_at is some(last) and tx.now < last + 24h { return }
+  promise.owners_told_at = tx.now
+  tell_owners(edit tx, :not_received, id)
+}
+
+fn tell_owners(edit tx: Tx, news: News, id: Str) {
+  claim never uses members.Members.get
+
+  for owner_id in owner_ids(tx.members) { tell(edit tx, owner_id, news, id) }
 }
 
 // This reads the accounts during a customer's call, and lets no address out.
@@ -82,6 +109,8 @@ table News.subject(self) -> Str {
   :customer_is_unhappy => "A customer is unhappy"
   :owner_has_answered  => "The owner has answered your review"
   :marked_done         => "The owner says that your remedy is done"
+  :due_day_has_passed  => "A promise is past its due day"
+  :not_received        => "A promised remedy hasn't been received"
 }
 
 table News.advice(self, due: time.Date?) -> Text {
@@ -89,6 +118,8 @@ table News.advice(self, due: time.Date?) -> Text {
   :owner_has_answered  | none      => "Read the answer, and give a second rating whenever you're ready."
   :owner_has_answered  | some(day) => "Read the answer, which promises a remedy by {in_words(day)}."
   :marked_done         | _         => "Please report whether you received it, and consider your second rating."
+  :due_day_has_passed  | _         => "This promise was still owed as its due day passed."
+  :not_received        | _         => "The customer reports that they haven't received what you promised."
 }
 
 fn in_words(day: time.Date) -> Text { "{day.day} {time.month_names[day.month - 1]} {day.year}" }

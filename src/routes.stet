@@ -46,6 +46,7 @@ pub fn add(edit router: backend.Router) {
   router.background(() => account_mail.send_codes(database))
   router.background(() => account_mail.send_links(database))
   router.background(() => review_mail.send_notices())
+  router.background(() => promises.watch_due_days())
   invitations.add_upkeep(edit router)
 }
 

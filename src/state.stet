@@ -8,6 +8,7 @@ import server/store
 import ../share/remedies
 import ../share/visible { is_visible }
 import ./account
+import ./due_day
 import ./promise_rules
 import ./review_rules
 import ./roles { Role }
@@ -68,6 +69,20 @@ pub data Promise {
 
   // Their times can't say which came last, since those may tie, and a clock may be set back.
   is_marked_since_report: Bool = false,
+
+  // This is set once its due day has passed, and the owners have been mailed if it was owed then.
+  is_due_day_handled: Bool = false,
+
+  // When the owners were last mailed that it wasn't received.
+  owners_told_at: Moment? = none,
+}
+
+pub data PromiseIndexes { passes: store.Due }
+
+pub PromiseIndexes is store.Indexes<Text, Promise> {
+  fn add_keys(edit self, _id: Text, promise: Promise) {
+    if not promise.is_due_day_handled { @passes.add(due_day.passes_at(promise.due)) }
+  }
 }
 
 pub type ContactDetails = Text where it.char_count() <= 200, "Keep it to 200 characters."
@@ -94,7 +109,7 @@ pub type State {
   pub reviews: store.Table<Text, Review, store.InMemory, ReviewIndexes> = store.Table(),
 
   // By review id. An answer from before there were promises has none, whatever it offered.
-  pub promises: store.Table<Text, Promise> = store.Table(),
+  pub promises: store.Table<Text, Promise, store.InMemory, PromiseIndexes> = store.Table(),
 
   // By review id. Even whether a review has one is private, so other files go through the methods
   // below, and main.stet claims who may read.
