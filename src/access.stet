@@ -42,6 +42,12 @@ pub fn public_review(db: State, id: Str) -> Review {
 // A promise is as public as its answer.
 pub fn public_promise(db: State, review_id: Str) -> Promise? { db.promises.get(review_id) }
 
+pub fn every_promise(db: State) -> List<Promise> {
+  claim result == db.promises.entries().map(entry => entry.1)
+
+  db.promises.all().values()
+}
+
 // The user's own reviews and their ids, oldest first.
 pub fn own_reviews(db: State, user: User) -> List<(Text, Review)> {
   // These are all of theirs, once each, and nobody else's.

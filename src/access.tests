@@ -24,6 +24,7 @@ test "each route keeps users apart" with scenarios {
     :shared("/_calls/reset/*"),
     :shared("/_calls/business/profile"),
     :shared("/_calls/feed/*"),
+    :shared("/_calls/promise_figures/figures"),
     :shared("/_calls/scoreboard/figures"),
     :shared("/_calls/track_record/details"),
 

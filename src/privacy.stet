@@ -8,6 +8,7 @@ import ./business
 import ./contacts
 import ./feed { Filter }
 import ./first_word
+import ./promise_figures
 import ./scoreboard
 import ./state { Contact, ContactDetails, State }
 import ./to_put_right
@@ -48,6 +49,7 @@ pub type Read =
   | review(id: Text)
   | list(filter: Filter, search: Text, after: Text)
   | figures
+  | promise_figures
   | track_record
   | count
   | owed_count
@@ -76,6 +78,7 @@ pub fn no_query_tells(
     (:list(filter, search, after), _) =>
       same_reply(db, other, it => feed.list(it, now, filter, search, after))
     (:figures, _) => same_reply(db, other, it => scoreboard.figures(it))
+    (:promise_figures, _) => same_reply(db, other, it => promise_figures.figures(it, now))
     (:track_record, _) => same_reply(db, other, it => track_record.details(it))
     (:count, _) => same_reply(db, other, it => turns.count(user, it, now))
     (:owed_count, _) => same_reply(db, other, it => to_put_right.count(user, it))

@@ -10,6 +10,7 @@ import ./feed
 import ./first_word
 import ./invitations
 import ./people
+import ./promise_figures
 import ./promises
 import ./reset
 import ./review_mail
@@ -35,6 +36,7 @@ pub fn add(edit router: backend.Router) {
   feed.add_routes(edit router)
   first_word.add_routes(edit router)
   people.add_routes(edit router)
+  promise_figures.add_routes(edit router)
   promises.add_routes(edit router)
   reset.add_routes(edit router)
   scoreboard.add_routes(edit router)

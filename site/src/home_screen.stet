@@ -3,6 +3,7 @@ import icons { Icon }
 import ../../src/account
 import ../../src/business { Profile }
 import ../../src/feed { Filter }
+import ../../src/promise_figures
 import ../../src/scoreboard
 import ./layout { Shell }
 import ./review_list { ListControls, ReviewList }
@@ -16,12 +17,13 @@ view HomeScreen(
   live me = await Server.account.me()
   live profile = await Server.business.profile()
   live board = await Server.scoreboard.figures()
+  live promises = await Server.promise_figures.figures()
   live page = await Server.feed.list(@show, @search, @after)
 
   <title>"Reviews of {@profile.name}"</title>
   <main class="flow">
     <Masthead profile={@profile} is_owner={@me?.is_owner == true}/>
-    <Scores board={@board}/>
+    <Scores board={@board} promises={@promises}/>
     if @board.review_count == 0 {
       <div class="empty">
         <Icon name={icons.messages_square}/>

@@ -15,6 +15,9 @@
 .headline { display: flex; flex-wrap: wrap; align-items: center; gap: 0.25rem 0.75rem }
 .figure { font: 600 clamp(2.4rem, 5vw, 3.4rem)/1 var(--font-heading); font-variant-numeric: lining-nums }
 
+.promises { display: flex; flex: 1 1 100%; flex-wrap: wrap; align-items: baseline; gap: 0.25rem 1rem; padding: 1rem 1.25rem; background: var(--card) }
+.promises > * { margin: 0; font-variant-numeric: lining-nums }
+
 .won_back { --color: light-dark(#2b8a5f, #52c08d) }
 .awaiting_customer { --color: light-dark(#a8a296, #8a857b) }
 .awaiting_owner { --color: var(--star) }

@@ -1,9 +1,10 @@
-// The three figures at the top of the page.
+// The figures at the top of the page.
+import ../../src/promise_figures { PromiseFigures }
 import ../../src/scoreboard { Scoreboard, Standing, Tenths }
 import ./stars { StarRow }
 import ./wording
 
-pub view Scores(board: Scoreboard) {
+pub view Scores(board: Scoreboard, promises: PromiseFigures) {
   <div class="scores">
     <div class="score">
       <h2 class="eyebrow">"First impressions"</h2>
@@ -38,6 +39,15 @@ pub view Scores(board: Scoreboard) {
         <Standings standings={board.standings}/>
       }
     </div>
+    if promises.not_declined > 0 {
+      <div class="promises">
+        <h2>"Promises kept: {promises.kept} of {promises.not_declined}"</h2>
+        <p class="muted">
+          "Only the customer can say that one was kept. "
+          <a href="/track-record">"See how they stand"</a>
+        </p>
+      </div>
+    }
   </div>
 }
 

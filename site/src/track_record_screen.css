@@ -9,3 +9,8 @@
 .track { height: 1.1rem; overflow: hidden; border-radius: 4px; background: var(--muted) }
 .bar { display: block; height: 100%; border-radius: 4px; background: var(--star) }
 .final .bar { background: var(--primary) }
+
+.standings { display: grid; grid-template-columns: repeat(auto-fit, minmax(9rem, 1fr)); align-items: start; gap: 1.25rem }
+.standings > div { display: grid; grid-template-columns: 1fr; gap: 0.35rem }
+.standings dd { margin: 0; line-height: 1.25 }
+.standings .count { font: 600 2rem/1.1 var(--font-heading); font-variant-numeric: lining-nums }

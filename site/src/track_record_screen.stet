@@ -1,11 +1,15 @@
 // The detail behind the figures, and how they're counted.
 import extra/data_table
+import ../../src/promise_figures { StandingCount }
+import ../../src/standing { PromiseStanding }
 import ../../src/track_record { RemedyResult }
 import ./layout { Shell }
+import ./promise_progress { StandingBadge }
 import ./wording
 
 view TrackRecordScreen() at "/track-record" in Shell {
   live record = await Server.track_record.details()
+  live promises = await Server.promise_figures.figures()
   live first = @record.star_counts.map(it => Bar { stars: it.stars, reviews: it.first })
   live final = @record.star_counts.map(it => Bar { stars: it.stars, reviews: it.final })
   live longest = @record.star_counts.map(it => max(it.first, it.final)).max() else 0
@@ -26,6 +30,18 @@ view TrackRecordScreen() at "/track-record" in Shell {
         <p>"This counts unhappy reviews, so a customer who wrote two is here twice."</p>
       </hgroup>
       <RemedyTable results={@record.remedies}/>
+    </section>
+    <section>
+      <hgroup>
+        <h2>"Promises"</h2>
+        <p>
+          "An answer that offers a remedy by a due day is a promise. Each promise counts once, under the first of these that fits."
+        </p>
+      </hgroup>
+      <StandingCounts counts={@promises.standings}/>
+      <p class="muted">
+        "“Promises kept” is those that are Kept, out of all that aren't Declined. Answers from before there were due days aren't counted."
+      </p>
     </section>
     <section><h2>"How it's counted"</h2><Method/></section>
   </main>
@@ -77,6 +93,27 @@ view RemedyTable(results: List<RemedyResult>) {
       }
     }
   </data_table.Table>
+}
+
+table meaning_of(standing: PromiseStanding) -> Str {
+  :kept         => "The customer reported “Received”."
+  :declined     => "The customer reported “No thanks”."
+  :not_received => "The customer reported “Not received”, which the owner can't clear."
+  :said_done    => "The owner marked it done, and there's no report."
+  :overdue      => "Its due day has ended everywhere, at 12:00 UTC the next day."
+  :promised     => "Its due day hasn't passed yet."
+}
+
+view StandingCounts(counts: List<StandingCount>) {
+  <dl class="standings">
+    for count in counts {
+      <div>
+        <dt><StandingBadge standing={count.standing}/></dt>
+        <dd class="count">"{count.promises}"</dd>
+        <dd><small class="muted">{meaning_of(count.standing)}</small></dd>
+      </div>
+    }
+  </dl>
 }
 
 view Method() {
