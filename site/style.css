@@ -28,6 +28,11 @@ hgroup { overflow-wrap: anywhere }
 .brand span, .account-menu .wide-only { max-width: min(16rem, 55vw); overflow: hidden; text-overflow: ellipsis; white-space: nowrap }
 .shell nav .badge { border-radius: 1rem; background: var(--primary); color: var(--primary-foreground); font-weight: 600 }
 
+/* This makes room for an owner's four links, as on a phone that's held sideways. */
+@media (48rem < width < 64rem) {
+  .shell > header:has(nav > :nth-child(4)) :is(nav svg, .account-menu .wide-only) { display: none }
+}
+
 /* The public page */
 .masthead h1 { font-size: clamp(2.1rem, 5vw, 3.2rem); line-height: 1.1 }
 .list-controls { display: flex; flex-wrap: wrap; align-items: end; gap: 0.75rem 1.5rem; margin-top: 2rem }

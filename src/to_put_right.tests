@@ -30,7 +30,7 @@ test "a row is there until it's marked, and comes back if it wasn't received" {
     office = signed_in("owner").open_tab("/to-put-right")
     for shown in ["Promised", "Not received"] {
       expect office.texts(css("tbody td"))
-        == ["Brakes", "ann 555 0142", "Refund", "Mar 8, 2027", shown, "Mark done"]
+        == ["Brakes Refund", "ann 555 0142", "Mar 8, 2027", shown, "Mark done"]
       expect count_on(office) == ["1"]
       office.click("Mark done: Brakes, for ann")
       office.click("Mark it done")

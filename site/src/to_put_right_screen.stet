@@ -32,9 +32,8 @@ view ToPutRightScreen() at "/to-put-right" in Shell {
 
 view OwedTable(owed: List<OwedPromise>) {
   live columns = [
-    data_table.column("subject", "Review", cell_class: "wrap"),
+    data_table.column("subject", "Promise", cell_class: "wrap"),
     data_table.column("customer", "Customer", cell_class: "wrap"),
-    data_table.column("remedy", "Remedy"),
     data_table.column("due", "Due"),
     data_table.column("standing", "Standing"),
     data_table.actions_column("Mark done", width: 124),
@@ -46,14 +45,16 @@ view OwedTable(owed: List<OwedPromise>) {
   <data_table.Table table={@table} label="Promises to put right">
     view cell(row, field) {
       match field {
-        "subject" => <a class="row-link" href="/reviews/{row.id}">{row.subject}</a>
+        "subject" => <div class="review">
+          <a class="row-link" href="/reviews/{row.id}">{row.subject}</a>
+          <span>{wording.remedy_name(row.remedy)}</span>
+        </div>
         "customer" => <div class="customer">
           <span>{row.customer}</span>
           <small class="muted">
             if row.contact.is_empty() { "No contact details" } else { {row.contact} }
           </small>
         </div>
-        "remedy" => "{wording.remedy_name(row.remedy)}"
         "due" => "{locale.date(row.due)}"
         "standing" => <StandingBadge standing={row.standing}/>
         "actions" => if row.may_mark {
