@@ -3,12 +3,18 @@ import test_tabs { css, open_tab }
 import server/scenarios { anonymous, move_clock, wait }
 import ./account { joined, signed_in }
 import ./answers { answering }
+import ./contacts { leaving_contact }
 import ./feed { story }
 import ./first_word { post_review }
 import ./main { play }
 import ./people { invited }
+import ./promise_figures { promises_kept }
 import ./review_mail { after_mail, last_mail_to, mails_to }
+import ./scoreboard
+import ./second_word { rating_again }
 import ./standing { PromiseStanding, progress_on, promised, standing_now, wait_until }
+import ./to_put_right { owed_to }
+import ./turns { number_of }
 
 with scenarios
 
@@ -178,5 +184,77 @@ test "a customer reports, reports again after a new mark, changes it and takes i
       "Marked done on Mar 1, 2027",
       "Reported “Received” on Mar 3, 2027",
     ]
+  })
+}
+
+// ## From start to finish
+
+// The two averages in tenths, and then how many were won back, of how many.
+fn scores() -> (Int?, Int?, Int, Int) {
+  board = anonymous().send(Server.scoreboard.figures())
+  (board.first_average, board.final_average, board.won_back, board.unhappy)
+}
+
+test "a refund is promised, marked and received, and only the second rating wins Ann back"
+    with test_tabs {
+  play(() => {
+    (ann, owner) = (joined("ann"), signed_in("owner"))
+    (since, id) = (after_mail(), promised(ann))
+    _ = ann.send(leaving_contact(id, "555 0142"))
+    expect mails_to("ann", since) == 1 and last_mail_to("ann", since).contains("8 March 2027")
+    expect number_of(ann) == 0 and standing_now(id) == :promised
+    expect promises_kept() == "Promises kept: 0 of 1"
+    expect owner.send(Server.to_put_right.list()).map(row => copy row.contact) == ["555 0142"]
+
+    owner.send(marking(id))
+    expect owed_to().is_empty() and mails_to("ann", since) == 2 and number_of(ann) == 1
+    expect standing_now(id) == :said_done and promises_kept() == "Promises kept: 0 of 1"
+
+    ann.send(reporting(id, :received))
+    expect standing_now(id) == :kept and promises_kept() == "Promises kept: 1 of 1"
+    expect scores() == (10, 10, 0, 1) and number_of(ann) == 1
+
+    ann.send(rating_again(id, 5))
+    expect scores() == (10, 50, 1, 1) and number_of(ann) == 0
+  })
+}
+
+test "a job that's twice marked and not received is owed again each time, until Cy receives it" {
+  play(() => {
+    (cy, owner) = (joined("cy"), signed_in("owner"))
+    id = promised(cy, 4, :redo)
+    wait_until("2027-03-02T09:00:00Z")
+    since = after_mail()
+    owner.send(marking(id))
+    expect number_of(cy) == 1
+    cy.send(reporting(id, :not_received))
+    expect owed_to() == ["cy"] and mails_to("owner", since) == 1 and number_of(cy) == 0
+
+    owner.send(marking(id))
+    expect owed_to().is_empty() and mails_to("cy", since) == 2 and number_of(cy) == 1
+    expect standing_now(id) == :not_received
+    cy.send(reporting(id, :not_received))
+    expect owed_to() == ["cy"] and mails_to("owner", since) == 1
+
+    cy.send(reporting(id, :received))
+    expect standing_now(id) == :kept and owed_to().is_empty()
+  })
+}
+
+test "money off is still owed once Dee is won back, but not while she declines it" with test_tabs {
+  play(() => {
+    dee = joined("dee")
+    id = promised(dee, 2, :discount, "2027-05-30")
+    dee.send(rating_again(id, 5))
+    expect scores() == (20, 50, 1, 1) and standing_now(id) == :promised and owed_to() == ["dee"]
+    expect promises_kept() == "Promises kept: 0 of 1"
+
+    dee.send(reporting(id, :no_thanks))
+    expect standing_now(id) == :declined and owed_to().is_empty() and promises_kept() == ""
+    expect signed_in("owner").send(marking(id)) fails e and e.kind is :forbidden
+
+    dee.send(reporting(id, none))
+    expect scores() == (20, 50, 1, 1) and standing_now(id) == :promised and owed_to() == ["dee"]
+    expect promises_kept() == "Promises kept: 0 of 1"
   })
 }

@@ -9,9 +9,12 @@ import ./first_word { fill_in_review, first_word, post_review, revising, withdra
 import ./invitations { link_works, names_on_people, send_invitation, signs_in_as_owner }
 import ./main { play }
 import ./people { invited }
+import ./promises { marking, reporting }
+import ./review_mail { after_mail, mails_to }
 import ./roles { Role }
 import ./scoreboard
 import ./second_word { rating_again }
+import ./standing { promised, standing_now }
 import ./state { Remedy }
 
 with scenarios
@@ -46,6 +49,48 @@ test "when two owners answer as the customer withdraws, exactly one of the three
     } else {
       expect story(id).answer?.remedy == if succeeded[0] { Remedy.redo } else { Remedy.refund }
     }
+  })
+}
+
+test "when two owners mark a promise at once, one mark is saved, and one mail is sent" {
+  play(() => {
+    (id, owners) = (promised(joined("ann")), [signed_in("owner"), invited("pat", :owner).0])
+    (mark, since) = (marking(id), after_mail())
+    statuses = simulate(only: [], () => tasks.map_index(2, i => owners[i].post_call(mark).status()))
+    expect statuses.sorted() == [200, 403]
+    expect standing_now(id) == :said_done and mails_to("ann", since) == 1
+  })
+}
+
+test "when a mark races Received, the promise is kept, and only a mark that's saved is mailed" {
+  play(() => {
+    racers = [signed_in("owner"), joined("mo")]
+    id = promised(racers[1])
+    (attempts, since) = ([marking(id), reporting(id, :received)], after_mail())
+    statuses =
+      simulate(only: [], () => tasks.map_index(2, i => racers[i].post_call(attempts[i]).status()))
+
+    is_marked = story(id).promise?.marked_at is not none
+    expect statuses == if is_marked { [200, 200] } else { [403, 200] }
+    expect standing_now(id) == :kept and mails_to("mo", since) == if is_marked { 1 } else { 0 }
+  })
+}
+
+test "a mark just after Received is refused, and an owner who is being asked is told"
+    with test_tabs {
+  play(() => {
+    (mo, owner) = (joined("mo"), signed_in("owner"))
+    (id, next_id) = (promised(mo), promised(joined("ann")))
+    (late_mark, since, office) = (marking(id), after_mail(), owner.open_tab("/to-put-right"))
+    office.click("Mark done: Brakes, for mo")
+    mo.send(reporting(id, :received))
+    expect owner.send(late_mark) fails e and e.kind is :forbidden
+    wait(5s)
+
+    expect not office.is_visible("Mark it done")
+    expect office.has_text(css("body"), "This page changed before you could answer")
+    expect story(id).promise?.marked_at is none and standing_now(next_id) == :promised
+    expect mails_to("mo", since) == 0
   })
 }
 

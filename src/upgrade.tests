@@ -15,16 +15,22 @@ import ./feed { newest_stories }
 import ./invitations { link_works, names_on_people, send_invitation, signs_in_as_owner }
 import ./main { set_stage }
 import ./people { choose, id_of, invited, offers }
+import ./promise_figures { promises_kept }
+import ./promises { marking, reporting }
 import ./reset
 import ./roles { Role }
 import ./second_word { rating_again }
-import ./state { Business, Contact, Rating, Review, ReviewIndexes, Subject, UserName, Visit }
+import ./state {
+  Answer, Business, Contact, Rating, Remedy, Review, ReviewIndexes, Stars, Subject, UserName, Visit,
+}
+import ./to_put_right { owed_to }
+import ./turns { number_of }
 
 with scenarios
 
 fn play_unstarted(scene: fn()) { set_stage(false, scene) }
 
-// It has no table of invitations, and none of today's rules.
+// It has no table of invitations or of promises, and none of today's rules.
 type EarlierState {
   business: Business = Business {},
   names: store.Table<Text, UserName> = store.Table(),
@@ -50,7 +56,9 @@ data EarlierAccount {
   is_invited: Bool = false,
   is_disabled: Bool = false,
   name: UserName? = none,        // if it isn't their mailbox
-  review_text: Subject? = none,  // both the subject and the words of a review with 2 stars
+  review_text: Subject? = none,  // both the subject and the words of a review
+  stars: Stars = 2,
+  offered: Remedy? = none,  // in the answer to that review
 }
 
 fn invitee(mailbox: Str, role: Role) -> EarlierAccount {
@@ -89,8 +97,15 @@ fn EarlierAccount.save(self) {
     db.names.put(id, @name else @mailbox)
     if @review_text is some(text) {
       visit = Visit { subject: text, day: time.date(tx.now) }
-      first = Rating { stars: 2, words: text, given_at: tx.now }
-      db.reviews.insert(tx.new_id(), Review { customer_id: id, visit, first })
+      first = Rating { stars: @stars, words: text, given_at: tx.now }
+      answer = @offered.map(remedy => Answer {
+        owner_id: "olga",
+        remedy,
+        words: "Sorry.",
+        given_at: tx.now,
+      })
+
+      db.reviews.insert(tx.new_id(), Review { customer_id: id, visit, first, answer })
     }
   })
 }
@@ -225,5 +240,45 @@ test "an owner who has a review can't be disabled, and can rate again once demot
     owner.send(Server.people.set_role(id_of(owner, "cy"), :customer))
     owner.send(answering(id))
     signed_in("cy").send(rating_again(id, 1))
+  })
+}
+
+test "a refund that was offered before there were promises isn't one" with test_tabs {
+  play_unstarted(() => {
+    _ = start_on([
+      EarlierAccount { mailbox: "ann", review_text: "Broken.", stars: 1, offered: :refund },
+      EarlierAccount { mailbox: "bo", review_text: "Late." },
+    ])
+
+    (ann, owner, stories) = (signed_in("ann"), signed_in("owner"), newest_stories())
+    expect figures() == ["1.5", "1.5", "0 of 2"] and promises_kept() == "" and owed_to().is_empty()
+    expect stories[1].answer?.remedy == :refund and stories[1].promise is none
+    (id, why) = (stories[1].opening.id, "This review has no promise.")
+    expect owner.send(marking(id)) fails e and e.message == why
+    expect ann.send(reporting(id, :received)) fails e and e.message == why
+    expect number_of(ann) == 1
+
+    owner.send(answering(stories[0].opening.id, :refund))
+    expect promises_kept() == "Promises kept: 0 of 1"
+  })
+}
+
+test "an owner who has a review can't mark its promise, or report on it until demoted"
+    with test_tabs {
+  play_unstarted(() => {
+    _ = start_on([EarlierAccount { mailbox: "cy", role: :owner, review_text: "Late." }])
+    (cy, owner, id) = (signed_in("cy"), signed_in("owner"), copy newest_stories()[0].opening.id)
+    owner.send(answering(id))
+    expect cy.send(marking(id)) fails e
+      and e.message == "You can't mark the promise on your own review."
+    expect cy.send(reporting(id, :received)) fails e
+      and e.message == "An owner can't report on their own business."
+    office = cy.open_tab("/to-put-right")
+    expect office.count(css("tbody button")) == 0
+    office.click("Late.")
+    expect office.texts(css("main button")) == ["Save details"]
+
+    owner.send(Server.people.set_role(id_of(owner, "cy"), :customer))
+    signed_in("cy").send(reporting(id, :received))
   })
 }
