@@ -151,6 +151,12 @@ const first_word_is_fixed = "The owner has answered, so your first rating is now
 
 // Gives each with its review's id.
 pub fn owed_promises(db: State, user: User) -> List<(Text, Promise)> {
+  claim if succeeds {
+    every id: Text {
+      result.any(row => row.0 == id) == (db.promises.row(id) is some(promise) and is_owed(promise))
+    }
+  }
+
   if not is_owner(user) {
     fail calls.forbidden("Only an owner can see what's to be put right.")
   }
@@ -162,6 +168,14 @@ pub type PromiseAction = mark_done | report
 
 // Returns the review's promise if `user` may do `action` to it.
 pub fn promise_to(action: PromiseAction, db: State, user: User, id: Str) -> Promise {
+  claim succeeds
+    == (db.reviews.row(id) is some(review) and db.promises.row(id) is some(saved) and match action {
+      :mark_done => is_owner(user) and review.customer_id != user.id and is_owed(saved)
+      :report => not is_owner(user) and review.customer_id == user.id
+    })
+
+  claim if succeeds { db.promises.row(id) == result }
+
   by_author = public_review(db, id).customer_id == user.id
   promise = db.promises.get(id) else fail calls.forbidden("This review has no promise.")
   if promise_refusal(action, by_author, is_owner(user), is_owed(promise)) is some(reason) {

@@ -37,6 +37,10 @@ export mutation send(
 
   claim db.reviews.differs_only_at(old db.reviews, seen.value.id)
 
+  // A promise begins with the day that was typed, and with no mark or report.
+  claim if succeeds and due is some(day) { db.promises.row(seen.value.id) == Promise { due: day } }
+  claim db.promises.differs_only_at(old db.promises, seen.value.id)
+
   id = seen.value.id
   review = access.review_to(:answer, db, user, id)
   seen.check_unchanged(Opening(id, review))

@@ -8,7 +8,7 @@ import ./access
 import ./access { Action }
 import ./account
 import ./recovery { Recovery, recovery_of }
-import ./standing { Progress }
+import ./standing { Progress, is_repeat, is_too_early_for }
 import ./state { Answer, Outcome, Rating, Remedy, Review, State, Visit }
 
 // How a review begins. Whoever answers or withdraws one passes this back as they saw it, and is
@@ -89,6 +89,21 @@ export query one(user: User?, db: State, now: Now, id: Text) -> StoryPage by any
     every action: Action {
       result.allowed.has(action)
         == (user is some(member) and access.review_to(action, db, member, id) returns _)
+    }
+  }
+
+  claim if succeeds {
+    result.may_mark
+      == (user is some(member) and access.promise_to(:mark_done, db, member, id) returns _)
+  }
+
+  claim if succeeds {
+    every outcome: Outcome {
+      result.may_report.has(outcome)
+        == (user is some(member)
+          and access.promise_to(:report, db, member, id) returns promise
+          and not is_repeat(outcome, promise)
+          and not is_too_early_for(outcome, promise, now))
     }
   }
 

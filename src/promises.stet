@@ -3,9 +3,10 @@ import calls { Seen }
 import server/backend { Tx, User }
 import server/jobs
 import ./access
+import ./due_day { has_passed }
 import ./review_mail
-import ./standing { is_repeat, is_too_early_for }
-import ./state { database, Outcome, Report, State }
+import ./standing { is_owed, is_repeat, is_too_early_for }
+import ./state { database, Outcome, Promise, Report, State }
 
 // This runs until the server stops. A step can be late, as after a restart, so a mark and a report
 // each do its work first. The mail then goes by how the promise stood as its due day passed.
@@ -25,6 +26,18 @@ pub data LatestMark { review_id: Text, at: Moment? }
 // This is refused if there's been a mark that the owner hasn't seen. Otherwise, the later of two
 // marks at once could answer a "Not received" that came between them.
 export mutation mark_done(user: User, edit db: State, edit tx: Tx, seen: Seen<LatestMark>) {
+  claim succeeds
+    == (access.promise_to(:mark_done, old db, user, seen.value.review_id) returns was
+      and was.marked_at == seen.value.at)
+  claim if succeeds {
+    db.promises.row(seen.value.review_id) is some(saved)
+      and saved.marked_at == old tx.now
+      and not is_owed(saved)
+  }
+
+  // No review changes, and so no rating, answer, average or number won back does.
+  claim db.differs_only_in_promise(old db, seen.value.review_id)
+
   id = seen.value.review_id
   var promise = access.promise_to(:mark_done, db, user, id)
   seen.check_unchanged(LatestMark { review_id: id, at: promise.marked_at })
@@ -38,6 +51,31 @@ export mutation mark_done(user: User, edit db: State, edit tx: Tx, seen: Seen<La
 
 // With none, this takes the report back.
 export mutation report(user: User, edit db: State, edit tx: Tx, id: Text, outcome: Outcome?) {
+  claim succeeds
+    == (access.promise_to(:report, old db, user, id) returns was
+      and (outcome != :not_received
+        or was.marked_at is not none
+        or has_passed(was.due, old tx.now)
+        or says_nothing_new(outcome, was)))
+
+  claim if succeeds {
+    (old db.promises).row(id) is some(was)
+      and db.promises.row(id) is some(saved)
+      and if says_nothing_new(outcome, was) {
+        saved == was
+      } else {
+        saved.report?.outcome == outcome
+          and (outcome is none or saved.report?.given_at == old tx.now)
+      }
+  }
+
+  // A customer who says that they haven't received it is never left off the owners' list.
+  claim if succeeds and outcome == :not_received {
+    db.promises.row(id) is some(saved) and is_owed(saved)
+  }
+
+  claim db.differs_only_in_promise(old db, id)
+
   var promise = access.promise_to(:report, db, user, id)
   if is_repeat(outcome, promise) { return }
   if is_too_early_for(outcome, promise, tx.now) {
@@ -45,8 +83,12 @@ export mutation report(user: User, edit db: State, edit tx: Tx, id: Text, outcom
   }
 
   review_mail.tell_owners_if_due(edit tx, id, edit promise)
-  promise.report = outcome.map(given => Report { outcome: given, given_at: tx.now })
   promise.is_marked_since_report = false
+  promise.report = outcome.map(given => Report { outcome: given, given_at: tx.now })
   review_mail.tell_owners_if_not_received(edit tx, id, edit promise)
   db.promises.put(id, promise)
+}
+
+spec fn says_nothing_new(outcome: Outcome?, was: Promise) -> Bool {
+  outcome == was.report?.outcome and not (outcome == :not_received and was.is_marked_since_report)
 }

@@ -7,6 +7,16 @@ import ./state { Outcome, Promise, Report }
 pub type PromiseStanding = kept | declined | not_received | said_done | overdue | promised
 
 pub fn standing_of(promise: Promise, now: Moment) -> PromiseStanding {
+  spec is_untouched = promise.report is none and promise.marked_at is none
+  claim match result {
+    :kept => promise.report?.outcome == :received
+    :declined => promise.report?.outcome == :no_thanks
+    :not_received => promise.report?.outcome == :not_received
+    :said_done => promise.report is none and promise.marked_at is not none
+    :overdue => is_untouched and has_passed(promise.due, now)
+    :promised => is_untouched and not has_passed(promise.due, now)
+  }
+
   first_that_fits(
     promise.report?.outcome,
     promise.marked_at is not none,
@@ -28,6 +38,15 @@ pub fn is_owed(promise: Promise) -> Bool {
   report.outcome is :not_received and not promise.is_marked_since_report
 }
 
+// `is_owed` needs no time, and this shows that it still agrees with the standing.
+pub proof fn is_owed_by_its_standing(promise: Promise, now: Moment) {
+  claim is_owed(promise) == match standing_of(promise, now) {
+    :promised | :overdue => true
+    :not_received => not promise.is_marked_since_report
+    :kept | :declined | :said_done => false
+  }
+}
+
 // Whether an owner has marked it, and the customer has yet to say what came of that.
 pub fn awaits_report(promise: Promise) -> Bool {
   report = promise.report else return promise.marked_at is not none
@@ -47,6 +66,9 @@ pub fn is_repeat(outcome: Outcome?, promise: Promise) -> Bool {
 pub data Progress { standing: PromiseStanding, due: time.Date, marked_at: Moment?, report: Report? }
 
 pub fn Progress.new(promise: Promise, now: Moment) -> Progress {
+  claim result.standing == standing_of(promise, now) and result.due == promise.due
+  claim result.marked_at == promise.marked_at and result.report == promise.report
+
   Progress {
     standing: standing_of(promise, now),
     due: promise.due,

@@ -75,7 +75,7 @@ pub data Promise {
 
   // When the owners were last mailed that it wasn't received.
   owners_told_at: Moment? = none,
-}
+} where report is not none or not is_marked_since_report
 
 pub data PromiseIndexes { passes: store.Due }
 
@@ -135,6 +135,11 @@ pub fn State.set_contact(edit self, review_id: Str, contact: Private<Contact>?) 
 pub spec fn State.differs_only_in_contact(self, was: State, review_id: Str) -> Bool {
   identical(self, State { ..was, contacts: @contacts })
     and @contacts.differs_only_at(was.contacts, review_id)
+}
+
+pub spec fn State.differs_only_in_promise(self, was: State, review_id: Str) -> Bool {
+  identical(self, State { ..was, promises: @promises })
+    and @promises.differs_only_at(was.promises, review_id)
 }
 
 // Whether the only change since `was` is that someone has been given this name.

@@ -4,7 +4,7 @@ import time
 import server/backend { Now, User }
 import ./access
 import ./account
-import ./standing { PromiseStanding, standing_of }
+import ./standing { PromiseStanding, is_owed, standing_of }
 import ./state { Promise, Remedy, State }
 
 // `id` is the review's, and `contact` is empty if the customer has left none.
@@ -24,6 +24,9 @@ pub data OwedPromise {
 pub OwedPromise is fields.Fields
 
 fn OwedPromise.new(db: State, owner: User, now: Moment, id: Str, promise: Promise) -> OwedPromise {
+  claim result.id == id and result.due == promise.due
+  claim result.answered_at == db.reviews.row(id)?.answer?.given_at
+
   review = db.reviews.get(id) else panic("an answered review stays")
   answer = review.answer else panic("a promise is made with its answer")
   OwedPromise {
@@ -42,9 +45,27 @@ fn OwedPromise.new(db: State, owner: User, now: Moment, id: Str, promise: Promis
 
 // Gives the earliest due first, and then the earliest answered.
 export query list(user: User, db: State, now: Now) -> List<OwedPromise> {
+  claim succeeds == access.is_owner(user)
+  claim if succeeds {
+    every id: Text {
+      result.any(row => row.id == id) == (db.promises.row(id) is some(promise) and is_owed(promise))
+    }
+  }
+
+  claim if succeeds {
+    every i in 1..result.size { may_follow(result[i - 1], result[i]) }
+  }
+
+  claim if succeeds { result.size == count(user, db) }
+
   access.owed_promises(db, user)
     .map(((id, promise)) => OwedPromise(db, user, now, id, promise))
     .sorted_by(row => (row.due.day_number(), row.answered_at))
+}
+
+spec fn may_follow(earlier: OwedPromise, later: OwedPromise) -> Bool {
+  days = later.due.day_number() - earlier.due.day_number()
+  days > 0 or (days == 0 and earlier.answered_at <= later.answered_at)
 }
 
 // Every screen asks for this, so anyone but an owner gets 0 and not a refusal.

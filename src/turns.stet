@@ -80,7 +80,8 @@ export query count(user: User?, db: State, now: Now) -> Int by anyone {
 }
 
 spec fn is_counted(review: Review, promise: Promise?, now: Moment) -> Bool {
-  by_ratings = review.first.stars <= 3 and review.answer is not none and review.second is none
+  if review.answer is none { return false }
+  by_ratings = review.first.stars <= 3 and review.second is none
   made = promise else return by_ratings
   match standing_of(made, now) {
     :promised => false
