@@ -18,7 +18,7 @@ test "the owner works through the unanswered reviews, the unhappiest first" {
     expect office.texts(css(".row-link")) == ["Battery check", "Child's seat", "Bike fitting"]
     expect office.texts(css("tbody td:nth-child(3)")) == ["Ruth", "Sofia", "Elena"]
     expect office.attribute(css("[aria-label='4 of 5 stars'] .lit"), "style") == "width: 80%;"
-    expect office.texts(css("nav .badge")) == ["3"]
+    expect office.texts(css("nav .badge")) == ["3", "7"]  // The second is beside "To put right".
 
     office.click("Battery check")
     fill_in_answer(office)
@@ -26,7 +26,7 @@ test "the owner works through the unanswered reviews, the unhappiest first" {
     office.click("Publish it")
     office.back()
     expect office.texts(css(".row-link")) == ["Child's seat", "Bike fitting"]
-    expect office.texts(css("nav .badge")) == ["2"]
+    expect office.texts(css("nav .badge")) == ["2", "8"]
   })
 }
 
