@@ -1,7 +1,7 @@
 #!/usr/bin/env node
 // Starts the built server with no settings, and then again with an owner. It fills that one with
 // the longest reviews that are allowed, from several customers at once, and reads the figures back.
-// Last, it disables an owner who has sent many invitations.
+// It follows up the promise on each. Last, it disables an owner who has sent many invitations.
 import assert from "node:assert/strict"
 import { spawn } from "node:child_process"
 import { once } from "node:events"
@@ -11,10 +11,11 @@ const customers = 200
 const reviewsEach = 5
 const invitations = 1000
 const longest = "🚲".repeat(1000)
+const contact = "📞".repeat(200)
 const due = new Date(Date.now() + 90 * 86_400_000).toISOString().slice(0, 10)
 const password = "a-long-password"
 
-const written = []
+const writers = new Map()  // by review id
 let log = ""
 
 async function logged(pattern) {
@@ -67,7 +68,8 @@ async function complain(number, owner) {
     const day = new Date(Date.now() - daysAgo * 86_400_000).toISOString().slice(0, 10)
     const typed = { subject: "Brakes", day, stars: 1, words: longest }
     const id = await call("first_word/write", { typed })
-    written.push(id)
+    writers.set(id, call)
+    await call("contacts/set", { id, change: { was: "", now: contact } })
     const { story } = await owner("feed/one", { id })
     await owner("answers/send", { seen: story.opening, remedy: "redo", words: longest, due })
     await call("second_word/give", { id, typed: { stars: number % 2 ? 5 : 2, words: longest } })
@@ -105,7 +107,24 @@ await withServer(settings, async () => {
     after = page.next
   }
   console.timeEnd("every page")
-  assert.deepEqual(listed, written.toSorted().reverse())
+  assert.deepEqual(listed, [...writers.keys()].sort().reverse())
+
+  console.time("to put right")
+  const owed = await owner("to_put_right/list")
+  console.timeEnd("to put right")
+  assert.deepEqual(owed.map(row => row.id).sort(), listed.toSorted())
+  assert.ok(owed.every(row => row.contact === contact))
+
+  for (const [index, { id }] of owed.entries()) {
+    await owner("promises/mark_done", { seen: { review_id: id, at: null } })
+    await writers.get(id)("promises/report", { id, outcome: index % 4 ? "received" : "not_received" })
+  }
+
+  console.time("promise figures")
+  const promises = await visitor("promise_figures/figures")
+  console.timeEnd("promise figures")
+  assert.deepEqual([promises.kept, promises.not_declined], [(owed.length * 3) / 4, owed.length])
+  assert.equal(await owner("to_put_right/count"), owed.length / 4)
 
   const [partner, email] = [person(), "partner@example.com"]
   await owner("people/invite", { name: "Partner", email, role: "owner" })
