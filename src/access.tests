@@ -16,7 +16,7 @@ import ./reset
 // This fails if a customer can see or change what's another's, or use what's only for owners. It
 // finds each export by itself, so the list is of those that are meant to be shared.
 //
-// It can't trace first_word/obstacle, whose replies have no names. That has claims instead.
+// It can't trace to_put_right/count, which is 0 for every customer. That has a claim instead.
 test "each route keeps users apart" with scenarios {
   set_time_limit(5m)
   access_test.run(play, set_up_users, [

@@ -70,6 +70,8 @@ spec fn may_follow(earlier: OwedPromise, later: OwedPromise) -> Bool {
 
 // Every screen asks for this, so anyone but an owner gets 0 and not a refusal.
 export query count(user: User?, db: State) -> Int by anyone {
+  claim succeeds and (result == 0 or (user is some(member) and access.is_owner(member)))
+
   if user is some(owner) and access.is_owner(owner) {
     access.owed_promises(db, owner).size
   } else {
