@@ -2,6 +2,8 @@
 
 A review page for one small business. A customer rates a visit, the owner gets one answer in which to put things right, and the customer may then rate again. Visitors read the three parts side by side, under the average of first impressions, the average of final verdicts, and how many unhappy customers were won back.
 
+An answer that offers a remedy is a promise, with a due day. It's on the owners' "To put right" until one of them marks it done, and it counts in "Promises kept" only when the customer reports that they received it. If they report that they didn't, it's back on the list.
+
 There's also a track record of which remedies worked, a list of what waits for each person, mail when it's their turn, and a private place for a customer's phone number. NOTES.md has the rules.
 
 Only a reviewer's email address is checked, and not that they were a customer. Each address counts as a person, ann+1@example.com included, so anyone with two can be two reviewers, even an owner.
@@ -25,6 +27,9 @@ Start reading at src/state.stet, which has the data and the rules, and src/acces
 - Once the owner has answered, the first rating, its words and its visit are fixed, and the review stays.
 - Only an owner can answer, and never their own review. An answer is never changed or removed.
 - A second rating isn't taken away.
+- A new answer is a promise just when it offers one of the four remedies, and a saved answer never becomes one. A promise stays, and its due day never changes.
+- Only the customer can give, change or take back their report, and not as an owner. A promise is Kept, Declined or Not received by that report alone.
+- Only an owner can mark a promise done, only while it's owed, and never on their own review. A mark isn't undone.
 - No customer who has joined is disabled or made an owner, either of which would stop them from rating. Nor is an invitee disabled, or anyone who has a review.
 - An invitee's role changes only as they're sent a new invitation.
 - Every new name, subject, first review and answer has something to see in it. Which characters count as invisible is tested, for every one in Unicode.
@@ -35,19 +40,23 @@ Start reading at src/state.stet, which has the data and the rules, and src/acces
 - Writing, changing, answering and rating again each save what was typed, on the review that was named, and change no other. Withdrawing removes just that review. A rating that's changed says when.
 - An answer is to the review as the owner saw it. If its visit or first rating has changed since, the answer is refused.
 - Contact details are saved as typed, or erased by a blank, and that changes nothing else.
-- Each of those is accepted exactly when NOTES.md allows it, including its limits on dates, on pace and of one review for each day. A full disk can still refuse it.
+- A promise is saved with the due day that was typed, and a mark or a report with its time. Those two change nothing but that promise and the mail that's waiting, so no rating, answer, average or number won back.
+- After a mark, the promise isn't owed, and after "Not received" it is. Repeating a report leaves the promise as it was, unless that's "Not received" after a new mark.
+- Each of those is accepted exactly when NOTES.md allows it, including its limits on dates and due days, on pace and of one review for each day. A full disk can still refuse it.
 
 **Invitations.**
 - Each is saved with whoever sent it last, and with an expiry a week later. The step that accepts one refuses it from then on.
 - Disabling or demoting an owner withdraws every saved invitation of theirs, and every one with no known sender. Those of other owners stay saved.
 
 **What's read.** These and the figures hold for any reviews at all:
-- Anyone can fetch any review. Its three parts, its visit and its customer's name are the saved ones, by itself, in the public list and in "Your reviews".
-- A reader is told that they may change, withdraw, answer or rate a review again exactly when the rules on who may do what allow it.
+- Anyone can fetch any review. Its three parts, its promise, its visit and its customer's name are the saved ones, by itself, in the public list and in "Your reviews".
+- A reader is told that they may change, withdraw, answer or rate a review again exactly when the rules on who may do what allow it. The same goes for marking its promise, and for each report that would change something.
+- A promise's standing, and whether it's owed, are as NOTES.md says, at any time.
 - Paging through the list comes to an end, and gives each review that fits the filter and the search exactly once, newest first. With neither, that's every review. Which words a search matches is only tested.
 - Each page begins just after the last review of the page before, even if reviews have been written or withdrawn since.
 - "Your reviews" has all of a customer's and nobody else's. "To answer" has every review that the owner can answer, and no other.
-- The number beside "Your reviews", and the reason that someone can't write a review, go by their own role and reviews alone.
+- "To put right" is refused to all but owners. It has every owed promise and no other, by due day and then by when it was answered, and its count is its length. The words in its rows are only tested.
+- The number beside "Your reviews" is as NOTES.md says. That and the reason that someone can't write a review go by nobody else's role or reviews.
 
 **The figures.**
 - Each average counts every saved review exactly once, and is right to the nearest tenth. The final one uses the second rating where there is one, and otherwise the first.
@@ -56,6 +65,7 @@ Start reading at src/state.stet, which has the data and the rules, and src/acces
 - While there are no second ratings, the two averages are equal and nobody is won back, whatever the owner has answered.
 - Each of the track record's two charts counts every review once, under its stars. Adding one up gives the front page's count of reviews and its average.
 - The table of remedies lists each one that an unhappy review was offered, with the right counts.
+- "Promises kept" counts those reported "Received", out of all that aren't reported "No thanks". The track record counts every promise once, under its standing.
 
 **Privacy.**
 - A review's contact details, and whether it has any, make no difference to a reply or a refusal to anyone but its customer and the owners. src/privacy.stet proves that of the queries that it lists, and of the one mutation that can read them. The compiler keeps every other export and the mail from reading them.
@@ -68,11 +78,11 @@ Three rules are also checked on every save, whichever mutation makes it: a secon
 
 That only owners see email addresses isn't proved in full. The compiler checks that only the owners' list of people, the mail, and the files for signing in can read one. That the list is refused to a customer, and that joining, signing in and resetting a password give no address away, are only tested, by playing a scene with two different addresses.
 
-The rest is only tested. That's all that the page shows and sends, mail and its words, the rest of accounts, an expired invitation's freeing its address, and what happens with old screens, odd links, races, lost replies and crashes. src/model.tests and src/people_model.tests take random steps on the whole server, and compare it with plain lists of reviews and of people. src/upgrade.tests starts it on data that only an earlier release could save, such as invitations with no sender.
+The rest is only tested. That's all that the page shows and sends, mail and its words (including the reminders about promises, and how often they're sent), the rest of accounts, an expired invitation's freeing its address, and what happens with old screens, odd links, races, lost replies and crashes. src/model.tests, src/promise_model.tests and src/people_model.tests take random steps on the whole server, and compare it with plain lists of reviews, of promises and of people. src/upgrade.tests starts it on data that only an earlier release could save, such as invitations with no sender, or a refund with no due day.
 
-The access test notes that it can't trace first_word/obstacle, whose replies have no names in them. That query is proved instead. It also notes that people/set_role never made an owner, which is the rule.
+The access test notes that it can't trace to_put_right/count, which is 0 for every customer. That's proved instead. It also notes that people/set_role never made an owner, which is the rule.
 
-The figures and the search read every review. test/full_size.mjs runs the built server with 1,000 of the longest, where they took about 15 ms and 60 ms, and pages through them all. It also disables an owner who has sent 1,000 invitations, which took about 15 ms.
+The figures and the search read every review. test/full_size.mjs runs the built server with 1,000 of the longest, where they took about 15 ms and 60 ms, and pages through them all. With a promise owed on each, "To put right" took about 30 ms. It also disables an owner who has sent 1,000 invitations, which took about 15 ms.
 
 ## Stet's parts
 The page uses the starter's look, data_table, dialog, toasts, tabs, menus, relative_time, avatar and icons. It leaves out tooltips, since what a figure means is written beside it, where a phone shows it too. The stars and the bars are drawn by hand, since there's no part for them.
