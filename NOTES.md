@@ -3,8 +3,7 @@
 ## Open questions
 Each says what the app does until the owner decides otherwise.
 
-- **May an owner report on a promise that was made on their own review?** Only old data has such a review. They can't until they're demoted, since nothing that an owner does may make a promise Kept or Declined. It's on their "To put right" while it's owed, for another owner to mark.
-- **Should a mark count if its owner hadn't seen the mark before it?** Say two owners mark at once, and the customer's "Not received" arrives between them. The second mark is refused, or it would take the promise off the list with nothing more done. That owner can look, and mark it again.
+- **Who may find a review by its contact details or its customer's address?** The ticket doesn't say, and anyone can use "Search reviews". A match gives away what it matched, a character at a time, so the rules on privacy decide. An owner's search looks in both. A customer's looks in their own contact details, and in no address, not even their own, since only owners see those. A visitor's looks in neither.
 
 ## Rules that always hold
 
@@ -43,11 +42,11 @@ Each says what the app does until the owner decides otherwise.
 ### Promises
 - A promise is a new answer that offers Redo the job, Replacement, Refund or Money off next time, whatever the stars. It needs a due day, which is as final as the answer. No other answer has one, and an answer from before there were promises isn't one.
 - A day has passed at 12:00 UTC on the next. A due day can't have passed, or be over 90 days after today in UTC.
-- Only the customer gives, changes or takes back their report, which is "Received", "No thanks" or "Not received". Nothing that an owner does makes a promise Kept or Declined, or clears "Not received".
+- Only the customer gives, changes or takes back their report, which is "Received", "No thanks" or "Not received". Nothing that an owner does makes a promise Kept or Declined, or clears "Not received". So an owner who has a review in old data can't report on its promise until they're demoted.
 - "Not received" is refused until the promise has been marked done or its due day has passed. After a new mark it can be reported again. Otherwise, repeating a report changes nothing.
 - Every promise has exactly one standing, the first that fits: Kept, Declined or Not received, by the report; Said to be done, if it's been marked; Overdue, if its due day has passed; and Promised.
 - A promise is owed while it's Promised or Overdue, or Not received with no mark since that report. It's on "To put right" just then.
-- Any owner can mark an owed promise done, except on their own review. One that isn't owed can't be marked, and a mark can't be undone.
+- Any owner can mark an owed promise done, except on their own review. One that isn't owed can't be marked, and a mark can't be undone. A mark is refused if its owner hadn't seen the one before.
 - No mark or report changes a rating, an answer, an average or who was won back. Reporting and rating again never depend on each other.
 
 ### Figures
@@ -58,9 +57,17 @@ Each says what the app does until the owner decides otherwise.
 - Ignoring an unhappy customer doesn't hide them. They count among the unhappy whether or not they've been answered.
 - In "Promises kept: K of N", K counts the Kept promises, and N all that aren't Declined. It's left out while N is 0.
 
+### Searching
+- A search finds a review when each of its words is in some part of it. Capitals don't matter, part of a word is enough, and the words may be in different parts.
+- For everyone, the parts are the customer's name, the subject, and the words of both ratings and the answer. The review's contact details, as they read now, and its customer's email address are parts too, for whoever may see them. Those only ever add to what's found.
+- A word is a number if it has a digit, 0 to 9, and otherwise only hyphens, plus signs and round brackets. A number also matches contact details whose digits, with all else left out, contain its digits as one run. That goes for no other part, and country codes aren't converted.
+- Paging through a search gives each review that it finds exactly once, newest first, however many of its parts match.
+- No filter or search changes a figure.
+
 ### Privacy
 - The contact details that go with a review are seen only by its customer and the owners, and only the customer can change them.
 - Only owners see email addresses.
+- What a search finds never depends on contact details or an address that the searcher may not see.
 
 ### Saved data
 - What an earlier release saved still opens, with every review and figure as before.
@@ -80,7 +87,7 @@ Each says what the app does until the owner decides otherwise.
 - There's no deadline for an answer or a second rating.
 - A rating that has been changed says when, and its earlier version isn't kept.
 - Averages are shown to one decimal, with a half rounded up. "Up 1.2" is the difference between the two as they're shown.
-- Filters and searches never change the figures. A search finds the reviews that have all of its words, in any part.
+- A search takes a dash for a hyphen and a no-break space for a space, and skips marks of direction. That goes for a number too, so one can be pasted from a phone.
 - The list has ten reviews to a page, newest first. A link to a later page starts after the review that it names, even if that's been withdrawn, and one that the app doesn't recognize leads to the first page.
 - The table of remedies counts unhappy reviews and not customers, so its total can be higher than the page's "won back".
 - A review shows its customer's current name, which they can change at any time.
