@@ -5,7 +5,7 @@ import calls
 import text_search
 import server/backend { Now, User }
 import ./access
-import ./access { Action }
+import ./access { Action, PrivateParts }
 import ./account
 import ./recovery { Recovery, recovery_of }
 import ./standing { Progress, is_repeat, is_too_early_for }
@@ -146,6 +146,7 @@ const longest_search = 100
 
 // Gives the newest reviews first.
 export query list(
+  user: User?,
   db: State,
   now: Now,
   filter: Filter,
@@ -154,15 +155,22 @@ export query list(
 ) -> FeedPage by anyone {
   claim succeeds == (search.char_count() <= 100)
   claim if succeeds {
-    result == page_of(db, now, filter, text_search.fold(search), after)
+    terms = text_search.fold(search)
+    result == page_of(db, parts_to_search(db, user, terms), now, filter, terms, after)
   }
 
   if search.char_count() > longest_search { fail calls.invalid("That search is too long.") }
-  page_of(db, now, filter, text_search.fold(search), after)
+  terms = text_search.fold(search)
+  page_of(db, parts_to_search(db, user, terms), now, filter, terms, after)
+}
+
+// With nothing to look for, the list reads only as many reviews as fill its page.
+fn parts_to_search(db: State, user: User?, terms: Str) -> Map<Text, PrivateParts> {
+  if terms.is_empty() { Map() } else { access.private_parts(db, user) }
 }
 
 // `terms` are folded, with spaces between them.
-fn mentions_all(db: State, review: Review, terms: Str) -> Bool {
+fn mentions_all(db: State, review: Review, private: PrivateParts?, terms: Str) -> Bool {
   claim if terms.is_empty() { result }
 
   parts: List<Text> = [
@@ -171,6 +179,7 @@ fn mentions_all(db: State, review: Review, terms: Str) -> Bool {
     review.first.words,
     review.answer?.words else "",
     review.second?.words else "",
+    private?.contact else "",
   ]
   text = text_search.fold(parts.join(" "))
   terms.words().all(term => text.contains(term))

@@ -128,34 +128,41 @@ fn ids_on(page: FeedPage) -> Text { page.stories.map(it => copy it.opening.id).j
 
 test "a full page only leads on if another review would be shown" {
   (filter, most_on_one_page) = each((Filter.everything, 10), (Filter.still_open, 32))
-  full = list(numbered_reviews(most_on_one_page), Moment.epoch(), filter, "", "")
+  full = list(none, numbered_reviews(most_on_one_page), Moment.epoch(), filter, "", "")
   expect full.stories.size == 10 and full.next is none
 
   db = numbered_reviews(most_on_one_page + 1)
-  next = list(db, Moment.epoch(), filter, "", "").next else panic("a review was left out")
-  last = list(db, Moment.epoch(), filter, "", next)
+  next = list(none, db, Moment.epoch(), filter, "", "").next else panic("a review was left out")
+  last = list(none, db, Moment.epoch(), filter, "", next)
   expect ids_on(last) == (if filter is :everything { "01" } else { "03" }) and last.next is none
 }
 
 test "a page follows on from the last, whatever has been written or withdrawn since" {
   var db = numbered_reviews(13)
-  next = list(db, Moment.epoch(), :everything, "", "").next else panic("a review was left out")
+  next =
+    list(none, db, Moment.epoch(), :everything, "", "").next else panic("a review was left out")
   db.reviews.remove(each("13", "04"))  // These began and ended the first page.
   if each(false, true) { add_numbered(edit db, 14) }
-  expect ids_on(list(db, Moment.epoch(), :everything, "", next)) == "03 02 01"
+  expect ids_on(list(none, db, Moment.epoch(), :everything, "", next)) == "03 02 01"
 }
 
 test "a link to a page that makes no sense leads to the newest reviews" {
-  page =
-    list(numbered_reviews(3), Moment.epoch(), :everything, "", each("0", "02", " ", "nonsense"))
+  page = list(
+    none,
+    numbered_reviews(3),
+    Moment.epoch(),
+    :everything,
+    "",
+    each("0", "02", " ", "nonsense"),
+  )
   expect ids_on(page) == "03 02 01"
 }
 
 test "a link can name a review that never was, however long its id" {
   db = numbered_reviews(3)
-  expect ids_on(list(db, Moment.epoch(), :everything, "", "review-02{"x".repeat(20_000)}"))
+  expect ids_on(list(none, db, Moment.epoch(), :everything, "", "review-02{"x".repeat(20_000)}"))
     == "02 01"
-  expect ids_on(list(db, Moment.epoch(), :everything, "", "review-")) == ""
+  expect ids_on(list(none, db, Moment.epoch(), :everything, "", "review-")) == ""
 }
 
 test "a search looks in each part of a review" {
@@ -169,8 +176,9 @@ test "a search looks in each part of a review" {
 }
 
 test "a search can have 100 characters" {
-  expect list(numbered_reviews(1), Moment.epoch(), :everything, "é".repeat(100), "") succeeds
+  expect list(none, numbered_reviews(1), Moment.epoch(), :everything, "é".repeat(100), "") succeeds
   expect list(
+    none,
     numbered_reviews(1),
     Moment.epoch(),
     :everything,

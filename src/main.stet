@@ -17,6 +17,7 @@ import server/saved_state
 import ./access
 import ./account
 import ./contacts
+import ./feed
 import ./invitations
 import ./people
 import ./privacy  // so that a release proves it
@@ -28,11 +29,12 @@ import ./to_put_right
 // Nothing else can look inside a customer's contact details.
 claim never uses private_rows.read_as except [access.contact_details]
 
-// Only these three exports can even ask whether there are any, and no other code can call them to
+// Only these four exports can even ask whether there are any, and no other code can call them to
 // find out. privacy.stet proves that their replies give nothing away.
-claim never uses state.State.contact except [contacts.for_review, contacts.set, to_put_right.list]
+claim never uses state.State.contact except [contacts.for_review, contacts.set, feed.list, to_put_right.list]
 claim never uses contacts.for_review except [contacts.add_routes]
 claim never uses contacts.set except [contacts.add_routes]
+claim never uses feed.list except [feed.add_routes]
 claim never uses to_put_right.list except [to_put_right.add_routes]
 
 // Email addresses are kept with the accounts, and not in the State. Only the owners' query lists

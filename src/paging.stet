@@ -7,18 +7,25 @@ const page_size = 10
 const after_prefix = "review-"
 
 // The store's own `page` would do, but a proof doesn't know which rows it puts on which page.
-fn page_of(db: State, now: Moment, filter: Filter, terms: Str, after: Str) -> FeedPage {
+fn page_of(
+  db: State,
+  private: Map<Text, PrivateParts>,
+  now: Moment,
+  filter: Filter,
+  terms: Str,
+  after: Str,
+) -> FeedPage {
   claim result.stories.size <= 10
   claim is_newest_first(result.stories)
   claim every story in result.stories {
     story.is_as_saved(db, now)
-      and is_wanted(db, filter, terms, story.opening.id)
+      and is_wanted(db, private, filter, terms, story.opening.id)
       and follows(story.opening.id, after)
   }
 
   // A review that's wanted is on this page, or on one that follows it.
   claim every id: Text {
-    if is_wanted(db, filter, terms, id) and follows(id, after) {
+    if is_wanted(db, private, filter, terms, id) and follows(id, after) {
       result.stories.any(story => story.opening.id == id)
         or (result.next is some(next) and follows(id, next))
     }
@@ -33,7 +40,7 @@ fn page_of(db: State, now: Moment, filter: Filter, terms: Str, after: Str) -> Fe
     invariant stories.size <= 10 and is_newest_first(stories)
     invariant every story in stories {
       story.is_as_saved(db, now)
-        and is_wanted(db, filter, terms, story.opening.id)
+        and is_wanted(db, private, filter, terms, story.opening.id)
         and follows(story.opening.id, after)
     }
 
@@ -44,13 +51,14 @@ fn page_of(db: State, now: Moment, filter: Filter, terms: Str, after: Str) -> Fe
     }
 
     invariant every id: Text {
-      if is_wanted(db, filter, terms, id) and follows(id, after) {
+      if is_wanted(db, private, filter, terms, id) and follows(id, after) {
         _rest.rows_left().has(id) or stories.any(story => story.opening.id == id)
       }
     }
 
     review = row.value()
-    if not (filter.admits(recovery_of(review)) and mentions_all(db, review, terms)) { continue }
+    if not filter.admits(recovery_of(review)) { continue }
+    if not mentions_all(db, review, private.get(row.key()), terms) { continue }
     if stories.size == page_size {
       next: Text = after_prefix + stories[page_size - 1].opening.id
       return FeedPage { stories, next }
@@ -73,23 +81,36 @@ spec fn follows(id: Str, after: Str) -> Bool {
   if after.strip_prefix(after_prefix) is some(last_id) { id < last_id }
 }
 
-spec fn is_wanted(db: State, filter: Filter, terms: Str, id: Str) -> Bool {
+spec fn is_wanted(
+  db: State,
+  private: Map<Text, PrivateParts>,
+  filter: Filter,
+  terms: Str,
+  id: Str,
+) -> Bool {
   db.reviews.row(id) is some(review)
     and filter.describes(review)
-    and (terms.is_empty() or mentions_all(db, review, terms))
+    and (terms.is_empty() or mentions_all(db, review, private.get(id), terms))
 }
 
-// What a visitor reads by following "Older reviews" to the end. This is only here to be proved.
-pub fn read_every_page(db: State, now: Now, filter: Filter, search: Text) -> List<Story> {
+// What someone reads by following "Older reviews" to the end. This is only here to be proved.
+pub fn read_every_page(
+  user: User?,
+  db: State,
+  now: Now,
+  filter: Filter,
+  search: Text,
+) -> List<Story> {
   require search.char_count() <= 100
   spec terms = text_search.fold(search)
+  spec private = parts_to_search(db, user, terms)
   claim terminates
   claim succeeds and is_newest_first(result) and result.all_distinct(story => story.opening.id)
   claim succeeds and every id: Text {
-    result.any(story => story.opening.id == id) == is_wanted(db, filter, terms, id)
+    result.any(story => story.opening.id == id) == is_wanted(db, private, filter, terms, id)
   }
 
-  // Nobody's review is kept from a visitor who asks for them all.
+  // Nobody's review is kept from anyone who asks for them all.
   claim succeeds and every id: Text {
     if filter is :everything and terms.is_empty() and db.reviews.row(id) is not none {
       result.any(story => story.opening.id == id)
@@ -101,16 +122,17 @@ pub fn read_every_page(db: State, now: Now, filter: Filter, search: Text) -> Lis
     decreases db.reviews.entries().count(((id, _)) => follows(id, after))
     invariant is_newest_first(stories)
     invariant every story in stories {
-      is_wanted(db, filter, terms, story.opening.id) and not follows(story.opening.id, after)
+      is_wanted(db, private, filter, terms, story.opening.id)
+        and not follows(story.opening.id, after)
     }
 
     invariant every id: Text {
-      if is_wanted(db, filter, terms, id) {
+      if is_wanted(db, private, filter, terms, id) {
         follows(id, after) or stories.any(story => story.opening.id == id)
       }
     }
 
-    page = list(db, now, filter, search, after)
+    page = list(user, db, now, filter, search, after)
     stories.extend(page.stories)
     after = page.next else return stories
   }

@@ -76,7 +76,7 @@ pub fn no_query_tells(
     (:contact(id), _) => same_reply(db, other, it => contacts.for_review(user, it, id))
     (:review(id), _) => same_reply(db, other, it => feed.one(user, it, now, id))
     (:list(filter, search, after), _) =>
-      same_reply(db, other, it => feed.list(it, now, filter, search, after))
+      same_reply(db, other, it => feed.list(user, it, now, filter, search, after))
     (:figures, _) => same_reply(db, other, it => scoreboard.figures(it))
     (:promise_figures, _) => same_reply(db, other, it => promise_figures.figures(it, now))
     (:track_record, _) => same_reply(db, other, it => track_record.details(it))

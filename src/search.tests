@@ -1,0 +1,124 @@
+// Finding a review by its private parts, and who may.
+import calls { Edit }
+import test_tabs { BrowserTab, css }
+import server/scenarios { TestClient, anonymous, as_user, becomes_true, checkpoint }
+import ./account { code_mailed_to, signed_in }
+import ./answers { answering }
+import ./contacts { leaving_contact }
+import ./feed
+import ./first_word { FirstWord, first_word, withdrawing }
+import ./main { play }
+import ./people { invited }
+import ./second_word { rating_again }
+import ./state { NewName, SomeWords, Stars, Subject }
+
+with scenarios
+
+data Shop { owner: TestClient, ann: TestClient, bo: TestClient, brakes: Text, chain: Text }
+
+fn three_reviews() -> Shop {
+  (ann, bo) = (joined_as("Ann", "ann.lee@example.com"), joined_as("Bo", "bo@post.example"))
+  brakes = reviewed(ann, "Brakes", 1, "They squeal.")
+  _ = ann.send(leaving_contact(brakes, "(07700) 900-123, after six"))
+  chain = reviewed(bo, "Chain", 2, "It slips. Job 55-81.")
+  _ = bo.send(leaving_contact(chain, "07700900456"))
+  _ = reviewed(ann, "Gears", 5, "Smooth now.")
+  Shop { owner: signed_in("owner"), ann, bo, brakes, chain }
+}
+
+fn joined_as(name: NewName, email: Str) -> TestClient {
+  since = checkpoint()
+  anonymous().send(Server.account.join(name, email, "a-password", none))
+  joining = Server.account.join(name, email, "a-password", code_mailed_to(email, since))
+  as_user(name).with_login(anonymous().post_call(joining))
+}
+
+fn reviewed(customer: TestClient, subject: Subject, stars: Stars, words: SomeWords) -> Text {
+  typed = FirstWord { ..first_word(stars, "2027-02-0{stars}"), subject, words }
+  customer.send(Server.first_word.write(typed))
+}
+
+// Gives the subjects on the first page.
+fn found_by(searcher: TestClient, search: Str) -> Text {
+  page = searcher.send(Server.feed.list(:everything, search, ""))
+  page.stories.map(it => Text(it.opening.visit.subject)).join(" ")
+}
+
+fn subjects(tab: BrowserTab) -> Text { tab.texts(css(".story h3")).join(" ") }
+
+test "an owner finds a review by its contact details" {
+  play(() => {
+    owner = three_reviews().owner
+    for search in ["900-123", "SIX", "(", "six squeal"] {
+      expect found_by(owner, search) == "Brakes"
+    }
+
+    expect found_by(owner, "07700") == "Chain Brakes"
+    expect found_by(owner, "six gears") == ""
+  })
+}
+
+test "details are searched only as they read now" {
+  play(() => {
+    Shop { owner, ann, bo, brakes, chain } = three_reviews()
+    _ = ann.send(Server.contacts.set(brakes, Edit.of("(07700) 900-123, after six", "01632 960001")))
+    expect found_by(owner, "900-123") == "" and found_by(owner, "960001") == "Brakes"
+
+    _ = ann.send(Server.contacts.set(brakes, Edit.of("01632 960001", "")))
+    expect found_by(owner, "900-123") == "" and found_by(owner, "960001") == ""
+
+    bo.send(withdrawing(chain))
+    expect found_by(owner, "900456") == ""
+  })
+}
+
+test "the filters narrow a search of contact details, and the figures stay whole" with test_tabs {
+  play(() => {
+    Shop { owner, bo, chain, .. } = three_reviews()
+    owner.send(answering(chain, :refund))
+    bo.send(rating_again(chain, 5))
+    tab = owner.open_tab("/")
+    tab.type("Search reviews", "07700")
+    for (filter, found) in [("Won back", "Chain"), ("Still open", "Brakes"), ("Not won back", "")] {
+      tab.click(filter)
+      expect subjects(tab) == found
+      expect tab.texts(css(".figure")) == ["2.7", "3.7", "1 of 2"]
+      expect tab.texts(css(".promises h2")) == ["Promises kept: 0 of 1"]
+    }
+  })
+}
+
+// ## Who may
+
+test "a customer searches only their own contact details, and a visitor nobody's" {
+  play(() => {
+    Shop { ann, bo, .. } = three_reviews()
+    expect found_by(ann, "07700") == "Brakes" and found_by(bo, "07700") == "Chain"
+    expect found_by(anonymous(), "07700") == ""
+    for outsider in [bo, anonymous()] {
+      expect found_by(outsider, "squeal") == "Brakes" and found_by(outsider, "squeal six") == ""
+    }
+  })
+}
+
+test "a review that's found by a private part is sent just as a visitor gets it" {
+  play(() => {
+    expect three_reviews().owner.send(Server.feed.list(:everything, "six", ""))
+      == anonymous().send(Server.feed.list(:everything, "squeal", ""))
+  })
+}
+
+test "an open search loses its private matches when its owner is demoted or disabled"
+    with test_tabs {
+  play(() => {
+    (shop, (pat, pat_id)) = (three_reviews(), invited("pat", :owner))
+    tab = pat.open_tab("/?search=07700")
+    expect subjects(tab) == "Chain Brakes"
+    shop.owner.send(
+      each(Server.people.set_role(pat_id, :customer), Server.people.set_disabled(pat_id, true))
+    )
+
+    expect found_by(pat, "07700") == ""
+    expect becomes_true(5s, () => subjects(tab) == "")
+  })
+}
