@@ -95,10 +95,12 @@ test "only an owner can tell whether a customer has left contact details" with s
     _ = worlds.secretly(
       owner: ann,
       outsiders: [bo, anonymous()],
-      () => ann.post_call(leaving_contact(id, "Quayside")),
+      () => ann.post_call(leaving_contact(id, "Quayside, 555 0142")),
     )
 
-    for outsider in [bo, anonymous()] { guess(outsider, "Quayside") }
+    for outsider in [bo, anonymous()] {
+      for secret in ["Quayside", "5550142"] { guess(outsider, secret) }
+    }
   })
 }
 

@@ -10,6 +10,7 @@ import ./account
 import ./recovery { Recovery, recovery_of }
 import ./standing { Progress, is_repeat, is_too_early_for }
 import ./state { Answer, Outcome, Rating, Remedy, Review, State, Visit }
+import ./terms { Term, digits_of, terms_of }
 
 // How a review begins. Whoever answers or withdraws one passes this back as they saw it, and is
 // refused if it has changed since.
@@ -155,22 +156,21 @@ export query list(
 ) -> FeedPage by anyone {
   claim succeeds == (search.char_count() <= 100)
   claim if succeeds {
-    terms = text_search.fold(search)
+    terms = terms_of(search)
     result == page_of(db, parts_to_search(db, user, terms), now, filter, terms, after)
   }
 
   if search.char_count() > longest_search { fail calls.invalid("That search is too long.") }
-  terms = text_search.fold(search)
+  terms = terms_of(search)
   page_of(db, parts_to_search(db, user, terms), now, filter, terms, after)
 }
 
 // With nothing to look for, the list reads only as many reviews as fill its page.
-fn parts_to_search(db: State, user: User?, terms: Str) -> Map<Text, PrivateParts> {
+fn parts_to_search(db: State, user: User?, terms: [Term]) -> Map<Text, PrivateParts> {
   if terms.is_empty() { Map() } else { access.private_parts(db, user) }
 }
 
-// `terms` are folded, with spaces between them.
-fn mentions_all(db: State, review: Review, private: PrivateParts?, terms: Str) -> Bool {
+fn mentions_all(db: State, review: Review, private: PrivateParts?, terms: [Term]) -> Bool {
   claim if terms.is_empty() { result }
 
   parts: List<Text> = [
@@ -182,5 +182,8 @@ fn mentions_all(db: State, review: Review, private: PrivateParts?, terms: Str) -
     private?.contact else "",
   ]
   text = text_search.fold(parts.join(" "))
-  terms.words().all(term => text.contains(term))
+  contact_digits = digits_of(private?.contact else "")
+  terms.all(term => {
+    text.contains(term.folded) or (term.digits is some(digits) and contact_digits.contains(digits))
+  })
 }

@@ -12,7 +12,7 @@ fn page_of(
   private: Map<Text, PrivateParts>,
   now: Moment,
   filter: Filter,
-  terms: Str,
+  terms: [Term],
   after: Str,
 ) -> FeedPage {
   claim result.stories.size <= 10
@@ -85,7 +85,7 @@ spec fn is_wanted(
   db: State,
   private: Map<Text, PrivateParts>,
   filter: Filter,
-  terms: Str,
+  terms: [Term],
   id: Str,
 ) -> Bool {
   db.reviews.row(id) is some(review)
@@ -102,7 +102,7 @@ pub fn read_every_page(
   search: Text,
 ) -> List<Story> {
   require search.char_count() <= 100
-  spec terms = text_search.fold(search)
+  spec terms = terms_of(search)
   spec private = parts_to_search(db, user, terms)
   claim terminates
   claim succeeds and is_newest_first(result) and result.all_distinct(story => story.opening.id)

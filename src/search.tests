@@ -58,14 +58,35 @@ test "an owner finds a review by its contact details" {
   })
 }
 
+test "a number matches contact details however either is spaced" {
+  play(() => {
+    owner = three_reviews().owner
+    for search in ["07700900123", "900123 squeal", "+900123"] {
+      expect found_by(owner, search) == "Brakes"
+    }
+
+    for search in ["07700 900 456", "(07700)900-456"] { expect found_by(owner, search) == "Chain" }
+    for search in ["900123 gears", "900123 900456", "+447700900123", "+", "900123x", "07700123"] {
+      expect found_by(owner, search) == ""
+    }
+  })
+}
+
+test "in any other part, a number has to be spaced as it was written" {
+  play(() => {
+    owner = three_reviews().owner
+    expect found_by(owner, "55-81") == "Chain" and found_by(owner, "5581") == ""
+  })
+}
+
 test "details are searched only as they read now" {
   play(() => {
     Shop { owner, ann, bo, brakes, chain } = three_reviews()
     _ = ann.send(Server.contacts.set(brakes, Edit.of("(07700) 900-123, after six", "01632 960001")))
-    expect found_by(owner, "900-123") == "" and found_by(owner, "960001") == "Brakes"
+    expect found_by(owner, "900123") == "" and found_by(owner, "01632960001") == "Brakes"
 
     _ = ann.send(Server.contacts.set(brakes, Edit.of("01632 960001", "")))
-    expect found_by(owner, "900-123") == "" and found_by(owner, "960001") == ""
+    expect found_by(owner, "900123") == "" and found_by(owner, "01632960001") == ""
 
     bo.send(withdrawing(chain))
     expect found_by(owner, "900456") == ""
@@ -88,6 +109,25 @@ test "the filters narrow a search of contact details, and the figures stay whole
   })
 }
 
+test "twelve reviews with the same number take two pages" with test_tabs {
+  play(() => {
+    owner = three_reviews().owner
+    for number in 1..=12 {
+      customer = joined_as("Cy", "cy{number}@example.com")
+      subject = Subject.of("{number}") else panic("that's short enough")
+      _ = customer.send(leaving_contact(reviewed(customer, subject, 4, "Fine."), "020 7946 0000"))
+    }
+
+    // A plus sign means something in a link, too.
+    (tab, search) = (owner.open_tab("/"), each("02079460000", "(020)+79460000"))
+    tab.type("Search reviews", search)
+    expect subjects(tab) == "12 11 10 9 8 7 6 5 4 3"
+    tab.click("Older reviews")
+    expect subjects(tab) == "2 1" and not tab.is_visible("Older reviews")
+    expect tab.value("Search reviews") == search
+  })
+}
+
 // ## Who may
 
 test "a customer searches only their own contact details, and a visitor nobody's" {
@@ -97,6 +137,7 @@ test "a customer searches only their own contact details, and a visitor nobody's
     expect found_by(anonymous(), "07700") == ""
     for outsider in [bo, anonymous()] {
       expect found_by(outsider, "squeal") == "Brakes" and found_by(outsider, "squeal six") == ""
+      expect found_by(outsider, "07700900123") == ""
     }
   })
 }

@@ -1,0 +1,33 @@
+// The words of a search, and which of them are numbers.
+import text_search
+
+// `digits` is none unless the word is a number.
+pub data Term { folded: Text, digits: Text? }
+
+fn Term.new(word: Str) -> Term {
+  (folded, digits) = (text_search.fold(word), digits_of(word))
+
+  // Folding turns other scripts' digits into 0 to 9, so `digits` are from the word as it was typed.
+  signs = folded.bytes.count(byte => byte is '-' | '+' | '(' | ')')
+  is_number = not digits.is_empty() and digits.size + signs == folded.size
+  Term { folded, digits: if is_number { digits } else { none } }
+}
+
+pub fn terms_of(search: Str) -> List<Term> {
+  var spaced = ""
+  for c in search.chars {
+    // A no-break space parts words too.
+    spaced.push_char(if text_search.fold("{c}") == " " { ' ' } else { c })
+  }
+
+  spaced.words().list().map(word => Term(word))
+}
+
+pub fn digits_of(text: Str) -> Text {
+  var digits = ""
+  for c in text.chars {
+    if c is '0'..='9' { digits.push_char(c) }
+  }
+
+  digits
+}
