@@ -9,7 +9,8 @@ limits src/main.stet
   may edit ($DATA or data) including $MORE_DATA
   // With these, a change could dodge the proofs of the rules, or succeed and save nothing.
   nobody may use saved_state.Tx.skip_proof, saved_state.Tx.rollback, saved_state.Tx.dry_run
-  // An account has an email address. review_mail sends to it, and the others call Stet's sign-in.
+  // An account has an email address. review_mail sends to it, account looks it up for an owner's
+  // search, and the others call Stet's sign-in.
   only src/review_mail, src/account, src/reset, src/routes may use members.Members.get
   nobody may use members.Members.by_name, members.Members.any_by_name
   // With these, an owner could shut a customer out, or sign in as them and change their rating.

@@ -84,17 +84,18 @@ pub fn contact_details(db: State, user: User, review_id: Str) -> ContactDetails?
   stored.read(private_rows.read_as(review.customer_id))?.details
 }
 
-// The parts of a review that only some people may see. Each is "" if there's nothing for them.
-pub data PrivateParts { contact: Text }
+// The parts of a review that only some people may see. `email` is its customer's.
+pub data PrivateParts { contact: Text, email: Text? }
 
 // Gives all that `user` may see, by review id. A match gives away what it matched, so a search is
 // handed these and nothing else that's private.
-pub fn private_parts(db: State, user: User?) -> Map<Text, PrivateParts> {
+pub fn private_parts(db: State, accounts: members.Members, user: User?) -> Map<Text, PrivateParts> {
   member = user else return Map()
   reviews = if is_owner(member) { db.reviews.all().to_list() } else { own_reviews(db, member) }
-  parts = reviews.map(((id, _)) => {
+  parts = reviews.map(((id, review)) => {
     contact = contact_details(db, member, id) else panic("its customer and owners may read them")
-    (id, PrivateParts { contact })
+    email = if is_owner(member) { account.email_of(accounts, review.customer_id) } else { none }
+    (id, PrivateParts { contact, email })
   })
 
   Map.of(parts, it => it)

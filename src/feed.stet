@@ -3,13 +3,14 @@ part paging
 
 import calls
 import text_search
-import server/backend { Now, User }
+import server/backend { Now, Request, User }
+import server/members { Members }
 import ./access
 import ./access { Action, PrivateParts }
 import ./account
 import ./recovery { Recovery, recovery_of }
 import ./standing { Progress, is_repeat, is_too_early_for }
-import ./state { Answer, Outcome, Rating, Remedy, Review, State, Visit }
+import ./state { database, Answer, Outcome, Rating, Remedy, Review, State, Visit }
 import ./terms { Term, digits_of, terms_of }
 
 // How a review begins. Whoever answers or withdraws one passes this back as they saw it, and is
@@ -145,29 +146,48 @@ spec fn Filter.describes(self, review: Review) -> Bool {
 // Anyone can search, so this limits the work that they can ask for.
 const longest_search = 100
 
-// Gives the newest reviews first.
+// Gives the newest reviews first. A query that takes the State can't read the accounts, which have
+// the email addresses, so this fetches both.
 export query list(
   user: User?,
-  db: State,
+  request: Request,
   now: Now,
   filter: Filter,
   search: Text,
   after: Text,
 ) -> FeedPage by anyone {
+  accounts = database.members()
+  database.read(request, db => list_for(user, db, accounts, now, filter, search, after))
+}
+
+pub fn list_for(
+  user: User?,
+  db: State,
+  accounts: Members,
+  now: Moment,
+  filter: Filter,
+  search: Str,
+  after: Str,
+) -> FeedPage {
   claim succeeds == (search.char_count() <= 100)
   claim if succeeds {
     terms = terms_of(search)
-    result == page_of(db, parts_to_search(db, user, terms), now, filter, terms, after)
+    result == page_of(db, parts_to_search(db, accounts, user, terms), now, filter, terms, after)
   }
 
   if search.char_count() > longest_search { fail calls.invalid("That search is too long.") }
   terms = terms_of(search)
-  page_of(db, parts_to_search(db, user, terms), now, filter, terms, after)
+  page_of(db, parts_to_search(db, accounts, user, terms), now, filter, terms, after)
 }
 
 // With nothing to look for, the list reads only as many reviews as fill its page.
-fn parts_to_search(db: State, user: User?, terms: [Term]) -> Map<Text, PrivateParts> {
-  if terms.is_empty() { Map() } else { access.private_parts(db, user) }
+fn parts_to_search(
+  db: State,
+  accounts: Members,
+  user: User?,
+  terms: [Term],
+) -> Map<Text, PrivateParts> {
+  if terms.is_empty() { Map() } else { access.private_parts(db, accounts, user) }
 }
 
 fn mentions_all(db: State, review: Review, private: PrivateParts?, terms: [Term]) -> Bool {
@@ -180,6 +200,7 @@ fn mentions_all(db: State, review: Review, private: PrivateParts?, terms: [Term]
     review.answer?.words else "",
     review.second?.words else "",
     private?.contact else "",
+    private?.email else "",
   ]
   text = text_search.fold(parts.join(" "))
   contact_digits = digits_of(private?.contact else "")

@@ -1,7 +1,8 @@
 import test_tabs { BrowserTab, css, open_tab }
 import time
+import server/saved_state
 import server/scenarios { anonymous }
-import ./account { joined }
+import ./account { joined, signed_in }
 import ./bike_shop { open_bike_shop }
 import ./first_word { post_review }
 import ./main { play }
@@ -124,45 +125,41 @@ fn numbered_reviews(count: Int) -> State {
   db
 }
 
+fn visitors_list(db: State, filter: Filter, search: Str, after: Str) -> FeedPage {
+  now = Moment.epoch()
+  list_for(none, db, saved_state.fake_tx("", now).members, now, filter, search, after)
+}
+
 fn ids_on(page: FeedPage) -> Text { page.stories.map(it => copy it.opening.id).join(" ") }
 
 test "a full page only leads on if another review would be shown" {
   (filter, most_on_one_page) = each((Filter.everything, 10), (Filter.still_open, 32))
-  full = list(none, numbered_reviews(most_on_one_page), Moment.epoch(), filter, "", "")
+  full = visitors_list(numbered_reviews(most_on_one_page), filter, "", "")
   expect full.stories.size == 10 and full.next is none
 
   db = numbered_reviews(most_on_one_page + 1)
-  next = list(none, db, Moment.epoch(), filter, "", "").next else panic("a review was left out")
-  last = list(none, db, Moment.epoch(), filter, "", next)
+  next = visitors_list(db, filter, "", "").next else panic("a review was left out")
+  last = visitors_list(db, filter, "", next)
   expect ids_on(last) == (if filter is :everything { "01" } else { "03" }) and last.next is none
 }
 
 test "a page follows on from the last, whatever has been written or withdrawn since" {
   var db = numbered_reviews(13)
-  next =
-    list(none, db, Moment.epoch(), :everything, "", "").next else panic("a review was left out")
+  next = visitors_list(db, :everything, "", "").next else panic("a review was left out")
   db.reviews.remove(each("13", "04"))  // These began and ended the first page.
   if each(false, true) { add_numbered(edit db, 14) }
-  expect ids_on(list(none, db, Moment.epoch(), :everything, "", next)) == "03 02 01"
+  expect ids_on(visitors_list(db, :everything, "", next)) == "03 02 01"
 }
 
 test "a link to a page that makes no sense leads to the newest reviews" {
-  page = list(
-    none,
-    numbered_reviews(3),
-    Moment.epoch(),
-    :everything,
-    "",
-    each("0", "02", " ", "nonsense"),
-  )
+  page = visitors_list(numbered_reviews(3), :everything, "", each("0", "02", " ", "nonsense"))
   expect ids_on(page) == "03 02 01"
 }
 
 test "a link can name a review that never was, however long its id" {
   db = numbered_reviews(3)
-  expect ids_on(list(none, db, Moment.epoch(), :everything, "", "review-02{"x".repeat(20_000)}"))
-    == "02 01"
-  expect ids_on(list(none, db, Moment.epoch(), :everything, "", "review-")) == ""
+  expect ids_on(visitors_list(db, :everything, "", "review-02{"x".repeat(20_000)}")) == "02 01"
+  expect ids_on(visitors_list(db, :everything, "", "review-")) == ""
 }
 
 test "a search looks in each part of a review" {
@@ -175,14 +172,19 @@ test "a search looks in each part of a review" {
   })
 }
 
+test "the server refuses a search of 101 characters, even an owner's" {
+  play(() => {
+    for searcher in [anonymous(), signed_in("owner")] {
+      expect searcher.send(Server.feed.list(:everything, "1".repeat(101), "")) fails e
+        and e.kind is :invalid
+        and e.message == "That search is too long."
+    }
+  })
+}
+
 test "a search can have 100 characters" {
-  expect list(none, numbered_reviews(1), Moment.epoch(), :everything, "é".repeat(100), "") succeeds
-  expect list(
-    none,
-    numbered_reviews(1),
-    Moment.epoch(),
-    :everything,
-    "e".repeat(101),
-    "",
-  ) fails calls.CallError(e) and e.message == "That search is too long."
+  db = numbered_reviews(1)
+  expect visitors_list(db, :everything, "é".repeat(100), "") succeeds
+  expect visitors_list(db, :everything, "e".repeat(101), "") fails calls.CallError(e)
+    and e.message == "That search is too long."
 }

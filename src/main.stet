@@ -31,7 +31,13 @@ claim never uses private_rows.read_as except [access.contact_details]
 
 // Only these four exports can even ask whether there are any, and no other code can call them to
 // find out. privacy.stet proves that their replies give nothing away.
-claim never uses state.State.contact except [contacts.for_review, contacts.set, feed.list, to_put_right.list]
+claim never uses state.State.contact except [
+  contacts.for_review,
+  contacts.set,
+  feed.list,
+  to_put_right.list,
+]
+
 claim never uses contacts.for_review except [contacts.add_routes]
 claim never uses contacts.set except [contacts.add_routes]
 claim never uses feed.list except [feed.add_routes]
@@ -41,6 +47,10 @@ claim never uses to_put_right.list except [to_put_right.add_routes]
 // them, and package.stet says who may look one up.
 claim never uses members.Members.list except [people.list, review_mail.owner_ids, account.statuses]
 claim never uses people.list except [people.add_routes]
+
+// A search matches them too, and is handed them only for an owner.
+claim never uses account.email_of except [access.private_parts]
+claim never uses access.private_parts except [feed.list]
 
 // Only these can cost someone their say, and they claim that it's never a customer who has joined.
 // package.stet rules out the other ways to take an account from its customer.

@@ -97,13 +97,14 @@ spec fn is_wanted(
 pub fn read_every_page(
   user: User?,
   db: State,
+  accounts: Members,
   now: Now,
   filter: Filter,
   search: Text,
 ) -> List<Story> {
   require search.char_count() <= 100
   spec terms = terms_of(search)
-  spec private = parts_to_search(db, user, terms)
+  spec private = parts_to_search(db, accounts, user, terms)
   claim terminates
   claim succeeds and is_newest_first(result) and result.all_distinct(story => story.opening.id)
   claim succeeds and every id: Text {
@@ -132,7 +133,7 @@ pub fn read_every_page(
       }
     }
 
-    page = list(user, db, now, filter, search, after)
+    page = list_for(user, db, accounts, now, filter, search, after)
     stories.extend(page.stories)
     after = page.next else return stories
   }

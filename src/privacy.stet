@@ -2,6 +2,7 @@
 // owners. Nothing calls this code. Add a case to `Read` for each new query that takes the State.
 import calls { Edit }
 import server/backend { Now, User }
+import server/members { Members }
 import server/private_rows { Private }
 import ./account
 import ./business
@@ -61,6 +62,7 @@ pub type Read =
 
 pub fn no_query_tells(
   db: State,
+  accounts: Members,
   secret: Secret,
   user: User?,
   now: Now,
@@ -76,7 +78,7 @@ pub fn no_query_tells(
     (:contact(id), _) => same_reply(db, other, it => contacts.for_review(user, it, id))
     (:review(id), _) => same_reply(db, other, it => feed.one(user, it, now, id))
     (:list(filter, search, after), _) =>
-      same_reply(db, other, it => feed.list(user, it, now, filter, search, after))
+      same_reply(db, other, it => feed.list_for(user, it, accounts, now, filter, search, after))
     (:figures, _) => same_reply(db, other, it => scoreboard.figures(it))
     (:promise_figures, _) => same_reply(db, other, it => promise_figures.figures(it, now))
     (:track_record, _) => same_reply(db, other, it => track_record.details(it))

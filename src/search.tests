@@ -76,6 +76,22 @@ test "in any other part, a number has to be spaced as it was written" {
   play(() => {
     owner = three_reviews().owner
     expect found_by(owner, "55-81") == "Chain" and found_by(owner, "5581") == ""
+    _ = reviewed(joined_as("Cy", "cy.24.68@example.com"), "Bell", 4, "Loud.")
+    expect found_by(owner, "24.68") == "Bell" and found_by(owner, "2468") == ""
+  })
+}
+
+test "an address finds each of its customer's reviews once" {
+  play(() => {
+    owner = three_reviews().owner
+    for search in ["Ann.Lee@example.com", "ann"] {
+      expect found_by(owner, search) == "Gears Brakes"
+    }
+
+    expect found_by(owner, "@post") == "Chain"
+    for search in ["ann.lee@example.com squeal", "900123 ann.lee"] {
+      expect found_by(owner, search) == "Brakes"
+    }
   })
 }
 
@@ -87,9 +103,10 @@ test "details are searched only as they read now" {
 
     _ = ann.send(Server.contacts.set(brakes, Edit.of("01632 960001", "")))
     expect found_by(owner, "900123") == "" and found_by(owner, "01632960001") == ""
+    expect found_by(owner, "ann.lee@example.com") == "Gears Brakes"
 
     bo.send(withdrawing(chain))
-    expect found_by(owner, "900456") == ""
+    expect found_by(owner, "900456") == "" and found_by(owner, "bo@post.example") == ""
   })
 }
 
@@ -142,9 +159,21 @@ test "a customer searches only their own contact details, and a visitor nobody's
   })
 }
 
+test "only an owner searches addresses" {
+  play(() => {
+    Shop { ann, bo, .. } = three_reviews()
+    for searcher in [ann, bo, anonymous()] {
+      expect found_by(searcher, "ann") == "Gears Brakes"
+      for search in ["ann.lee@example.com", "@", "ann lee"] {
+        expect found_by(searcher, search) == ""
+      }
+    }
+  })
+}
+
 test "a review that's found by a private part is sent just as a visitor gets it" {
   play(() => {
-    expect three_reviews().owner.send(Server.feed.list(:everything, "six", ""))
+    expect three_reviews().owner.send(Server.feed.list(:everything, "six ann.lee", ""))
       == anonymous().send(Server.feed.list(:everything, "squeal", ""))
   })
 }
