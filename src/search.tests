@@ -1,5 +1,6 @@
 // Finding a review by its private parts, and who may.
 import calls { Edit }
+import tasks
 import test_tabs { BrowserTab, css }
 import server/scenarios { TestClient, anonymous, as_user, becomes_true, checkpoint }
 import ./account { code_mailed_to, signed_in }
@@ -39,7 +40,7 @@ fn reviewed(customer: TestClient, subject: Subject, stars: Stars, words: SomeWor
 }
 
 // Gives the subjects on the first page.
-fn found_by(searcher: TestClient, search: Str) -> Text {
+pub fn found_by(searcher: TestClient, search: Str) -> Text {
   page = searcher.send(Server.feed.list(:everything, search, ""))
   page.stories.map(it => Text(it.opening.visit.subject)).join(" ")
 }
@@ -145,6 +146,15 @@ test "twelve reviews with the same number take two pages" with test_tabs {
   })
 }
 
+test "an open search follows a change of details at once" with test_tabs {
+  play(() => {
+    Shop { owner, bo, chain, .. } = three_reviews()
+    tabs = [owner, bo, anonymous()].map(searcher => searcher.open_tab("/?search=six"))
+    _ = bo.send(Server.contacts.set(chain, Edit.of("07700900456", "Before six")))
+    expect becomes_true(500ms, () => tabs.map(subjects) == ["Chain Brakes", "Chain", ""])
+  })
+}
+
 // ## Who may
 
 test "a customer searches only their own contact details, and a visitor nobody's" {
@@ -190,5 +200,22 @@ test "an open search loses its private matches when its owner is demoted or disa
 
     expect found_by(pat, "07700") == ""
     expect becomes_true(5s, () => subjects(tab) == "")
+  })
+}
+
+test "people who search at once, as details change, each get only their own matches" {
+  play(() => {
+    Shop { owner, ann, bo, chain, .. } = three_reviews()
+    searchers = [owner, ann, anonymous()]
+    change = Server.contacts.set(chain, Edit.of("07700900456", "07700 900 789"))
+    replies = simulate(only: [], () => {
+      tasks.map_index(4, i => if i < 3 {
+        found_by(searchers[i], "07700900")
+      } else {
+        bo.send(change)
+      })
+    })
+
+    expect replies == ["Chain Brakes", "Brakes", "", "07700 900 789"]
   })
 }

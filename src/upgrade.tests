@@ -11,6 +11,7 @@ import server/scenarios { Checkpoint, anonymous, checkpoint, kill, main_host, st
 import server/store
 import ./account { joined, mailed_code, signed_in }
 import ./answers { answering }
+import ./due_day { day_of }
 import ./feed { newest_stories }
 import ./invitations { link_works, names_on_people, send_invitation, signs_in_as_owner }
 import ./main { set_stage }
@@ -19,9 +20,11 @@ import ./promise_figures { promises_kept }
 import ./promises { marking, reporting }
 import ./reset
 import ./roles { Role }
+import ./search { found_by }
 import ./second_word { rating_again }
 import ./state {
-  Answer, Business, Contact, Rating, Remedy, Review, ReviewIndexes, Stars, Subject, UserName, Visit,
+  Answer, Business, Contact, ContactDetails, Rating, Remedy, Review, ReviewIndexes, Stars, Subject,
+  UserName, Visit, Words,
 }
 import ./to_put_right { owed_to }
 import ./turns { number_of }
@@ -52,6 +55,7 @@ const earlier = saved_state.Database<EarlierState>.new()
 
 data EarlierAccount {
   mailbox: Text,
+  domain: Text = "example.com",
   role: Role = :customer,
   is_invited: Bool = false,
   is_disabled: Bool = false,
@@ -69,7 +73,7 @@ fn invitee(mailbox: Str, role: Role) -> EarlierAccount {
 fn start_on(accounts: [EarlierAccount], business: Business = Business {}) -> Checkpoint {
   main_host().run_function(() => {
     with saved_state.Store = earlier.open_in("data", state.store_options) {
-      for account in accounts { account.save() }
+      for account in accounts { _ = account.save() }
       earlier.change(rules.no_caller(), (db, _) => { db.business = business })
       earlier.close()
     }
@@ -80,8 +84,9 @@ fn start_on(accounts: [EarlierAccount], business: Business = Business {}) -> Che
   since
 }
 
-fn EarlierAccount.save(self) {
-  email: Text = "{@mailbox}@example.com"
+// Returns their id.
+fn EarlierAccount.save(self) -> Text {
+  email: Text = "{@mailbox}@{@domain}"
   (password, permission) = (members.hash_password("a-password", earlier), members.allowed_by_app())
   earlier.change(rules.no_caller(), (db, tx) => {
     id = if @is_invited {
@@ -107,6 +112,8 @@ fn EarlierAccount.save(self) {
 
       db.reviews.insert(tx.new_id(), Review { customer_id: id, visit, first, answer })
     }
+
+    id
   })
 }
 
@@ -280,5 +287,56 @@ test "an owner who has a review can't mark its promise, or report on it until de
 
     owner.send(Server.people.set_role(id_of(owner, "cy"), :customer))
     signed_in("cy").send(reporting(id, :received))
+  })
+}
+
+test "reviews that were already saved are found by their details and addresses" {
+  play_unstarted(() => {
+    ann = EarlierAccount { mailbox: "ann.lee", name: "Ann" }
+    bo = EarlierAccount { mailbox: "bo", domain: "post.example", name: "Bo" }
+    main_host().run_function(() => {
+      with saved_state.Store = earlier.open_in("data", state.store_options) {
+        (ann_id, bo_id) = (ann.save(), bo.save())
+        save_review(ann_id, "Brakes", 1, "They squeal.", "(07700) 900-123, after six")
+        save_review(bo_id, "Chain", 2, "It slips. Job 55-81.", "07700900456")
+        save_review(ann_id, "Gears", 5, "Smooth now.", none)
+        earlier.close()
+      }
+    })
+
+    start([])
+    if each(false, true) {
+      kill()
+      start([])
+    }
+
+    owner = signed_in("owner")
+    for search in ["900-123", "07700900123", "SIX"] { expect found_by(owner, search) == "Brakes" }
+    for search in ["07700 900 456", "(07700)900-456", "@post"] {
+      expect found_by(owner, search) == "Chain"
+    }
+
+    for search in ["Ann.Lee@example.com", "ann"] {
+      expect found_by(owner, search) == "Gears Brakes"
+    }
+
+    expect found_by(owner, "07700") == "Chain Brakes"
+  })
+}
+
+fn save_review(
+  customer_id: Str,
+  subject: Subject,
+  stars: Stars,
+  words: Words,
+  contact: ContactDetails?,
+) {
+  earlier.change(rules.no_caller(), (db, tx) => {
+    (id, visit) = (tx.new_id(), Visit { subject, day: day_of("2027-02-0{stars}") })
+    first = Rating { stars, words, given_at: tx.now }
+    db.reviews.insert(id, Review { customer_id, visit, first })
+    if contact is some(details) {
+      db.contacts.put(id, Private(customer_id, Contact { details }))
+    }
   })
 }
