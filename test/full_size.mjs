@@ -1,7 +1,8 @@
 #!/usr/bin/env node
 // Starts the built server with no settings, and then again with an owner. It fills that one with
 // the longest reviews that are allowed, from several customers at once, and reads the figures back.
-// It follows up the promise on each. Last, it disables an owner who has sent many invitations.
+// It follows up the promise on each, and searches by address and by number. Last, it disables an
+// owner who has sent many invitations.
 import assert from "node:assert/strict"
 import { spawn } from "node:child_process"
 import { once } from "node:events"
@@ -76,6 +77,16 @@ async function complain(number, owner) {
   }
 }
 
+async function everyPage(call, search) {
+  const ids = []
+  for (let after = ""; after != null; ) {
+    const page = await call("feed/list", { filter: "everything", search, after })
+    ids.push(...page.stories.map(story => story.opening.id))
+    after = page.next
+  }
+  return ids
+}
+
 await withServer({}, async () => assert.ok((await fetch(process.env.URL)).ok))
 
 const settings = { OWNER_EMAIL: "owner@example.com", OWNER_PASSWORD: password, SMTP: "log" }
@@ -100,12 +111,7 @@ await withServer(settings, async () => {
   assert.deepEqual(found.stories, [])
 
   console.time("every page")
-  const listed = []
-  for (let after = ""; after != null; ) {
-    const page = await visitor("feed/list", { filter: "everything", search: "", after })
-    listed.push(...page.stories.map(story => story.opening.id))
-    after = page.next
-  }
+  const listed = await everyPage(visitor, "")
   console.timeEnd("every page")
   assert.deepEqual(listed, [...writers.keys()].sort().reverse())
 
@@ -125,6 +131,24 @@ await withServer(settings, async () => {
   console.timeEnd("promise figures")
   assert.deepEqual([promises.kept, promises.not_declined], [(owed.length * 3) / 4, owed.length])
   assert.equal(await owner("to_put_right/count"), owed.length / 4)
+
+  console.time("search for an address")
+  assert.equal((await everyPage(owner, "c0@example.com")).length, reviewsEach)
+  console.timeEnd("search for an address")
+  assert.deepEqual(await everyPage(owner, "📞 @example.com"), listed)
+
+  for (const [index, id] of listed.entries()) {
+    const now = `(07700) 9-${String(index).padStart(5, "0")}`.padStart(200, "1 ")
+    await writers.get(id)("contacts/set", { id, change: { was: contact, now } })
+  }
+
+  // Every review has all of these numbers but the last.
+  const longestSearch = "+9 ".repeat(29) + "(07700)900999"
+  assert.equal(longestSearch.length, 100)
+  console.time("longest search")
+  assert.deepEqual(await everyPage(owner, longestSearch), [listed[999]])
+  console.timeEnd("longest search")
+  for (const search of [longestSearch, "@"]) assert.deepEqual(await everyPage(visitor, search), [])
 
   const [partner, email] = [person(), "partner@example.com"]
   await owner("people/invite", { name: "Partner", email, role: "owner" })
