@@ -90,6 +90,21 @@ pub data PrivateParts { contact: Text, email: Text? }
 // Gives all that `user` may see, by review id. A match gives away what it matched, so a search is
 // handed these and nothing else that's private.
 pub fn private_parts(db: State, accounts: members.Members, user: User?) -> Map<Text, PrivateParts> {
+  claim every id: Text {
+    result.has(id)
+      == (user is some(reader)
+        and db.reviews.row(id) is some(review)
+        and (is_owner(reader) or review.customer_id == reader.id))
+  }
+
+  claim every id, parts in result {
+    user is some(reader)
+      and db.reviews.row(id) is some(review)
+      and parts.contact == contact_details(db, reader, id)
+      and parts.email
+        == (if is_owner(reader) { account.email_of(accounts, review.customer_id) } else { none })
+  }
+
   member = user else return Map()
   reviews = if is_owner(member) { db.reviews.all().to_list() } else { own_reviews(db, member) }
   parts = reviews.map(((id, review)) => {

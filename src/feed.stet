@@ -5,6 +5,7 @@ import calls
 import text_search
 import server/backend { Now, Request, User }
 import server/members { Members }
+import server/saved_state
 import ./access
 import ./access { Action, PrivateParts }
 import ./account
@@ -156,6 +157,18 @@ export query list(
   search: Text,
   after: Text,
 ) -> FeedPage by anyone {
+  // The proofs of paging and of privacy are about `list_for`, so this only passes on its reply.
+  claim before list_for(reader, _, _, at, shown, sought, following) {
+    identical((reader, at, shown), (user, now, filter)) and sought == search and following == after
+  }
+
+  claim if succeeds {
+    any list_for returned page { result == page }
+  }
+
+  claim if fails { saved_state.Database.read failed _ }
+  claim never uses State.contact except [list_for]
+
   accounts = database.members()
   database.read(request, db => list_for(user, db, accounts, now, filter, search, after))
 }

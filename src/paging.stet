@@ -6,6 +6,12 @@ const page_size = 10
 // The page that follows a review is named by this and its id. Any other `after` is the first page.
 const after_prefix = "review-"
 
+fn page_after(id: Str) -> Text {
+  claim result.strip_prefix(after_prefix) == id
+
+  after_prefix + id
+}
+
 // The store's own `page` would do, but a proof doesn't know which rows it puts on which page.
 fn page_of(
   db: State,
@@ -59,9 +65,9 @@ fn page_of(
     review = row.value()
     if not filter.admits(recovery_of(review)) { continue }
     if not mentions_all(db, review, private.get(row.key()), terms) { continue }
+    prove is_wanted(db, private, filter, terms, row.key())
     if stories.size == page_size {
-      next: Text = after_prefix + stories[page_size - 1].opening.id
-      return FeedPage { stories, next }
+      return FeedPage { stories, next: page_after(stories[page_size - 1].opening.id) }
     }
 
     stories.push(Story(db, now, row.key(), review))
@@ -88,6 +94,8 @@ spec fn is_wanted(
   terms: [Term],
   id: Str,
 ) -> Bool {
+  opaque
+
   db.reviews.row(id) is some(review)
     and filter.describes(review)
     and (terms.is_empty() or mentions_all(db, review, private.get(id), terms))

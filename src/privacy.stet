@@ -1,5 +1,6 @@
 // Proves that a review's contact details make no difference to anyone but its customer and the
-// owners. Nothing calls this code. Add a case to `Read` for each new query that takes the State.
+// owners, and that email addresses make none to a search but an owner's. Nothing calls this code.
+// Add a case to `Read` for each new query that reads the State.
 import calls { Edit }
 import server/backend { Now, User }
 import server/members { Members }
@@ -48,7 +49,6 @@ pub type Read =
   | profile
   | contact(id: Text)
   | review(id: Text)
-  | list(filter: Filter, search: Text, after: Text)
   | figures
   | promise_figures
   | track_record
@@ -62,7 +62,6 @@ pub type Read =
 
 pub fn no_query_tells(
   db: State,
-  accounts: Members,
   secret: Secret,
   user: User?,
   now: Now,
@@ -77,8 +76,6 @@ pub fn no_query_tells(
     (:profile, _) => same_reply(db, other, it => business.profile(it))
     (:contact(id), _) => same_reply(db, other, it => contacts.for_review(user, it, id))
     (:review(id), _) => same_reply(db, other, it => feed.one(user, it, now, id))
-    (:list(filter, search, after), _) =>
-      same_reply(db, other, it => feed.list_for(user, it, accounts, now, filter, search, after))
     (:figures, _) => same_reply(db, other, it => scoreboard.figures(it))
     (:promise_figures, _) => same_reply(db, other, it => promise_figures.figures(it, now))
     (:track_record, _) => same_reply(db, other, it => track_record.details(it))
@@ -113,4 +110,41 @@ pub fn setting_details_tells_nothing(
     // allow(lost-edit): only the reply is compared.
     contacts.set(user, edit draft, id, change)
   })
+}
+
+// The list is proved apart from the other queries, since that's much quicker.
+pub fn no_search_tells_details(
+  db: State,
+  accounts: Members,
+  secret: Secret,
+  user: User?,
+  now: Now,
+  filter: Filter,
+  search: Text,
+  after: Text,
+) -> ProofOnly<Bool> fails nothing {
+  claim result
+
+  if secret.may_be_known(db, user) { return proof_only(true) }
+  other = secret.swapped_into(db)
+  same_reply(db, other, it => feed.list_for(user, it, accounts, now, filter, search, after))
+}
+
+// The two sets of accounts may differ in every address.
+pub fn no_search_tells_an_address(
+  db: State,
+  accounts: Members,
+  other_accounts: Members,
+  user: User?,
+  now: Now,
+  filter: Filter,
+  search: Text,
+  after: Text,
+) -> ProofOnly<Bool> fails nothing {
+  claim result
+
+  if user is some(member) and member.role >= 5 { return proof_only(true) }
+  first = outcome(() => feed.list_for(user, db, accounts, now, filter, search, after))
+  second = outcome(() => feed.list_for(user, db, other_accounts, now, filter, search, after))
+  proof_only(identical(first, second))
 }

@@ -14,6 +14,8 @@ fn Term.new(word: Str) -> Term {
 }
 
 pub fn terms_of(search: Str) -> List<Term> {
+  claim if search.is_empty() { result.is_empty() }
+
   var spaced = ""
   for c in search.chars {
     // A no-break space parts words too.
