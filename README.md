@@ -6,6 +6,8 @@ An answer that offers a remedy is a promise, with a due day. It's on the owners'
 
 There's also a track record of which remedies worked, a list of what waits for each person, mail when it's their turn, and a private place for a customer's phone number. NOTES.md has the rules.
 
+An owner who is signed in can type a phone number or an email address into "Search reviews", and the number's spacing doesn't matter. Country codes aren't converted, so "+447700900123" doesn't find "07700 900123", though "7700900123" does. A customer's search looks in their own contact details and in no address, and a visitor's in neither. Like any search, it's in the page's address, and so in the browser's history and in a link that's copied from there.
+
 Only a reviewer's email address is checked, and not that they were a customer. Each address counts as a person, ann+1@example.com included, so anyone with two can be two reviewers, even an owner.
 
 A live invitation holds its address, so that person can join only by accepting it. That lasts a week at most from when it was last sent, though an owner can send it again for another week.
@@ -52,7 +54,8 @@ Start reading at src/state.stet, which has the data and the rules, and src/acces
 - Anyone can fetch any review. Its three parts, its promise, its visit and its customer's name are the saved ones, by itself, in the public list and in "Your reviews".
 - A reader is told that they may change, withdraw, answer or rate a review again exactly when the rules on who may do what allow it. The same goes for marking its promise, and for each report that would change something.
 - A promise's standing, and whether it's owed, are as NOTES.md says, at any time.
-- Paging through the list comes to an end, and gives each review that fits the filter and the search exactly once, newest first. With neither, that's every review. Which words a search matches is only tested.
+- Paging through the list comes to an end, and gives each review that fits the filter and the search exactly once, newest first. With neither, that's every review. Which words and numbers a search matches is only tested.
+- A search is handed the contact details of just the reviews whose details the searcher may see, and for an owner each customer's address.
 - Each page begins just after the last review of the page before, even if reviews have been written or withdrawn since.
 - "Your reviews" has all of a customer's and nobody else's. "To answer" has every review that the owner can answer, and no other.
 - "To put right" is refused to all but owners. It has every owed promise and no other, by due day and then by when it was answered, and its count is its length. The words in its rows are only tested.
@@ -68,21 +71,22 @@ Start reading at src/state.stet, which has the data and the rules, and src/acces
 - "Promises kept" counts those reported "Received", out of all that aren't reported "No thanks". The track record counts every promise once, under its standing.
 
 **Privacy.**
-- A review's contact details, and whether it has any, make no difference to a reply or a refusal to anyone but its customer and the owners. src/privacy.stet proves that of the queries that it lists, and of the one mutation that can read them. The compiler keeps every other export and the mail from reading them.
+- A review's contact details, and whether it has any, make no difference to a reply or a refusal to anyone but its customer and the owners. src/privacy.stet proves that of searches, of the other queries that it lists, and of the one mutation that can read them. The compiler keeps every other export and the mail from reading them.
+- Email addresses make no difference to the reply to a search by anyone but an owner.
 - Joining and inviting put nothing of the person's address in the data that visitors read. They save just the name, and an invitation's sender and expiry.
 
-The proofs stop at the server's exports, so they don't cover the page, or how a call is sent. They say nothing of a call that panics, or of timing, such as when an open page refreshes. They take on trust Stet's store and sign-in, including that only an invitation that hasn't been accepted can be withdrawn or sent again, that either ends its link, and that later ids sort after earlier ones.
+The proofs stop at the server's exports, so they don't cover the page, or how a call is sent. The public list fetches the saved reviews and accounts for itself, and that step is only tested. The proofs say nothing of a call that panics, or of timing, such as when an open page refreshes. They take on trust Stet's store and sign-in, including that only an invitation that hasn't been accepted can be withdrawn or sent again, that either ends its link, and that later ids sort after earlier ones.
 
 ## What's checked or only tested
 Three rules are also checked on every save, whichever mutation makes it: a second rating needs an answer, a customer has one review for each day, and only they can change the name on their reviews.
 
-That only owners see email addresses isn't proved in full. The compiler checks that only the owners' list of people, the mail, and the files for signing in can read one. That the list is refused to a customer, and that joining, signing in and resetting a password give no address away, are only tested, by playing a scene with two different addresses.
+That only owners see email addresses isn't proved in full. The compiler checks that only the owners' list of people, the search, the mail, and the files for signing in can read one. That the list of people is refused to a customer, and that joining, signing in and resetting a password give no address away, are only tested, by playing a scene with two different addresses.
 
-The rest is only tested. That's all that the page shows and sends, mail and its words (including the reminders about promises, and how often they're sent), the rest of accounts, an expired invitation's freeing its address, and what happens with old screens, odd links, races, lost replies and crashes. src/model.tests, src/promise_model.tests and src/people_model.tests take random steps on the whole server, and compare it with plain lists of reviews, of promises and of people. src/upgrade.tests starts it on data that only an earlier release could save, such as invitations with no sender, or a refund with no due day.
+The rest is only tested. That's all that the page shows and sends, mail and its words (including the reminders about promises, and how often they're sent), the rest of accounts, an expired invitation's freeing its address, and what happens with old screens, odd links, races, lost replies and crashes. src/model.tests, src/promise_model.tests and src/people_model.tests take random steps on the whole server, and compare it with plain lists of reviews, of promises and of people. src/search_model.tests compares each person's searches with a plain one. src/upgrade.tests starts it on data that only an earlier release could save, such as invitations with no sender, or a refund with no due day.
 
 The access test notes that it can't trace to_put_right/count, which is 0 for every customer. That's proved instead. It also notes that people/set_role never made an owner, which is the rule.
 
-The figures and the search read every review. test/full_size.mjs runs the built server with 1,000 of the longest, where they took about 15 ms and 60 ms, and pages through them all. With a promise owed on each, "To put right" took about 30 ms. It also disables an owner who has sent 1,000 invitations, which took about 15 ms.
+The figures and the search read every review. test/full_size.mjs runs the built server with 1,000 of the longest, where they took about 15 ms and 90 ms, and pages through them all. An owner's search takes about 10 ms more to gather the private parts, and one of thirty numbers took about 150 ms. With a promise owed on each, "To put right" took about 30 ms. It also disables an owner who has sent 1,000 invitations, which took about 15 ms.
 
 ## Stet's parts
 The page uses the starter's look, data_table, dialog, toasts, tabs, menus, relative_time, avatar and icons. It leaves out tooltips, since what a figure means is written beside it, where a phone shows it too. The stars and the bars are drawn by hand, since there's no part for them.

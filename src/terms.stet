@@ -18,7 +18,7 @@ pub fn terms_of(search: Str) -> List<Term> {
 
   var spaced = ""
   for c in search.chars {
-    // A no-break space parts words too.
+    // A no-break space separates words too.
     spaced.push_char(if text_search.fold("{c}") == " " { ' ' } else { c })
   }
 
