@@ -25,7 +25,7 @@ Start reading at src/state.stet, which has the data and the rules, and src/acces
 
 ## What's proved
 **Who may change what.** These hold for every change that the server can make, including any that's added later:
-- Only the customer can give, change or withdraw their rating, and an owner gives none, even by a call that was sent just before they became one.
+- Only the customer can give, change or withdraw their rating, and an owner gives none.
 - Once the owner has answered, the first rating, its words and its visit are fixed, and the review stays.
 - Only an owner can answer, and never their own review. An answer is never changed or removed.
 - A second rating isn't taken away.
@@ -38,28 +38,27 @@ Start reading at src/state.stet, which has the data and the rules, and src/acces
 - Only the customer can change a review's contact details, and they go when it does.
 - Only an owner can describe the business, or set someone else's name.
 
-**What's saved.** These are claims on today's mutations, so a new one needs its own:
+**What's saved.** These hold for today's ways of saving, so a new one needs its own proof:
 - Writing, changing, answering and rating again each save what was typed, on the review that was named, and change no other. Withdrawing removes just that review. A rating that's changed says when.
 - An answer is to the review as the owner saw it. If its visit or first rating has changed since, the answer is refused.
-- Contact details are saved as typed, or erased by a blank, and that changes nothing else.
-- A promise is saved with the due day that was typed, and a mark or a report with its time. Those two change nothing but that promise and the mail that's waiting, so no rating, answer, average or number won back.
+- Contact details are saved as typed, or erased by a blank, and that changes nothing else. That an owner is then shown the same details is only tested.
+- A promise is saved with the due day that was typed, and a mark or a report with its time. A mark or a report changes no other promise, and no rating, answer, average or number won back.
 - After a mark, the promise isn't owed, and after "Not received" it is. Repeating a report leaves the promise as it was, unless that's "Not received" after a new mark.
-- Each of those is accepted exactly when NOTES.md allows it, including its limits on dates and due days, on pace and of one review for each day. A full disk can still refuse it.
+- Each of those is accepted exactly when NOTES.md allows it, unless it's from a screen that's out of date or the disk is full. That covers the limits on dates and due days, five reviews in 30 days, and one review for each day. The limits on the length of text are checked on every call, and aren't proved.
 
 **Invitations.**
-- Each is saved with whoever sent it last, and with an expiry a week later. The step that accepts one refuses it from then on.
+- Each is saved with whoever sent it last, and expires a week later. The check for expiry refuses it from then on. That its link goes through that check is only tested.
 - Disabling or demoting an owner withdraws every saved invitation of theirs, and every one with no known sender. Those of other owners stay saved.
 
 **What's read.** These and the figures hold for any reviews at all:
-- Anyone can fetch any review. Its three parts, its promise, its visit and its customer's name are the saved ones, by itself, in the public list and in "Your reviews".
-- A reader is told that they may change, withdraw, answer or rate a review again exactly when the rules on who may do what allow it. The same goes for marking its promise, and for each report that would change something.
+- Anyone can fetch any review. Its own page, the public list and "Your reviews" all get its three parts, its promise, its visit and its customer's name as they're saved.
+- On a review's own page, a reader is told that they may change it, withdraw it, answer it or rate again exactly when the rules on who may do what allow it. The same goes for marking its promise, and for each report that would change something.
 - A promise's standing, and whether it's owed, are as NOTES.md says, at any time.
-- Paging through the list comes to an end, and gives each review that fits the filter and the search exactly once, newest first. With neither, that's every review. Which words and numbers a search matches is only tested.
-- A search is handed the contact details of just the reviews whose details the searcher may see, and for an owner each customer's address.
+- Paging through the list comes to an end, and gives each review that fits the filter and the search exactly once, newest first. With neither, that's every review. Which reviews fit a search is only tested, including that it looks in contact details and addresses.
 - Each page begins just after the last review of the page before, even if reviews have been written or withdrawn since.
 - "Your reviews" has all of a customer's and nobody else's. "To answer" has every review that the owner can answer, and no other.
-- "To put right" is refused to all but owners. It has every owed promise and no other, by due day and then by when it was answered, and its count is its length. The words in its rows are only tested.
-- The number beside "Your reviews" is as NOTES.md says. That and the reason that someone can't write a review go by nobody else's role or reviews.
+- "To put right" is refused to all but owners. It has every owed promise and no other, by due day and then by when it was answered, and the number beside it counts them. The rest of each row is only tested, including its standing and its "Mark done".
+- The number beside "Your reviews" is as NOTES.md says. That number, and the reason that someone can't write a review, depend only on their own role, reviews and promises.
 
 **The figures.**
 - Each average counts every saved review exactly once, and is right to the nearest tenth. The final one uses the second rating where there is one, and otherwise the first.
@@ -71,11 +70,11 @@ Start reading at src/state.stet, which has the data and the rules, and src/acces
 - "Promises kept" counts those reported "Received", out of all that aren't reported "No thanks". The track record counts every promise once, under its standing.
 
 **Privacy.**
-- A review's contact details, and whether it has any, make no difference to a reply or a refusal to anyone but its customer and the owners. src/privacy.stet proves that of searches, of the other queries that it lists, and of the one mutation that can read them. The compiler keeps every other export and the mail from reading them.
-- Email addresses make no difference to the reply to a search by anyone but an owner.
+- Apart from its customer and the owners, everyone gets the same replies and refusals whatever a review's contact details are, and whether or not it has any. src/privacy.stet proves that of searching, of saving details, and of the other calls that it lists. The compiler keeps every other call and the mail from reading them.
+- A visitor's or a customer's search gives the same results whatever anyone's email address is.
 - Joining and inviting put nothing of the person's address in the data that visitors read. They save just the name, and an invitation's sender and expiry.
 
-The proofs stop at the server's exports, so they don't cover the page, or how a call is sent. The public list fetches the saved reviews and accounts for itself, and that step is only tested. The proofs say nothing of a call that panics, or of timing, such as when an open page refreshes. They take on trust Stet's store and sign-in, including that only an invitation that hasn't been accepted can be withdrawn or sent again, that either ends its link, and that later ids sort after earlier ones.
+The proofs don't cover the page, or how a call is sent. The public list fetches the saved reviews and accounts for itself, and that step is only tested. The proofs say nothing of a call that panics, or of timing, such as when an open page refreshes. They take on trust Stet's store and sign-in, including that only an invitation that hasn't been accepted can be withdrawn or sent again, that either ends its link, and that later ids sort after earlier ones.
 
 ## What's checked or only tested
 Three rules are also checked on every save, whichever mutation makes it: a second rating needs an answer, a customer has one review for each day, and only they can change the name on their reviews.
