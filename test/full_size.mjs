@@ -4,9 +4,9 @@
 // It follows up the promise on each, and searches by address and by number. Last, it disables an
 // owner who has sent many invitations.
 import assert from "node:assert/strict"
-import { spawn } from "node:child_process"
-import { once } from "node:events"
-import { setTimeout as sleep } from "node:timers/promises"
+import {
+  daysAgo, joined, logged, password, person, settings, signedIn, withServer,
+} from "./helpers/server.mjs"
 
 const customers = 200
 const reviewsEach = 5
@@ -14,60 +14,14 @@ const invitations = 1000
 const longest = "🚲".repeat(1000)
 const contact = "📞".repeat(200)
 const due = new Date(Date.now() + 90 * 86_400_000).toISOString().slice(0, 10)
-const password = "a-long-password"
 
 const writers = new Map()  // by review id
-let log = ""
-
-async function logged(pattern) {
-  for (let tries = 0; tries < 3000; tries++) {
-    const match = log.match(pattern)
-    if (match) return match
-    await sleep(20)
-  }
-  assert.fail(`The server never logged ${pattern}. Its log ends:\n${log.slice(-2000)}`)
-}
-
-async function withServer(settings, work) {
-  log = ""
-  const env = { PORT: process.env.PORT, ...settings }
-  const server = spawn(process.env.PROGRAM, { env, timeout: 300_000 })
-  const exited = once(server, "exit")
-  for (const stream of [server.stdout, server.stderr]) stream.on("data", text => (log += text))
-  try {
-    await logged(/^ready/m)
-    await work()
-  } finally {
-    server.kill()
-    await exited
-  }
-}
-
-// Returns a function that calls the server as one person.
-function person() {
-  const headers = { "content-type": "application/json" }
-  return async (name, args = {}) => {
-    const request = { method: "POST", headers, body: JSON.stringify(args) }
-    const reply = await fetch(`${process.env.URL}/_calls/${name}`, request)
-    const text = await reply.text()
-    assert.ok(reply.ok, `${name} got ${reply.status}: ${text}`)
-    const cookies = reply.headers.getSetCookie().map(cookie => cookie.split(";")[0])
-    if (cookies.length > 0) headers.cookie = cookies.join("; ")
-    return text && JSON.parse(text)
-  }
-}
 
 // Every review begins with one star. Half of the customers end with five, and the rest with two.
 async function complain(number, owner) {
-  const call = person()
-  const account = { name: `Customer ${number}`, email: `c${number}@example.com`, password }
-  await call("account/join", account)
-  const [, code] = await logged(new RegExp(`${account.email}[^]*?\\b(\\w{4}-\\w{4}-\\w{4})\\b`))
-  await call("account/join", { ...account, code })
-
-  for (let daysAgo = 1; daysAgo <= reviewsEach; daysAgo++) {
-    const day = new Date(Date.now() - daysAgo * 86_400_000).toISOString().slice(0, 10)
-    const typed = { subject: "Brakes", day, stars: 1, words: longest }
+  const call = await joined(`Customer ${number}`, `c${number}@example.com`)
+  for (let days = 1; days <= reviewsEach; days++) {
+    const typed = { subject: "Brakes", day: daysAgo(days), stars: 1, words: longest }
     const id = await call("first_word/write", { typed })
     writers.set(id, call)
     await call("contacts/set", { id, change: { was: "", now: contact } })
@@ -89,11 +43,8 @@ async function everyPage(call, search) {
 
 await withServer({}, async () => assert.ok((await fetch(process.env.URL)).ok))
 
-const settings = { OWNER_EMAIL: "owner@example.com", OWNER_PASSWORD: password, SMTP: "log" }
-
 await withServer(settings, async () => {
-  const [owner, visitor] = [person(), person()]
-  await owner("account/sign_in", { email: settings.OWNER_EMAIL, password })
+  const [owner, visitor] = [await signedIn(settings.OWNER_EMAIL), person()]
   for (let first = 0; first < customers; first += 4) {
     await Promise.all([0, 1, 2, 3].map(offset => complain(first + offset, owner)))
   }
@@ -150,11 +101,11 @@ await withServer(settings, async () => {
   console.timeEnd("longest search")
   for (const search of [longestSearch, "@"]) assert.deepEqual(await everyPage(visitor, search), [])
 
-  const [partner, email] = [person(), "partner@example.com"]
+  const email = "partner@example.com"
   await owner("people/invite", { name: "Partner", email, role: "owner" })
   const [, code] = await logged(/\/reset#([\w-]+)/)
   await visitor("reset/set_password", { code, password })
-  await partner("account/sign_in", { email, password })
+  const partner = await signedIn(email)
   const name = "\u200e".repeat(99) + "🚲"
   for (let number = 0; number < invitations; number++) {
     await partner("people/invite", { name, email: `i${number}@example.com`, role: "owner" })
