@@ -32,6 +32,7 @@ Each says what the app does until the owner decides otherwise.
 - Nobody can take away a customer's second word. So someone who has a review can't be disabled or made an owner.
 - A customer has one review for each day that they visited.
 - Only the customer can change the name on their reviews.
+- The stars that anyone sees are the stars that were given, in a high-contrast theme too.
 - There's no bar on an abusive reviewer, and no moderator. Five reviews in 30 days is the limit.
 
 ### Answers
@@ -87,6 +88,7 @@ Each says what the app does until the owner decides otherwise.
 - There's no deadline for an answer or a second rating.
 - A rating that has been changed says when, and its earlier version isn't kept.
 - Averages are shown to one decimal, with a half rounded up. "Up 1.2" is the difference between the two as they're shown.
+- In a high-contrast theme, a star that isn't lit is an outline, and the parts of the bar under "Won back" have patterns in place of colors.
 - A search takes a dash for a hyphen and a no-break space for a space, and skips marks of direction. That goes for a number too, so one can be pasted from a phone.
 - The list has ten reviews to a page, newest first. A link to a later page starts after the review that it names, even if that's been withdrawn, and one that the app doesn't recognize leads to the first page.
 - The table of remedies counts unhappy reviews and not customers, so its total can be higher than the page's "won back".

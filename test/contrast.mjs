@@ -11,7 +11,6 @@ async function setTheme(tab, [forced, scheme]) {
   const features =
     [{ name: "forced-colors", value: forced }, { name: "prefers-color-scheme", value: scheme }]
   await tab.send("Emulation.setEmulatedMedia", { features })
-  console.log(`forced colors: ${forced}, ${scheme}`)
 }
 
 // Whether `color` stands out from `ground`, by WCAG's ratio of contrast.
@@ -43,16 +42,16 @@ async function tenthsIn(tab, selector) {
   return readings
 }
 
-// Gives how much of each track its bar fills, to the nearest twelfth.
+// Gives how much of each track its bar fills, to the nearest tenth.
 async function barsIn(tab, selector) {
   const lengths = []
   for (const box of await tab.boxes(selector)) {
     const [colorAt, middle] = [await tab.pixels(box), box.y + box.height / 2]
-    const filled = range(12).filter(twelfth => isInk(
-      colorAt(box.x + (box.width * (twelfth + 0.5)) / 12, middle),
+    const filled = range(10).filter(tenth => isInk(
+      colorAt(box.x + (box.width * (tenth + 0.5)) / 10, middle),
       colorAt(box.x - 3, middle),
     ))
-    lengths.push(filled.length / 12)
+    lengths.push(filled.length / 10)
   }
   return lengths
 }

@@ -28,3 +28,15 @@
 .legend { display: flex; flex-wrap: wrap; gap: 0.1rem 1rem; padding: 0; color: var(--muted-foreground); font-size: 0.85rem; list-style: none }
 .legend li { display: flex; align-items: center; gap: 0.4rem; margin: 0 }
 .legend li::before { content: ""; width: 0.55rem; height: 0.55rem; border-radius: 50%; background: var(--color) }
+
+/* A high-contrast theme has no colors to spare, so each standing has a pattern. */
+@media (forced-colors: active) {
+  .won_back { --pattern: CanvasText }
+  .awaiting_customer { --pattern: repeating-linear-gradient(45deg, CanvasText 0 3px, Canvas 0 4.5px) }
+  .awaiting_owner { --pattern: repeating-linear-gradient(90deg, Canvas 0 2px, CanvasText 0 3px) }
+  .not_won_back { --pattern: Canvas }
+
+  .shares { height: 0.9rem }
+  .shares span, .legend li::before { forced-color-adjust: none; border: 1px solid CanvasText; border-radius: 3px; background: var(--pattern) }
+  .legend li::before { box-sizing: border-box; width: 0.9rem; height: 0.9rem }
+}

@@ -13,3 +13,8 @@
 .choices :global(svg) { display: block; width: 2.2rem; height: 2.2rem; stroke-width: 1.25 }
 .choices label:hover, .choices label:has(~ label:hover), .choices .on { color: var(--star) }
 .choices .on :global(svg) { fill: currentColor }
+
+/* A high-contrast theme gives every star the same color, so only its fill can say that it's lit. */
+@media (forced-colors: active) {
+  .unlit :global(svg) { fill: none }
+}

@@ -10,6 +10,12 @@
 .bar { display: block; height: 100%; border-radius: 4px; background: var(--star) }
 .final .bar { background: var(--primary) }
 
+/* A high-contrast theme drops any background that isn't one of its own colors. */
+@media (forced-colors: active) {
+  .track { outline: 1px solid CanvasText }
+  .track .bar { background: CanvasText }
+}
+
 .standings { display: grid; grid-template-columns: repeat(auto-fit, minmax(9rem, 1fr)); align-items: start; gap: 1.25rem }
 .standings > div { display: grid; grid-template-columns: 1fr; gap: 0.35rem }
 .standings dd { margin: 0; line-height: 1.25 }

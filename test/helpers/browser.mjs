@@ -115,6 +115,7 @@ class Tab {
 
   // Returns a function that gives the red, green and blue at a point in or just beside `box`.
   async pixels(box) {
+    await this.until(() => document.getAnimations().every(it => it.playState !== "running"))
     const [x, y, scale] = [Math.floor(box.x) - 4, Math.floor(box.y) - 4, 4]
     const clip = { x, y, width: Math.ceil(box.width) + 9, height: Math.ceil(box.height) + 9, scale }
     const { data } = await this.send("Page.captureScreenshot", { clip })
