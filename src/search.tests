@@ -27,14 +27,14 @@ fn three_reviews() -> Shop {
   Shop { owner: signed_in("owner"), ann, bo, brakes, chain }
 }
 
-fn joined_as(name: NewName, email: Str) -> TestClient {
+pub fn joined_as(name: NewName, email: Str) -> TestClient {
   since = checkpoint()
   anonymous().send(Server.account.join(name, email, "a-password", none))
   joining = Server.account.join(name, email, "a-password", code_mailed_to(email, since))
   as_user(name).with_login(anonymous().post_call(joining))
 }
 
-fn reviewed(customer: TestClient, subject: Subject, stars: Stars, words: SomeWords) -> Text {
+pub fn reviewed(customer: TestClient, subject: Subject, stars: Stars, words: SomeWords) -> Text {
   typed = FirstWord { ..first_word(stars, "2027-02-0{stars}"), subject, words }
   customer.send(Server.first_word.write(typed))
 }
@@ -45,7 +45,7 @@ pub fn found_by(searcher: TestClient, search: Str) -> Text {
   page.stories.map(it => Text(it.opening.visit.subject)).join(" ")
 }
 
-fn subjects(tab: BrowserTab) -> Text { tab.texts(css(".story h3")).join(" ") }
+pub fn subjects(tab: BrowserTab) -> Text { tab.texts(css(".story h3")).join(" ") }
 
 test "an owner finds a review by its contact details" {
   play(() => {
