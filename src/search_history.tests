@@ -1,5 +1,5 @@
 // Where a search is kept, and what's left of it for the next person at the same browser.
-import test_tabs { BrowserTab, open_tab }
+import test_tabs { BrowserTab, TabStorageArea, css, open_tab }
 import server/scenarios { TestClient }
 import ./account { joined, sign_in_by_form, signed_in }
 import ./contacts { leaving_contact }
@@ -87,6 +87,80 @@ test "a visitor's search is in the address, and that link works for everyone" {
     expect tab.address() == "/?search=brakes"
     for reader in [tab, signed_in("owner").open_tab(tab.address()), ann.open_tab(tab.address())] {
       expect reader.value("Search reviews") == "brakes" and subjects(reader) == "Brakes"
+    }
+  })
+}
+
+// ## Any steps at all
+
+type Move =
+  | search_all
+  | search_some
+  | clear
+  | filter
+  | older
+  | newest
+  | open_review
+  | front_page
+  | back
+  | forward
+
+type Moves = List<Move> where it.size <= 12
+
+// Both searches have this in them, and no address has it otherwise.
+const typed = "FINE"
+
+fn make(move: Move, tab: BrowserTab) {
+  is_listing = tab.is_visible("Search reviews")
+  match move {
+    :search_all if is_listing => tab.type("Search reviews", typed)
+    :search_some if is_listing => tab.type("Search reviews", "cy1 {typed}")
+    :clear if is_listing => tab.type("Search reviews", "")
+    :filter if is_listing => tab.click("Still open")
+    :older if tab.is_visible("Older reviews") => tab.click("Older reviews")
+    :newest if tab.is_visible("Newest reviews") => tab.click("Newest reviews")
+    :open_review if is_listing and tab.is_visible("5") => tab.click("5")
+    :front_page => tab.click(css(".brand"))
+    :back => tab.back()
+    :forward => tab.forward()
+    else => {}
+  }
+}
+
+fn shown(tab: BrowserTab) -> (Text, Text) {
+  (if tab.is_visible("Search reviews") { tab.value("Search reviews") } else { "" }, subjects(tab))
+}
+
+fn check_no_trace(tab: BrowserTab) {
+  expect not tab.address().contains(typed) and not tab.title().contains(typed)
+  for area in TabStorageArea.all {
+    for name in tab.stored_keys(area) { expect tab.stored(area, name)?.contains(typed) != true }
+  }
+}
+
+test "someone who is signed in gets around just as a visitor does, but leaves no trace" (
+  moves: Moves,
+  is_owner: Bool,
+  is_from_link: Bool,
+) {
+  set_time_limit(5m)
+  play(() => {
+    twelve_reviews()
+    start = if is_from_link { "/?search=cy" } else { "/" }
+    tab = signed_in(if is_owner { "owner" } else { "cy0" }).open_tab(start)
+    visitor = open_tab(start)
+    for move in moves {
+      make(move, tab)
+      make(move, visitor)
+      expect shown(tab) == shown(visitor)
+      check_no_trace(tab)
+    }
+
+    sign_out(tab)
+    for _ in 0..=moves.size {
+      tab.back()
+      expect not tab.screen().contains(typed)
+      check_no_trace(tab)
     }
   })
 }
