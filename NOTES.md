@@ -1,9 +1,7 @@
 # Notes
 
 ## Open questions
-Each says what the app does until the owner decides otherwise.
-
-- **Who may find a review by its contact details or its customer's address?** The ticket doesn't say, and anyone can use "Search reviews". A match gives away what it matched, a character at a time, so the rules on privacy decide. An owner's search looks in both. A customer's looks in their own contact details, and in no address, not even their own, since only owners see those. A visitor's looks in neither.
+There are none.
 
 ## Rules that always hold
 
@@ -61,6 +59,7 @@ Each says what the app does until the owner decides otherwise.
 ### Searching
 - A search finds a review when each of its words is in some part of it. Capitals don't matter, part of a word is enough, and the words may be in different parts.
 - For everyone, the parts are the customer's name, the subject, and the words of both ratings and the answer. The review's contact details, as they read now, and its customer's email address are parts too, for whoever may see them. Those only ever add to what's found.
+- So an owner searches contact details and addresses, a customer only their own details, and a visitor neither.
 - A word is a number if it has a digit, 0 to 9, and otherwise only hyphens, plus signs and round brackets. A number also matches contact details whose digits, with all else left out, contain its digits as one run. That goes for no other part, and country codes aren't converted.
 - Paging through a search gives each review that it finds exactly once, newest first, however many of its parts match.
 - No filter or search changes a figure.
@@ -69,6 +68,7 @@ Each says what the app does until the owner decides otherwise.
 - The contact details that go with a review are seen only by its customer and the owners, and only the customer can change them.
 - Only owners see email addresses.
 - What a search finds never depends on contact details or an address that the searcher may not see.
+- What a signed-in person types into "Search reviews" never goes into the page's address, the browser's history or its storage, and is gone once they sign out or their session ends.
 
 ### Saved data
 - What an earlier release saved still opens, with every review and figure as before.
@@ -89,6 +89,7 @@ Each says what the app does until the owner decides otherwise.
 - A rating that has been changed says when, and its earlier version isn't kept.
 - Averages are shown to one decimal, with a half rounded up. "Up 1.2" is the difference between the two as they're shown.
 - In a high-contrast theme, a star that isn't lit is an outline, and the parts of the bar under "Won back" have patterns in place of colors.
+- Filters, paging, Back and Forward keep a search. A reload clears one that was typed while signed in. A visitor's is in the address, and a link that holds a search works for everyone, until they type another.
 - A search takes a dash for a hyphen and a no-break space for a space, and skips marks of direction. That goes for a number too, so one can be pasted from a phone.
 - The list has ten reviews to a page, newest first. A link to a later page starts after the review that it names, even if that's been withdrawn, and one that the app doesn't recognize leads to the first page.
 - The table of remedies counts unhappy reviews and not customers, so its total can be higher than the page's "won back".

@@ -8,7 +8,7 @@ import ./main { play }
 // These are the places where a screen reads its address. Add any new one.
 const openings: List<Text> = [
   "/sign-in?review=", "/?show=", "/?search=", "/?after=review-", "/?after=x&search=", "/reviews/0",
-  "/reset#",
+  "/reset#", "/?private=",
 ]
 
 // Each of these means something in an address.

@@ -1,9 +1,10 @@
 // Where a search is kept, and what's left of it for the next person at the same browser.
 import test_tabs { BrowserTab, TabStorageArea, css, open_tab }
-import server/scenarios { TestClient }
+import server/scenarios { TestClient, becomes_true }
 import ./account { joined, sign_in_by_form, signed_in }
 import ./contacts { leaving_contact }
 import ./main { play }
+import ./people { invited }
 import ./search { reviewed, subjects }
 import ./state { Subject }
 
@@ -44,7 +45,8 @@ test "a search is there after Back from a review, and gone after signing out" {
     ann = ann_with_a_review()
     (searcher, search, part) =
       each((signed_in("owner"), "ann@example.com", "ann"), (ann, "07700 900123", "900123"))
-    tab = searcher.open_tab("/")
+    tab = searcher.open_tab("/track-record")
+    tab.click("Reviews")
     tab.type("Search reviews", search)
     tab.click("Brakes")
     tab.back()
@@ -58,11 +60,41 @@ test "a search is there after Back from a review, and gone after signing out" {
     }
 
     is_reloading = each(false, true)
-    for is_back in [true, true, true, false, false, false] {
+    for is_back in [true, true, false, false] {
       if is_back { tab.back() } else { tab.forward() }
       if is_reloading { tab.reload() }
       check_forgotten(tab, part)
     }
+  })
+}
+
+test "signing out clears the search in another tab too" {
+  play(() => {
+    _ = ann_with_a_review()
+    owner = signed_in("owner")
+    (searching, leaving) = (owner.open_tab("/"), owner.open_tab("/"))
+    searching.type("Search reviews", "ann@example.com")
+    expect subjects(searching) == "Brakes"
+    sign_out(leaving)
+    expect becomes_true(5s, () => searching.is_visible("Sign in"))
+    check_forgotten(searching, "ann")
+  })
+}
+
+test "a search is gone once its session has ended, whichever screen was open" {
+  play(() => {
+    (_, (pat, pat_id)) = (ann_with_a_review(), invited("pat", :owner))
+    (tab, is_on_review) = (pat.open_tab("/"), each(false, true))
+    tab.type("Search reviews", "ann@example.com")
+    expect subjects(tab) == "Brakes"
+    if is_on_review { tab.click("Brakes") }
+    signed_in("owner").send(Server.people.set_disabled(pat_id, true))
+    expect becomes_true(5s, () => tab.is_visible("Sign in"))
+    if is_on_review { tab.back() }
+    check_forgotten(tab, "ann")
+
+    tab.press_in("Search reviews", "x")
+    expect tab.address() == "/?search=x"
   })
 }
 
@@ -119,7 +151,7 @@ fn make(move: Move, tab: BrowserTab) {
     :filter if is_listing => tab.click("Still open")
     :older if tab.is_visible("Older reviews") => tab.click("Older reviews")
     :newest if tab.is_visible("Newest reviews") => tab.click("Newest reviews")
-    :open_review if is_listing and tab.is_visible("5") => tab.click("5")
+    :open_review if is_listing and subjects(tab) != "" => tab.click(css(".story:first-child h3 a"))
     :front_page => tab.click(css(".brand"))
     :back => tab.back()
     :forward => tab.forward()
@@ -149,15 +181,25 @@ test "someone who is signed in gets around just as a visitor does, but leaves no
     start = if is_from_link { "/?search=cy" } else { "/" }
     tab = signed_in(if is_owner { "owner" } else { "cy0" }).open_tab(start)
     visitor = open_tab(start)
+    var behind = 0, ahead = 0  // steps of the history
     for move in moves {
+      if (move is :back and behind == 0) or (move is :forward and ahead == 0) { continue }
+      was_at = visitor.address()
       make(move, tab)
       make(move, visitor)
+      (behind, ahead) = match move {
+        :back => (behind - 1, ahead + 1)
+        :forward => (behind + 1, ahead - 1)
+        :search_all | :search_some | :clear | :filter => (behind, ahead)
+        else => (if visitor.address() == was_at { behind } else { behind + 1 }, 0)
+      }
+
       expect shown(tab) == shown(visitor)
       check_no_trace(tab)
     }
 
     sign_out(tab)
-    for _ in 0..=moves.size {
+    for _ in 0..behind {
       tab.back()
       expect not tab.screen().contains(typed)
       check_no_trace(tab)

@@ -6,12 +6,14 @@ import ../../src/feed { Filter }
 import ../../src/promise_figures
 import ../../src/scoreboard
 import ./layout { Shell }
-import ./review_list { ListControls, ReviewList }
+import ./private_searches
+import ./review_list { ListControls, PrivateList, ReviewList }
 import ./scores { Scores }
 
 view HomeScreen(
   edit show: Filter = :everything,
   edit search: Text = "",
+  edit private: Text = "",  // the key of a search that's kept out of the address
   edit after: Text = "",
 ) at "/" in Shell {
   live me = await Server.account.me()
@@ -19,6 +21,17 @@ view HomeScreen(
   live board = await Server.scoreboard.figures()
   live promises = await Server.promise_figures.figures()
   live page = await Server.feed.list(@show, @search, @after)
+  live private_search = private_searches.get(@private)
+  var has_typed = false
+
+  fn search_for(text: Text) {
+    (@search, @private, @after, @has_typed) = ("", "", "", true)
+    if @me is none {
+      @search = text
+    } else if not text.is_empty() {
+      @private = private_searches.keep(text)
+    }
+  }
 
   <title>"Reviews of {@profile.name}"</title>
   <main class="flow">
@@ -35,17 +48,24 @@ view HomeScreen(
     } else {
       <ListControls
         filter={@show}
-        search={@search}
+        search={@private_search else @search}
         on.filter={
           @show = value
           @after = ""
         }
-        on.search={
-          @search = value
-          @after = ""
-        }
+        on.search={search_for(value)}
       />
-      <ReviewList page={@page} filter={@show} search={@search} is_first_page={@after.is_empty()}/>
+      if @private_search is some(text) {
+        // The list stays as they begin to type. After Back, it would be the wrong one to show.
+        <PrivateList
+          filter={@show}
+          search={text}
+          after={@after}
+          meanwhile={if @has_typed { @page } else { none }}
+        />
+      } else {
+        <ReviewList page={@page} is_first_page={@after.is_empty()}/>
+      }
     }
   </main>
 }

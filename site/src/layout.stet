@@ -9,6 +9,7 @@ import ../../src/account { Me }
 import ../../src/business
 import ../../src/to_put_right
 import ../../src/turns
+import ./private_searches
 import ./sign_in { SignInAgain }
 
 // Goes around every screen, including the error page. So it can't await a query.
@@ -33,6 +34,13 @@ pub view Shell(children: view()) in Layout {
   live owed = await Server.to_put_right.count()
 
   task live { await Server.follow_changes() }
+
+  // Unlike a sign-out, a session that just ends doesn't load the page afresh.
+  task forget_searches {
+    run while @me is none
+
+    private_searches.forget_all()
+  }
 
   <div class="shell">
     <header>
