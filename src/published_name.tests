@@ -1,0 +1,61 @@
+// A customer sees the name that their review will be published under, and can change it first.
+import calls { Edit }
+import test_tabs { BrowserTab, css }
+import server/scenarios { TestClient, anonymous, checkpoint }
+import ./account { mailed_code, signed_in }
+import ./feed { newest_stories }
+import ./first_word { fill_in_review }
+import ./main { play }
+import ./reset
+import ./state { NewName }
+import ./people
+
+with scenarios, test_tabs
+
+fn invited_as(name: NewName) -> TestClient {
+  since = checkpoint()
+  signed_in("owner").send(Server.people.invite(name, "jane@example.com", :customer))
+  anonymous().send(Server.reset.set_password(mailed_code("jane", since), "a-password"))
+  signed_in("jane")
+}
+
+fn published_names() -> List<Text> { newest_stories().map(it => copy it.customer) }
+
+fn rename(tab: BrowserTab, name: Str) {
+  tab.click("Use another name")
+  tab.type("Name", name)
+  tab.click("Change name")
+}
+
+test "an invited customer sees her name on a phone, and changes it without losing her review" {
+  play(() => {
+    tab = invited_as("Mrs Jane Doe (always complains)").open_tab("/write")
+    tab.resize(390, 800)
+    expect tab.has_text(css("main"), "Mrs Jane Doe (always complains)")
+
+    fill_in_review(tab)
+    rename(tab, "Jane")
+    expect tab.has_text(css("main"), "Jane") and not tab.has_text(css("main"), "complains")
+    expect tab.is_checked("2 stars") and tab.value("What happened?") == "They squeak."
+    expect tab.value("What did you come for?") == "Brakes" and published_names().is_empty()
+
+    tab.click("Publish review")
+    expect published_names() == ["Jane"]
+  })
+}
+
+test "a screen that still shows an old name doesn't publish under the new one" {
+  play(() => {
+    jane = invited_as("Jane")
+    tab = jane.open_tab("/write")
+    fill_in_review(tab)
+    tab.set_network(:late_request(2s))
+    tab.click("Publish review")
+    _ = signed_in("jane").send(Server.account.rename(Edit.of("Jane", "Jane Doe")))
+    test_tabs.wait(5s)
+    expect published_names().is_empty() and tab.has_text(css("main"), "Jane Doe")
+
+    tab.click("Publish review")
+    expect published_names() == ["Jane Doe"]
+  })
+}
