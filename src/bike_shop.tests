@@ -8,7 +8,7 @@ import ./answers { usual_due_day }
 import ./business { Profile }
 import ./due_day { day_of }
 import ./feed { story }
-import ./first_word { FirstWord, first_word }
+import ./first_word { FirstWord, first_word, writing }
 import ./second_word { SecondWord }
 import ./state { Remedy, SomeWords, Stars, Subject, Words }
 
@@ -123,7 +123,7 @@ fn play_out(sample: Sample, customer: TestClient, owner: TestClient, day: Str) {
     words: sample.first.1,
   }
 
-  id = customer.send(Server.first_word.write(typed))
+  id = customer.send(writing(customer, typed))
   if sample.answer is some((remedy, words)) {
     due = usual_due_day(remedy).map(day_of)
     owner.send(Server.answers.send(Seen.of(story(id).opening), remedy, words, due))

@@ -5,9 +5,9 @@ import server/backend { Now, Tx, User }
 import ../share/visible { check_visible, is_visible }
 import ./access
 import ./account
-import ./feed { Opening }
+import ./feed { Opening, Story }
 import ./review_mail
-import ./state { Rating, Review, SomeWords, Stars, State, Subject, Visit }
+import ./state { Rating, Review, SomeWords, Stars, State, Subject, UserName, Visit }
 
 pub data FirstWord { subject: Subject, day: time.Date, stars: Stars, words: SomeWords }
 
@@ -53,11 +53,19 @@ export query obstacle(user: User, db: State, now: Now) -> Text? {
   none
 }
 
-// Returns the new review's id.
-export mutation write(user: User, edit db: State, edit tx: Tx, typed: FirstWord) -> Text {
+// `name` is the one that the customer was told it would be published under. Returns the new
+// review's id.
+export mutation write(
+  user: User,
+  edit db: State,
+  edit tx: Tx,
+  name: Seen<UserName>,
+  typed: FirstWord,
+) -> Text {
   claim succeeds
     == (not access.is_owner(user)
       and not account.is_owner_now(old tx.members, user.id)
+      and name.value == account.name_of(old db, user.id)
       and is_visible(typed.subject)
       and is_visible(typed.words)
       and has_room(old db, user, old tx.now)
@@ -71,6 +79,12 @@ export mutation write(user: User, edit db: State, edit tx: Tx, typed: FirstWord)
       and saved.first.given_at == old tx.now
       and saved.first.edited_at is none
       and saved.answer is none
+  }
+
+  // Its readers get the name that its customer saw.
+  claim if succeeds {
+    db.reviews.row(result) is some(saved)
+      and Story(db, old tx.now, result, saved).customer == name.value
   }
 
   claim if succeeds {

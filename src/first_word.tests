@@ -13,8 +13,14 @@ pub fn first_word(stars: Stars, day: Str = "2027-02-27") -> FirstWord {
   FirstWord { subject: "Brakes", day: date, stars, words: "They squeak." }
 }
 
+// The call has the name that their screen would show.
+pub fn writing(customer: TestClient, typed: FirstWord) -> ExportCall<Text> {
+  name = UserName.of(customer.send(Server.account.me())?.name else "A visitor")
+  Server.first_word.write(Seen.of(name else panic("that's a name")), typed)
+}
+
 pub fn post_review(customer: TestClient, stars: Stars, day: Str = "2027-02-27") -> Text {
-  customer.send(Server.first_word.write(first_word(stars, day)))
+  customer.send(writing(customer, first_word(stars, day)))
 }
 
 pub fn revising(id: Str, from: Stars, to: Stars) -> ExportCall<FirstWord> {

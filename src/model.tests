@@ -6,7 +6,7 @@ import ./account { joined, signed_in }
 import ./answers { usual_due_day }
 import ./due_day { day_of }
 import ./feed { newest_stories, story }
-import ./first_word { FirstWord, first_word, withdrawing }
+import ./first_word { FirstWord, first_word, withdrawing, writing }
 import ./main { play }
 import ./scoreboard
 import ./second_word { SecondWord }
@@ -92,7 +92,8 @@ fn Model.write(edit self, customer: Person, first: FirstWord) {
     and theirs.size < 5
     and theirs.all(it => it.first.day != first.day)
     and not is_unseen(first.words)
-  id = @clients[Int(customer)].send(Server.first_word.write(first)) catch refusal {
+  client = @clients[Int(customer)]
+  id = client.send(writing(client, first)) catch refusal {
     expect not is_allowed and refusal.kind is :invalid | :forbidden
     return
   }

@@ -59,3 +59,45 @@ test "a screen that still shows an old name doesn't publish under the new one" {
     expect published_names() == ["Jane Doe"]
   })
 }
+
+// ## Any name, at any width
+
+table Piece    | text: Str {
+  word         | "Jane"
+  space        | " "
+  wide_letters | "WWWWWWWWWWWWWWWWWWWWWWWW"
+  many_words   | "of the old mill on Mill "
+  markup       | "<b>&amp;"
+  other_script | "שרה 好"
+}
+
+type Pieces = List<Piece> where it.size <= 4
+type Width = Int where 280 <= it <= 1400
+
+fn check_shown_as_published(name: Str, width: Width) {
+  tab = invited_as(NewName.of(name) else panic("that's a name")).open_tab("/write")
+  tab.resize(width, 800)
+  fill_in_review(tab)
+  shown = css("main .published-name")
+  told = tab.texts(shown)
+  expect told.size == 1
+  (place, button) = (tab.bounding_box(shown), tab.bounding_box("Publish review"))
+  expect 0.0 <= place.x and place.x + place.width <= F64(width)
+  expect place.height > 0.0 and place.y + place.height <= button.y
+  expect not tab.overflows_horizontally(css("html, main *"))
+
+  tab.click("Publish review")
+  expect published_names() == [name] and told == [name.words().list().join(" ")]
+}
+
+test "all of the name that's published was on the screen, above the button" (
+  pieces: Pieces,
+  width: Width,
+) {
+  set_time_limit(5m)
+  play(() => check_shown_as_published("J" + pieces.map(piece => piece.text).join(""), width))
+}
+
+test "so is the longest and widest name, on the narrowest phone" {
+  play(() => check_shown_as_published("W".repeat(100), 280))
+}

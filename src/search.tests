@@ -7,7 +7,7 @@ import ./account { code_mailed_to, signed_in }
 import ./answers { answering }
 import ./contacts { leaving_contact }
 import ./feed
-import ./first_word { FirstWord, first_word, withdrawing }
+import ./first_word { FirstWord, first_word, withdrawing, writing }
 import ./main { play }
 import ./people { invited }
 import ./second_word { rating_again }
@@ -36,7 +36,7 @@ pub fn joined_as(name: NewName, email: Str) -> TestClient {
 
 pub fn reviewed(customer: TestClient, subject: Subject, stars: Stars, words: SomeWords) -> Text {
   typed = FirstWord { ..first_word(stars, "2027-02-0{stars}"), subject, words }
-  customer.send(Server.first_word.write(typed))
+  customer.send(writing(customer, typed))
 }
 
 // Gives the subjects on the first page.

@@ -4,7 +4,7 @@ import server/scenarios { TestClient, anonymous }
 import ./account { joined, signed_in }
 import ./contacts { leaving_contact }
 import ./feed
-import ./first_word { FirstWord, first_word }
+import ./first_word { FirstWord, first_word, writing }
 import ./main { play }
 import ./state { ContactDetails, SomeWords }
 
@@ -45,8 +45,9 @@ test "the server finds what a plain search does" (samples: Samples, searches: Se
       words = SomeWords.of("Job {text_of(sample.words)}") else panic("that's short enough")
       contact = ContactDetails.of(text_of(sample.contact)) else panic("that's short enough")
       typed = FirstWord { ..first_word(4, "2027-02-{number + 10}"), words }
-      id = clients[Int(customer)].send(Server.first_word.write(typed))
-      _ = clients[Int(customer)].send(leaving_contact(id, contact))
+      client = clients[Int(customer)]
+      id = client.send(writing(client, typed))
+      _ = client.send(leaving_contact(id, contact))
       reviews.push(PlainReview { id, customer, words, contact })
     }
 

@@ -5,7 +5,7 @@ import server/scenarios { anonymous, becomes_true, checkpoint, kill, start, wait
 import ./account { joined, signed_in }
 import ./answers { answering, fill_in_answer }
 import ./feed { newest_stories, story }
-import ./first_word { fill_in_review, first_word, post_review, revising, withdrawing }
+import ./first_word { fill_in_review, first_word, post_review, revising, withdrawing, writing }
 import ./invitations { link_works, names_on_people, send_invitation, signs_in_as_owner }
 import ./main { play }
 import ./people { invited }
@@ -97,14 +97,14 @@ test "a mark just after Received is refused, and an owner who is being asked is 
 test "when a first review races a call to disable or promote its customer, the review wins" {
   play(() => {
     ((ann, ann_id), owner) = (invited("ann"), signed_in("owner"))
-    writing = Server.first_word.write(first_word(1))
+    reviewing = writing(ann, first_word(1))
     silencing =
       each(Server.people.set_disabled(ann_id, true), Server.people.set_role(ann_id, :owner))
     replies = simulate(only: [], () => {
       tasks.map_index(2, i => if i == 0 {
         owner.post_call(silencing)
       } else {
-        ann.post_call(writing)
+        ann.post_call(reviewing)
       })
     })
 

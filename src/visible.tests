@@ -6,7 +6,7 @@ import ./account { joined, signed_in }
 import ./answers { fill_in_answer }
 import ./due_day { day_of }
 import ./feed { newest_stories, story }
-import ./first_word { FirstWord, fill_in_review, first_word, post_review }
+import ./first_word { FirstWord, fill_in_review, first_word, post_review, writing }
 import ./main { play }
 
 const unseen_texts: List<Text> = [
@@ -37,10 +37,10 @@ test "invisible text is refused as blank text is, in a review and in an answer"
   play(() => {
     ann = joined("ann")
     id = post_review(ann, 1)
-    (writing, changing) = (ann.open_tab("/write"), ann.open_tab("/reviews/{id}"))
-    fill_in_review(writing)
+    (starting, changing) = (ann.open_tab("/write"), ann.open_tab("/reviews/{id}"))
+    fill_in_review(starting)
     changing.click("Change review")
-    for (tab, button) in [(writing, "Publish review"), (changing, "Save changes")] {
+    for (tab, button) in [(starting, "Publish review"), (changing, "Save changes")] {
       check_refused(tab, "What happened?", button, "Write a few words.")
       check_refused(
         tab,
@@ -84,7 +84,8 @@ test "words with anything to see in them are saved as they were typed" with scen
   play(() => {
     words = each("\u{2764}\u{fe0f}", "好", " \u{200e}ok\u{ad} ")
     typed = FirstWord { ..first_word(1), subject: words, words }
-    id = joined("ann").send(Server.first_word.write(typed))
+    ann = joined("ann")
+    id = ann.send(writing(ann, typed))
     signed_in("owner")
       .send(Server.answers.send(Seen.of(story(id).opening), :redo, words, day_of("2027-03-08")))
     told = story(id)

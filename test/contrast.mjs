@@ -79,7 +79,7 @@ async function starsChosen(tab, stars) {
 
 async function review(customer, subject, stars, days = 1) {
   const typed = { subject, day: daysAgo(days), stars, words: "That's how it went." }
-  return customer("first_word/write", { typed })
+  return customer("first_word/write", { name: await customer("account/my_name"), typed })
 }
 
 async function checkThreeReviews(tab, ann) {

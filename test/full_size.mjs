@@ -19,10 +19,11 @@ const writers = new Map()  // by review id
 
 // Every review begins with one star. Half of the customers end with five, and the rest with two.
 async function complain(number, owner) {
-  const call = await joined(`Customer ${number}`, `c${number}@example.com`)
+  const name = `Customer ${number}`
+  const call = await joined(name, `c${number}@example.com`)
   for (let days = 1; days <= reviewsEach; days++) {
     const typed = { subject: "Brakes", day: daysAgo(days), stars: 1, words: longest }
-    const id = await call("first_word/write", { typed })
+    const id = await call("first_word/write", { name, typed })
     writers.set(id, call)
     await call("contacts/set", { id, change: { was: "", now: contact } })
     const { story } = await owner("feed/one", { id })

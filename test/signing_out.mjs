@@ -40,7 +40,7 @@ await withServer(settings, async () => {
   for (const [name, subject, details] of [["Ann", "Brakes", "07700 900123"], ["Bo", "Chain", ""]]) {
     const customer = await joined(name, `${name.toLowerCase()}.lee@example.com`)
     const typed = { subject, day: daysAgo(1), stars: 1, words: "It's no better." }
-    const id = await customer("first_word/write", { typed })
+    const id = await customer("first_word/write", { name, typed })
     await customer("contacts/set", { id, change: { was: "", now: details } })
   }
 

@@ -6,12 +6,14 @@ import router
 import widgets/dialog
 import widgets/toasts
 import ../../src/access { Action }
+import ../../src/account { UserName }
 import ../../src/feed { Opening }
 import ../../src/first_word { FirstWord }
 import ./layout { Field }
 import ./stars { StarPicker }
 
-pub view NewReviewForm() {
+pub view NewReviewForm(name: UserName) {
+  live decision = calls.deciding_on(name)
   var today = locale.local_date(Clock.now())
   var draft = Draft<FirstWord>.blank().preset((edit new) => {
     if @today is some(today) { new.day.set(today) }
@@ -22,7 +24,7 @@ pub view NewReviewForm() {
     edits={edit @draft}
     key="new"
     on.submit={
-      id = await Server.first_word.write(form)
+      id = await Server.first_word.write(@decision.seen, form)
       form.reset()
       toasts.show("Thank you. Your review is published.", kind: :success)
       router.push("/reviews/{id}")
