@@ -30,6 +30,7 @@ There are none.
 - Nobody can take away a customer's second word. So someone who has a review can't be disabled or made an owner.
 - A customer has one review for each day that they visited.
 - Only the customer can change the name on their reviews.
+- No new review is published under a name that its customer wasn't shown. "Write a review" shows all of it above "Publish review", at any width, and the review is refused if the name has changed since.
 - The stars that anyone sees are the stars that were given, in a high-contrast theme too.
 - There's no bar on an abusive reviewer, and no moderator. Five reviews in 30 days is the limit.
 
@@ -93,7 +94,7 @@ There are none.
 - A search takes a dash for a hyphen and a no-break space for a space, and skips marks of direction. That goes for a number too, so one can be pasted from a phone.
 - The list has ten reviews to a page, newest first. A link to a later page starts after the review that it names, even if that's been withdrawn, and one that the app doesn't recognize leads to the first page.
 - The table of remedies counts unhappy reviews and not customers, so its total can be higher than the page's "won back".
-- A review shows its customer's current name, which they can change at any time.
+- A review shows its customer's current name, which they can change at any time. Changing it from "Write a review" keeps what they've typed there, and renames their earlier reviews too.
 - A customer can erase their contact details at any time, even after the answer.
 - The owners are mailed when an unhappy review is written or changed, at most once a day for each customer. So one that's withdrawn and written again that day is only in "To answer". A customer is mailed when they're answered, with any due day.
 - Each mark mails the customer, asking them to report and to consider their second rating. So the mail about a promise doesn't ask for that rating yet.

@@ -45,6 +45,7 @@ form.card { max-width: none }
 form.card > :is(p, h2, hgroup) { margin: 0 }
 .prompt { display: flex; flex-wrap: wrap; align-items: center; gap: 0.75rem }
 .prompt > p { flex: 1 1 16rem; max-width: none; margin: 0 }
+.published-name { font-weight: 600; overflow-wrap: anywhere }
 textarea { min-height: 6.5rem }
 
 /* Signing in */

@@ -59,13 +59,13 @@ export mutation write(
   user: User,
   edit db: State,
   edit tx: Tx,
-  name: Seen<UserName>,
+  name: UserName,
   typed: FirstWord,
 ) -> Text {
   claim succeeds
     == (not access.is_owner(user)
       and not account.is_owner_now(old tx.members, user.id)
-      and name.value == account.name_of(old db, user.id)
+      and name == account.name_of(old db, user.id)
       and is_visible(typed.subject)
       and is_visible(typed.words)
       and has_room(old db, user, old tx.now)
@@ -83,8 +83,7 @@ export mutation write(
 
   // Its readers get the name that its customer saw.
   claim if succeeds {
-    db.reviews.row(result) is some(saved)
-      and Story(db, old tx.now, result, saved).customer == name.value
+    db.reviews.row(result) is some(saved) and Story(db, old tx.now, result, saved).customer == name
   }
 
   claim if succeeds {
@@ -95,6 +94,9 @@ export mutation write(
   check_may_write(db, user, tx.now)
   typed.check_text(none)
   check_day(db, user, typed.day, tx.now)
+  if name != account.name_of(db, user.id) {
+    fail calls.invalid("Your name has changed. Check it, and then publish your review.")
+  }
 
   id = tx.new_id()
   first = Rating { stars: typed.stars, words: typed.words, given_at: tx.now }

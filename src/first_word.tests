@@ -16,7 +16,7 @@ pub fn first_word(stars: Stars, day: Str = "2027-02-27") -> FirstWord {
 // The call has the name that their screen would show.
 pub fn writing(customer: TestClient, typed: FirstWord) -> ExportCall<Text> {
   name = UserName.of(customer.send(Server.account.me())?.name else "A visitor")
-  Server.first_word.write(Seen.of(name else panic("that's a name")), typed)
+  Server.first_word.write(name else panic("that's a name"), typed)
 }
 
 pub fn post_review(customer: TestClient, stars: Stars, day: Str = "2027-02-27") -> Text {

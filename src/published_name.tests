@@ -22,7 +22,7 @@ fn invited_as(name: NewName) -> TestClient {
 fn published_names() -> List<Text> { newest_stories().map(it => copy it.customer) }
 
 fn rename(tab: BrowserTab, name: Str) {
-  tab.click("Use another name")
+  tab.click("Change your name")
   tab.type("Name", name)
   tab.click("Change name")
 }
@@ -39,6 +39,20 @@ test "an invited customer sees her name on a phone, and changes it without losin
     expect tab.is_checked("2 stars") and tab.value("What happened?") == "They squeak."
     expect tab.value("What did you come for?") == "Brakes" and published_names().is_empty()
 
+    tab.click("Publish review")
+    expect published_names() == ["Jane"]
+  })
+}
+
+test "a new name that's refused or canceled changes nothing, and the review stays" {
+  play(() => {
+    tab = invited_as("Jane").open_tab("/write")
+    fill_in_review(tab)
+    rename(tab, "\u{200b}")
+    expect tab.is_visible("Enter a name of up to 100 characters.")
+    tab.type("Name", "Janet")
+    if each(false, true) { tab.press("escape") } else { tab.click("Cancel") }
+    expect tab.texts(css(".published-name")) == ["Jane"]
     tab.click("Publish review")
     expect published_names() == ["Jane"]
   })

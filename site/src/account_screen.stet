@@ -11,12 +11,13 @@ view AccountScreen() at "/account" in Shell {
   <title>"Your account"</title>
   <main class="flow narrow">
     <h1>"Your account"</h1>
-    <NameForm name={@name}/>
+    <NameForm name={@name} class="card"/>
     <PasswordForm/>
   </main>
 }
 
-view NameForm(name: UserName) {
+// `children` go before its button.
+pub view NameForm(name: UserName, on.saved, children: view(), ...form) {
   var draft = Draft.of(name)
 
   // The server refuses this too, but can't point at the field of a draft that isn't a record.
@@ -27,17 +28,18 @@ view NameForm(name: UserName) {
   }
 
   <form
-    class="card"
     edits={edit @draft}
     key="name"
     on.submit={
       await Server.account.rename(form)
       toasts.show("Your name has been changed.", kind: :success)
+      on.saved()
     }
+    ...
   >
     <Field label="Name" value={edit @draft} form-problem={@problem} required autocomplete="name"/>
     <p class="muted">"This is shown with all of your reviews. Initials will do."</p>
-    <footer><button>"Change name"</button></footer>
+    <footer>children()<button>"Change name"</button></footer>
   </form>
 }
 

@@ -9,33 +9,49 @@ import ../../src/access { Action }
 import ../../src/account { UserName }
 import ../../src/feed { Opening }
 import ../../src/first_word { FirstWord }
+import ./account_screen { NameForm }
 import ./layout { Field }
 import ./stars { StarPicker }
 
 pub view NewReviewForm(name: UserName) {
-  live decision = calls.deciding_on(name)
   var today = locale.local_date(Clock.now())
   var draft = Draft<FirstWord>.blank().preset((edit new) => {
     if @today is some(today) { new.day.set(today) }
   })
+
+  var is_renaming = false
 
   <form
     class="card"
     edits={edit @draft}
     key="new"
     on.submit={
-      id = await Server.first_word.write(@decision.seen, form)
+      id = await Server.first_word.write(name, form)
       form.reset()
       toasts.show("Thank you. Your review is published.", kind: :success)
       router.push("/reviews/{id}")
     }
   >
     <FirstWordFields draft={edit @draft}/>
+    <div class="prompt">
+      <p>"This will be published as " <bdi class="published-name">{name}</bdi></p>
+      <button type="button" on.click={@is_renaming = true}>"Change your name"</button>
+    </div>
     <p class="muted">
       "Anyone can read this, with your name. You can change or withdraw it until the owner answers, and after that it's fixed."
     </p>
     <footer><button class="primary">"Publish review"</button></footer>
   </form>
+
+  // This is modal, so that nobody publishes with a new name typed and not yet saved.
+  if @is_renaming {
+    <dialog.Dialog aria-label="Change your name" on.close={@is_renaming = false}>
+      <h2>"Change your name"</h2>
+      <NameForm name={name} on.saved={@is_renaming = false}>
+        <button type="button" on.click={@is_renaming = false}>"Cancel"</button>
+      </NameForm>
+    </dialog.Dialog>
+  }
 }
 
 // An open editor stays if the owner answers meanwhile, so that the customer keeps what they typed
