@@ -27,10 +27,12 @@ fn three_reviews() -> Shop {
   Shop { owner: signed_in("owner"), ann, bo, brakes, chain }
 }
 
-pub fn joined_as(name: NewName, email: Str) -> TestClient {
+// `mailbox` is how the mail relay spells the address, if that differs.
+fn joined_as(name: NewName, email: Str, mailbox: Str? = none) -> TestClient {
   since = checkpoint()
   anonymous().send(Server.account.join(name, email, "a-password", none))
-  joining = Server.account.join(name, email, "a-password", code_mailed_to(email, since))
+  joining =
+    Server.account.join(name, email, "a-password", code_mailed_to(mailbox else email, since))
   as_user(name).with_login(anonymous().post_call(joining))
 }
 
@@ -93,6 +95,32 @@ test "an address finds each of its customer's reviews once" {
     for search in ["ann.lee@example.com squeal", "900123 ann.lee"] {
       expect found_by(owner, search) == "Brakes"
     }
+  })
+}
+
+test "an owner finds an address by either spelling of its domain, whichever was saved" {
+  play(() => {
+    owner = three_reviews().owner
+    jo = joined_as(
+      "Jo",
+      each("jo@xn--mller-kva.example", "jo@müller.example"),
+      mailbox: "jo@xn--mller-kva.example",
+    )
+    _ = reviewed(jo, "Saddle", 3, "It creaks.")
+    for search in ["jo@müller.example", "MÜLLER", "jo@xn--mller-kva.example", "mller-kva"] {
+      expect found_by(owner, search) == "Saddle"
+      expect found_by(jo, search) == "" and found_by(anonymous(), search) == ""
+    }
+  })
+}
+
+test "a domain that begins with xn-- and spells nothing is found as it's saved" {
+  play(() => {
+    owner = three_reviews().owner
+    email = each("jo@xn--0.example", "jo@xn--a.example", "jo@xn--99999999999999999999.example")
+    _ = reviewed(joined_as("Jo", email), "Saddle", 3, "It creaks.")
+    expect found_by(owner, email) == "Saddle" and found_by(owner, "@post") == "Chain"
+    expect found_by(owner, "müller") == "" and found_by(anonymous(), "creaks") == "Saddle"
   })
 }
 

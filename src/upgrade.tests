@@ -324,6 +324,19 @@ test "reviews that were already saved are found by their details and addresses" 
   })
 }
 
+test "an account that was already saved is found by either spelling of its domain" {
+  play_unstarted(() => {
+    _ = start_on([
+      EarlierAccount { mailbox: "jo", domain: "xn--mller-kva.example", review_text: "Saddle" },
+      EarlierAccount { mailbox: "jo", domain: "müller.example", review_text: "Bell" },
+    ])
+
+    for search in ["jo@müller.example", "jo@xn--mller-kva.example"] {
+      expect found_by(signed_in("owner"), search) == "Bell Saddle"
+    }
+  })
+}
+
 fn save_review(
   customer_id: Str,
   subject: Subject,
