@@ -188,3 +188,55 @@ test "a search can have 100 characters" {
   expect visitors_list(db, :everything, "e".repeat(101), "") fails calls.CallError(e)
     and e.message == "That search is too long."
 }
+
+// ## Spellings of a domain
+
+// The second spellings are from Python's Punycode codec.
+table Label | accented: Str | ascii: Str {
+  plain     | "post"        | "post"
+  umlaut    | "müller"      | "xn--mller-kva"
+  sharp_s   | "straße"      | "xn--strae-oqa"
+  hyphen    | "bücher-24"   | "xn--bcher-24-65a"
+  one_only  | "é"           | "xn--9ca"
+  cyrillic  | "пример"      | "xn--e1afmkfd"
+  greek     | "ελλάς"       | "xn--hxarsa0b"
+  arabic    | "مثال"        | "xn--mgbh0fb"
+  japanese  | "日本語"      | "xn--wgv71a119e"
+  emoji     | "💩"          | "xn--ls8h"
+}
+
+// Each label of the domain is saved in either spelling.
+type Labels = List<(Label, Bool)> where 1 <= it.size <= 3
+
+fn is_found_by_address(email: Str, search: Str) -> Bool {
+  db = numbered_reviews(1)
+  private = PrivateParts { contact: "", email }
+  mentions_all(db, access.public_review(db, "01"), private, terms_of(search))
+}
+
+fn address_at(labels: [Str]) -> Text { "jo@{labels.join(".")}.example" }
+
+test "any part of either spelling finds an address, however it was saved" (labels: Labels) {
+  saved = address_at(labels.map(((it, is_ascii)) => if is_ascii { it.ascii } else { it.accented }))
+  for spelling in [
+    address_at(labels.map(it => it.0.accented)),
+    address_at(labels.map(it => it.0.ascii)),
+  ] {
+    for cut in 0..=spelling.size {
+      start = spelling.first_bytes(cut)
+      expect is_found_by_address(saved, start)
+        and is_found_by_address(saved, spelling[start.size..])
+    }
+  }
+
+  for other in Label.all {
+    if other is :one_only or labels.any(it => it.0 == other) { continue }
+    expect not is_found_by_address(saved, other.accented)
+    expect not is_found_by_address(saved, other.ascii)
+  }
+}
+
+test "any address at all is found as it's saved" (start: Text, label: Text) {
+  email: Text = "{start}@xn--{label}.example"
+  expect is_found_by_address(email, email)
+}
