@@ -61,6 +61,7 @@ There are none.
 - A search finds a review when each of its words is in some part of it. Capitals don't matter, part of a word is enough, and the words may be in different parts.
 - For everyone, the parts are the customer's name, the subject, and the words of both ratings and the answer. The review's contact details, as they read now, and its customer's email address are parts too, for whoever may see them. Those only ever add to what's found.
 - So an owner searches contact details and addresses, a customer only their own details, and a visitor neither.
+- An address is found as it's saved, and by both spellings of its domain, such as müller.example and xn--mller-kva.example. A domain that spells nothing is found as it's saved.
 - A word is a number if it has a digit, 0 to 9, and otherwise only hyphens, plus signs and round brackets. A number also matches contact details whose digits, with all else left out, contain its digits as one run. That goes for no other part, and country codes aren't converted.
 - Paging through a search gives each review that it finds exactly once, newest first, however many of its parts match.
 - No filter or search changes a figure.

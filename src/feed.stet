@@ -10,6 +10,7 @@ import ./access
 import ./access { Action, PrivateParts }
 import ./account
 import ./recovery { Recovery, recovery_of }
+import ./spellings { spellings_of }
 import ./standing { Progress, is_repeat, is_too_early_for }
 import ./state { database, Answer, Outcome, Rating, Remedy, Review, State, Visit }
 import ./terms { Term, digits_of, terms_of }
@@ -213,7 +214,7 @@ fn mentions_all(db: State, review: Review, private: PrivateParts?, terms: [Term]
     review.answer?.words else "",
     review.second?.words else "",
     private?.contact else "",
-    private?.email else "",
+    spellings_of(private?.email else "").join(" "),
   ]
   text = text_search.fold(parts.join(" "))
   contact_digits = digits_of(private?.contact else "")
