@@ -75,6 +75,25 @@ test "a number matches contact details however either is spaced" {
   })
 }
 
+test "a pasted number is found, whatever is between its halves" {
+  play(() => {
+    (ann, owner) = (joined_as("Ann", "ann@example.com"), signed_in("owner"))
+    _ = ann.send(leaving_contact(reviewed(ann, "Brakes", 1, "They squeal."), "07700 900123"))
+    for between in "\u{2007}\u{2009}\u{2003}\u{200b}\u{2060}\u{feff}\u{2015}".chars {
+      (right, wrong) = ("07700{between}900123", "07700{between}900124")
+      expect found_by(owner, right) == "Brakes" and found_by(owner, wrong) == ""
+      expect found_by(anonymous(), right) == "" and found_by(anonymous(), wrong) == ""
+    }
+  })
+}
+
+test "words that are pasted from a review find it" {
+  play(() => {
+    _ = reviewed(joined_as("Ann", "ann@example.com"), "Brakes", 1, "New brake\u{200b}pads.")
+    expect found_by(anonymous(), "brake\u{200b}pads") == "Brakes"
+  })
+}
+
 test "in any other part, a number has to be spaced as it was written" {
   play(() => {
     owner = three_reviews().owner
