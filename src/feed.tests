@@ -6,7 +6,8 @@ import ./account { joined, signed_in }
 import ./bike_shop { open_bike_shop }
 import ./first_word { post_review }
 import ./main { play }
-import ./state { empty_state }
+import ./state { Words, empty_state }
+import ./terms { plain_form }
 
 with scenarios
 
@@ -239,4 +240,31 @@ test "any part of either spelling finds an address, however it was saved" (label
 test "any address at all is found as it's saved" (start: Text, label: Text) {
   email: Text = "{start}@xn--{label}.example"
   expect is_found_by_address(email, email)
+}
+
+// ## Spaces, dashes and invisible characters
+
+fn is_found_by_words(words: Str, search: Str) -> Bool {
+  db = numbered_reviews(1)
+  var review = access.public_review(db, "01")
+  review.first.words = Words.of(words) else panic("that's short enough")
+  mentions_all(db, review, none, terms_of(search))
+}
+
+test "a search and a review agree on each space, dash and invisible character" {
+  for code in 0..=0x10ffff {
+    plain = plain_form(code) else continue
+    c = Char.of(code) else panic("that's a character")
+    forms: List<Text> = ["brake{c}pads", "brake{plain}pads"]
+    for words in forms {
+      expect forms.all(search => is_found_by_words(words, search))
+      expect is_found_by_words(words, "brakepads") == plain.is_empty()
+    }
+  }
+}
+
+type Scrap = Text where it.char_count() <= 30
+
+test "whatever is pasted from a review finds it" (before: Scrap, pasted: Scrap, after: Scrap) {
+  expect is_found_by_words("{before}{pasted}{after}", pasted)
 }
