@@ -62,6 +62,7 @@ There are none.
 - For everyone, the parts are the customer's name, the subject, and the words of both ratings and the answer. The review's contact details, as they read now, and its customer's email address are parts too, for whoever may see them. Those only ever add to what's found.
 - So an owner searches contact details and addresses, a customer only their own details, and a visitor neither.
 - An address is found as it's saved, and by both spellings of its domain, such as müller.example and xn--mller-kva.example. A domain that spells nothing is found as it's saved.
+- Every Unicode white space separates a search's words, every dash counts as a hyphen, and default-ignorable characters are skipped. The parts are read in the same way, so words that are pasted from a review find it.
 - A word is a number if it has a digit, 0 to 9, and otherwise only hyphens, plus signs and round brackets. A number also matches contact details whose digits, with all else left out, contain its digits as one run. That goes for no other part, and country codes aren't converted.
 - Paging through a search gives each review that it finds exactly once, newest first, however many of its parts match.
 - No filter or search changes a figure.
@@ -91,8 +92,8 @@ There are none.
 - A rating that has been changed says when, and its earlier version isn't kept.
 - Averages are shown to one decimal, with a half rounded up. "Up 1.2" is the difference between the two as they're shown.
 - In a high-contrast theme, a star that isn't lit is an outline, and the parts of the bar under "Won back" have patterns in place of colors.
+- A dash is any character with Unicode's property Dash, so the minus signs count too.
 - Filters, paging, Back and Forward keep a search. A reload clears one that was typed while signed in. A visitor's is in the address, and a link that holds a search works for everyone, until they type another.
-- A search takes a dash for a hyphen and a no-break space for a space, and skips marks of direction. That goes for a number too, so one can be pasted from a phone.
 - The list has ten reviews to a page, newest first. A link to a later page starts after the review that it names, even if that's been withdrawn, and one that the app doesn't recognize leads to the first page.
 - The table of remedies counts unhappy reviews and not customers, so its total can be higher than the page's "won back".
 - A review shows its customer's current name, which they can change at any time. Changing it from "Write a review" keeps what they've typed there, and renames their earlier reviews too.

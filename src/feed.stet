@@ -13,7 +13,7 @@ import ./recovery { Recovery, recovery_of }
 import ./spellings { spellings_of }
 import ./standing { Progress, is_repeat, is_too_early_for }
 import ./state { database, Answer, Outcome, Rating, Remedy, Review, State, Visit }
-import ./terms { Term, digits_of, terms_of }
+import ./terms { Term, digits_of, plain_text, terms_of }
 
 // How a review begins. Whoever answers or withdraws one passes this back as they saw it, and is
 // refused if it has changed since.
@@ -216,7 +216,7 @@ fn mentions_all(db: State, review: Review, private: PrivateParts?, terms: [Term]
     private?.contact else "",
     spellings_of(private?.email else "").join(" "),
   ]
-  text = text_search.fold(parts.join(" "))
+  text = text_search.fold(plain_text(parts.join(" ")))
   contact_digits = digits_of(private?.contact else "")
   terms.all(term => {
     text.contains(term.folded) or (term.digits is some(digits) and contact_digits.contains(digits))
