@@ -70,7 +70,9 @@ fn page_of(
       return FeedPage { stories, next: page_after(stories[page_size - 1].opening.id) }
     }
 
-    stories.push(Story(db, now, row.key(), review))
+    told = Story(db, now, row.key(), review)
+    prove told.is_as_saved(db, now) and follows(told.opening.id, after)
+    stories.push(told)
   }
 
   FeedPage { stories, next: none }

@@ -17,6 +17,7 @@ fn Term.new(word: Str) -> Term {
 pub fn terms_of(search: Str) -> List<Term> {
   claim if search.is_empty() { result.is_empty() }
 
+  if search.is_empty() { return [] }
   unicode.words(plain_text(search)).map(word => Term(word))
 }
 
