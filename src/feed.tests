@@ -237,6 +237,16 @@ test "any part of either spelling finds an address, however it was saved" (label
   }
 }
 
+test "capitals, loose accents and a label that spells nothing don't hide the other spelling" {
+  for domain in ["XN--MLLER-KVA.example", "MÜLLER.example", "mu\u{308}ller.xn--0.example"] {
+    for search in ["jo@müller.", "jo@xn--mller-kva."] {
+      expect is_found_by_address("jo@{domain}", search)
+    }
+  }
+
+  expect not is_found_by_address("jo@xn--post-.example", "jo@post.example")
+}
+
 test "any address at all is found as it's saved" (start: Text, label: Text) {
   email: Text = "{start}@xn--{label}.example"
   expect is_found_by_address(email, email)
