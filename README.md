@@ -6,17 +6,23 @@ An answer that offers a remedy is a promise, with a due day. It's on the owners'
 
 There's also a track record of which remedies worked, a list of what waits for each person, mail when it's their turn, and a private place for a customer's phone number. NOTES.md has the rules.
 
-An owner who is signed in can type a phone number or an email address into "Search reviews", and the number's spacing doesn't matter. Country codes aren't converted, so "+447700900123" doesn't find "07700 900123", though "7700900123" does. A customer's search looks in their own contact details and in no address, and a visitor's in neither. Like any search, it's in the page's address, and so in the browser's history and in a link that's copied from there.
+An owner who is signed in can type a phone number or an email address into "Search reviews", and the number's spacing doesn't matter. Country codes aren't converted, so "+447700900123" doesn't find "07700 900123", though "7700900123" does. A customer's search looks in their own contact details and in no address, and a visitor's in neither. A search for an address also finds anyone who put it in their contact details.
+
+What someone types there while they're signed in stays out of the page's address and the browser's history. So a reload clears it, and a link that they copy doesn't have it. A visitor's search is in the address.
+
+An owner's search finds an address by either spelling of its domain, such as müller.example and xn--mller-kva.example. Both are worked out from the domain as it was saved, in lower case and by Punycode alone. A browser's further rewriting, such as of "㎏" to "kg" or "。" to ".", is neither done nor undone, so search for such a domain as People shows it. For joining and signing in, a domain's two spellings are two addresses.
 
 Only a reviewer's email address is checked, and not that they were a customer. Each address counts as a person, ann+1@example.com included, so anyone with two can be two reviewers, even an owner.
 
 A live invitation holds its address, so that person can join only by accepting it. That lasts a week at most from when it was last sent, though an owner can send it again for another week.
 
+Mail is given up after about three days without a relay. Erased contact details may remain on the server's disk and in backups.
+
 ## Starting it
 
     OWNER_EMAIL=you@example.com OWNER_PASSWORD=a-long-password stet run --watch
 
-Open http://127.0.0.1:8081, sign in as that owner, and describe your business. To be a customer, create an account in a private window. `stet run` prints the code that it would mail you. This and the tests need Node 22.15 or later.
+Open http://127.0.0.1:8081, sign in as that owner, and describe your business. To be a customer, create an account in a private window. `stet run` prints the code that it would mail you. This and the tests need Node 22.15 or later, and some tests need Chromium.
 
     stet prove --thorough
     stet test --thorough --scripts
@@ -40,6 +46,7 @@ Start reading at src/state.stet, which has the data and the rules, and src/acces
 
 **What's saved.** These hold for today's ways of saving, so a new one needs its own proof:
 - Writing, changing, answering and rating again each save what was typed, on the review that was named, and change no other. Withdrawing removes just that review. A rating that's changed says when.
+- A new review is published under just the name that its customer's page sent with it, and is refused if theirs is another. That the page shows the name that it sends is only tested.
 - An answer is to the review as the owner saw it. If its visit or first rating has changed since, the answer is refused.
 - Contact details are saved as typed, or erased by a blank, and that changes nothing else. That an owner is then shown the same details is only tested.
 - A promise is saved with the due day that was typed, and a mark or a report with its time. A mark or a report changes no other promise, and no rating, answer, average or number won back.
@@ -54,7 +61,7 @@ Start reading at src/state.stet, which has the data and the rules, and src/acces
 - Anyone can fetch any review. Its own page, the public list and "Your reviews" all get its three parts, its promise, its visit and its customer's name as they're saved.
 - On a review's own page, a reader is told that they may change it, withdraw it, answer it or rate again exactly when the rules on who may do what allow it. The same goes for marking its promise, and for each report that would change something.
 - A promise's standing, and whether it's owed, are as NOTES.md says, at any time.
-- Paging through the list comes to an end, and gives each review that fits the filter and the search exactly once, newest first. With neither, that's every review. Which reviews fit a search is only tested, including that it looks in contact details and addresses.
+- Paging through the list comes to an end, and gives each review that fits the filter and the search exactly once, newest first. With neither, that's every review. Which reviews fit a search is only tested, including that it looks in contact details and in both spellings of an address, and how it reads spaces, dashes and invisible characters.
 - Each page begins just after the last review of the page before, even if reviews have been written or withdrawn since.
 - "Your reviews" has all of a customer's and nobody else's. "To answer" has every review that the owner can answer, and no other.
 - "To put right" is refused to all but owners. It has every owed promise and no other, by due day and then by when it was answered, and the number beside it counts them. The rest of each row is only tested, including its standing and its "Mark done".
@@ -83,9 +90,11 @@ That only owners see email addresses isn't proved in full. The compiler checks t
 
 The rest is only tested. That's all that the page shows and sends, mail and its words (including the reminders about promises, and how often they're sent), the rest of accounts, an expired invitation's freeing its address, and what happens with old screens, odd links, races, lost replies and crashes. src/model.tests, src/promise_model.tests and src/people_model.tests take random steps on the whole server, and compare it with plain lists of reviews, of promises and of people. src/search_model.tests compares each person's searches with a plain one. src/upgrade.tests starts it on data that only an earlier release could save, such as invitations with no sender, or a refund with no due day.
 
+src/search_history.tests takes random steps while signed in, and checks that a search works as a visitor's does and leaves no trace. test/signing_out.mjs looks for one in Chromium's own history. test/contrast.mjs reads the stars and the bars back from Chromium's pixels, in light and dark, with and without forced colors. Other browsers aren't tested.
+
 The access test notes that it can't trace to_put_right/count, which is 0 for every customer. That's proved instead. It also notes that people/set_role never made an owner, which is the rule.
 
-The figures and the search read every review. test/full_size.mjs runs the built server with 1,000 of the longest, where they took about 15 ms and 90 ms, and pages through them all. An owner's search takes about 10 ms more to gather the private parts, and one of thirty numbers took about 150 ms. With a promise owed on each, "To put right" took about 30 ms. It also disables an owner who has sent 1,000 invitations, which took about 15 ms.
+The figures and the search read every review. test/full_size.mjs runs the built server with 1,000 of the longest, where they took about 15 ms and 120 ms, and pages through them all. An owner's search takes about 10 ms more to gather the private parts, and one of thirty numbers took about 150 ms. With a promise owed on each, "To put right" took about 30 ms. It also disables an owner who has sent 1,000 invitations, which took about 15 ms.
 
 ## Stet's parts
 The page uses the starter's look, data_table, dialog, toasts, tabs, menus, relative_time, avatar and icons. It leaves out tooltips, since what a figure means is written beside it, where a phone shows it too. The stars and the bars are drawn by hand, since there's no part for them.

@@ -139,7 +139,7 @@ async function checkBars(tab) {
   assert.deepEqual(await barsIn(tab, ".track"), counts.map(count => count / Math.max(...counts)))
 }
 
-// No two parts of the bar under "Won back" look alike, and each mark in its key is most like its own.
+// No two parts of the bar under "Won back" look alike, and each mark in its key is like its own.
 async function checkStandings(tab) {
   const shades = []
   for (const part of await tab.boxes(".shares span")) shades.push(await shadeOf(tab, part))
