@@ -1,6 +1,7 @@
 #!/usr/bin/env node
 // Reads the stars and the bars back from Chromium's pixels, as a person would see them.
 import assert from "node:assert/strict"
+import { isDeepStrictEqual } from "node:util"
 import { withTab } from "./helpers/browser.mjs"
 import { daysAgo, joined, settings, signedIn, withServer } from "./helpers/server.mjs"
 
@@ -25,8 +26,8 @@ function isInk(color, ground) {
 // Gives the stars that are filled in each match, in tenths. It looks across each star's arms,
 // inside its outline, where a fill of three to seven tenths can be told apart.
 async function tenthsIn(tab, selector) {
-  const readings = []
-  for (const box of await tab.boxes(selector)) {
+  const [readings, boxes] = [[], await tab.boxes(selector)]
+  for (const box of boxes) {
     const colorAt = await tab.pixels(box)
     const stars = Math.round(box.width / box.height)
     let tenths = 0
@@ -39,7 +40,9 @@ async function tenthsIn(tab, selector) {
     }
     readings.push(tenths)
   }
-  return readings
+
+  // A table's columns shift when the words of a time in it change, and the pictures then miss.
+  return isDeepStrictEqual(await tab.boxes(selector), boxes) ? readings : tenthsIn(tab, selector)
 }
 
 // Gives how much of each track its bar fills, to the nearest tenth.
