@@ -16,6 +16,10 @@ Only a reviewer's email address is checked, and not that they were a customer. E
 
 A live invitation holds its address, so that person can join only by accepting it. That lasts a week at most from when it was last sent, though an owner can send it again for another week.
 
+There's no bar on an abusive reviewer, and no moderator. A customer who joins the business needs another address to be an owner.
+
+An unhappy review that's withdrawn and written again that day is only in "To answer". A second "Not received" within 24 hours is only in "To put right".
+
 Mail is given up after about three days without a relay. Erased contact details may remain on the server's disk and in backups.
 
 ## Starting it
@@ -91,6 +95,8 @@ That only owners see email addresses isn't proved in full. The compiler checks t
 The rest is only tested. That's all that the page shows and sends, mail and its words (including the reminders about promises, and how often they're sent), the rest of accounts, an expired invitation's freeing its address, and what happens with old screens, odd links, races, lost replies and crashes. src/model.tests, src/promise_model.tests and src/people_model.tests take random steps on the whole server, and compare it with plain lists of reviews, of promises and of people. src/search_model.tests compares each person's searches with a plain one. src/upgrade.tests starts it on data that only an earlier release could save, such as invitations with no sender, or a refund with no due day.
 
 src/search_history.tests takes random steps while signed in, and checks that a search works as a visitor's does and leaves no trace. test/signing_out.mjs looks for one in Chromium's own history. test/contrast.mjs reads the stars and the bars back from Chromium's pixels, in light and dark, with and without forced colors. Other browsers aren't tested.
+
+The owner has said that tests are enough for email privacy, for what a search matches and for the rows of "To answer".
 
 The access test notes that it can't trace to_put_right/count, which is 0 for every customer. That's proved instead. It also notes that people/set_role never made an owner, which is the rule.
 
