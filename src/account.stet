@@ -2,7 +2,6 @@
 import calls { Edit }
 import server/backend { Password, Session, User }
 import server/members
-import ../share/joining { anyone_may_join }
 import ../share/visible { check_visible }
 import ./access
 import ./account_mail
@@ -90,7 +89,6 @@ export mutation join(
 ) by anyone {
   safe to repeat
 
-  if not anyone_may_join { fail calls.forbidden("You need an invitation to join.") }
   account_mail.check_can_send()
   backend.sign_up_with_code(edit session, email, password, code, database, (draft, user) => {
     // The State is public, so it gets their name and nothing of their address.
