@@ -1,17 +1,18 @@
 import calls { Edit }
 import server/access_test { Customer }
-import server/scenarios { Reply, TestClient, anonymous, as_user, checkpoint, wait }
+import server/scenarios { Reply, TestClient, anonymous, as_user, wait }
 import server/two_worlds
-import ./account { joined, mailed_code, signed_in }
+import ./account
 import ./answers { answering }
 import ./contacts { leaving_contact }
-import ./first_word { post_review, revising, withdrawing }
-import ./main { play }
-import ./people { invited }
-import ./promises { marking, reporting }
-import ./second_word { rating_again, revising_second }
 import ./feed
+import ./first_word { post_review, revising, withdrawing }
+import ./helpers/accounts { invited, join_by_code, joined, signed_in }
+import ./main { play }
+import ./people
+import ./promises { marking, reporting }
 import ./reset
+import ./second_word { rating_again, revising_second }
 
 // This fails if a customer can see or change what's another's, or use what's only for owners. It
 // finds each export by itself, so the list is of those that are meant to be shared.
@@ -77,11 +78,7 @@ test "nor does a customer give their address away by joining, reviewing or being
 
 // Ann has the same name whichever mailbox is hers.
 fn join_and_review(mailbox: Str, owner: TestClient) -> Reply {
-  since = checkpoint()
-  email: Text = "{mailbox}@example.com"
-  anonymous().send(Server.account.join("Ann", email, "a-password", none))
-  reply = anonymous()
-    .post_call(Server.account.join("Ann", email, "a-password", mailed_code(mailbox, since)))
+  reply = join_by_code("Ann", "{mailbox}@example.com")
   try_each_write(as_user("ann").with_login(reply), owner)
   reply
 }

@@ -2,12 +2,11 @@ import calls { ExportCall }
 import test_tabs { BrowserTab, css }
 import server/scenarios { TestClient, anonymous }
 import ../share/remedies { is_promise }
-import ./account { joined, signed_in }
 import ./due_day { day_of }
 import ./feed { story }
 import ./first_word { post_review, revising, withdrawing }
+import ./helpers/accounts { invited, joined, signed_in }
 import ./main { play }
-import ./people { invited }
 
 with scenarios
 

@@ -3,12 +3,12 @@
 // to miscount.
 import calls { Edit, Seen }
 import server/scenarios { TestClient, wait }
-import ./account { joined, signed_in }
 import ./answers { usual_due_day }
 import ./business { Profile }
 import ./due_day { day_of }
 import ./feed { story }
 import ./first_word { FirstWord, first_word, writing }
+import ./helpers/accounts { joined, signed_in }
 import ./second_word { SecondWord }
 import ./state { Remedy, SomeWords, Stars, Subject, Words }
 

@@ -1,9 +1,9 @@
 import calls { ExportCall }
 import test_tabs { css }
 import server/scenarios { anonymous }
-import ./account { joined, signed_in }
 import ./answers { answering }
 import ./first_word { post_review, withdrawing }
+import ./helpers/accounts { joined, signed_in }
 import ./main { play }
 
 with scenarios

@@ -1,9 +1,9 @@
 import test_tabs { css }
 import server/scenarios
-import ./account { joined, signed_in }
-import ./answers { answering, answering_by }
+import ./answers { answering_by }
 import ./feed { story }
 import ./first_word { post_review, revising }
+import ./helpers/accounts { joined, signed_in }
 import ./main { play }
 
 pub fn day_of(text: Str) -> time.Date { time.Date.parse(text) else panic("that isn't a date") }

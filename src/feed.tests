@@ -2,9 +2,9 @@ import test_tabs { BrowserTab, css, open_tab }
 import time
 import server/saved_state
 import server/scenarios { anonymous }
-import ./account { joined, signed_in }
 import ./bike_shop { open_bike_shop }
 import ./first_word { post_review }
+import ./helpers/accounts { joined, signed_in }
 import ./main { play }
 import ./state { Words, empty_state }
 import ./terms { plain_form }

@@ -1,8 +1,9 @@
 import calls { ExportCall }
 import test_tabs { BrowserTab, css, open_tab }
 import server/scenarios { TestClient, anonymous, wait }
-import ./account { join_by_form, joined, signed_in }
+import ./account
 import ./feed { newest_stories, story }
+import ./helpers/accounts { join_by_form, joined, signed_in }
 import ./main { play }
 
 with scenarios

@@ -1,41 +1,16 @@
-import server/scenarios {
-  TestClient, anonymous, as_user, checkpoint, kill, start, stored_rows, wait,
-}
-import ./account { joined, mailed_code, signed_in }
+import server/scenarios { checkpoint, kill, start, stored_rows, wait }
+import ./account
 import ./feed { story }
 import ./first_word { post_review }
+import ./helpers/accounts {
+  invited, joined, link_works, names_on_people, send_invitation, signed_in, signs_in_as_owner,
+}
 import ./main { play }
-import ./people { invited }
-import ./reset
+import ./people
 import ./roles { Role }
 import ./state { empty_state }
 
 with scenarios
-
-// Returns the code in the link that they're mailed.
-pub fn send_invitation(sender: TestClient, name: Str, role: Role) -> Text {
-  since = checkpoint()
-  sender.send(Server.people.invite(name, "{name}@example.com", role))
-  mailed_code(name, since)
-}
-
-// Tries to accept an invitation.
-pub fn link_works(code: Str) -> Bool {
-  anonymous().send(Server.reset.set_password(code, "a-password")) catch refusal {
-    expect refusal.code == "bad-link"
-    return false
-  }
-
-  true
-}
-
-pub fn names_on_people() -> List<Text> {
-  signed_in("owner").send(Server.people.list()).map(person => copy person.name).sorted()
-}
-
-pub fn signs_in_as_owner(name: Str) -> Bool {
-  signed_in(name).send(Server.account.me())?.is_owner else panic("they couldn't sign in")
-}
 
 test "an owner's invitations end for good when they're disabled or demoted" {
   play(() => {
@@ -87,12 +62,7 @@ test "an ignored invitation ends by itself, and its address can then join as a c
     expect names_on_people() == ["Owner"] and not link_works(code)
     expect stored_rows("names").size == 1
 
-    since = checkpoint()
-    anonymous().send(Server.account.join("Dee R.", "dee@example.com", "a-password", none))
-    joining =
-      Server.account.join("Dee R.", "dee@example.com", "a-password", mailed_code("dee", since))
-    dee = as_user("dee").with_login(anonymous().post_call(joining))
-    expect story(post_review(dee, 1)).customer == "Dee R."
+    expect story(post_review(joined("Dee R.", "dee@example.com"), 1)).customer == "Dee R."
   })
 }
 

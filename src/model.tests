@@ -2,11 +2,11 @@
 // compares what a visitor reads with a plain list that's kept by the rules in NOTES.md.
 import calls { Edit, Seen }
 import server/scenarios { TestClient, anonymous, kill, start }
-import ./account { joined, signed_in }
 import ./answers { usual_due_day }
 import ./due_day { day_of }
 import ./feed { newest_stories, story }
 import ./first_word { FirstWord, first_word, withdrawing, writing }
+import ./helpers/accounts { joined, signed_in }
 import ./main { play }
 import ./scoreboard
 import ./second_word { SecondWord }

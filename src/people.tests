@@ -1,27 +1,16 @@
-import test_tabs { BrowserTab, css, open_tab }
-import server/scenarios { TestClient, anonymous, checkpoint, last_as_reply }
-import ./account { joined, mailed_code, signed_in }
+import test_tabs { css, open_tab }
+import server/scenarios { anonymous, checkpoint, last_as_reply }
+import ./account
 import ./answers { answering }
 import ./feed { story }
 import ./first_word { post_review, withdrawing }
+import ./helpers/accounts { choose, id_of, invited, joined, offers, signed_in }
+import ./helpers/inbox { mailed_code }
 import ./main { play }
 import ./people
 import ./reset
 import ./roles { Role }
 import ./second_word { rating_again, revising_second }
-
-// Returns someone whom the owner has invited, and their account's id.
-pub fn invited(name: Str, role: Role = :customer) -> (TestClient, Text) {
-  (owner, since) = (signed_in("owner"), checkpoint())
-  owner.send(Server.people.invite(name, "{name}@example.com", role))
-  anonymous().send(Server.reset.set_password(mailed_code(name, since), "a-password"))
-  (signed_in(name), id_of(owner, name))
-}
-
-pub fn id_of(owner: TestClient, name: Str) -> Text {
-  everyone = owner.send(Server.people.list())
-  copy (everyone.first_where(it => it.email == "{name}@example.com") else panic("not listed")).id
-}
 
 test "an owner invites a partner, disables and enables them, and is asked before demoting them"
     with scenarios, test_tabs {
@@ -117,21 +106,6 @@ test "a former owner isn't left a disabled customer, whichever was asked first" 
     expect owner.send(disabling) fails e and e.message == "A customer can't be disabled."
     expect story(post_review(signed_in("bob"), 1)).customer == "bob"
   })
-}
-
-pub fn choose(office: BrowserTab, name: Str, item: Str) {
-  office.click("Manage {name}@example.com")
-  office.click(item)
-}
-
-// Returns what People offers to do to someone.
-pub fn offers(office: BrowserTab, name: Str) -> List<Text> {
-  expect office.is_visible("{name}@example.com")
-  if not office.is_visible("Manage {name}@example.com") { return [] }
-  office.click("Manage {name}@example.com")
-  items = office.texts(css("[role=menuitem]"))
-  office.press("escape")
-  items
 }
 
 test "an owner can't choose who reviews them" with scenarios, test_tabs {

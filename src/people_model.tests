@@ -2,10 +2,11 @@
 // People, and who can sign in, with a plain list that's kept by the rules in NOTES.md.
 import calls { ExportCall }
 import server/scenarios { checkpoint, kill, start, wait }
-import ./account { mailed_code, post_join, signed_in }
-import ./invitations { link_works }
+import ./account
+import ./helpers/accounts { id_of, join_by_code, link_works, signed_in }
+import ./helpers/inbox { mailed_code }
 import ./main { play }
-import ./people { id_of }
+import ./people
 import ./roles { Role }
 
 type Name = bob | cy | di
@@ -104,9 +105,7 @@ fn Model.accept(edit self, target: Name) {
 
 fn Model.join(edit self, target: Name) {
   wait(1h)  // so that a second code isn't held back
-  since = checkpoint()
-  _ = post_join(target.name, none)
-  has_joined = post_join(target.name, mailed_code(target.name, since)).status() == 200
+  has_joined = join_by_code(target.name).status() == 200
   expect has_joined == not @accounts.has(target)
   if has_joined { @accounts[target] = PlainAccount { role: :customer } }
 }

@@ -1,8 +1,8 @@
 import test_tabs { css, open_tab }
 import server/scenarios { kill, start }
-import ./account { joined, signed_in }
 import ./answers { answering, answering_by }
 import ./first_word { post_review }
+import ./helpers/accounts { joined, signed_in }
 import ./main { play }
 import ./promises { marking, reporting }
 import ./standing { promised, wait_until }

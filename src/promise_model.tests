@@ -1,12 +1,12 @@
 // This takes random steps on the whole server, and after each one compares the standings, lists,
 // numbers and mail with a plain history of each promise, read by the rules in NOTES.md.
 import server/scenarios { Checkpoint, TestClient, anonymous, kill, start, wait }
-import ./account { joined, signed_in }
 import ./due_day { moment_of }
+import ./helpers/accounts { joined, signed_in }
+import ./helpers/inbox { after_mail }
 import ./main { play }
 import ./promise_figures
 import ./promises { marking, reporting }
-import ./review_mail { after_mail }
 import ./second_word { rating_again }
 import ./standing { PromiseStanding, promised, standing_now }
 import ./state { Outcome }

@@ -1,15 +1,14 @@
 import calls { ExportCall }
 import test_tabs { css, open_tab }
 import server/scenarios { anonymous, move_clock, wait }
-import ./account { joined, signed_in }
 import ./answers { answering }
 import ./contacts { leaving_contact }
 import ./feed { story }
 import ./first_word { post_review }
+import ./helpers/accounts { invited, joined, signed_in }
+import ./helpers/inbox { after_mail, last_mail_to, mails_to }
 import ./main { play }
-import ./people { invited }
 import ./promise_figures { promises_kept }
-import ./review_mail { after_mail, last_mail_to, mails_to }
 import ./scoreboard
 import ./second_word { rating_again }
 import ./standing { PromiseStanding, progress_on, promised, standing_now, wait_until }

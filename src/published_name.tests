@@ -1,23 +1,14 @@
 // A customer sees the name that their review will be published under, and can change it first.
 import calls { Edit }
 import test_tabs { BrowserTab, css }
-import server/scenarios { TestClient, anonymous, checkpoint }
-import ./account { mailed_code, signed_in }
+import server/scenarios
+import ./account
 import ./feed { newest_stories }
 import ./first_word { fill_in_review }
+import ./helpers/accounts { invited, signed_in }
 import ./main { play }
-import ./reset
-import ./state { NewName }
-import ./people
 
 with scenarios, test_tabs
-
-fn invited_as(name: NewName) -> TestClient {
-  since = checkpoint()
-  signed_in("owner").send(Server.people.invite(name, "jane@example.com", :customer))
-  anonymous().send(Server.reset.set_password(mailed_code("jane", since), "a-password"))
-  signed_in("jane")
-}
 
 fn published_names() -> List<Text> { newest_stories().map(it => copy it.customer) }
 
@@ -29,7 +20,7 @@ fn rename(tab: BrowserTab, name: Str) {
 
 test "an invited customer sees her name on a phone, and changes it without losing her review" {
   play(() => {
-    tab = invited_as("Mrs Jane Doe (always complains)").open_tab("/write")
+    tab = invited("jane", shown_as: "Mrs Jane Doe (always complains)").0.open_tab("/write")
     tab.resize(390, 800)
     expect tab.has_text(css("main"), "Mrs Jane Doe (always complains)")
 
@@ -46,7 +37,7 @@ test "an invited customer sees her name on a phone, and changes it without losin
 
 test "a new name that's refused or canceled changes nothing, and the review stays" {
   play(() => {
-    tab = invited_as("Jane").open_tab("/write")
+    tab = invited("jane", shown_as: "Jane").0.open_tab("/write")
     fill_in_review(tab)
     rename(tab, "\u{200b}")
     expect tab.is_visible("Enter a name of up to 100 characters.")
@@ -60,7 +51,7 @@ test "a new name that's refused or canceled changes nothing, and the review stay
 
 test "a screen that still shows an old name doesn't publish under the new one" {
   play(() => {
-    jane = invited_as("Jane")
+    jane = invited("jane", shown_as: "Jane").0
     tab = jane.open_tab("/write")
     fill_in_review(tab)
     tab.set_network(:late_request(2s))
@@ -89,7 +80,7 @@ type Pieces = List<Piece> where it.size <= 4
 type Width = Int where 280 <= it <= 1400
 
 fn check_shown_as_published(name: Str, width: Width) {
-  tab = invited_as(NewName.of(name) else panic("that's a name")).open_tab("/write")
+  tab = invited("jane", shown_as: name).0.open_tab("/write")
   tab.resize(width, 800)
   fill_in_review(tab)
   shown = css("main .published-name")

@@ -1,29 +1,14 @@
 import test_tabs { open_tab }
-import server/scenarios { Checkpoint, checkpoint, kill, last_as_reply, move_clock, start, wait }
-import ./account { joined, signed_in }
+import server/scenarios { Checkpoint, checkpoint, kill, move_clock, start, wait }
 import ./answers { answering }
 import ./first_word { post_review, revising }
+import ./helpers/accounts { invited, joined, signed_in }
+import ./helpers/inbox { after_mail, last_mail_to, mails_to }
 import ./main { play }
-import ./people { invited }
 import ./promises { marking, reporting }
 import ./standing { progress_on, promised, standing_now, wait_until }
 
 with scenarios
-
-// Lets any mail that's on its way arrive first.
-pub fn after_mail() -> Checkpoint {
-  wait(1m)
-  checkpoint()
-}
-
-pub fn mails_to(name: Str, since: Checkpoint) -> Int {
-  wait(1m)
-  since.outgoing_calls("MAIL {name}@example.com").size
-}
-
-pub fn last_mail_to(name: Str, since: Checkpoint) -> Text {
-  last_as_reply(since.outgoing_calls("MAIL {name}@example.com")).body
-}
 
 test "every owner hears of an unhappy review, and its customer hears of the answer" {
   play(() => {

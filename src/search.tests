@@ -2,38 +2,29 @@
 import calls { Edit }
 import tasks
 import test_tabs { BrowserTab, css }
-import server/scenarios { TestClient, anonymous, as_user, becomes_true, checkpoint }
-import ./account { code_mailed_to, signed_in }
+import server/scenarios { TestClient, anonymous, becomes_true }
 import ./answers { answering }
 import ./contacts { leaving_contact }
 import ./feed
 import ./first_word { FirstWord, first_word, withdrawing, writing }
+import ./helpers/accounts { invited, joined, signed_in }
 import ./main { play }
-import ./people { invited }
+import ./people
 import ./second_word { rating_again }
-import ./state { NewName, SomeWords, Stars, Subject }
+import ./state { SomeWords, Stars, Subject }
 
 with scenarios
 
 data Shop { owner: TestClient, ann: TestClient, bo: TestClient, brakes: Text, chain: Text }
 
 fn three_reviews() -> Shop {
-  (ann, bo) = (joined_as("Ann", "ann.lee@example.com"), joined_as("Bo", "bo@post.example"))
+  (ann, bo) = (joined("Ann", "ann.lee@example.com"), joined("Bo", "bo@post.example"))
   brakes = reviewed(ann, "Brakes", 1, "They squeal.")
   _ = ann.send(leaving_contact(brakes, "(07700) 900-123, after six"))
   chain = reviewed(bo, "Chain", 2, "It slips. Job 55-81.")
   _ = bo.send(leaving_contact(chain, "07700900456"))
   _ = reviewed(ann, "Gears", 5, "Smooth now.")
   Shop { owner: signed_in("owner"), ann, bo, brakes, chain }
-}
-
-// `mailbox` is how the mail relay spells the address, if that differs.
-fn joined_as(name: NewName, email: Str, mailbox: Str? = none) -> TestClient {
-  since = checkpoint()
-  anonymous().send(Server.account.join(name, email, "a-password", none))
-  joining =
-    Server.account.join(name, email, "a-password", code_mailed_to(mailbox else email, since))
-  as_user(name).with_login(anonymous().post_call(joining))
 }
 
 pub fn reviewed(customer: TestClient, subject: Subject, stars: Stars, words: SomeWords) -> Text {
@@ -77,7 +68,7 @@ test "a number matches contact details however either is spaced" {
 
 test "a pasted number is found, whatever is between its halves" {
   play(() => {
-    (ann, owner) = (joined_as("Ann", "ann@example.com"), signed_in("owner"))
+    (ann, owner) = (joined("Ann", "ann@example.com"), signed_in("owner"))
     _ = ann.send(leaving_contact(reviewed(ann, "Brakes", 1, "They squeal."), "07700 900123"))
     for between in "\u{2007}\u{2009}\u{2003}\u{200b}\u{2060}\u{feff}\u{2015}".chars {
       (right, wrong) = ("07700{between}900123", "07700{between}900124")
@@ -89,7 +80,7 @@ test "a pasted number is found, whatever is between its halves" {
 
 test "words that are pasted from a review find it" {
   play(() => {
-    _ = reviewed(joined_as("Ann", "ann@example.com"), "Brakes", 1, "New brake\u{200b}pads.")
+    _ = reviewed(joined("Ann", "ann@example.com"), "Brakes", 1, "New brake\u{200b}pads.")
     expect found_by(anonymous(), "brake\u{200b}pads") == "Brakes"
   })
 }
@@ -98,7 +89,7 @@ test "in any other part, a number has to be spaced as it was written" {
   play(() => {
     owner = three_reviews().owner
     expect found_by(owner, "55-81") == "Chain" and found_by(owner, "5581") == ""
-    _ = reviewed(joined_as("Cy", "cy.24.68@example.com"), "Bell", 4, "Loud.")
+    _ = reviewed(joined("Cy", "cy.24.68@example.com"), "Bell", 4, "Loud.")
     expect found_by(owner, "24.68") == "Bell" and found_by(owner, "2468") == ""
   })
 }
@@ -120,10 +111,10 @@ test "an address finds each of its customer's reviews once" {
 test "an owner finds an address by either spelling of its domain, whichever was saved" {
   play(() => {
     owner = three_reviews().owner
-    jo = joined_as(
+    jo = joined(
       "Jo",
       each("jo@xn--mller-kva.example", "jo@müller.example"),
-      mailbox: "jo@xn--mller-kva.example",
+      relayed_as: "jo@xn--mller-kva.example",
     )
     _ = reviewed(jo, "Saddle", 3, "It creaks.")
     for search in ["jo@müller.example", "MÜLLER", "jo@xn--mller-kva.example", "mller-kva"] {
@@ -137,7 +128,7 @@ test "a domain that begins with xn-- and spells nothing is found as it's saved" 
   play(() => {
     owner = three_reviews().owner
     email = each("jo@xn--0.example", "jo@xn--a.example", "jo@xn--99999999999999999999.example")
-    _ = reviewed(joined_as("Jo", email), "Saddle", 3, "It creaks.")
+    _ = reviewed(joined("Jo", email), "Saddle", 3, "It creaks.")
     expect found_by(owner, email) == "Saddle" and found_by(owner, "@post") == "Chain"
     expect found_by(owner, "müller") == "" and found_by(anonymous(), "creaks") == "Saddle"
   })
@@ -178,7 +169,7 @@ test "twelve reviews with the same number take two pages" with test_tabs {
   play(() => {
     owner = three_reviews().owner
     for number in 1..=12 {
-      customer = joined_as("Cy", "cy{number}@example.com")
+      customer = joined("Cy", "cy{number}@example.com")
       subject = Subject.of("{number}") else panic("that's short enough")
       _ = customer.send(leaving_contact(reviewed(customer, subject, 4, "Fine."), "020 7946 0000"))
     }

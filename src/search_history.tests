@@ -1,10 +1,10 @@
 // Where a search is kept, and what's left of it for the next person at the same browser.
 import test_tabs { BrowserTab, TabStorageArea, css, open_tab }
 import server/scenarios { TestClient, becomes_true }
-import ./account { joined, sign_in_by_form, signed_in }
 import ./contacts { leaving_contact }
+import ./helpers/accounts { invited, joined, sign_in_by_form, signed_in }
 import ./main { play }
-import ./people { invited }
+import ./people
 import ./search { reviewed, subjects }
 import ./state { Subject }
 

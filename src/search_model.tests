@@ -1,10 +1,10 @@
 // This makes up reviews and searches, pages through each search as each person, and compares what
 // they find with a plain list that's searched by the rules in NOTES.md.
 import server/scenarios { TestClient, anonymous }
-import ./account { joined, signed_in }
 import ./contacts { leaving_contact }
 import ./feed
 import ./first_word { FirstWord, first_word, writing }
+import ./helpers/accounts { joined, signed_in }
 import ./main { play }
 import ./state { ContactDetails, SomeWords }
 

@@ -1,10 +1,10 @@
 import calls { ExportCall }
 import test_tabs { css, open_tab }
 import server/scenarios { anonymous }
-import ./account { joined, sign_in_by_form, signed_in }
 import ./answers { answering }
 import ./feed { story }
 import ./first_word { post_review }
+import ./helpers/accounts { joined, sign_in_by_form, signed_in }
 import ./main { play }
 import ./state { Remedy }
 

@@ -1,10 +1,10 @@
 import test_tabs { BrowserTab, css, open_tab }
 import server/scenarios { wait }
-import ./account { joined, signed_in }
 import ./answers { answering, answering_by }
 import ./due_day { moment_of }
 import ./feed { story }
 import ./first_word { post_review }
+import ./helpers/accounts { joined, signed_in }
 import ./main { play }
 import ./state { Remedy, Stars }
 

@@ -1,9 +1,9 @@
 import test_tabs { BrowserTab, css, open_tab }
 import server/scenarios { anonymous, wait }
-import ./account { joined, signed_in }
 import ./answers { answering_by }
 import ./contacts { leaving_contact }
 import ./first_word { post_review }
+import ./helpers/accounts { joined, signed_in }
 import ./main { play }
 import ./promises { reporting }
 import ./standing { promised, standing_now }

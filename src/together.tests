@@ -2,15 +2,14 @@
 import tasks
 import test_tabs { css, open_tab }
 import server/scenarios { anonymous, becomes_true, checkpoint, kill, start, wait }
-import ./account { joined, signed_in }
 import ./answers { answering, fill_in_answer }
 import ./feed { newest_stories, story }
 import ./first_word { fill_in_review, first_word, post_review, revising, withdrawing, writing }
-import ./invitations { link_works, names_on_people, send_invitation, signs_in_as_owner }
+import ./helpers/accounts { invited, joined, link_works, names_on_people, send_invitation, signed_in, signs_in_as_owner }
+import ./helpers/inbox { after_mail, mails_to }
 import ./main { play }
-import ./people { invited }
+import ./people
 import ./promises { marking, reporting }
-import ./review_mail { after_mail, mails_to }
 import ./roles { Role }
 import ./scoreboard
 import ./second_word { rating_again }

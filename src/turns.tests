@@ -1,9 +1,9 @@
 import test_tabs { css }
 import server/scenarios { TestClient }
-import ./account { joined, signed_in }
 import ./answers { fill_in_answer }
 import ./bike_shop { open_bike_shop }
 import ./first_word { post_review }
+import ./helpers/accounts { joined, signed_in }
 import ./main { play }
 import ./promises { marking, reporting }
 import ./second_word { rating_again }

@@ -2,11 +2,11 @@ import calls { Seen }
 import test_tabs { BrowserTab, css, open_tab }
 import server/scenarios
 import ../share/visible { is_visible }
-import ./account { joined, signed_in }
 import ./answers { fill_in_answer }
 import ./due_day { day_of }
 import ./feed { newest_stories, story }
 import ./first_word { FirstWord, fill_in_review, first_word, post_review, writing }
+import ./helpers/accounts { joined, signed_in }
 import ./main { play }
 
 const unseen_texts: List<Text> = [
