@@ -3,16 +3,16 @@ import server/access_test { Customer }
 import server/scenarios { Reply, TestClient, anonymous, as_user, wait }
 import server/two_worlds
 import ./account
-import ./answers { answering }
-import ./contacts { leaving_contact }
+import ./contacts
 import ./feed
-import ./first_word { post_review, revising, withdrawing }
 import ./helpers/accounts { invited, join_by_code, joined, signed_in }
+import ./helpers/follow_up { marking, reporting }
+import ./helpers/reviews {
+  answering, leaving_contact, post_review, rating_again, revising, revising_second, withdrawing,
+}
 import ./main { play }
 import ./people
-import ./promises { marking, reporting }
 import ./reset
-import ./second_word { rating_again, revising_second }
 
 // This fails if a customer can see or change what's another's, or use what's only for owners. It
 // finds each export by itself, so the list is of those that are meant to be shared.

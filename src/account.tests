@@ -1,9 +1,8 @@
 import test_tabs { open_tab }
 import server/scenarios { anonymous, checkpoint }
-import ./feed { story }
-import ./first_word { post_review }
 import ./helpers/accounts { joined, sign_in_by_form }
 import ./helpers/inbox { mailed_code }
+import ./helpers/reviews { post_review, story }
 import ./main { play }
 
 test "signing in takes the right password, which its owner can change" with scenarios, test_tabs {

@@ -1,26 +1,10 @@
-import calls { ExportCall }
-import test_tabs { BrowserTab, css }
+import test_tabs { css }
 import server/scenarios { TestClient, anonymous }
-import ../share/remedies { is_promise }
-import ./due_day { day_of }
-import ./feed { story }
-import ./first_word { post_review, revising, withdrawing }
 import ./helpers/accounts { invited, joined, signed_in }
+import ./helpers/reviews { answering, fill_in_answer, post_review, revising, story, withdrawing }
 import ./main { play }
 
 with scenarios
-
-pub fn answering(id: Str, remedy: Remedy = :redo) -> ExportCall<()> {
-  answering_by(id, remedy, usual_due_day(remedy))
-}
-
-pub fn usual_due_day(remedy: Remedy) -> Str? {
-  if is_promise(remedy) { "2027-03-08" } else { none }
-}
-
-pub fn answering_by(id: Str, remedy: Remedy, due: Str?) -> ExportCall<()> {
-  Server.answers.send(Seen.of(story(id).opening), remedy, "Bring it back.", due.map(day_of))
-}
 
 test "only the owner can answer" {
   play(() => {
@@ -76,12 +60,6 @@ test "an answer is refused if the review has changed or gone since the owner saw
 }
 
 // ## Through the page
-
-pub fn fill_in_answer(office: BrowserTab) {
-  office.click("Refund")
-  office.type("Due day", "2027-03-08")
-  office.type("Your words", "It's on us.")
-}
 
 test "the owner is asked before their one answer is published" with test_tabs {
   play(() => {

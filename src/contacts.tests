@@ -1,16 +1,10 @@
-import calls { ExportCall }
 import test_tabs { css }
 import server/scenarios { anonymous }
-import ./answers { answering }
-import ./first_word { post_review, withdrawing }
 import ./helpers/accounts { joined, signed_in }
+import ./helpers/reviews { answering, leaving_contact, post_review, withdrawing }
 import ./main { play }
 
 with scenarios
-
-pub fn leaving_contact(id: Str, details: ContactDetails) -> ExportCall<ContactDetails> {
-  Server.contacts.set(id, Edit<ContactDetails>.of("", details))
-}
 
 test "only the owner reads a customer's contact details, until they're erased" with test_tabs {
   play(() => {

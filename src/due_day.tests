@@ -1,14 +1,9 @@
 import test_tabs { css }
 import server/scenarios
-import ./answers { answering_by }
-import ./feed { story }
-import ./first_word { post_review, revising }
 import ./helpers/accounts { joined, signed_in }
+import ./helpers/dates { day_of, moment_of }
+import ./helpers/reviews { answering_by, post_review, revising, story }
 import ./main { play }
-
-pub fn day_of(text: Str) -> time.Date { time.Date.parse(text) else panic("that isn't a date") }
-
-pub fn moment_of(text: Str) -> Moment { time.parse(text) else panic("that isn't a time") }
 
 test "a refused due day leaves the review unanswered, and free to change" with scenarios {
   play(() => {

@@ -2,20 +2,14 @@ import test_tabs { BrowserTab, css, open_tab }
 import time
 import server/saved_state
 import server/scenarios { anonymous }
-import ./bike_shop { open_bike_shop }
-import ./first_word { post_review }
 import ./helpers/accounts { joined, signed_in }
+import ./helpers/bike_shop { open_bike_shop }
+import ./helpers/characters { plain_form }
+import ./helpers/reviews { post_review }
 import ./main { play }
 import ./state { Words, empty_state }
-import ./terms { plain_form }
 
 with scenarios
-
-pub fn story(id: Str) -> Story { anonymous().send(Server.feed.one(id)).story }
-
-pub fn newest_stories() -> List<Story> {
-  anonymous().send(Server.feed.list(:everything, "", "")).stories
-}
 
 test "a visitor to a new site is told that there are no reviews" with test_tabs {
   play(() => { expect open_tab("/").is_visible("No reviews yet") })

@@ -1,36 +1,12 @@
-import calls { ExportCall }
-import test_tabs { BrowserTab, css, open_tab }
-import server/scenarios { TestClient, anonymous, wait }
-import ./account
-import ./feed { newest_stories, story }
+import test_tabs { css, open_tab }
+import server/scenarios { anonymous, wait }
 import ./helpers/accounts { join_by_form, joined, signed_in }
+import ./helpers/reviews {
+  fill_in_review, newest_stories, post_review, revising, story, typed_review, withdrawing,
+}
 import ./main { play }
 
 with scenarios
-
-// A scene begins on 2027-03-01, just after 09:00 UTC.
-pub fn first_word(stars: Stars, day: Str = "2027-02-27") -> FirstWord {
-  date = time.Date.parse(day) else panic("that isn't a date")
-  FirstWord { subject: "Brakes", day: date, stars, words: "They squeak." }
-}
-
-// The call has the name that their screen would show.
-pub fn writing(customer: TestClient, typed: FirstWord) -> ExportCall<Text> {
-  name = UserName.of(customer.send(Server.account.me())?.name else "A visitor")
-  Server.first_word.write(name else panic("that's a name"), typed)
-}
-
-pub fn post_review(customer: TestClient, stars: Stars, day: Str = "2027-02-27") -> Text {
-  customer.send(writing(customer, first_word(stars, day)))
-}
-
-pub fn revising(id: Str, from: Stars, to: Stars) -> ExportCall<FirstWord> {
-  Server.first_word.revise(id, Edit.of(first_word(from), first_word(to)))
-}
-
-pub fn withdrawing(id: Str) -> ExportCall<()> {
-  Server.first_word.withdraw(Seen.of(story(id).opening))
-}
 
 test "a customer writes, changes and withdraws a review" {
   play(() => {
@@ -103,7 +79,8 @@ test "a customer has one review for each day that they visited" {
     expect post_review(ann, 1) fails e and e.message == why
 
     other = post_review(ann, 1, "2027-02-01")
-    moving = Server.first_word.revise(other, Edit.of(first_word(1, "2027-02-01"), first_word(1)))
+    moving =
+      Server.first_word.revise(other, Edit.of(typed_review(1, "2027-02-01"), typed_review(1)))
     expect ann.send(moving) fails e and e.message == why
   })
 }
@@ -118,18 +95,12 @@ test "a customer can write five reviews in 30 days, and can still change an old 
 
     wait(25h)
     _ = post_review(signed_in("ann"), 1)
-    change = Edit.of(first_word(1, "2026-03-01"), first_word(2, "2026-03-01"))
+    change = Edit.of(typed_review(1, "2026-03-01"), typed_review(2, "2026-03-01"))
     expect signed_in("ann").send(Server.first_word.revise(oldest, change)).stars == 2
   })
 }
 
 // ## Through the page
-
-pub fn fill_in_review(tab: BrowserTab) {
-  tab.click("2 stars")
-  tab.type("What did you come for?", "Brakes")
-  tab.type("What happened?", "They squeak.")
-}
 
 test "a visitor joins, writes a review, changes it and withdraws it" with test_tabs {
   play(() => {

@@ -1,8 +1,8 @@
 // Anyone can make up a link, so no screen may trust its address.
 import test_tabs { css }
 import server/scenarios
-import ./first_word { post_review }
 import ./helpers/accounts { joined }
+import ./helpers/reviews { post_review }
 import ./main { play }
 
 // These are the places where a screen reads its address. Add any new one.

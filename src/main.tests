@@ -1,7 +1,7 @@
 // Scenes run the real main on a simulated network, disk and clock.
 import server/scenarios
-import ./bike_shop { open_bike_shop }            // so that stet eval has it
 import ./helpers/accounts { joined, signed_in }  // so that stet eval has them
+import ./helpers/bike_shop { open_bike_shop }    // so that stet eval has it
 
 // Starts the server and runs a scene.
 pub fn play(scene: fn()) { set_stage(true, scene) }

@@ -2,16 +2,18 @@
 // compares what a visitor reads with a plain list that's kept by the rules in NOTES.md.
 import calls { Edit, Seen }
 import server/scenarios { TestClient, anonymous, kill, start }
-import ./answers { usual_due_day }
-import ./due_day { day_of }
-import ./feed { newest_stories, story }
-import ./first_word { FirstWord, first_word, withdrawing, writing }
+import ./answers
+import ./first_word { FirstWord }
 import ./helpers/accounts { joined, signed_in }
+import ./helpers/characters { is_listed }
+import ./helpers/dates { day_of }
+import ./helpers/reviews {
+  newest_stories, story, typed_review, usual_due_day, withdrawing, writing,
+}
 import ./main { play }
 import ./scoreboard
 import ./second_word { SecondWord }
 import ./state { NewWords, Remedy, SomeWords, Stars }
-import ./visible { is_listed }
 
 type Person = ann | bo | owner
 type Day = Int where 1 <= it <= 6  // of February
@@ -72,7 +74,7 @@ fn is_unseen(words: Str) -> Bool {
 }
 
 fn Step.first_word(self, stars: Stars, day: Day) -> FirstWord {
-  FirstWord { ..first_word(stars, "2027-02-0{day}"), subject: "Job {@pick}", words: @words }
+  FirstWord { ..typed_review(stars, "2027-02-0{day}"), subject: "Job {@pick}", words: @words }
 }
 
 fn Model.take_step(edit self, step: Step) {

@@ -1,16 +1,15 @@
 import test_tabs { css, open_tab }
 import server/scenarios { anonymous, checkpoint, last_as_reply }
 import ./account
-import ./answers { answering }
-import ./feed { story }
-import ./first_word { post_review, withdrawing }
 import ./helpers/accounts { choose, id_of, invited, joined, offers, signed_in }
 import ./helpers/inbox { mailed_code }
+import ./helpers/reviews {
+  answering, post_review, rating_again, revising_second, story, withdrawing,
+}
 import ./main { play }
 import ./people
 import ./reset
 import ./roles { Role }
-import ./second_word { rating_again, revising_second }
 
 test "an owner invites a partner, disables and enables them, and is asked before demoting them"
     with scenarios, test_tabs {

@@ -1,21 +1,12 @@
 import test_tabs { css, open_tab }
 import server/scenarios { kill, start }
-import ./answers { answering, answering_by }
-import ./first_word { post_review }
 import ./helpers/accounts { joined, signed_in }
+import ./helpers/dates { wait_until }
+import ./helpers/follow_up { marking, promised, promises_kept, reporting }
+import ./helpers/reviews { answering, answering_by, post_review }
 import ./main { play }
-import ./promises { marking, reporting }
-import ./standing { promised, wait_until }
 
 with scenarios, test_tabs
-
-// Returns "" if the front page leaves it out.
-pub fn promises_kept() -> Text {
-  tab = open_tab("/")
-  shown = tab.texts(css(".promises h2")).join("")
-  tab.close()
-  shown
-}
 
 test "Promises kept is left out while there's none, or all are declined" {
   play(() => {

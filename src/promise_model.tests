@@ -1,17 +1,16 @@
 // This takes random steps on the whole server, and after each one compares the standings, lists,
 // numbers and mail with a plain history of each promise, read by the rules in NOTES.md.
 import server/scenarios { Checkpoint, TestClient, anonymous, kill, start, wait }
-import ./due_day { moment_of }
 import ./helpers/accounts { joined, signed_in }
+import ./helpers/dates { moment_of }
+import ./helpers/follow_up { marking, promised, reporting, standing_now }
 import ./helpers/inbox { after_mail }
+import ./helpers/reviews { number_of, rating_again }
 import ./main { play }
 import ./promise_figures
-import ./promises { marking, reporting }
-import ./second_word { rating_again }
-import ./standing { PromiseStanding, promised, standing_now }
+import ./standing { PromiseStanding }
 import ./state { Outcome }
 import ./to_put_right
-import ./turns { number_of }
 
 type Person = ann | bo | owner
 

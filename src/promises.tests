@@ -1,27 +1,20 @@
-import calls { ExportCall }
 import test_tabs { css, open_tab }
 import server/scenarios { anonymous, move_clock, wait }
-import ./answers { answering }
-import ./contacts { leaving_contact }
-import ./feed { story }
-import ./first_word { post_review }
 import ./helpers/accounts { invited, joined, signed_in }
+import ./helpers/dates { wait_until }
+import ./helpers/follow_up {
+  marking, owed_to, progress_on, promised, promises_kept, reporting, standing_now,
+}
 import ./helpers/inbox { after_mail, last_mail_to, mails_to }
+import ./helpers/reviews { answering, leaving_contact, number_of, post_review, rating_again, story }
 import ./main { play }
-import ./promise_figures { promises_kept }
 import ./scoreboard
-import ./second_word { rating_again }
-import ./standing { PromiseStanding, progress_on, promised, standing_now, wait_until }
-import ./to_put_right { owed_to }
-import ./turns { number_of }
+import ./standing { PromiseStanding }
+import ./to_put_right
 
 with scenarios
 
 // ## Marks
-
-pub fn marking(id: Str) -> ExportCall<()> {
-  Server.promises.mark_done(Seen.of(LatestMark { review_id: id, at: story(id).promise?.marked_at }))
-}
 
 test "any owner can mark an owed promise, and its customer is mailed once" {
   play(() => {
@@ -71,10 +64,6 @@ test "the owner is asked before a promise is marked" with test_tabs {
 }
 
 // ## Reports
-
-pub fn reporting(id: Str, outcome: Outcome?) -> ExportCall<()> {
-  Server.promises.report(id, outcome)
-}
 
 test "only the customer can give, change or take back their report" {
   play(() => {

@@ -3,9 +3,8 @@ import calls { Edit }
 import test_tabs { BrowserTab, css }
 import server/scenarios
 import ./account
-import ./feed { newest_stories }
-import ./first_word { fill_in_review }
 import ./helpers/accounts { invited, signed_in }
+import ./helpers/reviews { fill_in_review, newest_stories }
 import ./main { play }
 
 with scenarios, test_tabs

@@ -1,12 +1,11 @@
 import test_tabs { open_tab }
 import server/scenarios { Checkpoint, checkpoint, kill, move_clock, start, wait }
-import ./answers { answering }
-import ./first_word { post_review, revising }
 import ./helpers/accounts { invited, joined, signed_in }
+import ./helpers/dates { wait_until }
+import ./helpers/follow_up { marking, progress_on, promised, reporting, standing_now }
 import ./helpers/inbox { after_mail, last_mail_to, mails_to }
+import ./helpers/reviews { answering, post_review, revising }
 import ./main { play }
-import ./promises { marking, reporting }
-import ./standing { progress_on, promised, standing_now, wait_until }
 
 with scenarios
 

@@ -1,7 +1,7 @@
 import test_tabs { css, open_tab }
 import time
 import server/scenarios
-import ./bike_shop { open_bike_shop }
+import ./helpers/bike_shop { open_bike_shop }
 import ./main { play }
 import ./state { Answer, Rating, Visit }
 

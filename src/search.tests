@@ -3,14 +3,15 @@ import calls { Edit }
 import tasks
 import test_tabs { BrowserTab, css }
 import server/scenarios { TestClient, anonymous, becomes_true }
-import ./answers { answering }
-import ./contacts { leaving_contact }
+import ./contacts
 import ./feed
-import ./first_word { FirstWord, first_word, withdrawing, writing }
+import ./first_word { FirstWord }
 import ./helpers/accounts { invited, joined, signed_in }
+import ./helpers/reviews {
+  answering, found_by, leaving_contact, rating_again, typed_review, withdrawing, writing,
+}
 import ./main { play }
 import ./people
-import ./second_word { rating_again }
 import ./state { SomeWords, Stars, Subject }
 
 with scenarios
@@ -28,14 +29,8 @@ fn three_reviews() -> Shop {
 }
 
 pub fn reviewed(customer: TestClient, subject: Subject, stars: Stars, words: SomeWords) -> Text {
-  typed = FirstWord { ..first_word(stars, "2027-02-0{stars}"), subject, words }
+  typed = FirstWord { ..typed_review(stars, "2027-02-0{stars}"), subject, words }
   customer.send(writing(customer, typed))
-}
-
-// Gives the subjects on the first page.
-pub fn found_by(searcher: TestClient, search: Str) -> Text {
-  page = searcher.send(Server.feed.list(:everything, search, ""))
-  page.stories.map(it => Text(it.opening.visit.subject)).join(" ")
 }
 
 pub fn subjects(tab: BrowserTab) -> Text { tab.texts(css(".story h3")).join(" ") }

@@ -1,10 +1,10 @@
 // This makes up reviews and searches, pages through each search as each person, and compares what
 // they find with a plain list that's searched by the rules in NOTES.md.
 import server/scenarios { TestClient, anonymous }
-import ./contacts { leaving_contact }
 import ./feed
-import ./first_word { FirstWord, first_word, writing }
+import ./first_word { FirstWord }
 import ./helpers/accounts { joined, signed_in }
+import ./helpers/reviews { leaving_contact, typed_review, writing }
 import ./main { play }
 import ./state { ContactDetails, SomeWords }
 
@@ -44,7 +44,7 @@ test "the server finds what a plain search does" (samples: Samples, searches: Se
       (sample, customer) = (samples[number % samples.size], Person.all[number % 3])
       words = SomeWords.of("Job {text_of(sample.words)}") else panic("that's short enough")
       contact = ContactDetails.of(text_of(sample.contact)) else panic("that's short enough")
-      typed = FirstWord { ..first_word(4, "2027-02-{number + 10}"), words }
+      typed = FirstWord { ..typed_review(4, "2027-02-{number + 10}"), words }
       client = clients[Int(customer)]
       id = client.send(writing(client, typed))
       _ = client.send(leaving_contact(id, contact))

@@ -1,24 +1,11 @@
-import calls { ExportCall }
 import test_tabs { css, open_tab }
 import server/scenarios { anonymous }
-import ./answers { answering }
-import ./feed { story }
-import ./first_word { post_review }
 import ./helpers/accounts { joined, sign_in_by_form, signed_in }
+import ./helpers/reviews { answering, post_review, rating_again, revising_second, story }
 import ./main { play }
 import ./state { Remedy }
 
 with scenarios
-
-fn second_word(stars: Stars) -> SecondWord { SecondWord { stars, words: "I went back." } }
-
-pub fn rating_again(id: Str, stars: Stars) -> ExportCall<()> {
-  Server.second_word.give(id, second_word(stars))
-}
-
-pub fn revising_second(id: Str, from: Stars, to: Stars) -> ExportCall<SecondWord> {
-  Server.second_word.revise(id, Edit.of(second_word(from), second_word(to)))
-}
 
 test "a second rating waits for an answer of any kind, and leaves the first alone" {
   play(() => {

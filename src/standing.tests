@@ -1,32 +1,12 @@
-import test_tabs { BrowserTab, css, open_tab }
-import server/scenarios { wait }
-import ./answers { answering, answering_by }
-import ./due_day { moment_of }
-import ./feed { story }
-import ./first_word { post_review }
+import test_tabs { open_tab }
+import server/scenarios
 import ./helpers/accounts { joined, signed_in }
+import ./helpers/dates { wait_until }
+import ./helpers/follow_up { progress_on, promised, standing_now }
+import ./helpers/reviews { answering, post_review }
 import ./main { play }
-import ./state { Remedy, Stars }
 
 with scenarios
-
-// Returns the id of a new review that the owner has answered with a promise.
-pub fn promised(
-  customer: scenarios.TestClient,
-  stars: Stars = 1,
-  remedy: Remedy = :refund,
-  due: Str = "2027-03-08",
-) -> Text {
-  id = post_review(customer, stars)
-  signed_in("owner").send(answering_by(id, remedy, due))
-  id
-}
-
-pub fn standing_now(id: Str) -> PromiseStanding? { story(id).promise?.standing }
-
-pub fn progress_on(tab: BrowserTab) -> List<Text> { tab.texts(css(".promise > *")) }
-
-pub fn wait_until(moment: Str) { wait(moment_of(moment) - Clock.now()) }
 
 test "a promise is overdue from noon in UTC on the day after it's due" {
   play(() => {

@@ -1,22 +1,11 @@
 import test_tabs { BrowserTab, css, open_tab }
 import server/scenarios { anonymous, wait }
-import ./answers { answering_by }
-import ./contacts { leaving_contact }
-import ./first_word { post_review }
 import ./helpers/accounts { joined, signed_in }
+import ./helpers/follow_up { owed_to, promised, reporting, standing_now }
+import ./helpers/reviews { answering_by, leaving_contact, post_review }
 import ./main { play }
-import ./promises { reporting }
-import ./standing { promised, standing_now }
 
 with scenarios, test_tabs
-
-// The customers on the list, in order. This checks its count too.
-pub fn owed_to() -> List<Text> {
-  owner = signed_in("owner")
-  rows = owner.send(Server.to_put_right.list())
-  expect owner.send(Server.to_put_right.count()) == rows.size
-  rows.map(row => copy row.customer)
-}
 
 fn count_on(office: BrowserTab) -> List<Text> {
   office.texts(css("a[href='/to-put-right'] .badge"))

@@ -2,18 +2,19 @@
 import tasks
 import test_tabs { css, open_tab }
 import server/scenarios { anonymous, becomes_true, checkpoint, kill, start, wait }
-import ./answers { answering, fill_in_answer }
-import ./feed { newest_stories, story }
-import ./first_word { fill_in_review, first_word, post_review, revising, withdrawing, writing }
-import ./helpers/accounts { invited, joined, link_works, names_on_people, send_invitation, signed_in, signs_in_as_owner }
+import ./helpers/accounts {
+  invited, joined, link_works, names_on_people, send_invitation, signed_in, signs_in_as_owner,
+}
+import ./helpers/follow_up { marking, promised, reporting, standing_now }
 import ./helpers/inbox { after_mail, mails_to }
+import ./helpers/reviews {
+  answering, fill_in_answer, fill_in_review, newest_stories, post_review, rating_again, revising,
+  story, typed_review, withdrawing, writing,
+}
 import ./main { play }
 import ./people
-import ./promises { marking, reporting }
 import ./roles { Role }
 import ./scoreboard
-import ./second_word { rating_again }
-import ./standing { promised, standing_now }
 import ./state { Remedy }
 
 with scenarios
@@ -96,7 +97,7 @@ test "a mark just after Received is refused, and an owner who is being asked is 
 test "when a first review races a call to disable or promote its customer, the review wins" {
   play(() => {
     ((ann, ann_id), owner) = (invited("ann"), signed_in("owner"))
-    reviewing = writing(ann, first_word(1))
+    reviewing = writing(ann, typed_review(1))
     silencing =
       each(Server.people.set_disabled(ann_id, true), Server.people.set_role(ann_id, :owner))
     replies = simulate(only: [], () => {

@@ -1,6 +1,6 @@
 import test_tabs { css, open_tab }
 import server/scenarios
-import ./bike_shop { open_bike_shop }
+import ./helpers/bike_shop { open_bike_shop }
 import ./main { play }
 
 with scenarios, test_tabs

@@ -1,13 +1,11 @@
 import test_tabs { css }
-import server/scenarios { TestClient }
-import ./answers { fill_in_answer }
-import ./bike_shop { open_bike_shop }
-import ./first_word { post_review }
+import server/scenarios
 import ./helpers/accounts { joined, signed_in }
+import ./helpers/bike_shop { open_bike_shop }
+import ./helpers/dates { wait_until }
+import ./helpers/follow_up { marking, promised, reporting }
+import ./helpers/reviews { fill_in_answer, number_of, post_review, rating_again }
 import ./main { play }
-import ./promises { marking, reporting }
-import ./second_word { rating_again }
-import ./standing { promised, wait_until }
 
 with scenarios, test_tabs
 
@@ -38,8 +36,6 @@ test "equally unhappy reviews are listed oldest first, and no heading shows a di
     expect office.texts(css("thead th")) == ["Review", "Rating", "Customer", "Written"]
   })
 }
-
-pub fn number_of(customer: TestClient) -> Int { customer.send(Server.turns.count()) }
 
 test "a customer sees their own reviews, and is reminded only when it's their turn" {
   play(() => {

@@ -10,22 +10,22 @@ import server/saved_state { Tx }
 import server/scenarios { Checkpoint, anonymous, checkpoint, kill, main_host, start, wait }
 import server/store
 import ./account
-import ./answers { answering }
-import ./due_day { day_of }
-import ./feed { newest_stories }
-import ./helpers/accounts { choose, id_of, invited, joined, link_works, names_on_people, offers, send_invitation, signed_in, signs_in_as_owner }
+import ./helpers/accounts {
+  choose, id_of, invited, joined, link_works, names_on_people, offers, send_invitation, signed_in,
+  signs_in_as_owner,
+}
+import ./helpers/dates { day_of }
+import ./helpers/follow_up { marking, owed_to, promises_kept, reporting }
 import ./helpers/inbox { mailed_code }
+import ./helpers/reviews { answering, found_by, newest_stories, number_of, rating_again }
 import ./main { set_stage }
 import ./people
-import ./promise_figures { promises_kept }
-import ./promises { marking, reporting }
 import ./reset
 import ./roles { Role }
-import ./search { found_by }
-import ./second_word { rating_again }
-import ./state { Answer, Business, Contact, ContactDetails, Rating, Remedy, Review, ReviewIndexes, Stars, Subject, UserName, Visit, Words }
-import ./to_put_right { owed_to }
-import ./turns { number_of }
+import ./state {
+  Answer, Business, Contact, ContactDetails, Rating, Remedy, Review, ReviewIndexes, Stars, Subject,
+  UserName, Visit, Words,
+}
 
 with scenarios
 

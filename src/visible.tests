@@ -2,11 +2,14 @@ import calls { Seen }
 import test_tabs { BrowserTab, css, open_tab }
 import server/scenarios
 import ../share/visible { is_visible }
-import ./answers { fill_in_answer }
-import ./due_day { day_of }
-import ./feed { newest_stories, story }
-import ./first_word { FirstWord, fill_in_review, first_word, post_review, writing }
+import ./answers
+import ./first_word { FirstWord }
 import ./helpers/accounts { joined, signed_in }
+import ./helpers/characters { is_listed }
+import ./helpers/dates { day_of }
+import ./helpers/reviews {
+  fill_in_answer, fill_in_review, newest_stories, post_review, story, typed_review, writing,
+}
 import ./main { play }
 
 const unseen_texts: List<Text> = [
@@ -83,7 +86,7 @@ test "an invisible name is refused as a blank one is" with scenarios, test_tabs 
 test "words with anything to see in them are saved as they were typed" with scenarios {
   play(() => {
     words = each("\u{2764}\u{fe0f}", "好", " \u{200e}ok\u{ad} ")
-    typed = FirstWord { ..first_word(1), subject: words, words }
+    typed = FirstWord { ..typed_review(1), subject: words, words }
     ann = joined("ann")
     id = ann.send(writing(ann, typed))
     signed_in("owner")
@@ -92,16 +95,6 @@ test "words with anything to see in them are saved as they were typed" with scen
     expect told.opening.visit.subject == words and told.opening.first.words == words
     expect told.answer?.words == words
   })
-}
-
-// White_Space, Default_Ignorable_Code_Point and U+2800, as Unicode lists them.
-pub fn is_listed(code: Int) -> Bool {
-  code is 9..=13 | 0x20 | 0x85 | 0xa0 | 0x1680 | 0x2000..=0x200a | 0x2028 | 0x2029 | 0x202f | 0x205f
-      | 0x3000
-    or code is 0xad | 0x34f | 0x61c | 0x115f | 0x1160 | 0x17b4 | 0x17b5 | 0x180b..=0x180f
-    or code is 0x200b..=0x200f | 0x202a..=0x202e | 0x2060..=0x206f | 0x3164 | 0xfe00..=0xfe0f
-    or code is 0xfeff | 0xffa0 | 0xfff0..=0xfff8 | 0x1bca0..=0x1bca3 | 0x1d173..=0x1d17a
-    or code is 0xe0000..=0xe0fff | 0x2800
 }
 
 test "just the listed characters are invisible, and they include every blank one" {

@@ -3,14 +3,14 @@
 // to miscount.
 import calls { Edit, Seen }
 import server/scenarios { TestClient, wait }
-import ./answers { usual_due_day }
-import ./business { Profile }
-import ./due_day { day_of }
-import ./feed { story }
-import ./first_word { FirstWord, first_word, writing }
-import ./helpers/accounts { joined, signed_in }
-import ./second_word { SecondWord }
-import ./state { Remedy, SomeWords, Stars, Subject, Words }
+import ../answers
+import ../business { Profile }
+import ../first_word { FirstWord }
+import ../second_word { SecondWord }
+import ../state { Remedy, SomeWords, Stars, Subject, Words }
+import ./accounts { joined, signed_in }
+import ./dates { day_of }
+import ./reviews { story, typed_review, usual_due_day, writing }
 
 data Sample {
   customer: Text,
@@ -118,7 +118,7 @@ pub fn open_bike_shop() {
 
 fn play_out(sample: Sample, customer: TestClient, owner: TestClient, day: Str) {
   typed = FirstWord {
-    ..first_word(sample.first.0, day),
+    ..typed_review(sample.first.0, day),
     subject: sample.subject,
     words: sample.first.1,
   }
