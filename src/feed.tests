@@ -1,11 +1,11 @@
-import test_tabs { BrowserTab, css, open_tab }
+import test_tabs { css, open_tab }
 import time
 import server/saved_state
 import server/scenarios { anonymous }
 import ./helpers/accounts { joined, signed_in }
 import ./helpers/bike_shop { open_bike_shop }
 import ./helpers/characters { plain_form }
-import ./helpers/reviews { post_review }
+import ./helpers/reviews { post_review, subjects }
 import ./main { play }
 import ./state { Words, empty_state }
 
@@ -48,8 +48,6 @@ test "each unhappy review says where it stands, and no other does" with test_tab
     ]
   })
 }
-
-fn subjects(tab: BrowserTab) -> List<Text> { tab.texts(css(".story h3")) }
 
 test "the reviews come newest first, and the second page starts where the first ends"
     with test_tabs {

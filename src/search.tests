@@ -1,18 +1,17 @@
 // Finding a review by its private parts, and who may.
 import calls { Edit }
 import tasks
-import test_tabs { BrowserTab, css }
+import test_tabs { css }
 import server/scenarios { TestClient, anonymous, becomes_true }
 import ./contacts
 import ./feed
-import ./first_word { FirstWord }
 import ./helpers/accounts { invited, joined, signed_in }
 import ./helpers/reviews {
-  answering, found_by, leaving_contact, rating_again, typed_review, withdrawing, writing,
+  answering, found_by, leaving_contact, post_review, rating_again, subjects, withdrawing,
 }
 import ./main { play }
 import ./people
-import ./state { SomeWords, Stars, Subject }
+import ./state { Subject }
 
 with scenarios
 
@@ -20,20 +19,13 @@ data Shop { owner: TestClient, ann: TestClient, bo: TestClient, brakes: Text, ch
 
 fn three_reviews() -> Shop {
   (ann, bo) = (joined("Ann", "ann.lee@example.com"), joined("Bo", "bo@post.example"))
-  brakes = reviewed(ann, "Brakes", 1, "They squeal.")
+  brakes = post_review(ann, 1, subject: "Brakes", words: "They squeal.")
   _ = ann.send(leaving_contact(brakes, "(07700) 900-123, after six"))
-  chain = reviewed(bo, "Chain", 2, "It slips. Job 55-81.")
+  chain = post_review(bo, 2, subject: "Chain", words: "It slips. Job 55-81.")
   _ = bo.send(leaving_contact(chain, "07700900456"))
-  _ = reviewed(ann, "Gears", 5, "Smooth now.")
+  _ = post_review(ann, 5, "2027-02-05", subject: "Gears", words: "Smooth now.")
   Shop { owner: signed_in("owner"), ann, bo, brakes, chain }
 }
-
-pub fn reviewed(customer: TestClient, subject: Subject, stars: Stars, words: SomeWords) -> Text {
-  typed = FirstWord { ..typed_review(stars, "2027-02-0{stars}"), subject, words }
-  customer.send(writing(customer, typed))
-}
-
-pub fn subjects(tab: BrowserTab) -> Text { tab.texts(css(".story h3")).join(" ") }
 
 test "an owner finds a review by its contact details" {
   play(() => {
@@ -64,7 +56,8 @@ test "a number matches contact details however either is spaced" {
 test "a pasted number is found, whatever is between its halves" {
   play(() => {
     (ann, owner) = (joined("Ann", "ann@example.com"), signed_in("owner"))
-    _ = ann.send(leaving_contact(reviewed(ann, "Brakes", 1, "They squeal."), "07700 900123"))
+    id = post_review(ann, 1, subject: "Brakes", words: "They squeal.")
+    _ = ann.send(leaving_contact(id, "07700 900123"))
     for between in "\u{2007}\u{2009}\u{2003}\u{200b}\u{2060}\u{feff}\u{2015}".chars {
       (right, wrong) = ("07700{between}900123", "07700{between}900124")
       expect found_by(owner, right) == "Brakes" and found_by(owner, wrong) == ""
@@ -75,7 +68,7 @@ test "a pasted number is found, whatever is between its halves" {
 
 test "words that are pasted from a review find it" {
   play(() => {
-    _ = reviewed(joined("Ann", "ann@example.com"), "Brakes", 1, "New brake\u{200b}pads.")
+    _ = post_review(joined("ann"), 1, subject: "Brakes", words: "New brake\u{200b}pads.")
     expect found_by(anonymous(), "brake\u{200b}pads") == "Brakes"
   })
 }
@@ -84,7 +77,7 @@ test "in any other part, a number has to be spaced as it was written" {
   play(() => {
     owner = three_reviews().owner
     expect found_by(owner, "55-81") == "Chain" and found_by(owner, "5581") == ""
-    _ = reviewed(joined("Cy", "cy.24.68@example.com"), "Bell", 4, "Loud.")
+    _ = post_review(joined("Cy", "cy.24.68@example.com"), 4, subject: "Bell", words: "Loud.")
     expect found_by(owner, "24.68") == "Bell" and found_by(owner, "2468") == ""
   })
 }
@@ -111,7 +104,7 @@ test "an owner finds an address by either spelling of its domain, whichever was 
       each("jo@xn--mller-kva.example", "jo@müller.example"),
       relayed_as: "jo@xn--mller-kva.example",
     )
-    _ = reviewed(jo, "Saddle", 3, "It creaks.")
+    _ = post_review(jo, 3, subject: "Saddle", words: "It creaks.")
     for search in ["jo@müller.example", "MÜLLER", "jo@xn--mller-kva.example", "mller-kva"] {
       expect found_by(owner, search) == "Saddle"
       expect found_by(jo, search) == "" and found_by(anonymous(), search) == ""
@@ -123,7 +116,7 @@ test "a domain that begins with xn-- and spells nothing is found as it's saved" 
   play(() => {
     owner = three_reviews().owner
     email = each("jo@xn--0.example", "jo@xn--a.example", "jo@xn--99999999999999999999.example")
-    _ = reviewed(joined("Jo", email), "Saddle", 3, "It creaks.")
+    _ = post_review(joined("Jo", email), 3, subject: "Saddle", words: "It creaks.")
     expect found_by(owner, email) == "Saddle" and found_by(owner, "@post") == "Chain"
     expect found_by(owner, "müller") == "" and found_by(anonymous(), "creaks") == "Saddle"
   })
@@ -151,7 +144,13 @@ test "the filters narrow a search of contact details, and the figures stay whole
     bo.send(rating_again(chain, 5))
     tab = owner.open_tab("/")
     tab.type("Search reviews", "07700")
-    for (filter, found) in [("Won back", "Chain"), ("Still open", "Brakes"), ("Not won back", "")] {
+    filters: List<(Str, List<Text>)> = [
+      ("Won back", ["Chain"]),
+      ("Still open", ["Brakes"]),
+      ("Not won back", []),
+    ]
+
+    for (filter, found) in filters {
       tab.click(filter)
       expect subjects(tab) == found
       expect tab.texts(css(".figure")) == ["2.7", "3.7", "1 of 2"]
@@ -166,15 +165,16 @@ test "twelve reviews with the same number take two pages" with test_tabs {
     for number in 1..=12 {
       customer = joined("Cy", "cy{number}@example.com")
       subject = Subject.of("{number}") else panic("that's short enough")
-      _ = customer.send(leaving_contact(reviewed(customer, subject, 4, "Fine."), "020 7946 0000"))
+      id = post_review(customer, 4, subject: subject, words: "Fine.")
+      _ = customer.send(leaving_contact(id, "020 7946 0000"))
     }
 
     // A plus sign means something in a link, too.
     (tab, search) = (owner.open_tab("/"), each("02079460000", "(020)+79460000"))
     tab.type("Search reviews", search)
-    expect subjects(tab) == "12 11 10 9 8 7 6 5 4 3"
+    expect subjects(tab) == ["12", "11", "10", "9", "8", "7", "6", "5", "4", "3"]
     tab.click("Older reviews")
-    expect subjects(tab) == "2 1" and not tab.is_visible("Older reviews")
+    expect subjects(tab) == ["2", "1"] and not tab.is_visible("Older reviews")
     expect tab.value("Search reviews") == search
   })
 }
@@ -184,7 +184,7 @@ test "an open search follows a change of details at once" with test_tabs {
     Shop { owner, bo, chain, .. } = three_reviews()
     tabs = [owner, bo, anonymous()].map(searcher => searcher.open_tab("/?search=six"))
     _ = bo.send(Server.contacts.set(chain, Edit.of("07700900456", "Before six")))
-    expect becomes_true(500ms, () => tabs.map(subjects) == ["Chain Brakes", "Chain", ""])
+    expect becomes_true(500ms, () => tabs.map(subjects) == [["Chain", "Brakes"], ["Chain"], []])
   })
 }
 
@@ -226,13 +226,13 @@ test "an open search loses its private matches when its owner is demoted or disa
   play(() => {
     (shop, (pat, pat_id)) = (three_reviews(), invited("pat", :owner))
     tab = pat.open_tab("/?search=07700")
-    expect subjects(tab) == "Chain Brakes"
+    expect subjects(tab) == ["Chain", "Brakes"]
     shop.owner.send(
       each(Server.people.set_role(pat_id, :customer), Server.people.set_disabled(pat_id, true))
     )
 
     expect found_by(pat, "07700") == ""
-    expect becomes_true(5s, () => subjects(tab) == "")
+    expect becomes_true(5s, () => subjects(tab).is_empty())
   })
 }
 

@@ -2,18 +2,18 @@
 import test_tabs { BrowserTab, TabStorageArea, css, open_tab }
 import server/scenarios { TestClient, becomes_true }
 import ./helpers/accounts { invited, joined, sign_in_by_form, signed_in }
-import ./helpers/reviews { leaving_contact }
+import ./helpers/reviews { leaving_contact, post_review, subjects }
 import ./main { play }
 import ./people
-import ./search { reviewed, subjects }
 import ./state { Subject }
 
 with scenarios, test_tabs
 
 fn ann_with_a_review() -> TestClient {
   ann = joined("ann")
-  _ = ann.send(leaving_contact(reviewed(ann, "Brakes", 1, "They squeal."), "07700 900123"))
-  _ = reviewed(joined("bo"), "Chain", 2, "It slips.")
+  id = post_review(ann, 1, subject: "Brakes", words: "They squeal.")
+  _ = ann.send(leaving_contact(id, "07700 900123"))
+  _ = post_review(joined("bo"), 2, subject: "Chain", words: "It slips.")
   ann
 }
 
@@ -23,7 +23,7 @@ fn twelve_reviews() {
     customer = joined("cy{name}")
     for stars in 1..=4 {
       subject = Subject.of("{name * 4 + stars}") else panic("that's short enough")
-      _ = reviewed(customer, subject, stars, "Fine.")
+      _ = post_review(customer, stars, "2027-02-0{stars}", subject: subject, words: "Fine.")
     }
   }
 }
@@ -36,7 +36,7 @@ fn sign_out(tab: BrowserTab) {
 fn check_forgotten(tab: BrowserTab, part: Str) {
   expect not tab.address().contains(part)
   if tab.is_visible("Search reviews") {
-    expect tab.value("Search reviews") == "" and subjects(tab) == "Chain Brakes"
+    expect tab.value("Search reviews") == "" and subjects(tab) == ["Chain", "Brakes"]
   }
 }
 
@@ -50,7 +50,7 @@ test "a search is there after Back from a review, and gone after signing out" {
     tab.type("Search reviews", search)
     tab.click("Brakes")
     tab.back()
-    expect tab.value("Search reviews") == search and subjects(tab) == "Brakes"
+    expect tab.value("Search reviews") == search and subjects(tab) == ["Brakes"]
 
     tab.click("Brakes")
     sign_out(tab)
@@ -74,7 +74,7 @@ test "signing out clears the search in another tab too" {
     owner = signed_in("owner")
     (searching, leaving) = (owner.open_tab("/"), owner.open_tab("/"))
     searching.type("Search reviews", "ann@example.com")
-    expect subjects(searching) == "Brakes"
+    expect subjects(searching) == ["Brakes"]
     sign_out(leaving)
     expect becomes_true(5s, () => searching.is_visible("Sign in"))
     check_forgotten(searching, "ann")
@@ -86,7 +86,7 @@ test "a search is gone once its session has ended, whichever screen was open" {
     (_, (pat, pat_id)) = (ann_with_a_review(), invited("pat", :owner))
     (tab, is_on_review) = (pat.open_tab("/"), each(false, true))
     tab.type("Search reviews", "ann@example.com")
-    expect subjects(tab) == "Brakes"
+    expect subjects(tab) == ["Brakes"]
     if is_on_review { tab.click("Brakes") }
     signed_in("owner").send(Server.people.set_disabled(pat_id, true))
     expect becomes_true(5s, () => tab.is_visible("Sign in"))
@@ -103,9 +103,10 @@ test "an owner pages through a search that's in neither page's address" {
     twelve_reviews()
     tab = signed_in("owner").open_tab("/")
     tab.type("Search reviews", "@example.com")
-    expect subjects(tab) == "12 11 10 9 8 7 6 5 4 3" and not tab.address().contains("example")
+    expect subjects(tab) == ["12", "11", "10", "9", "8", "7", "6", "5", "4", "3"]
+      and not tab.address().contains("example")
     tab.click("Older reviews")
-    expect subjects(tab) == "2 1" and not tab.address().contains("example")
+    expect subjects(tab) == ["2", "1"] and not tab.address().contains("example")
     expect tab.value("Search reviews") == "@example.com" and not tab.is_visible("Older reviews")
   })
 }
@@ -118,7 +119,7 @@ test "a visitor's search is in the address, and that link works for everyone" {
     tab.reload()
     expect tab.address() == "/?search=brakes"
     for reader in [tab, signed_in("owner").open_tab(tab.address()), ann.open_tab(tab.address())] {
-      expect reader.value("Search reviews") == "brakes" and subjects(reader) == "Brakes"
+      expect reader.value("Search reviews") == "brakes" and subjects(reader) == ["Brakes"]
     }
   })
 }
@@ -151,7 +152,8 @@ fn make(move: Move, tab: BrowserTab) {
     :filter if is_listing => tab.click("Still open")
     :older if tab.is_visible("Older reviews") => tab.click("Older reviews")
     :newest if tab.is_visible("Newest reviews") => tab.click("Newest reviews")
-    :open_review if is_listing and subjects(tab) != "" => tab.click(css(".story:first-child h3 a"))
+    :open_review if is_listing and not subjects(tab).is_empty() =>
+      tab.click(css(".story:first-child h3 a"))
     :front_page => tab.click(css(".brand"))
     :back => tab.back()
     :forward => tab.forward()
@@ -159,7 +161,7 @@ fn make(move: Move, tab: BrowserTab) {
   }
 }
 
-fn shown(tab: BrowserTab) -> (Text, Text) {
+fn shown(tab: BrowserTab) -> (Text, List<Text>) {
   (if tab.is_visible("Search reviews") { tab.value("Search reviews") } else { "" }, subjects(tab))
 }
 

@@ -2,9 +2,8 @@
 // they find with a plain list that's searched by the rules in NOTES.md.
 import server/scenarios { TestClient, anonymous }
 import ./feed
-import ./first_word { FirstWord }
 import ./helpers/accounts { joined, signed_in }
-import ./helpers/reviews { leaving_contact, typed_review, writing }
+import ./helpers/reviews { leaving_contact, post_review }
 import ./main { play }
 import ./state { ContactDetails, SomeWords }
 
@@ -44,9 +43,8 @@ test "the server finds what a plain search does" (samples: Samples, searches: Se
       (sample, customer) = (samples[number % samples.size], Person.all[number % 3])
       words = SomeWords.of("Job {text_of(sample.words)}") else panic("that's short enough")
       contact = ContactDetails.of(text_of(sample.contact)) else panic("that's short enough")
-      typed = FirstWord { ..typed_review(4, "2027-02-{number + 10}"), words }
       client = clients[Int(customer)]
-      id = client.send(writing(client, typed))
+      id = post_review(client, 4, "2027-02-{number + 10}", words: words)
       _ = client.send(leaving_contact(id, contact))
       reviews.push(PlainReview { id, customer, words, contact })
     }

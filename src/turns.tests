@@ -4,7 +4,7 @@ import ./helpers/accounts { joined, signed_in }
 import ./helpers/bike_shop { open_bike_shop }
 import ./helpers/dates { wait_until }
 import ./helpers/follow_up { marking, promised, reporting }
-import ./helpers/reviews { fill_in_answer, number_of, post_review, rating_again }
+import ./helpers/reviews { fill_in_answer, number_of, post_review, rating_again, subjects }
 import ./main { play }
 
 with scenarios, test_tabs
@@ -43,7 +43,7 @@ test "a customer sees their own reviews, and is reminded only when it's their tu
     expect number_of(signed_in("Yusuf")) == 0
     wait_until("2027-03-09T12:00:00Z")  // His promise is then overdue.
     tom = signed_in("Tom").open_tab("/my-reviews")
-    expect tom.texts(css(".story h3")) == ["Mudguards", "Brake service"]
+    expect subjects(tom) == ["Mudguards", "Brake service"]
     for name in ["Tom", "Priya", "Ruth"] {
       tab = signed_in(name).open_tab("/my-reviews")
       expect tab.count(css("nav .badge")) == 0 and not tab.is_visible("Give your second word")

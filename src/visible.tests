@@ -3,13 +3,10 @@ import test_tabs { BrowserTab, css, open_tab }
 import server/scenarios
 import ../share/visible { is_visible }
 import ./answers
-import ./first_word { FirstWord }
 import ./helpers/accounts { joined, signed_in }
 import ./helpers/characters { is_listed }
 import ./helpers/dates { day_of }
-import ./helpers/reviews {
-  fill_in_answer, fill_in_review, newest_stories, post_review, story, typed_review, writing,
-}
+import ./helpers/reviews { fill_in_answer, fill_in_review, newest_stories, post_review, story }
 import ./main { play }
 
 const unseen_texts: List<Text> = [
@@ -86,9 +83,7 @@ test "an invisible name is refused as a blank one is" with scenarios, test_tabs 
 test "words with anything to see in them are saved as they were typed" with scenarios {
   play(() => {
     words = each("\u{2764}\u{fe0f}", "好", " \u{200e}ok\u{ad} ")
-    typed = FirstWord { ..typed_review(1), subject: words, words }
-    ann = joined("ann")
-    id = ann.send(writing(ann, typed))
+    id = post_review(joined("ann"), 1, subject: words, words: words)
     signed_in("owner")
       .send(Server.answers.send(Seen.of(story(id).opening), :redo, words, day_of("2027-03-08")))
     told = story(id)

@@ -5,12 +5,11 @@ import calls { Edit, Seen }
 import server/scenarios { TestClient, wait }
 import ../answers
 import ../business { Profile }
-import ../first_word { FirstWord }
 import ../second_word { SecondWord }
 import ../state { Remedy, SomeWords, Stars, Subject, Words }
 import ./accounts { joined, signed_in }
 import ./dates { day_of }
-import ./reviews { story, typed_review, usual_due_day, writing }
+import ./reviews { post_review, story, usual_due_day }
 
 data Sample {
   customer: Text,
@@ -117,13 +116,7 @@ pub fn open_bike_shop() {
 }
 
 fn play_out(sample: Sample, customer: TestClient, owner: TestClient, day: Str) {
-  typed = FirstWord {
-    ..typed_review(sample.first.0, day),
-    subject: sample.subject,
-    words: sample.first.1,
-  }
-
-  id = customer.send(writing(customer, typed))
+  id = post_review(customer, sample.first.0, day, subject: sample.subject, words: sample.first.1)
   if sample.answer is some((remedy, words)) {
     due = usual_due_day(remedy).map(day_of)
     owner.send(Server.answers.send(Seen.of(story(id).opening), remedy, words, due))

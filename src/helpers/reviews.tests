@@ -1,7 +1,7 @@
 // Writing, answering and reading reviews. A helper whose name ends in "ing" returns a call, for a
 // client to send.
 import calls { Edit, ExportCall, Seen }
-import test_tabs { BrowserTab }
+import test_tabs { BrowserTab, css }
 import server/scenarios { TestClient, anonymous }
 import ../../share/remedies { is_promise }
 import ../account
@@ -10,14 +10,18 @@ import ../contacts
 import ../feed { Story }
 import ../first_word { FirstWord }
 import ../second_word { SecondWord }
-import ../state { ContactDetails, Remedy, Stars, UserName }
+import ../state { ContactDetails, Remedy, SomeWords, Stars, Subject, UserName }
 import ../turns
 import ./dates { day_of }
 
 // ## The first word
 
-pub fn typed_review(stars: Stars, day: Str = "2027-02-27") -> FirstWord {
-  FirstWord { subject: "Brakes", day: day_of(day), stars, words: "They squeak." }
+const usual_day = "2027-02-27"
+const usual_subject = "Brakes"
+const usual_words = "They squeak."
+
+pub fn typed_review(stars: Stars, day: Str = usual_day) -> FirstWord {
+  FirstWord { subject: usual_subject, day: day_of(day), stars, words: usual_words }
 }
 
 // The call has the name that their screen would show.
@@ -26,8 +30,15 @@ pub fn writing(customer: TestClient, typed: FirstWord) -> ExportCall<Text> {
   Server.first_word.write(name else panic("that's a name"), typed)
 }
 
-pub fn post_review(customer: TestClient, stars: Stars, day: Str = "2027-02-27") -> Text {
-  customer.send(writing(customer, typed_review(stars, day)))
+// Returns the review's id. A customer has one review for each day, so give a second one its `day`.
+pub fn post_review(
+  customer: TestClient,
+  stars: Stars,
+  day: Str = usual_day,
+  subject: Subject = usual_subject,
+  words: SomeWords = usual_words,
+) -> Text {
+  customer.send(writing(customer, FirstWord { subject, day: day_of(day), stars, words }))
 }
 
 pub fn revising(id: Str, from: Stars, to: Stars) -> ExportCall<FirstWord> {
@@ -40,8 +51,8 @@ pub fn withdrawing(id: Str) -> ExportCall<()> {
 
 pub fn fill_in_review(tab: BrowserTab) {
   tab.click("2 stars")
-  tab.type("What did you come for?", "Brakes")
-  tab.type("What happened?", "They squeak.")
+  tab.type("What did you come for?", usual_subject)
+  tab.type("What happened?", usual_words)
 }
 
 pub fn leaving_contact(id: Str, details: ContactDetails) -> ExportCall<ContactDetails> {
@@ -88,7 +99,10 @@ pub fn newest_stories() -> List<Story> {
   anonymous().send(Server.feed.list(:everything, "", "")).stories
 }
 
-// Gives the subjects on the first page.
+// The subjects of the reviews that the tab lists.
+pub fn subjects(tab: BrowserTab) -> List<Text> { tab.texts(css(".story h3")) }
+
+// The subjects on the first page that the server finds, with spaces between them.
 pub fn found_by(searcher: TestClient, search: Str) -> Text {
   page = searcher.send(Server.feed.list(:everything, search, ""))
   page.stories.map(it => Text(it.opening.visit.subject)).join(" ")
