@@ -40,3 +40,20 @@ test "only the customer can set the details, which go when the review is withdra
     expect owner.send(Server.contacts.for_review(id)) is none
   })
 }
+
+test "details can have 200 characters, and one more is refused" with test_tabs {
+  play(() => {
+    ann = joined("ann")
+    id = post_review(ann, 1)
+    tab = ann.open_tab("/reviews/{id}")
+    tab.type("How can the owner reach you?", "é".repeat(200))
+    tab.click("Save details")
+    expect tab.is_visible("Saved.")
+
+    tab.type("How can the owner reach you?", "é".repeat(201))
+    tab.click("Save details")
+    expect tab.is_visible("Keep it to 200 characters.")
+    expect signed_in("owner").open_tab("/reviews/{id}").texts(css(".contact p"))
+      == ["é".repeat(200)]
+  })
+}

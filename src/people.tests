@@ -1,9 +1,11 @@
 import test_tabs { css, open_tab }
 import server/scenarios { anonymous, checkpoint, last_as_reply }
 import ./account
-import ./helpers/accounts { choose, id_of, invited, joined, offers, signed_in }
+import ./helpers/accounts { choose, id_of, invited, joined, offers, send_invitation, signed_in }
 import ./helpers/inbox { mailed_code }
-import ./helpers/reviews { answering, post_review, rating_again, revising_second, story, withdrawing }
+import ./helpers/reviews {
+  answering, post_review, rating_again, revising_second, story, withdrawing,
+}
 import ./main { play }
 import ./people
 import ./reset
@@ -136,6 +138,22 @@ test "an invitation can't be disabled, and only sending it again changes its rol
 
     (dee, _) = invited("dee", second)
     expect dee.send(Server.account.me())?.is_owner == (second is :owner)
+  })
+}
+
+test "withdrawing an invitation takes its row off People, and ends its link"
+    with scenarios, test_tabs {
+  play(() => {
+    owner = signed_in("owner")
+    code = send_invitation(owner, "dee", :customer)
+    office = owner.open_tab("/people")
+    choose(office, "dee", "Withdraw the invitation")
+    expect office.count(css("tbody tr")) == 1 and not office.is_visible("dee@example.com")
+
+    tab = open_tab("/reset#{code}")
+    tab.type("Password", "a-password")
+    tab.click("Set password")
+    expect tab.is_visible("This link has been used or has expired.")
   })
 }
 

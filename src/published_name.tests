@@ -1,10 +1,10 @@
 // A customer sees the name that their review will be published under, and can change it first.
 import calls { Edit }
-import test_tabs { BrowserTab, css }
+import test_tabs { BrowserTab, css, open_tab }
 import server/scenarios
 import ./account
-import ./helpers/accounts { invited, signed_in }
-import ./helpers/reviews { fill_in_review, newest_stories }
+import ./helpers/accounts { invited, joined, signed_in }
+import ./helpers/reviews { fill_in_review, newest_stories, post_review, subjects }
 import ./main { play }
 
 with scenarios, test_tabs
@@ -31,6 +31,16 @@ test "an invited customer sees her name on a phone, and changes it without losin
 
     tab.click("Publish review")
     expect published_names() == ["Jane"]
+  })
+}
+
+test "a new name goes on her earlier review, even if she publishes nothing" {
+  play(() => {
+    ann = joined("Ann", "ann@example.com")
+    _ = post_review(ann, 1, subject: "Brakes")
+    rename(ann.open_tab("/write"), "A. B.")
+    visitor = open_tab("/")
+    expect subjects(visitor) == ["Brakes"] and visitor.is_visible("A. B. · visited Feb 27, 2027")
   })
 }
 

@@ -1,11 +1,14 @@
+import calls { Edit }
 import test_tabs { open_tab }
 import server/scenarios { Checkpoint, checkpoint, kill, move_clock, start, wait }
-import ./helpers/accounts { invited, joined, signed_in }
+import ./business { Profile }
+import ./helpers/accounts { invited, joined, send_invitation, signed_in }
 import ./helpers/dates { wait_until }
 import ./helpers/follow_up { marking, progress_on, promised, reporting, standing_now }
 import ./helpers/inbox { after_mail, last_mail_to, mails_to }
 import ./helpers/reviews { answering, post_review, revising }
 import ./main { play }
+import ./people
 
 with scenarios
 
@@ -21,6 +24,44 @@ test "every owner hears of an unhappy review, and its customer hears of the answ
     for name in ["owner", "ann"] {
       expect last_mail_to(name, since).contains("https://app.example/reviews/{id}")
     }
+  })
+}
+
+test "an owner who is disabled, or has yet to accept, isn't mailed" {
+  play(() => {
+    (bo, owner, (_, pat_id)) = (joined("bo"), signed_in("owner"), invited("pat", :owner))
+    owner.send(Server.people.set_disabled(pat_id, true))
+    _ = send_invitation(owner, "hal", :owner)
+    since = after_mail()
+    _ = post_review(bo, 1)
+    expect ["owner", "pat", "hal"].map(name => mails_to(name, since)) == [1, 0, 0]
+  })
+}
+
+test "each mail has its own subject, and ends with the business's name" {
+  play(() => {
+    (bo, owner) = (joined("bo"), signed_in("owner"))
+    profile = Profile { name: "Spoke & Sprocket", about: "" }
+    _ = owner.send(
+      Server.business.describe(Edit.of(owner.send(Server.business.profile()), profile))
+    )
+    since = after_mail()
+    id = promised(bo, 1, :refund, "2027-03-08")
+    wait_until("2027-03-09T13:00:00Z")
+    owner.send(marking(id))
+    bo.send(reporting(id, :not_received))
+    wait(1m)
+
+    to_owner = since.outgoing_calls("MAIL owner@example.com")
+    to_bo = since.outgoing_calls("MAIL bo@example.com")
+    expect to_owner.map(mail => mail.header("Subject")) == [
+      "A customer is unhappy",
+      "A promise is past its due day",
+      "A promised remedy hasn't been received",
+    ]
+    expect to_bo.map(mail => mail.header("Subject"))
+      == ["The owner has answered your review", "The owner says that your remedy is done"]
+    for mail in to_owner + to_bo { expect mail.body.lines().last() == "Spoke & Sprocket" }
   })
 }
 

@@ -73,6 +73,14 @@ test "words that are pasted from a review find it" {
   })
 }
 
+test "a search minds neither accents nor capitals" {
+  play(() => {
+    _ = post_review(joined("ann"), 3, subject: "Brakes", words: "I waited in the café.")
+    _ = post_review(joined("bo"), 3, subject: "Chain", words: "The cafe was shut.")
+    for search in ["cafe", "CAFÉ"] { expect found_by(anonymous(), search) == "Chain Brakes" }
+  })
+}
+
 test "in any other part, a number has to be spaced as it was written" {
   play(() => {
     owner = three_reviews().owner
@@ -211,6 +219,17 @@ test "only an owner searches addresses" {
         expect found_by(searcher, search) == ""
       }
     }
+  })
+}
+
+test "an address in someone else's contact details is found only by them and the owners" {
+  play(() => {
+    (ann, bo, address) = (joined("ann"), joined("bo"), "ann@example.com")
+    _ = post_review(ann, 3, subject: "Brakes")
+    _ = bo.send(leaving_contact(post_review(bo, 3, subject: "Chain"), "Ask ann@example.com"))
+    expect found_by(signed_in("owner"), address) == "Chain Brakes"
+    expect found_by(bo, address) == "Chain"
+    expect found_by(ann, address) == "" and found_by(anonymous(), address) == ""
   })
 }
 

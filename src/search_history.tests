@@ -111,6 +111,21 @@ test "an owner pages through a search that's in neither page's address" {
   })
 }
 
+test "a reload clears an owner's search, and keeps the filter" {
+  play(() => {
+    _ = post_review(joined("ann"), 1, subject: "Brakes")
+    _ = post_review(joined("bo"), 4, subject: "Chain")
+    tab = signed_in("owner").open_tab("/")
+    tab.type("Search reviews", "ann@example.com")
+    tab.click("Still open")
+    tab.reload()
+    expect tab.value("Search reviews") == "" and subjects(tab) == ["Brakes"]
+    expect tab.texts(css("[role=tab][aria-selected=true]")) == ["Still open"]
+    tab.click("All")
+    expect subjects(tab) == ["Chain", "Brakes"]
+  })
+}
+
 test "a visitor's search is in the address, and that link works for everyone" {
   play(() => {
     ann = ann_with_a_review()
