@@ -92,9 +92,9 @@ Three rules are also checked on every save, whichever mutation makes it: a secon
 
 That only owners see email addresses isn't proved in full. The compiler checks that only the owners' list of people, the search, the mail, and the files for signing in can read one. That the list of people is refused to a customer, and that joining, signing in and resetting a password give no address away, are only tested, by playing a scene with two different addresses.
 
-The rest is only tested. That's all that the page shows and sends, mail and its words (including the reminders about promises, and how often they're sent), the rest of accounts, an expired invitation's freeing its address, and what happens with old screens, odd links, races, lost replies and crashes. src/model.tests, src/promise_model.tests and src/people_model.tests take random steps on the whole server, and compare it with plain lists of reviews, of promises and of people. src/search_model.tests compares each person's searches with a plain one. src/upgrade.tests starts it on data that only an earlier release could save, such as invitations with no sender, or a refund with no due day.
+The rest is only tested. That's all that the page shows and sends, mail and its words (including the reminders about promises, and how often they're sent), the rest of accounts, an expired invitation's freeing its address, and what happens with old screens, odd links, races, lost replies and crashes. src/model.tests, src/promise_model.tests and src/people_model.tests take random steps on the whole server, and compare it with plain lists of reviews, of promises and of people. src/search/plain_model.tests compares each person's searches with a plain one. src/upgrade.tests starts it on data that only an earlier release could save, such as invitations with no sender, or a refund with no due day.
 
-src/search_history.tests takes random steps while signed in, and checks that a search works as a visitor's does and leaves no trace. test/signing_out.mjs looks for one in Chromium's own history. test/contrast.mjs reads the stars and the bars back from Chromium's pixels, in light and dark, with and without forced colors. Other browsers aren't tested.
+src/search/history.tests takes random steps while signed in, and checks that a search works as a visitor's does and leaves no trace. test/signing_out.mjs looks for one in Chromium's own history. test/contrast.mjs reads the stars and the bars back from Chromium's pixels, in light and dark, with and without forced colors. Other browsers aren't tested.
 
 The owner has said that tests are enough for email privacy, for what a search matches and for the rows of "To answer".
 

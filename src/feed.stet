@@ -2,7 +2,6 @@
 part paging
 
 import calls
-import text_search
 import server/backend { Now, Request, User }
 import server/members { Members }
 import server/saved_state
@@ -10,10 +9,10 @@ import ./access
 import ./access { Action, PrivateParts }
 import ./account
 import ./recovery { Recovery, recovery_of }
-import ./spellings { spellings_of }
+import ./search/matching { mentions_all, parts_to_search }
+import ./search/terms { Term, terms_of }
 import ./standing { Progress, is_repeat, is_too_early_for }
 import ./state { database, Answer, Outcome, Rating, Remedy, Review, State, Visit }
-import ./terms { Term, digits_of, plain_text, terms_of }
 
 // How a review begins. Whoever answers or withdraws one passes this back as they saw it, and is
 // refused if it has changed since.
@@ -192,33 +191,4 @@ pub fn list_for(
   if search.char_count() > longest_search { fail calls.invalid("That search is too long.") }
   terms = terms_of(search)
   page_of(db, parts_to_search(db, accounts, user, terms), now, filter, terms, after)
-}
-
-// With nothing to look for, the list reads only as many reviews as fill its page.
-fn parts_to_search(
-  db: State,
-  accounts: Members,
-  user: User?,
-  terms: [Term],
-) -> Map<Text, PrivateParts> {
-  if terms.is_empty() { Map() } else { access.private_parts(db, accounts, user) }
-}
-
-fn mentions_all(db: State, review: Review, private: PrivateParts?, terms: [Term]) -> Bool {
-  claim if terms.is_empty() { result }
-
-  parts: List<Text> = [
-    account.name_of(db, review.customer_id),
-    review.visit.subject,
-    review.first.words,
-    review.answer?.words else "",
-    review.second?.words else "",
-    private?.contact else "",
-    spellings_of(private?.email else "").join(" "),
-  ]
-  text = text_search.fold(plain_text(parts.join(" ")))
-  contact_digits = digits_of(private?.contact else "")
-  terms.all(term => {
-    text.contains(term.folded) or (term.digits is some(digits) and contact_digits.contains(digits))
-  })
 }

@@ -4,10 +4,9 @@ import server/saved_state
 import server/scenarios { anonymous }
 import ./helpers/accounts { joined, signed_in }
 import ./helpers/bike_shop { open_bike_shop }
-import ./helpers/characters { plain_form }
 import ./helpers/reviews { post_review, subjects }
 import ./main { play }
-import ./state { Words, empty_state }
+import ./state { empty_state }
 
 with scenarios
 
@@ -155,15 +154,7 @@ test "a link can name a review that never was, however long its id" {
   expect ids_on(visitors_list(db, :everything, "", "review-")) == ""
 }
 
-test "a search looks in each part of a review" {
-  play(() => {
-    open_bike_shop()
-    for word in ["Marcus", "truing", "scratch", "price", "paint"] {
-      found = anonymous().send(Server.feed.list(:everything, word, "")).stories
-      expect found.map(it => copy it.customer) == ["Marcus"]
-    }
-  })
-}
+// ## The longest search
 
 test "the server refuses a search of 101 characters, even an owner's" {
   play(() => {
@@ -180,93 +171,4 @@ test "a search can have 100 characters" {
   expect visitors_list(db, :everything, "é".repeat(100), "") succeeds
   expect visitors_list(db, :everything, "e".repeat(101), "") fails calls.CallError(e)
     and e.message == "That search is too long."
-}
-
-// ## Spellings of a domain
-
-// The second spellings are from Python's Punycode codec.
-table Label | accented: Str | ascii: Str {
-  plain     | "post"        | "post"
-  umlaut    | "müller"      | "xn--mller-kva"
-  sharp_s   | "straße"      | "xn--strae-oqa"
-  hyphen    | "bücher-24"   | "xn--bcher-24-65a"
-  one_only  | "é"           | "xn--9ca"
-  cyrillic  | "пример"      | "xn--e1afmkfd"
-  greek     | "ελλάς"       | "xn--hxarsa0b"
-  arabic    | "مثال"        | "xn--mgbh0fb"
-  japanese  | "日本語"      | "xn--wgv71a119e"
-  emoji     | "💩"          | "xn--ls8h"
-}
-
-// Each label of the domain is saved in either spelling.
-type Labels = List<(Label, Bool)> where 1 <= it.size <= 3
-
-fn is_found_by_address(email: Str, search: Str) -> Bool {
-  db = numbered_reviews(1)
-  private = PrivateParts { contact: "", email }
-  mentions_all(db, access.public_review(db, "01"), private, terms_of(search))
-}
-
-fn address_at(labels: [Str]) -> Text { "jo@{labels.join(".")}.example" }
-
-test "any part of either spelling finds an address, however it was saved" (labels: Labels) {
-  saved = address_at(labels.map(((it, is_ascii)) => if is_ascii { it.ascii } else { it.accented }))
-  for spelling in [
-    address_at(labels.map(it => it.0.accented)),
-    address_at(labels.map(it => it.0.ascii)),
-  ] {
-    for cut in 0..=spelling.size {
-      start = spelling.first_bytes(cut)
-      expect is_found_by_address(saved, start)
-        and is_found_by_address(saved, spelling[start.size..])
-    }
-  }
-
-  for other in Label.all {
-    if other is :one_only or labels.any(it => it.0 == other) { continue }
-    expect not is_found_by_address(saved, other.accented)
-    expect not is_found_by_address(saved, other.ascii)
-  }
-}
-
-test "capitals, loose accents and a label that spells nothing don't hide the other spelling" {
-  for domain in ["XN--MLLER-KVA.example", "MÜLLER.example", "mu\u{308}ller.xn--0.example"] {
-    for search in ["jo@müller.", "jo@xn--mller-kva."] {
-      expect is_found_by_address("jo@{domain}", search)
-    }
-  }
-
-  expect not is_found_by_address("jo@xn--post-.example", "jo@post.example")
-}
-
-test "any address at all is found as it's saved" (start: Text, label: Text) {
-  email: Text = "{start}@xn--{label}.example"
-  expect is_found_by_address(email, email)
-}
-
-// ## Spaces, dashes and invisible characters
-
-fn is_found_by_words(words: Str, search: Str) -> Bool {
-  db = numbered_reviews(1)
-  var review = access.public_review(db, "01")
-  review.first.words = Words.of(words) else panic("that's short enough")
-  mentions_all(db, review, none, terms_of(search))
-}
-
-test "a search and a review agree on each space, dash and invisible character" {
-  for code in 0..=0x10ffff {
-    plain = plain_form(code) else continue
-    c = Char.of(code) else panic("that's a character")
-    forms: List<Text> = ["brake{c}pads", "brake{plain}pads"]
-    for words in forms {
-      expect forms.all(search => is_found_by_words(words, search))
-      expect is_found_by_words(words, "brakepads") == plain.is_empty()
-    }
-  }
-}
-
-type Scrap = Text where it.char_count() <= 30
-
-test "whatever is pasted from a review finds it" (before: Scrap, pasted: Scrap, after: Scrap) {
-  expect is_found_by_words("{before}{pasted}{after}", pasted)
 }

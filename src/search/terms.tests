@@ -1,4 +1,4 @@
-import ./helpers/characters { plain_form }
+import ../helpers/characters { plain_form }
 
 fn numbers_in(search: Str) -> List<Text> { terms_of(search).filter_map(term => copy term.digits) }
 
@@ -11,7 +11,7 @@ test "a number can be pasted from a phone" {
   expect numbers_in("\u{202a}(07700)\u{a0}900\u{2011}123\u{202c}") == ["07700", "900123"]
 }
 
-// Apart from those, a search is folded and then split, as it always was.
+// Whether its words are what comes of making each listed character plain, folding, and splitting.
 fn has_plain_words(search: Str) -> Bool {
   var plain = ""
   for c in search.chars { plain.add(plain_form(Int(c)) else "{c}") }

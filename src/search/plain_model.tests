@@ -1,11 +1,11 @@
 // This makes up reviews and searches, pages through each search as each person, and compares what
 // they find with a plain list that's searched by the rules in NOTES.md.
 import server/scenarios { TestClient, anonymous }
-import ./feed
-import ./helpers/accounts { joined, signed_in }
-import ./helpers/reviews { leaving_contact, post_review }
-import ./main { play }
-import ./state { ContactDetails, SomeWords }
+import ../feed
+import ../helpers/accounts { joined, signed_in }
+import ../helpers/reviews { leaving_contact, post_review }
+import ../main { play }
+import ../state { ContactDetails, SomeWords }
 
 type Person = ann | bo | cy | owner | visitor
 

@@ -1,11 +1,11 @@
 // Where a search is kept, and what's left of it for the next person at the same browser.
 import test_tabs { BrowserTab, TabStorageArea, css, open_tab }
 import server/scenarios { TestClient, becomes_true }
-import ./helpers/accounts { invited, joined, sign_in_by_form, signed_in }
-import ./helpers/reviews { leaving_contact, post_review, subjects }
-import ./main { play }
-import ./people
-import ./state { Subject }
+import ../helpers/accounts { invited, joined, sign_in_by_form, signed_in }
+import ../helpers/reviews { leaving_contact, post_review, subjects }
+import ../main { play }
+import ../people
+import ../state { Subject }
 
 with scenarios, test_tabs
 

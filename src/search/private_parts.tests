@@ -3,15 +3,15 @@ import calls { Edit }
 import tasks
 import test_tabs { css }
 import server/scenarios { TestClient, anonymous, becomes_true }
-import ./contacts
-import ./feed
-import ./helpers/accounts { invited, joined, signed_in }
-import ./helpers/reviews {
+import ../contacts
+import ../feed
+import ../helpers/accounts { invited, joined, signed_in }
+import ../helpers/reviews {
   answering, found_by, leaving_contact, post_review, rating_again, subjects, withdrawing,
 }
-import ./main { play }
-import ./people
-import ./state { Subject }
+import ../main { play }
+import ../people
+import ../state { Subject }
 
 with scenarios
 
@@ -63,21 +63,6 @@ test "a pasted number is found, whatever is between its halves" {
       expect found_by(owner, right) == "Brakes" and found_by(owner, wrong) == ""
       expect found_by(anonymous(), right) == "" and found_by(anonymous(), wrong) == ""
     }
-  })
-}
-
-test "words that are pasted from a review find it" {
-  play(() => {
-    _ = post_review(joined("ann"), 1, subject: "Brakes", words: "New brake\u{200b}pads.")
-    expect found_by(anonymous(), "brake\u{200b}pads") == "Brakes"
-  })
-}
-
-test "a search minds neither accents nor capitals" {
-  play(() => {
-    _ = post_review(joined("ann"), 3, subject: "Brakes", words: "I waited in the café.")
-    _ = post_review(joined("bo"), 3, subject: "Chain", words: "The cafe was shut.")
-    for search in ["cafe", "CAFÉ"] { expect found_by(anonymous(), search) == "Chain Brakes" }
   })
 }
 
