@@ -6,14 +6,14 @@ import ../../src/feed { Filter }
 import ../../src/promise_figures
 import ../../src/scoreboard
 import ./layout { Shell }
-import ./private_searches
-import ./review_list { ListControls, PrivateList, ReviewList }
+import ./review_list { ReviewList }
 import ./scores { Scores }
 
+// The address has a search's words in `search`, or else its key in `private`. See searches.stet.
 view HomeScreen(
   edit show: Filter = :everything,
   edit search: Text = "",
-  edit private: Text = "",  // the key of a search that's kept out of the address
+  edit private: Text = "",
   edit after: Text = "",
 ) at "/" in Shell {
   live me = await Server.account.me()
@@ -21,17 +21,6 @@ view HomeScreen(
   live board = await Server.scoreboard.figures()
   live promises = await Server.promise_figures.figures()
   live page = await Server.feed.list(@show, @search, @after)
-  live private_search = private_searches.get(@private)
-  var has_typed = false
-
-  fn search_for(text: Text) {
-    (@search, @private, @after, @has_typed) = ("", "", "", true)
-    if @me is none {
-      @search = text
-    } else if not text.is_empty() {
-      @private = private_searches.keep(text)
-    }
-  }
 
   <title>"Reviews of {@profile.name}"</title>
   <main class="flow">
@@ -46,26 +35,14 @@ view HomeScreen(
         </p>
       </div>
     } else {
-      <ListControls
-        filter={@show}
-        search={@private_search else @search}
-        on.filter={
-          @show = value
-          @after = ""
-        }
-        on.search={search_for(value)}
+      <ReviewList
+        filter={edit @show}
+        public_text={edit @search}
+        private_key={edit @private}
+        after={edit @after}
+        public_page={@page}
+        is_signed_in={@me is not none}
       />
-      if @private_search is some(text) {
-        // The list stays as they begin to type. After Back, it would be the wrong one to show.
-        <PrivateList
-          filter={@show}
-          search={text}
-          after={@after}
-          meanwhile={if @has_typed { @page } else { none }}
-        />
-      } else {
-        <ReviewList page={@page} is_first_page={@after.is_empty()}/>
-      }
     }
   </main>
 }

@@ -9,7 +9,7 @@ import ../../src/account { Me }
 import ../../src/business
 import ../../src/to_put_right
 import ../../src/turns
-import ./private_searches
+import ./searches
 import ./sign_in { SignInAgain }
 
 // Goes around every screen, including the error page. So it can't await a query.
@@ -39,7 +39,7 @@ pub view Shell(children: view()) in Layout {
   task forget_searches {
     run while @me is none
 
-    private_searches.forget_all()
+    searches.forget_private()
   }
 
   <div class="shell">

@@ -1,6 +1,6 @@
 // Where a search is kept, and what's left of it for the next person at the same browser.
 import test_tabs { BrowserTab, TabStorageArea, css, open_tab }
-import server/scenarios { TestClient, becomes_true }
+import server/scenarios { TestClient, becomes_true, consistently }
 import ../helpers/accounts { invited, joined, sign_in_by_form, signed_in }
 import ../helpers/reviews { leaving_contact, post_review, subjects }
 import ../main { play }
@@ -108,6 +108,24 @@ test "an owner pages through a search that's in neither page's address" {
     tab.click("Older reviews")
     expect subjects(tab) == ["2", "1"] and not tab.address().contains("example")
     expect tab.value("Search reviews") == "@example.com" and not tab.is_visible("Older reviews")
+  })
+}
+
+test "while a private search's results are late, the list stays for typing but not after Back" {
+  play(() => {
+    _ = ann_with_a_review()
+    tab = signed_in("owner").open_tab("/")
+    tab.set_network(:late_request(2s), only: "ann@example.com")
+    tab.type("Search reviews", "ann@example.com")
+    expect subjects(tab) == ["Chain", "Brakes"]
+    expect becomes_true(10s, () => subjects(tab) == ["Brakes"])
+
+    tab.set_network(:ok)
+    tab.click("Brakes")
+    tab.set_network(:late_request(2s), only: "ann@example.com")
+    tab.back()
+    expect consistently(10s, () => not subjects(tab).has("Chain"))
+    expect tab.value("Search reviews") == "ann@example.com" and subjects(tab) == ["Brakes"]
   })
 }
 
