@@ -8,16 +8,40 @@ import ./review_mail
 import ./standing { is_owed, is_repeat, is_too_early_for }
 import ./state { database, Outcome, Promise, Report, State }
 
-// This runs until the server stops. A step can be late, as after a restart, so a mark and a report
-// each do its work first. The mail then goes by how the promise stood as its due day passed.
+// This runs until the server stops.
 pub fn watch_due_days() {
   jobs.when_due(database, db => db.promises.times(it => it.passes), handle_due_day)
 }
 
 fn handle_due_day(edit db: State, edit tx: Tx, id: Str) {
-  var promise = db.promises.get(id) else panic("a row that's due is there")
-  review_mail.tell_owners_if_due(edit tx, id, edit promise)
+  promise = db.promises.get(id) else panic("a row that's due is there")
+  save(edit db, edit tx, id, promise, promise)
+}
+
+// Every change to a saved promise goes through here. This mails the owners whatever they're now
+// due, and saves the promise with a note of that, so that they aren't mailed again.
+fn save(edit db: State, edit tx: Tx, id: Str, was: Promise, changed: Promise) {
+  var promise = changed
+
+  // `handle_due_day` can be late, as after a restart, so a mark or a report may get here first. The
+  // mail still goes by how the promise stood as its due day passed.
+  if not was.is_due_day_handled and has_passed(was.due, tx.now) {
+    promise.is_due_day_handled = true
+    if is_owed(was) { review_mail.tell_owners(edit tx, :due_day_has_passed, id) }
+  }
+
+  is_newly_missing = is_said_missing(changed) and not is_said_missing(was)
+  if is_newly_missing and not review_mail.is_too_soon(was.owners_told_at, tx.now) {
+    promise.owners_told_at = tx.now
+    review_mail.tell_owners(edit tx, :not_received, id)
+  }
+
   db.promises.put(id, promise)
+}
+
+// Whether the last word on it is the customer's "Not received".
+fn is_said_missing(promise: Promise) -> Bool {
+  promise.report?.outcome == :not_received and not promise.is_marked_since_report
 }
 
 // `at` is none if the promise hasn't been marked.
@@ -39,13 +63,16 @@ export mutation mark_done(user: User, edit db: State, edit tx: Tx, seen: Seen<La
   claim db.differs_only_in_promise(old db, seen.value.review_id)
 
   id = seen.value.review_id
-  var promise = access.promise_to(:mark_done, db, user, id)
+  promise = access.promise_to(:mark_done, db, user, id)
   seen.check_unchanged(LatestMark { review_id: id, at: promise.marked_at })
 
-  review_mail.tell_owners_if_due(edit tx, id, edit promise)
-  promise.marked_at = tx.now
-  promise.is_marked_since_report = promise.report is not none
-  db.promises.put(id, promise)
+  marked = Promise {
+    ..promise,
+    marked_at: tx.now,
+    is_marked_since_report: promise.report is not none,
+  }
+
+  save(edit db, edit tx, id, promise, marked)
   review_mail.tell_customer(edit tx, :marked_done, id, access.public_review(db, id))
 }
 
@@ -76,17 +103,15 @@ export mutation report(user: User, edit db: State, edit tx: Tx, id: Text, outcom
 
   claim db.differs_only_in_promise(old db, id)
 
-  var promise = access.promise_to(:report, db, user, id)
+  promise = access.promise_to(:report, db, user, id)
   if is_repeat(outcome, promise) { return }
   if is_too_early_for(outcome, promise, tx.now) {
     fail calls.invalid("You can report that once it's marked done, or its due day has passed.")
   }
 
-  review_mail.tell_owners_if_due(edit tx, id, edit promise)
-  promise.is_marked_since_report = false
-  promise.report = outcome.map(given => Report { outcome: given, given_at: tx.now })
-  review_mail.tell_owners_if_not_received(edit tx, id, edit promise)
-  db.promises.put(id, promise)
+  new_report = outcome.map(given => Report { outcome: given, given_at: tx.now })
+  reported = Promise { ..promise, report: new_report, is_marked_since_report: false }
+  save(edit db, edit tx, id, promise, reported)
 }
 
 spec fn says_nothing_new(outcome: Outcome?, was: Promise) -> Bool {

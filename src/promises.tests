@@ -2,7 +2,9 @@ import test_tabs { css, open_tab }
 import server/scenarios { anonymous, move_clock, wait }
 import ./helpers/accounts { invited, joined, signed_in }
 import ./helpers/dates { wait_until }
-import ./helpers/follow_up { marking, owed_to, progress_on, promised, promises_kept, reporting, standing_now }
+import ./helpers/follow_up {
+  marking, owed_to, progress_on, promised, promises_kept, reporting, standing_now,
+}
 import ./helpers/inbox { after_mail, last_mail_to, mails_to }
 import ./helpers/reviews { answering, leaving_contact, number_of, post_review, rating_again, story }
 import ./main { play }

@@ -1,5 +1,6 @@
 // The mail that tells someone that it's their turn. Each job is saved in the change that causes it,
 // so a crash can't lose one, and is for one person, so a bad address holds up nobody else's.
+// promises.stet says when the owners hear of a promise.
 import error
 import json { Json }
 import smtp
@@ -8,12 +9,10 @@ import server/backend { Tx }
 import server/jobs
 import server/mail
 import server/members
-import ./due_day { has_passed }
 import ./mail_settings
 import ./recovery { recovery_of }
 import ./roles
-import ./standing { is_owed }
-import ./state { database, Promise, Review, State }
+import ./state { database, Review, State }
 
 pub type News =
   | customer_is_unhappy
@@ -48,27 +47,16 @@ pub fn tell_owners_if_unhappy(edit db: State, edit tx: Tx, id: Str, review: Revi
   claim never uses members.Members.get
 
   if recovery_of(review) is none { return }
-  if db.owners_told_at.get(review.customer_id) is some(last) and tx.now < last + 24h { return }
+  if is_too_soon(db.owners_told_at.get(review.customer_id), tx.now) { return }
   db.owners_told_at.put(review.customer_id, tx.now)
 
   tell_owners(edit tx, :customer_is_unhappy, id)
 }
 
-// This and the next note in `promise` what they've done, so the caller has to save it.
-pub fn tell_owners_if_due(edit tx: Tx, id: Str, edit promise: Promise) {
-  if promise.is_due_day_handled or not has_passed(promise.due, tx.now) { return }
-  promise.is_due_day_handled = true
-  if is_owed(promise) { tell_owners(edit tx, :due_day_has_passed, id) }
-}
+// Whether it's under a day since the owners were `last` mailed about the same thing.
+pub fn is_too_soon(last: Moment?, now: Moment) -> Bool { last is some(told) and now < told + 24h }
 
-pub fn tell_owners_if_not_received(edit tx: Tx, id: Str, edit promise: Promise) {
-  if promise.report?.outcome != :not_received { return }
-  if promise.owners_told_at is some(last) and tx.now < last + 24h { return }
-  promise.owners_told_at = tx.now
-  tell_owners(edit tx, :not_received, id)
-}
-
-fn tell_owners(edit tx: Tx, news: News, id: Str) {
+pub fn tell_owners(edit tx: Tx, news: News, id: Str) {
   claim never uses members.Members.get
 
   for owner_id in owner_ids(tx.members) { tell(edit tx, owner_id, news, id) }

@@ -2,10 +2,15 @@
 import tasks
 import test_tabs { css, open_tab }
 import server/scenarios { anonymous, becomes_true, checkpoint, kill, start, wait }
-import ./helpers/accounts { invited, joined, link_works, names_on_people, send_invitation, signed_in, signs_in_as_owner }
+import ./helpers/accounts {
+  invited, joined, link_works, names_on_people, send_invitation, signed_in, signs_in_as_owner,
+}
 import ./helpers/follow_up { marking, promised, reporting, standing_now }
 import ./helpers/inbox { after_mail, mails_to }
-import ./helpers/reviews { answering, fill_in_answer, fill_in_review, newest_stories, post_review, rating_again, revising, story, typed_review, withdrawing, writing }
+import ./helpers/reviews {
+  answering, fill_in_answer, fill_in_review, newest_stories, post_review, rating_again, revising,
+  story, typed_review, withdrawing, writing,
+}
 import ./main { play }
 import ./people
 import ./roles { Role }
