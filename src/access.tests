@@ -7,7 +7,9 @@ import ./contacts
 import ./feed
 import ./helpers/accounts { invited, join_by_code, joined, signed_in }
 import ./helpers/follow_up { marking, reporting }
-import ./helpers/reviews { answering, leaving_contact, post_review, rating_again, revising, revising_second, withdrawing }
+import ./helpers/reviews {
+  answering, leaving_contact, post_review, rating_again, revising, revising_second, withdrawing,
+}
 import ./main { play }
 import ./people
 import ./reset

@@ -1,7 +1,6 @@
 // The mail that shows that an address is someone's: a code to join, and a link to choose a
 // password.
 import calls
-import error
 import logging
 import smtp
 import server/email_codes
@@ -10,6 +9,7 @@ import server/mail
 import server/members
 import server/password_reset
 import ./invitations
+import ./letters
 import ./mail_settings { Mailer }
 import ./roles { Role }
 
@@ -50,8 +50,7 @@ pub fn send_links<D: members.Database>(database: D) {
 }
 
 fn send_link(mailer: Mailer, site_url: Href, member: members.Member, code: Str) {
-  address =
-    smtp.Address.parse_international(member.name) else fail jobs.give_up(error.other("bad address"))
+  address = letters.address_of(member)
   (subject, opening) = link_wording(member.invited, roles.with_rank(member.role))
   limit = if member.invited { "a week of being invited" } else { "an hour" }
 
@@ -74,12 +73,6 @@ const closing = "If you didn't expect this email, ignore it.\n"
 
 // If this fails, it's called again later.
 fn send(mailer: Mailer, address: smtp.Address, subject: Str, text: Str) {
-  message = smtp.Mail {
-    sender: smtp.Mailbox { name: "", address: mailer.sender },
-    to: [smtp.Mailbox { name: "", address }],
-    subject,
-    text,
-  }
-
+  message = letters.compose(mailer, address, subject, text)
   with mail.Transport = mailer.relay { jobs.require_sent(mail.try_send("", message)) }
 }

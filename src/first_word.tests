@@ -1,7 +1,9 @@
 import test_tabs { css, open_tab }
 import server/scenarios { anonymous, wait }
 import ./helpers/accounts { join_by_form, joined, signed_in }
-import ./helpers/reviews { fill_in_review, newest_stories, post_review, revising, story, typed_review, withdrawing }
+import ./helpers/reviews {
+  fill_in_review, newest_stories, post_review, revising, story, typed_review, withdrawing,
+}
 import ./main { play }
 
 with scenarios

@@ -1,6 +1,8 @@
 import server/scenarios { checkpoint, kill, start, stored_rows, wait }
 import ./account
-import ./helpers/accounts { invited, joined, link_works, names_on_people, send_invitation, signed_in, signs_in_as_owner }
+import ./helpers/accounts {
+  invited, joined, link_works, names_on_people, send_invitation, signed_in, signs_in_as_owner,
+}
 import ./helpers/reviews { post_review, story }
 import ./main { play }
 import ./people

@@ -7,7 +7,9 @@ import ./first_word { FirstWord }
 import ./helpers/accounts { joined, signed_in }
 import ./helpers/characters { is_listed }
 import ./helpers/dates { day_of }
-import ./helpers/reviews { newest_stories, story, typed_review, usual_due_day, withdrawing, writing }
+import ./helpers/reviews {
+  newest_stories, story, typed_review, usual_due_day, withdrawing, writing,
+}
 import ./main { play }
 import ./scoreboard
 import ./second_word { SecondWord }

@@ -3,7 +3,9 @@ import server/scenarios { anonymous, checkpoint, last_as_reply }
 import ./account
 import ./helpers/accounts { choose, id_of, invited, joined, offers, send_invitation, signed_in }
 import ./helpers/inbox { mailed_code }
-import ./helpers/reviews { answering, post_review, rating_again, revising_second, story, withdrawing }
+import ./helpers/reviews {
+  answering, post_review, rating_again, revising_second, story, withdrawing,
+}
 import ./main { play }
 import ./people
 import ./reset

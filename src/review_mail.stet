@@ -1,14 +1,13 @@
 // The mail that tells someone that it's their turn. Each job is saved in the change that causes it,
 // so a crash can't lose one, and is for one person, so a bad address holds up nobody else's.
 // promises.stet says when the owners hear of a promise.
-import error
 import json { Json }
-import smtp
 import time
 import server/backend { Tx }
 import server/jobs
 import server/mail
 import server/members
+import ./letters
 import ./mail_settings
 import ./recovery { recovery_of }
 import ./roles
@@ -77,19 +76,13 @@ fn send(job: jobs.Job<Notice>) {
   Notice { news, review_id, member_id } = job.value
   member = database.members().get(member_id) else return
   if member.disabled or member.invited or not database.state().reviews.has(review_id) { return }
-  address =
-    smtp.Address.parse_international(member.name) else fail jobs.give_up(error.other("bad address"))
+  address = letters.address_of(member)
 
   due = database.state().promises.get(review_id)?.due
   mailer = mail_settings.mailer()
   link: Href = "{mail_settings.site_url()}/reviews/{review_id}"
-  message = smtp.Mail {
-    sender: smtp.Mailbox { name: "", address: mailer.sender },
-    to: [smtp.Mailbox { name: "", address }],
-    subject: news.subject(),
-    text: "{news.advice(due)}\n\n{link}\n\n{database.state().business.name}\n",
-  }
-
+  text: Text = "{news.advice(due)}\n\n{link}\n\n{database.state().business.name}\n"
+  message = letters.compose(mailer, address, news.subject(), text)
   jobs.require_sent(mail.try_send_smtp(mailer.relay, job.idempotency_key, message))
 }
 

@@ -10,7 +10,10 @@ import server/saved_state { Tx }
 import server/scenarios { Checkpoint, anonymous, checkpoint, kill, main_host, start, wait }
 import server/store
 import ./account
-import ./helpers/accounts { choose, id_of, invited, joined, link_works, names_on_people, offers, send_invitation, signed_in, signs_in_as_owner }
+import ./helpers/accounts {
+  choose, id_of, invited, joined, link_works, names_on_people, offers, send_invitation, signed_in,
+  signs_in_as_owner,
+}
 import ./helpers/dates { day_of }
 import ./helpers/follow_up { marking, owed_to, promises_kept, reporting }
 import ./helpers/inbox { mailed_code }
@@ -19,7 +22,10 @@ import ./main { set_stage }
 import ./people
 import ./reset
 import ./roles { Role }
-import ./state { Answer, Business, Contact, ContactDetails, Rating, Remedy, Review, ReviewIndexes, Stars, Subject, UserName, Visit, Words }
+import ./state {
+  Answer, Business, Contact, ContactDetails, Rating, Remedy, Review, ReviewIndexes, Stars, Subject,
+  UserName, Visit, Words,
+}
 
 with scenarios
 
