@@ -7,11 +7,13 @@ import server/saved_state
 import server/store
 import ../share/remedies
 import ../share/visible { is_visible }
-import ./account
 import ./due_day
-import ./promise_rules
-import ./review_rules
 import ./roles { Role }
+import ./rules/answer_rules
+import ./rules/name_rules
+import ./rules/promise_rules
+import ./rules/rating_rules
+import ./rules/text_rules
 
 // A form shows the message that follows each `where`.
 pub type UserName = Text
@@ -178,159 +180,32 @@ pub State is saved_state.Stored {
   keeps_jobs = true
   staff_role = Role.owner.rank()  // The lowest rank for an export that takes `Staff`.
 
-  // This runs after every change, and if a rule is broken, nothing is saved. Each `proved require`
-  // has `stet prove` show that no mutation, job or sign-up can break the rule above it.
+  // This runs after every change, and if a rule is broken, nothing is saved. Each subject's rules
+  // are in its own file in rules/, where:
+  // - Each `proved require` has `stet prove` show that no mutation, job or sign-up can break the
+  //   rule above it.
+  // - `was` is none for a row that's being added, and `now` is none for one that's being removed.
+  // - No helper may panic, since a rule's proof would then pass over the change that made it.
   fn rules(before: State, after: State, edit tx: saved_state.Tx) {
-    State { business, names, reviews, promises, contacts, owners_told_at: _, invitations: _ } =
-      after
+    // A new table won't compile until it's listed here, so that it isn't left without rules.
+    State {
+      business: _,
+      names: _,
+      reviews: _,
+      promises: _,
+      contacts: _,
+      owners_told_at: _,
+      invitations: _,
+    } = after
+
     is_owner = tx.role >= Role.owner.rank()
 
-    only_owner_describes = tx.keeps_rule(
-      "only an owner can describe the business",
-      business == before.business or is_owner,
-    )
-    proved require only_owner_describes
-
-    only_own_name = names.all_changes(before.names, (member_id, _, _) => member_id == tx.user_id)
-    kept_names =
-      tx.keeps_rule("only an owner can set someone else's name", only_own_name or is_owner)
-    proved require kept_names
-
-    // Inviting keeps this only because Stet refuses anyone who has joined, which a proof can't see.
-    tx.guard_rule(
-      "only the customer can change the name on their reviews",
-      names.all_changes(before.names, (member_id, _, _) => {
-        member_id == tx.user_id or reviews.count_by(it => it.customer, member_id) == 0
-      }),
-    )
-
-    only_own_contact = contacts.all_changes(before.contacts, (id, _, contact) => {
-      before.reviews.get(id)?.customer_id == tx.user_id
-        and (contact is none or contact?.owner == tx.user_id)
-    })
-
-    kept_contacts =
-      tx.keeps_rule("only the customer can change their contact details", only_own_contact)
-    proved require kept_contacts
-
-    only_customer_rates = tx.keeps_rule(
-      "only the customer can give, change or withdraw their rating",
-      reviews.all_changes(before.reviews, (_, was, now) => {
-        review_rules.is_customers_doing(tx.user_id, was, now)
-      }),
-    )
-    proved require only_customer_rates
-
-    owner_never_rates = tx.keeps_rule(
-      "an owner gives no ratings",
-      reviews.all_changes(before.reviews, (_, was, now) => {
-        not is_owner or review_rules.gives_no_rating(was, now)
-      }),
-    )
-    proved require owner_never_rates
-
-    // `tx.role` is from when the call arrived, so this reads it afresh.
-    is_owner_now = account.is_owner_now(tx.members, tx.user_id)
-    written_by_customer = tx.keeps_rule(
-      "a new review's writer is still a customer when it's saved",
-      reviews.all_changes(
-        before.reviews,
-        (_, was, now) => was is not none or now is none or not is_owner_now,
-      ),
-    )
-    proved require written_by_customer
-
-    first_is_fixed = tx.keeps_rule(
-      "the first rating is fixed once the owner has answered",
-      reviews.all_changes(before.reviews, (_, was, now) => {
-        review_rules.keeps_answered_first_word(was, now)
-      }),
-    )
-    proved require first_is_fixed
-
-    second_stays = tx.keeps_rule(
-      "a second rating isn't taken away",
-      reviews.all_changes(before.reviews, (_, was, now) => {
-        review_rules.keeps_second_rating(was, now)
-      }),
-    )
-    proved require second_stays
-
-    only_owner_answers = tx.keeps_rule(
-      "only an owner can answer, and never their own review",
-      reviews.all_changes(before.reviews, (_, was, now) => {
-        review_rules.is_answered_by_owner(tx.user_id, is_owner, was, now)
-      }),
-    )
-    proved require only_owner_answers
-
-    one_chance = tx.keeps_rule(
-      "an answer is never changed, replaced or removed",
-      reviews.all_changes(before.reviews, (_, was, now) => review_rules.keeps_answer(was, now)),
-    )
-    proved require one_chance
-
-    made_with_answer = tx.keeps_rule(
-      "a promise is made just when an answer offers a remedy",
-      reviews.all_changes(before.reviews, (id, was, now) => {
-        promises.has(id) or not promise_rules.is_newly_offered_remedy(was, now)
-      })
-        and promises.all_changes(before.promises, (id, was, _) => {
-          was is not none
-            or promise_rules.is_newly_offered_remedy(before.reviews.get(id), reviews.get(id))
-        }),
-    )
-    proved require made_with_answer
-
-    due_day_is_final = tx.keeps_rule(
-      "a promise is never removed, and its due day never changes",
-      promises.all_changes(before.promises, (_, was, now) => promise_rules.keeps_due_day(was, now)),
-    )
-    proved require due_day_is_final
-
-    only_owner_marks = tx.keeps_rule(
-      "only an owner can mark a promise done, and never on their own review",
-      promises.all_changes(before.promises, (id, was, now) => {
-        promise_rules.has_same_mark(was, now)
-          or (is_owner and reviews.get(id)?.customer_id != tx.user_id)
-      }),
-    )
-    proved require only_owner_marks
-
-    marked_when_owed = tx.keeps_rule(
-      "only an owed promise is marked, and a mark is never undone or backdated",
-      promises.all_changes(before.promises, (_, was, now) => {
-        promise_rules.has_same_mark(was, now)
-          or promise_rules.is_marked_while_owed(was, now, tx.now)
-      }),
-    )
-    proved require marked_when_owed
-
-    only_customer_reports = tx.keeps_rule(
-      "only the customer can give, change or take back their report, and not as an owner",
-      promises.all_changes(before.promises, (id, was, now) => {
-        promise_rules.has_same_report(was, now)
-          or (not is_owner and reviews.get(id)?.customer_id == tx.user_id)
-      }),
-    )
-    proved require only_customer_reports
-
-    // Text that's already saved isn't tested, so it blocks nothing.
-    names_can_be_seen = tx.keeps_rule(
-      "a new name has something to see in it",
-      (business.name == before.business.name or is_visible(business.name))
-        and names.all_new_values(before.names, name => name, name => is_visible(name)),
-    )
-    proved require names_can_be_seen
-
-    words_can_be_seen = tx.keeps_rule(
-      "the new words of a review or an answer have something to see in them",
-      reviews.all_changes(
-        before.reviews,
-        (_, was, now) => review_rules.adds_no_invisible_text(was, now),
-      ),
-    )
-    proved require words_can_be_seen
+    name_rules.check(before, after, is_owner, edit tx)
+    check_contacts(before, after, edit tx)
+    rating_rules.check(before, after, is_owner, edit tx)
+    answer_rules.check(before, after, is_owner, edit tx)
+    promise_rules.check(before, after, is_owner, edit tx)
+    text_rules.check(before, after, edit tx)
   }
 
   fn invariants(before: State, after: State, edit checks: saved_state.Checks) {
@@ -340,4 +215,17 @@ pub State is saved_state.Stored {
     kept_together = checks.keeps_rule("contact details go when their review does", none_left_behind)
     proved require kept_together
   }
+}
+
+// The rules on contact details are this and the invariant above. They're in this file because no
+// other can reach that table.
+fn check_contacts(before: State, after: State, edit tx: saved_state.Tx) {
+  only_own_contact = after.contacts.all_changes(before.contacts, (id, _, contact) => {
+    before.reviews.get(id)?.customer_id == tx.user_id
+      and (contact is none or contact?.owner == tx.user_id)
+  })
+
+  kept_contacts =
+    tx.keeps_rule("only the customer can change their contact details", only_own_contact)
+  proved require kept_contacts
 }

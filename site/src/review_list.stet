@@ -89,7 +89,7 @@ view ListControls(filter: Filter, search: Text, on.filter: Filter, on.search: Te
 
 // A screen can only await a query of what's in its address, so this makes its own. It shows
 // `stand_in`, if there is one, until the first result has come.
-view PrivateResults(filter: Filter, search: Text, after: Text, stand_in: FeedPage?) {
+view PrivateResults(filter: Filter, search: Text, after: Text, stand_in: read FeedPage?) {
   live latest = Server.feed.list(filter, search, after)
   live shown = calls.keep_previous(@latest)
 
