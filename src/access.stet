@@ -124,6 +124,8 @@ pub fn check_may_rate(user: User) {
   if is_owner(user) { fail calls.forbidden(owners_dont_rate) }
 }
 
+// No call can make a customer an owner, so today this refuses nobody whom `check_may_rate` lets
+// through. It's how `write` is proved to keep the rule that its writer is still a customer.
 pub fn check_may_still_rate(accounts: members.Members, user: User) {
   if account.is_owner_now(accounts, user.id) { fail calls.forbidden(owners_dont_rate) }
 }

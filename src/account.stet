@@ -15,7 +15,8 @@ pub fn name_of(db: State, user_id: Str) -> UserName { db.names.get(user_id) else
 // Only `access.private_parts` may call this, as main.stet claims.
 pub fn email_of(accounts: members.Members, user_id: Str) -> Text? { accounts.get(user_id)?.name }
 
-// A User's role is the one that they had when their call arrived, and may have been raised since.
+// This goes by the accounts as they are now, where a User has the role that their call arrived
+// with.
 pub fn is_owner_now(accounts: members.Members, user_id: Str) -> Bool {
   claim result == (accounts.get(user_id) is some(it) and it.role >= 5)
 

@@ -1,5 +1,8 @@
 // These tests break each rule in `State.rules` on purpose. The mutations never do, so nothing else
 // would notice if a rule were weakened or removed.
+import server/rules
+import server/scenarios { main_host }
+import ./main { set_stage }
 
 pub fn empty_state() -> State { State {} }
 
@@ -38,7 +41,12 @@ fn broken_rule(user_id: Str, make_edit: fn(edit State)) -> Text? {
 
 fn broken_rule_from(before: State, user_id: Str, make_edit: fn(edit State)) -> Text? {
   role = if user_id == "olga" { Role.owner } else { Role.customer }
-  var after = copy before, tx = saved_state.fake_tx(user_id, Moment.epoch(), role.rank())
+  var tx = saved_state.fake_tx(user_id, Moment.epoch(), role.rank())
+  rule_broken_in(edit tx, before, make_edit)
+}
+
+fn rule_broken_in(edit tx: saved_state.Tx, before: State, make_edit: fn(edit State)) -> Text? {
+  var after = copy before
   make_edit(edit after)
   saved_state.run_rules(before, after, edit tx)
   tx.broken_rule.map(rule => Text("{rule.text()}"))
@@ -50,12 +58,14 @@ fn rule_against(user_id: Str, id: Str, make_edit: fn(edit Review)) -> Text? {
 
 test "only an owner can describe the business" {
   expect broken_rule("olga", db => { db.business.name = "Olga's" }) is none
-  expect broken_rule("ann", db => { db.business.name = "Ann's" }) is not none
+  expect broken_rule("ann", db => { db.business.name = "Ann's" })
+    == "only an owner can describe the business"
 }
 
 test "only an owner can set someone else's name" {
   expect broken_rule(each("cy", "olga"), db => db.names.put("cy", "Cy")) is none
-  expect broken_rule("bo", db => db.names.put("cy", "Cy")) is not none
+  expect broken_rule("bo", db => db.names.put("cy", "Cy"))
+    == "only an owner can set someone else's name"
 }
 
 test "only the customer can change the name on their reviews" {
@@ -95,6 +105,43 @@ test "an owner gives no ratings" {
   rule = "an owner gives no ratings"
   expect broken_rule("olga", db => db.reviews.put("new", review_by("olga"))) == rule
   expect rule_against("olga", "olga's", review => { review.first = rating(5) }) == rule
+}
+
+// Saves an account, and returns all the accounts and its id. This needs a scene, for its disk.
+fn accounts_with(role: Role) -> (members.Members, Text) {
+  with saved_state.Store = database.open_in("data", store_options) {
+    password = members.hash_password("a-password", database)
+    id = database.change(rules.no_caller(), (_, tx) => {
+      member = members.add_account(edit tx, "cy@example.com", password, database)
+      members.set_role(edit tx, member.id, role.rank(), members.allowed_by_app(), database)
+      copy member.id
+    })
+
+    accounts = copy database.members().value
+    database.close()
+    (accounts, id)
+  }
+}
+
+// The call arrived as a customer's, and they have `role_now` by the time that it's saved.
+fn rule_against_writing(role_now: Role) -> Text? {
+  (accounts, id) = accounts_with(role_now)
+  var tx = saved_state.fake_tx(id, Moment.epoch(), Role.customer.rank())
+  tx.members = accounts
+  rule_broken_in(edit tx, State {}, db => db.reviews.put("new", review_by(id)))
+}
+
+// No call can make a customer an owner, so this sets up by hand what one would leave.
+test "a new review's writer is still a customer when it's saved" with scenarios {
+  set_stage(false, () => {
+    role_now = each(Role.customer, Role.owner)
+    broken = main_host().run_function(() => rule_against_writing(role_now))
+    if role_now is :owner {
+      expect broken == "a new review's writer is still a customer when it's saved"
+    } else {
+      expect broken is none
+    }
+  })
 }
 
 test "the first rating is fixed once the owner has answered" {

@@ -94,7 +94,7 @@ test "a mark just after Received is refused, and an owner who is being asked is 
   })
 }
 
-test "when a first review races a call to disable or promote its customer, the review wins" {
+test "a call to disable or promote a customer is refused, even as it races their first review" {
   play(() => {
     ((ann, ann_id), owner) = (invited("ann"), signed_in("owner"))
     reviewing = writing(ann, typed_review(1))

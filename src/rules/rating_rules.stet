@@ -18,7 +18,8 @@ pub fn check(before: State, after: State, is_owner: Bool, edit tx: Tx) {
   )
   proved require owner_never_rates
 
-  // `tx.role` is from when the call arrived, so this reads it afresh.
+  // `tx.role` is from when the call arrived, so this reads it afresh. No call can make a customer
+  // an owner in between, and this keeps their review out if one is ever added that can.
   is_owner_now = account.is_owner_now(tx.members, tx.user_id)
   written_by_customer = tx.keeps_rule(
     "a new review's writer is still a customer when it's saved",
