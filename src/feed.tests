@@ -32,7 +32,7 @@ test "a visitor reads a review's three parts together" with test_tabs {
   })
 }
 
-test "each unhappy review says where it stands, and no other does" with test_tabs {
+test "each unhappy review shows its recovery, and no other does" with test_tabs {
   play(() => {
     open_bike_shop()
     expect open_tab("/").texts(css(".story .recovery")) == [

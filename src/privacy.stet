@@ -33,14 +33,14 @@ fn Secret.may_be_known(self, db: State, user: User?) -> Bool {
 }
 
 // A refusal can give a secret away too.
-type Outcome<T, E> = replied(T) | refused(E)
+type CallResult<T, E> = replied(T) | refused(E)
 
-fn outcome<T, E>(call: fn() -> T fails E) -> Outcome<T, E> {
+fn result_of<T, E>(call: fn() -> T fails E) -> CallResult<T, E> {
   :replied(call() catch failure { return :refused(failure) })
 }
 
 fn same_reply<T, E>(one: State, other: State, call: fn(State) -> T fails E) -> ProofOnly<Bool> {
-  (first, second) = (outcome(() => call(one)), outcome(() => call(other)))
+  (first, second) = (result_of(() => call(one)), result_of(() => call(other)))
   proof_only(identical(first, second))
 }
 
@@ -144,7 +144,7 @@ pub fn no_search_tells_an_address(
   claim result
 
   if user is some(member) and member.role >= 5 { return proof_only(true) }
-  first = outcome(() => feed.list_for(user, db, accounts, now, filter, search, after))
-  second = outcome(() => feed.list_for(user, db, other_accounts, now, filter, search, after))
+  first = result_of(() => feed.list_for(user, db, accounts, now, filter, search, after))
+  second = result_of(() => feed.list_for(user, db, other_accounts, now, filter, search, after))
   proof_only(identical(first, second))
 }

@@ -1,7 +1,7 @@
 // What it means to be unhappy, and to be won back.
 import ./state { Rating, Review }
 
-// Where an unhappy review stands, from the worst to the best.
+// How far an unhappy review has been put right, from the worst to the best.
 pub type Recovery = not_won_back | awaiting_owner | awaiting_customer | won_back
 
 const most_unhappy_stars = 2
@@ -28,28 +28,28 @@ pub fn recovery_of(review: Review) -> Recovery? {
   if is_happy(second) { :won_back } else { :not_won_back }
 }
 
-// Where each unhappy customer stands, by their id. That's the worst of their unhappy reviews.
+// Each unhappy customer's recovery, by their id. That's the worst of their unhappy reviews.
 pub fn unhappy_customers(reviews: [Review]) -> Map<Text, Recovery> {
   claim every id: Text {
     result.has(id) == any it in reviews { it.customer_id == id and it.first.stars <= 2 }
   }
 
-  claim every id, standing in result {
-    (standing == :won_back) == every it in reviews {
+  claim every id, worst in result {
+    (worst == :won_back) == every it in reviews {
       if it.customer_id == id and it.first.stars <= 2 {
         it.second is some(last) and last.stars >= 4
       }
     }
   }
 
-  // Each stands where one of their reviews does, and none of their reviews stands worse.
-  claim every id, standing in result {
-    any it in reviews { it.customer_id == id and recovery_of(it) == standing }
+  // Each has the recovery of one of their reviews, and none of their reviews has a worse one.
+  claim every id, worst in result {
+    any it in reviews { it.customer_id == id and recovery_of(it) == worst }
   }
 
   claim every it in reviews {
     if recovery_of(it) is some(recovery) {
-      result.get(it.customer_id) is some(standing) and merit(standing) <= merit(recovery)
+      result.get(it.customer_id) is some(worst) and merit(worst) <= merit(recovery)
     }
   }
 

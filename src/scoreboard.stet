@@ -7,7 +7,8 @@ import ./state { Review, Stars, State }
 // An average in tenths of a star, so 37 is 3.7 stars.
 pub type Tenths = Int
 
-pub data Standing { key recovery: Recovery, customers: Int }
+// How many unhappy customers have this recovery.
+pub data RecoveryCount { key recovery: Recovery, customers: Int }
 
 // The averages are none while there are no reviews.
 pub data Scoreboard {
@@ -16,7 +17,10 @@ pub data Scoreboard {
   final_average: Tenths?,
   unhappy: Int,
   won_back: Int,
-  standings: List<Standing>,
+
+  // The breakdown under "Won back". Elsewhere a standing is a promise's, but callers read this
+  // name.
+  standings: List<RecoveryCount>,
 }
 
 export query figures(db: State) -> Scoreboard by anyone {
@@ -44,16 +48,16 @@ pub fn scoreboard_of(reviews: [Review]) -> Scoreboard {
 
   claim result.won_back <= result.unhappy
 
-  // The breakdown has each standing once, with the customers who stand there.
+  // The breakdown has each recovery once, with the customers who have it.
   claim result.standings.map(it => it.recovery)
     == [Recovery.won_back, :awaiting_customer, :awaiting_owner, :not_won_back]
-  claim every standing in result.standings {
-    standing.customers == unhappy_customers(reviews).values().count(it => it == standing.recovery)
+  claim every row in result.standings {
+    row.customers == unhappy_customers(reviews).values().count(it => it == row.recovery)
   }
 
   // So it agrees with the two figures above it, and no unhappy customer is hidden or shown twice.
   claim result.standings.sum(it => it.customers) == result.unhappy
-  claim result.standings.has(Standing { recovery: :won_back, customers: result.won_back })
+  claim result.standings.has(RecoveryCount { recovery: :won_back, customers: result.won_back })
 
   customers = unhappy_customers(reviews).values()
   Scoreboard {
@@ -62,8 +66,10 @@ pub fn scoreboard_of(reviews: [Review]) -> Scoreboard {
     final_average: average(reviews.sum(review => final_stars(review)), reviews.size),
     unhappy: customers.size,
     won_back: customers.count(it => it is :won_back),
-    standings: Recovery.all.reversed()
-      .map(recovery => Standing { recovery, customers: customers.count(it => it == recovery) }),
+    standings: Recovery.all.reversed().map(recovery => RecoveryCount {
+      recovery,
+      customers: customers.count(it => it == recovery),
+    }),
   }
 }
 

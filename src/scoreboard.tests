@@ -28,7 +28,7 @@ test "a second rating replaces the first even if it's lower, and a half rounds u
 }
 
 test "an unhappy customer counts once, by the worst of their reviews in either order" {
-  (other, standing) = each(
+  (other, recovery) = each(
     (answered("ann", 2, 4), Recovery.won_back),
     (answered("ann", 2, none), Recovery.awaiting_customer),
     (unanswered("ann", 2), Recovery.awaiting_owner),
@@ -38,9 +38,9 @@ test "an unhappy customer counts once, by the worst of their reviews in either o
   reviews: List<Review> = [answered("ann", 1, 5), other]
   board = scoreboard_of(reviews)
   expect board == scoreboard_of(reviews.reversed())
-  expect board.unhappy == 1 and (board.won_back == 1) == (standing is :won_back)
+  expect board.unhappy == 1 and (board.won_back == 1) == (recovery is :won_back)
   expect board.standings.filter(it => it.customers > 0)
-    == [Standing { recovery: standing, customers: 1 }]
+    == [RecoveryCount { recovery, customers: 1 }]
 }
 
 // The shop's first ratings add up to 30, and its final ones to 44.

@@ -114,7 +114,7 @@ async function checkThreeReviews(tab, ann) {
   }
 }
 
-// With the three above, these have every rating and every standing, and average 2.4 and then 2.5.
+// With the three above, these have every rating and every recovery, and average 2.4 and then 2.5.
 const moreRatings = [[1, 5], [2, 4], [1, "answered"], [2], [1, 3], [3, 2], [4, 1], [5, 3]]
 
 async function addMoreReviews(owner) {
@@ -143,7 +143,7 @@ async function checkBars(tab) {
 }
 
 // No two parts of the bar under "Won back" look alike, and each mark in its key is like its own.
-async function checkStandings(tab) {
+async function checkRecoveries(tab) {
   const shades = []
   for (const part of await tab.boxes(".shares span")) shades.push(await shadeOf(tab, part))
   assert.equal(shades.length, 4)
@@ -164,7 +164,7 @@ async function checkEveryScreen(tab) {
   await addMoreReviews(await signedIn(settings.OWNER_EMAIL))
   for (const [email, screens] of [
     [settings.OWNER_EMAIL, {
-      "/": [checkStars, checkStandings],
+      "/": [checkStars, checkRecoveries],
       "/to-answer": [checkStars],
       "/track-record": [checkBars],
     }],

@@ -29,7 +29,7 @@
 .legend li { display: flex; align-items: center; gap: 0.4rem; margin: 0 }
 .legend li::before { content: ""; width: 0.55rem; height: 0.55rem; border-radius: 50%; background: var(--color) }
 
-/* A high-contrast theme has no colors to spare, so each standing has a pattern. */
+/* A high-contrast theme has no colors to spare, so each recovery has a pattern. */
 @media (forced-colors: active) {
   .won_back { --pattern: CanvasText }
   .awaiting_customer { --pattern: repeating-linear-gradient(45deg, CanvasText 0 3px, Canvas 0 4.5px) }

@@ -1,6 +1,6 @@
 // The figures at the top of the page.
 import ../../src/promise_figures { PromiseFigures }
-import ../../src/scoreboard { Scoreboard, Standing, Tenths }
+import ../../src/scoreboard { RecoveryCount, Scoreboard, Tenths }
 import ./stars { StarRow }
 import ./wording
 
@@ -36,7 +36,7 @@ pub view Scores(board: Scoreboard, promises: PromiseFigures) {
           <span class="figure">"{board.won_back} of {board.unhappy}"</span>
           if board.unhappy == 1 { "unhappy customer" } else { "unhappy customers" }
         </p>
-        <Standings standings={board.standings}/>
+        <RecoveryCounts counts={board.standings}/>
       }
     </div>
     if promises.not_declined > 0 {
@@ -72,18 +72,18 @@ view Movement(tenths: Int) {
   }
 }
 
-view Standings(standings: List<Standing>) {
-  live occupied = standings.filter(standing => standing.customers > 0)
+view RecoveryCounts(counts: List<RecoveryCount>) {
+  live occupied = counts.filter(count => count.customers > 0)
 
   <div class="shares" aria-hidden="true">
-    for standing in @occupied {
-      <span class="{standing.recovery.name}" style.flex-grow="{standing.customers}"></span>
+    for count in @occupied {
+      <span class="{count.recovery.name}" style.flex-grow="{count.customers}"></span>
     }
   </div>
   <ul class="legend">
-    for standing in @occupied {
-      <li class="{standing.recovery.name}">
-        "{standing.customers} {wording.recovery_name(standing.recovery).lower_ascii()}"
+    for count in @occupied {
+      <li class="{count.recovery.name}">
+        "{count.customers} {wording.recovery_name(count.recovery).lower_ascii()}"
       </li>
     }
   </ul>
