@@ -7,12 +7,13 @@ import server/private_rows
 import server/store
 import ./account { Status }
 import ./roles
+import ./saved_rank { owner_rank }
 import ./standing { is_owed, is_repeat, is_too_early_for }
 import ./state { ContactDetails, Outcome, Promise, Review, State }
 
 pub fn is_owner(user: User) -> Bool {
   // The claims below call this too, so only this one would notice a mistake in it.
-  claim result == (user.role >= 5)
+  claim result == (user.role >= owner_rank)
 
   roles.with_rank(user.role) is :owner
 }

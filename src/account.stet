@@ -6,6 +6,7 @@ import ../share/visible { check_visible }
 import ./access
 import ./account_mail
 import ./roles { Role }
+import ./saved_rank { owner_rank }
 import ./state { database, NewName, State }
 
 pub type UserName = state.UserName
@@ -18,7 +19,7 @@ pub fn email_of(accounts: members.Members, user_id: Str) -> Text? { accounts.get
 // This goes by the accounts as they are now, where a User has the role that their call arrived
 // with.
 pub fn is_owner_now(accounts: members.Members, user_id: Str) -> Bool {
-  claim result == (accounts.get(user_id) is some(it) and it.role >= 5)
+  claim result == (accounts.get(user_id) is some(it) and it.role >= owner_rank)
 
   accounts.get(user_id) is some(member) and roles.with_rank(member.role) is :owner
 }
@@ -37,7 +38,7 @@ pub fn Status.new(member: members.Member) -> Status {
 pub fn status(accounts: members.Members, id: Str) -> Status? {
   claim match (result, accounts.get(id)) {
     (none, none) => true
-    (some(told), some(saved)) => (told.role is :owner) == (saved.role >= 5)
+    (some(told), some(saved)) => (told.role is :owner) == (saved.role >= owner_rank)
       and told.is_invited == saved.invited
       and told.is_disabled == saved.disabled
     else => false

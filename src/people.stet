@@ -14,6 +14,7 @@ import ./account_mail
 import ./invitations
 import ./roles
 import ./roles { Role }
+import ./saved_rank { owner_rank }
 import ./state { database, NewName, OpenInvitation, State }
 
 // If the role went to whoever joined first, a stranger could take over a new server. If no owner
@@ -101,7 +102,7 @@ export mutation withdraw(staff: Staff, edit db: State, edit tx: Tx, id: Text) {
 export mutation set_role(staff: Staff, edit db: State, edit tx: Tx, id: Text, role: Role) {
   // Nobody is made an owner unasked, and an invitation keeps the role that it was sent for.
   claim before members.set_role(_, member_id, rank, _, _) {
-    rank < 5 and account.status(old tx.members, member_id)?.is_invited == false
+    rank < owner_rank and account.status(old tx.members, member_id)?.is_invited == false
   }
 
   claim if succeeds and account.is_owner_now(old tx.members, id) {

@@ -11,6 +11,7 @@ import ./contacts
 import ./feed { Filter }
 import ./first_word
 import ./promise_figures
+import ./saved_rank { owner_rank }
 import ./scoreboard
 import ./state { Contact, ContactDetails, State }
 import ./to_put_right
@@ -29,7 +30,7 @@ fn Secret.swapped_into(self, db: State) -> State {
 // This doesn't ask access.stet, or a mistake there would change the rule along with the code.
 fn Secret.may_be_known(self, db: State, user: User?) -> Bool {
   member = user else return false
-  member.role >= 5 or db.reviews.get(@review_id)?.customer_id == member.id
+  member.role >= owner_rank or db.reviews.get(@review_id)?.customer_id == member.id
 }
 
 // A refusal can give a secret away too.
@@ -143,7 +144,7 @@ pub fn no_search_tells_an_address(
 ) -> ProofOnly<Bool> fails nothing {
   claim result
 
-  if user is some(member) and member.role >= 5 { return proof_only(true) }
+  if user is some(member) and member.role >= owner_rank { return proof_only(true) }
   first = result_of(() => feed.list_for(user, db, accounts, now, filter, search, after))
   second = result_of(() => feed.list_for(user, db, other_accounts, now, filter, search, after))
   proof_only(identical(first, second))

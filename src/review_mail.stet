@@ -11,6 +11,7 @@ import ./letters
 import ./mail_settings
 import ./recovery { recovery_of }
 import ./roles
+import ./saved_rank { owner_rank }
 import ./state { database, Review, State }
 
 pub type News =
@@ -63,7 +64,7 @@ pub fn tell_owners(edit tx: Tx, news: News, id: Str) {
 
 // This reads the accounts during a customer's call, and lets no address out.
 pub fn owner_ids(accounts: members.Members) -> List<Text> {
-  claim result == accounts.list().items.filter(it => it.role >= 5).map(it => it.id)
+  claim result == accounts.list().items.filter(it => it.role >= owner_rank).map(it => it.id)
 
   owners = accounts.list().items.filter(member => roles.with_rank(member.role) is :owner)
   owners.map(owner => copy owner.id)

@@ -4,6 +4,7 @@
 pub type Role = customer | owner
 
 // The gap is for roles that are added later, since a saved rank can't change its meaning.
+// saved_rank.stet repeats the owner's on purpose, for the claims that check this.
 pub table Role.rank(self) -> Int {
   :customer => 0
   :owner    => 5
