@@ -1,4 +1,5 @@
 import calls
+import json { Json }
 import unicode
 
 const braille_blank = '\u{2800}'
@@ -10,6 +11,13 @@ pub fn is_visible(text: Str) -> Bool {
   }
 
   false
+}
+
+// Gives the message in T's `where` for blank text, which is the one for invisible text too. A
+// `where` can't use a constant, so it's the constant that's worked out from the `where`.
+pub fn message_for_blank<T: Json + Owned>() -> Text {
+  _ = json.decode<T>(`""`) catch refusal { return "{refusal.reason}" }
+  panic("that type allows blank text")
 }
 
 // Refuses invisible text at its field, unless it's just what's already `saved` there.

@@ -2,7 +2,7 @@
 import calls { Edit }
 import server/backend { Password, Session, User }
 import server/members
-import ../share/visible { check_visible }
+import ../share/visible { check_visible, message_for_blank }
 import ./access
 import ./account_mail
 import ./roles { Role }
@@ -56,6 +56,8 @@ pub fn statuses(accounts: members.Members) -> List<(Text, Status)> {
 
 export query my_name(user: User, db: State) -> UserName { name_of(db, user.id) }
 
+const enter_name = message_for_blank<UserName>()
+
 // An answered review can't be withdrawn, so this is how a customer takes their name off one.
 export mutation rename(user: User, edit db: State, change: Edit<UserName>) -> UserName {
   claim if succeeds {
@@ -65,7 +67,7 @@ export mutation rename(user: User, edit db: State, change: Edit<UserName>) -> Us
   }
 
   name = change.over(name_of(db, user.id))
-  check_visible(name, db.names.get(user.id), "change", "Enter a name of up to 100 characters.")
+  check_visible(name, db.names.get(user.id), "change", enter_name)
   db.names.put(user.id, name)
   name
 }

@@ -2,7 +2,7 @@
 import calls { Edit, Seen }
 import time
 import server/backend { Now, Tx, User }
-import ../share/visible { check_visible, is_visible }
+import ../share/visible { check_visible, is_visible, message_for_blank }
 import ./access
 import ./account
 import ./feed { Opening, Story }
@@ -27,14 +27,12 @@ fn FirstWord.new(review: Review) -> FirstWord {
 
 fn FirstWord.visit(self) -> Visit { Visit { subject: @subject, day: @day } }
 
+const enter_subject = message_for_blank<Subject>()
+const enter_words = message_for_blank<SomeWords>()
+
 fn FirstWord.check_text(self, saved: Review?) {
-  check_visible(
-    @subject,
-    saved?.visit.subject,
-    "subject",
-    "Say what you came for, in up to 80 characters.",
-  )
-  check_visible(@words, saved?.first.words, "words", "Write a few words.")
+  check_visible(@subject, saved?.visit.subject, "subject", enter_subject)
+  check_visible(@words, saved?.first.words, "words", enter_words)
 }
 
 // Says why the user can't write a review just now, so that they're told before they type one.

@@ -34,7 +34,8 @@ pub type Subject = Text
     "Say what you came for, in up to 80 characters."
 
 // Saved text may be invisible, so the types above allow that, and so does an Edit of one. These are
-// for forms that don't start from saved text. The others' mutations call `check_visible`.
+// for forms that don't start from saved text. The others' mutations call `check_visible`. A `where`
+// has to spell its message out, so these repeat theirs, and visible.tests checks that they agree.
 pub type NewName = UserName where is_visible(it), "Enter a name of up to 100 characters."
 pub type NewWords = Words where is_visible(it), "Write a few words."
 

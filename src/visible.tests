@@ -1,7 +1,8 @@
-import calls { Seen }
+import calls { Edit, Seen }
 import test_tabs { BrowserTab, css, open_tab }
 import server/scenarios
 import ../share/visible { is_visible }
+import ./account
 import ./answers
 import ./helpers/accounts { joined, signed_in }
 import ./helpers/characters { is_listed }
@@ -67,6 +68,8 @@ test "an invisible name is refused as a blank one is" with scenarios, test_tabs 
     why = "Enter a name of up to 100 characters."
     check_refused(visitor, "Name", "Join", why)
     check_refused(owner.open_tab("/account"), "Name", "Change name", why)
+    renaming = Server.account.rename(Edit.of("Owner", "\u{ad}"))  // The page stops this by itself.
+    expect owner.send(renaming) fails e and e.message == why
 
     office = owner.open_tab("/people")
     office.type("Their email", "bo@example.com")

@@ -1,7 +1,7 @@
 // A user's own account.
 import editing { Draft }
 import widgets/toasts
-import ../../share/visible { is_visible }
+import ../../share/visible { is_visible, message_for_blank }
 import ../../src/account { UserName }
 import ./layout { Field, Shell }
 
@@ -16,13 +16,15 @@ view AccountScreen() at "/account" in Shell {
   </main>
 }
 
+const enter_name = message_for_blank<UserName>()
+
 // `children` go before its button.
 pub view NameForm(name: UserName, on.saved, children: view(), ...form) {
   var draft = Draft.of(name)
 
   // The server refuses this too, but can't point at the field of a draft that isn't a record.
   live problem = if @draft.text() != name and not is_visible(@draft.text()) {
-    "Enter a name of up to 100 characters."
+    enter_name
   } else {
     ""
   }
