@@ -43,8 +43,9 @@ claim never uses contacts.set except [contacts.add_routes]
 claim never uses feed.list except [feed.add_routes]
 claim never uses to_put_right.list except [to_put_right.add_routes]
 
-// Email addresses are kept with the accounts, and not in the State. Only the owners' query lists
-// them, and package.stet says who may look one up.
+// Email addresses are kept with the accounts, and not in the State. Three functions list the
+// accounts. The owners' query sends their addresses on, and the other two claim to return only ids
+// and statuses. package.stet says who may look one up.
 claim never uses members.Members.list except [people.list, review_mail.owner_ids, account.statuses]
 claim never uses people.list except [people.add_routes]
 
