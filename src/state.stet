@@ -181,8 +181,8 @@ pub State is saved_state.Stored {
   keeps_jobs = true
   staff_role = Role.owner.rank()  // The lowest rank for an export that takes `Staff`.
 
-  // This runs after every change, and if a rule is broken, nothing is saved. Each subject's rules
-  // are in its own file in rules/, where:
+  // This runs after every change, and if a rule is broken, nothing is saved. Most subjects have
+  // their rules in a file in rules/. There and here:
   // - Each `proved require` has `stet prove` show that no mutation, job or sign-up can break the
   //   rule above it.
   // - `was` is none for a row that's being added, and `now` is none for one that's being removed.
@@ -194,7 +194,7 @@ pub State is saved_state.Stored {
       names: _,
       reviews: _,
       promises: _,
-      contacts: _,
+      contacts,
       owners_told_at: _,
       invitations: _,
     } = after
@@ -202,7 +202,19 @@ pub State is saved_state.Stored {
     is_owner = tx.role >= Role.owner.rank()
 
     name_rules.check(before, after, is_owner, edit tx)
-    check_contacts(before, after, edit tx)
+
+    // This rule and the invariant below are those on contact details, which no other file can
+    // reach. Stet passes the other files' `proved require` lines on to each mutation only because
+    // this function has one too.
+    only_own_contact = contacts.all_changes(before.contacts, (id, _, contact) => {
+      before.reviews.get(id)?.customer_id == tx.user_id
+        and (contact is none or contact?.owner == tx.user_id)
+    })
+
+    kept_contacts =
+      tx.keeps_rule("only the customer can change their contact details", only_own_contact)
+    proved require kept_contacts
+
     rating_rules.check(before, after, is_owner, edit tx)
     answer_rules.check(before, after, is_owner, edit tx)
     promise_rules.check(before, after, is_owner, edit tx)
@@ -216,17 +228,4 @@ pub State is saved_state.Stored {
     kept_together = checks.keeps_rule("contact details go when their review does", none_left_behind)
     proved require kept_together
   }
-}
-
-// The rules on contact details are this and the invariant above. They're in this file because no
-// other can reach that table.
-fn check_contacts(before: State, after: State, edit tx: saved_state.Tx) {
-  only_own_contact = after.contacts.all_changes(before.contacts, (id, _, contact) => {
-    before.reviews.get(id)?.customer_id == tx.user_id
-      and (contact is none or contact?.owner == tx.user_id)
-  })
-
-  kept_contacts =
-    tx.keeps_rule("only the customer can change their contact details", only_own_contact)
-  proved require kept_contacts
 }
